@@ -1,0 +1,41 @@
+// What the tent maker gives: the net, its anchors, the seating and a few settings.
+import ./geometry { Link, Point, Polygon }
+
+// A height above the ground in whole micrometres, so that heights compare exactly.
+pub type Height = Int where -1_000_000_000_000_000 <= it <= 1_000_000_000_000_000
+
+pub fn metres(micrometres: Int) -> F64 { F64(micrometres) / 1e6 }
+
+pub table AnchorKind {
+  wall
+  pole
+}
+
+// A wall has one height. A pole starts at the first of its heights.
+pub data Anchor { kind: AnchorKind, at: Point, heights: List<Height> } where heights.size > 0
+
+// A cord's tension for each metre of its length, in newtons. A cord can pull but can't push.
+pub type ForceDensity = F64 where it >= 1e-6
+
+pub data Cord { ends: Link, density: ForceDensity }
+pub data Seating { name: Text, outline: Polygon }
+
+pub data Settings {
+  headroom: Height,   // over the seating
+  clearance: Height,  // under any of the cloth
+  splash: F64,        // how far runoff has to stay from the seating, in metres
+  fall: F64,          // the gentlest slope that water runs down, as a fraction
+  weight: F64,        // of the wet cloth, in newtons for each square metre of ground
+}
+
+// A node is a position in `names`. The anchors come first, and the rest are free knots.
+pub data Design {
+  names: List<Text>,
+  anchors: List<Anchor>,
+  cords: List<Cord>,
+  seating: List<Seating>,
+  settings: Settings,
+}
+
+// Why a design can't be used, in words for the tent maker.
+pub data Mistake { message: Text }

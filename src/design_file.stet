@@ -1,0 +1,177 @@
+// Reads the text of a design. README.md describes the format.
+import ./design {
+  Anchor, AnchorKind, Cord, Design, ForceDensity, Height, Mistake, Seating, Settings,
+}
+import ./geometry { Link, Point, Polygon, point }
+
+type Thousandths = Decimal(3)
+
+// The range keeps a micrometre well above the rounding error of a position.
+type Number = Thousandths where -100_000 <= it <= 100_000
+
+table Setting | usual: Number {
+  headroom    | 2.4
+  clearance   | 2
+  splash      | 0.5
+  fall        | 1
+  weight      | 10
+  tension     | 500
+}
+
+// A cord's ends are looked up last, so the lines of a file can come in any order.
+data NamedCord { line: Int, from: Text, to: Text, tautness: Number }
+
+type Draft {
+  taken: Set<Text> = Set(),
+  anchors: List<(Text, Anchor)> = [],
+  knots: List<Text> = [],
+  cords: List<NamedCord> = [],
+  seating: List<Seating> = [],
+  settings: Map<Setting, Number> = Map(),
+}
+
+fn mistake(message: Str) -> Mistake { Mistake { message } }
+
+fn on_line(line: Int, message: Str) -> Mistake { mistake("line {line}: {message}") }
+
+fn read_number(word: Str) -> Number {
+  if Thousandths.read(word) is some(value) and Number.of(value) is some(number) { return number }
+  fail mistake("expected a number from -100000 to 100000 with up to 3 decimals, not '{word}'")
+}
+
+fn to_float(number: Number) -> F64 { F64(number.units) / 1000.0 }
+
+fn to_height(number: Number) -> Height { number.units * 1000 }
+
+fn read_point(x: Str, y: Str) -> Point { point(to_float(read_number(x)), to_float(read_number(y))) }
+
+fn read_height(word: Str) -> Height {
+  number = read_number(word)
+  if number < 0 { fail mistake("the height {word} is below the ground") }
+  to_height(number)
+}
+
+fn Draft.take_name(edit self, name: Str) {
+  if name.chars.any(c => c.is_unsafe_to_print()) { fail mistake("a name has a control character") }
+  if @taken.has(name) { fail mistake("there's already a node called {name}") }
+  @taken.add(name)
+}
+
+fn Draft.add_anchor(edit self, kind: AnchorKind, name: Str, at: Point, words: [Str]) {
+  @take_name(name)
+  var heights = List<Height>()
+  for word in words {
+    height = read_height(word)
+    if heights.has(height) { fail mistake("the height {word} is listed twice") }
+    heights.push(height)
+  }
+
+  @anchors.push((name, Anchor { kind, at, heights }))
+}
+
+fn Draft.add_cords(edit self, line: Int, tautness: Number, through: [Str]) {
+  if tautness <= 0 {
+    fail mistake("tautness has to be above 0, since a cord can only pull")
+  }
+
+  for index in 1..through.size {
+    @cords.push(NamedCord { line, from: through[index - 1], to: through[index], tautness })
+  }
+}
+
+fn Draft.add_seating(edit self, name: Str, words: [Str]) {
+  if @seating.any(area => area.name == name) {
+    fail mistake("there's already seating called {name}")
+  }
+
+  var corners = List<Point>()
+  for index in 0..words.size by 2 { corners.push(read_point(words[index], words[index + 1])) }
+  if corners is [a, b] { corners = [a, point(b.x, a.y), b, point(a.x, b.y)] }
+  outline = Polygon { corners }
+  if not outline.is_simple() {
+    fail mistake("the outline of {name} crosses or touches itself")
+  }
+
+  @seating.push(Seating { name, outline })
+}
+
+fn Draft.set(edit self, setting: Setting, value: Number) {
+  if @settings.has(setting) { fail mistake("{setting.name} is set twice") }
+  if setting == :tension and value <= 0 { fail mistake("tension has to be above 0") }
+  if value < 0 { fail mistake("{setting.name} can't be negative") }
+  @settings[setting] = value
+}
+
+fn Draft.add_line(edit self, line: Int, words: [Str]) {
+  match words {
+    [] => {}
+    ["wall", name, x, y, _] => @add_anchor(:wall, name, read_point(x, y), words[4..])
+    ["wall", ..] => fail mistake("expected wall NAME X Y HEIGHT")
+    ["pole", name, x, y, _, ..] => @add_anchor(:pole, name, read_point(x, y), words[4..])
+    ["pole", ..] => fail mistake("expected pole NAME X Y HEIGHT...")
+    ["knots", _, ..] => for name in words[1..] {
+      @take_name(name)
+      @knots.push(name)
+    }
+    ["knots"] => fail mistake("expected knots NAME...")
+    ["cord", tautness, _, _, ..] => @add_cords(line, read_number(tautness), words[2..])
+    ["cord", ..] => fail mistake("expected cord TAUTNESS NODE NODE...")
+    ["seating", name, _, _, _, _, ..] if words.size % 2 == 0 => @add_seating(name, words[2..])
+    ["seating", ..] => fail mistake("expected seating NAME X Y X Y...")
+    [keyword, ..] => {
+      setting = Setting.from_name(keyword) else fail mistake("a line can't begin with '{keyword}'")
+      [_, value] = words else fail mistake("expected {keyword} NUMBER")
+      @set(setting, read_number(value))
+    }
+  }
+}
+
+fn Draft.value_of(self, setting: Setting) -> Number { @settings.get(setting) else setting.usual }
+
+fn Draft.tie_cords(self, names: [Text]) -> List<Cord> {
+  var nodes = Map<Text, Size>(), tied = Set<(Size, Size)>(), cords = List<Cord>()
+  for node, name in names { nodes[name] = node }
+  for cord in @cords {
+    from = nodes.get(cord.from) else fail on_line(cord.line, "there's no node called {cord.from}")
+    to = nodes.get(cord.to) else fail on_line(cord.line, "there's no node called {cord.to}")
+    if from == to {
+      fail on_line(cord.line, "a cord can't join {cord.from} to itself")
+    }
+
+    pair = (min(from, to), max(from, to))
+    if tied.has(pair) {
+      fail on_line(cord.line, "{cord.from} and {cord.to} are already joined")
+    }
+
+    tied.add(pair)
+
+    density = ForceDensity.of(F64(cord.tautness.units * @value_of(:tension).units) / 1e6)
+      else panic("tautness and tension are each at least a thousandth")
+    cords.push(Cord { ends: Link { from, to }, density })
+  }
+
+  cords
+}
+
+pub fn parse(text: Str) -> Design {
+  var draft = Draft {}
+  for index, line in text.trim_prefix("\u{feff}").lines() {
+    (content, _) = line.cut('#')
+    draft.add_line(index + 1, content.words().list()) catch e { fail on_line(index + 1, e.message) }
+  }
+
+  names = draft.anchors.map(((name, _)) => name) + draft.knots
+  Design {
+    names,
+    anchors: draft.anchors.map(((_, anchor)) => anchor),
+    cords: draft.tie_cords(names),
+    seating: draft.seating,
+    settings: Settings {
+      headroom: to_height(draft.value_of(:headroom)),
+      clearance: to_height(draft.value_of(:clearance)),
+      splash: to_float(draft.value_of(:splash)),
+      fall: to_float(draft.value_of(:fall)) / 100.0,
+      weight: to_float(draft.value_of(:weight)),
+    },
+  }
+}

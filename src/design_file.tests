@@ -1,0 +1,74 @@
+test "a design's lines can come in any order, and its anchors are numbered first" {
+  read = parse("""
+    cord 2 मंडप k gate  # two cords
+    knots k
+    pole मंडप 0 0 3.5 3
+
+    wall gate 4 -1.25 2.75
+    seating family 1 1 2 3
+    tension 100
+    fall 2
+    """)
+  expect read.names == ["मंडप", "gate", "k"]
+  expect read.anchors == [
+    Anchor { kind: :pole, at: point(0.0, 0.0), heights: [3_500_000, 3_000_000] },
+    Anchor { kind: :wall, at: point(4.0, -1.25), heights: [2_750_000] },
+  ]
+  expect read.cords == [
+    Cord { ends: Link { from: 0, to: 2 }, density: 200.0 },
+    Cord { ends: Link { from: 2, to: 1 }, density: 200.0 },
+  ]
+  expect read.seating[0].outline.signed_area() == 2.0
+  expect read.settings
+    == Settings { headroom: 2_400_000, clearance: 2_000_000, splash: 0.5, fall: 0.02, weight: 10.0 }
+}
+
+test "a file from Windows is read" {
+  expect parse("\u{feff}knots a\r\nknots b\r\n").names == ["a", "b"]
+}
+
+fn complaint(line: Str) -> Text {
+  _ = parse("knots a b\n{line}") catch e { return e.message }
+  "none"
+}
+
+test "each mistake is reported with its line" {
+  (line, message) = each(
+    ("tent 3", "a line can't begin with 'tent'"),
+    ("wall w 0 0", "expected wall NAME X Y HEIGHT"),
+    ("wall w 0 0 3 4", "expected wall NAME X Y HEIGHT"),
+    ("wall a 0 0 3", "there's already a node called a"),
+    ("pole p 0 0", "expected pole NAME X Y HEIGHT..."),
+    ("pole p 0 0 3 -1", "the height -1 is below the ground"),
+    ("pole p 0 0 3 3.0", "the height 3.0 is listed twice"),
+    ("knots", "expected knots NAME..."),
+    ("knots \u{1b}", "a name has a control character"),
+    ("cord 1 a", "expected cord TAUTNESS NODE NODE..."),
+    ("cord 0 a b", "tautness has to be above 0, since a cord can only pull"),
+    ("cord -1 a b", "tautness has to be above 0, since a cord can only pull"),
+    ("cord 1 a c", "there's no node called c"),
+    ("cord 1 a a", "a cord can't join a to itself"),
+    ("cord 1 a b a", "b and a are already joined"),
+    ("seating s 0 0 1 1 2", "expected seating NAME X Y X Y..."),
+    ("seating s 0 0 0 1", "the outline of s crosses or touches itself"),
+    ("seating s 0 0 1 1 1 0 0 1", "the outline of s crosses or touches itself"),
+    ("tension 0", "tension has to be above 0"),
+    ("weight -1", "weight can't be negative"),
+    ("headroom", "expected headroom NUMBER"),
+  )
+  expect complaint(line) == "line 2: {message}"
+}
+
+test "nothing is given twice" {
+  expect complaint("fall 1\nfall 1") == "line 3: fall is set twice"
+  expect complaint("seating s 0 0 1 1\nseating s 2 2 3 3")
+    == "line 3: there's already seating called s"
+}
+
+test "a number is never rounded or cut to fit" {
+  word = each("nan", "inf", "2.4m", "2.4001", "100000.001", "99999999999999999999999")
+  expect complaint("headroom {word}")
+    == "line 2: expected a number from -100000 to 100000 with up to 3 decimals, not '{word}'"
+}
+
+expect parse("knots a b\ncord 0.001 a b\ntension 0.001").cords[0].density == 1e-6
