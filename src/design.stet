@@ -37,5 +37,7 @@ pub data Design {
   settings: Settings,
 }
 
+pub fn Design.name_of(self, cord: Link) -> Text { "{@names[cord.from]}-{@names[cord.to]}" }
+
 // Why a design can't be used, in words for the tent maker.
 pub data Mistake { message: Text }

@@ -1,0 +1,106 @@
+// The net as seen from above. Poles stand upright and weight pulls straight down, so none of this
+// depends on the heights of the poles.
+import ./balance { Balance }
+import ./design { Design, Mistake }
+import ./geometry { Link, Point, Polygon, point, touching }
+
+// The nodes on the way round a mesh of the net, counterclockwise.
+pub data Loop { nodes: List<Size> }
+
+pub fn Loop.sides(self) -> List<Link> {
+  List.filled_by(@nodes.size, at => Link { from: @nodes[at], to: @nodes[(at + 1) % @nodes.size] })
+}
+
+pub fn Loop.outline(self, points: [Point]) -> Polygon {
+  Polygon { corners: @nodes.map(node => points[node]) }
+}
+
+pub data Plan {
+  points: List<Point>,
+  neighbours: List<List<Size>>,
+  panels: List<Loop>,  // Cloth covers every mesh.
+  rim: Loop,           // This runs clockwise, and out and back along any guy cord.
+  areas: List<F64>,    // Each node's share of the ground under the cloth, in square metres.
+}
+
+fn place_nodes(given: Design, balance: Balance) -> List<Point> {
+  no_load = List.filled(given.names.size, 0.0)
+  xs = balance.solve(given.anchors.map(anchor => anchor.at.x), no_load)
+  ys = balance.solve(given.anchors.map(anchor => anchor.at.y), no_load)
+  List.filled_by(xs.size, node => point(xs[node], ys[node]))
+}
+
+fn check_lies_flat(given: Design, points: [Point]) {
+  links = given.cords.map(cord => cord.ends)
+  if links.first_where(link => link.segment(points).length() < touching) is some(link) {
+    fail Mistake {
+      message: "seen from above, the cord {given.name_of(link)} has no length: pull its ends apart",
+    }
+  }
+
+  if geometry.find_clash(points, links) is some((a, b)) {
+    pair = "{given.name_of(links[a])} and {given.name_of(links[b])}"
+    fail Mistake { message: "seen from above, the cords {pair} cross or touch without a knot" }
+  }
+}
+
+// Each node's neighbours, in counterclockwise order.
+fn fan_out(given: Design, points: [Point]) -> List<List<Size>> {
+  var neighbours = List.filled(points.size, List<Size>())
+  for cord in given.cords {
+    neighbours[cord.ends.from].push(cord.ends.to)
+    neighbours[cord.ends.to].push(cord.ends.from)
+  }
+
+  for node, edit fan in neighbours {
+    fan.sort_by(other => (points[other].y - points[node].y).atan2(points[other].x - points[node].x))
+  }
+
+  neighbours
+}
+
+// Walks each cord in both directions, always taking the sharpest left turn.
+fn find_loops(neighbours: [List<Size>]) -> List<Loop> {
+  var turns = Map<Link, Size>()
+  for node, fan in neighbours {
+    for at, left in fan {
+      turns[Link { from: fan[(at + 1) % fan.size], to: node }] = left
+    }
+  }
+
+  var loops = List<Loop>()
+  for start in turns.keys() {
+    var link = start, nodes = List<Size>()
+    while turns.swap_remove(link) is some(next) {
+      nodes.push(link.from)
+      link = Link { from: link.to, to: next }
+    }
+
+    if not nodes.is_empty() { loops.push(Loop { nodes }) }
+  }
+
+  loops
+}
+
+pub fn Plan.new(given: Design, balance: Balance) -> Plan {
+  points = place_nodes(given, balance)
+  check_lies_flat(given, points)
+  neighbours = fan_out(given, points)
+  var panels = find_loops(neighbours)
+  if panels.size < 2 {
+    fail Mistake { message: "the cords don't enclose any cloth" }
+  }
+
+  // Only the loop round the outside runs clockwise, which makes its area negative.
+  outside = panels.find_min_by(panel => panel.outline(points).signed_area())
+    else panic("there are at least two loops")
+  rim = panels.remove(outside)
+
+  var areas = List.filled(points.size, 0.0)
+  for panel in panels {
+    share = panel.outline(points).signed_area() / F64(panel.nodes.size)
+    for node in panel.nodes { areas[node] += share }
+  }
+
+  Plan { points, neighbours, panels, rim, areas }
+}

@@ -1,0 +1,46 @@
+import ./design_file { parse }
+import ./samples { grid, is_corner, square }
+
+fn plan_of(text: Str) -> Plan {
+  given = parse(text)
+  Plan(given, Balance(given))
+}
+
+test "a square has four panels round its knot" {
+  plan = plan_of(square("3", "3", "3", "3"))
+  expect plan.points[4] == point(2.0, 2.0)
+  expect plan.panels.size == 4 and plan.rim.nodes.sorted() == [0, 1, 2, 3]
+  expect plan.areas.sum().is_near(16.0, 1e-12) and plan.areas[4].is_near(16.0 / 3.0, 1e-12)
+}
+
+test "free edges curve inward, and are still the rim" {
+  size = each(3..8)
+  plan = plan_of(grid(size, (x, y) => if is_corner(size, x, y) { "3" } else { "" }))
+  expect plan.panels.size == (size - 1) * (size - 1) and plan.rim.nodes.size == 4 * (size - 1)
+  expect 0.0 < plan.areas.sum() < F64(plan.panels.size)
+  expect plan.areas.sum().is_near(-plan.rim.outline(plan.points).signed_area(), 1e-9)
+}
+
+test "a guy cord is on the rim, and carries no cloth" {
+  plan = plan_of(square("3", "3", "3", "3") + "wall peg -2 -2 0\ncord 1 sw peg")
+  expect plan.rim.nodes.sorted() == [0, 0, 1, 2, 3, 4] and plan.areas[4] == 0.0
+}
+
+fn complaint(text: Str) -> Text {
+  _ = plan_of(text) catch e { return e.message }
+  "none"
+}
+
+test "a net that cloth can't be laid on is refused" {
+  (extra, message) = each(
+    ("knots loose\ncord 1 sw loose", "the cord sw-loose has no length: pull its ends apart"),
+    ("wall w 2 -1 3\ncord 1 k w", "the cords sw-se and k-w cross or touch without a knot"),
+    ("wall w 2 0 3\ncord 1 k w", "the cords sw-se and k-w cross or touch without a knot"),
+    ("wall w 2 0 3\ncord 1 sw w", "the cords sw-se and sw-w cross or touch without a knot"),
+  )
+  expect complaint(square("3", "3", "3", "3") + extra) == "seen from above, {message}"
+}
+
+expect plan_of("wall a 0 0 3\nwall b 1 0 3\ncord 1 a b") fails Mistake {
+  message: "the cords don't enclose any cloth",
+}

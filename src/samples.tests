@@ -1,0 +1,36 @@
+// Designs that several modules' tests share.
+
+// A 4 m square with one knot, k, in the middle. Each corner is given a list of heights.
+pub fn square(sw: Str, se: Str, ne: Str, nw: Str) -> Text {
+  """
+    pole sw 0 0 {sw}
+    pole se 4 0 {se}
+    pole ne 4 4 {ne}
+    pole nw 0 4 {nw}
+    knots k
+    cord 1 sw se ne nw sw
+    cord 1 sw k ne
+    cord 1 se k nw
+
+    """
+}
+
+// A net of 1 m squares whose nodes have names such as n2_0. A node is a pole if `heights_at` lists
+// any heights for it, and otherwise a knot.
+pub fn grid(size: Int, heights_at: fn(Int, Int) -> Text) -> Text {
+  var text = ""
+  for y in 0..size {
+    for x in 0..size {
+      heights = heights_at(x, y)
+      text.add(if heights.is_empty() { "knots n{x}_{y}\n" } else { "pole n{x}_{y} {x} {y} {heights}\n" })
+      if x > 0 { text.add("cord 1 n{x - 1}_{y} n{x}_{y}\n") }
+      if y > 0 { text.add("cord 1 n{x}_{y - 1} n{x}_{y}\n") }
+    }
+  }
+
+  text
+}
+
+pub fn is_corner(size: Int, x: Int, y: Int) -> Bool { x % (size - 1) == 0 and y % (size - 1) == 0 }
+
+pub fn is_edge(size: Int, x: Int, y: Int) -> Bool { x % (size - 1) == 0 or y % (size - 1) == 0 }
