@@ -1,0 +1,47 @@
+import ./balance { Balance }
+import ./design_file { parse }
+import ./samples { square }
+
+// The square's nodes are sw, se, ne and nw, then any other anchors, and then the middle.
+fn square_with(extra: Str) -> (Design, Plan, List<Junction>) {
+  given = parse(square("3", "3", "3", "3") + extra)
+  laid_out = Plan(given, Balance(given))
+  (given, laid_out, drainage.survey(laid_out, given.settings.fall))
+}
+
+test "seating is measured at the corners of each panel over it" {
+  (corners, nodes, cover) = each(
+    ("1.8 0.5 2.2 1", "[0, 1, 4]", Cover.whole),
+    ("0.5 0.2 2.2 1", "[0, 1, 3, 4]", Cover.whole),
+    ("1.8 -1 2.2 1", "[0, 1, 4]", Cover.edge),
+    ("-1 -1 5 5", "[0, 1, 2, 3, 4]", Cover.edge),
+    ("6 6 7 7", "[]", Cover.open),
+  )
+  (given, laid_out, junctions) = square_with("seating s {corners}")
+  expect "{find_zones(given, laid_out)[0].nodes.sorted()}" == nodes
+  expect cover_of(given.seating[0], laid_out, junctions) == cover
+}
+
+test "a guy cord counts over seating, but isn't cloth" {
+  (given, laid_out, junctions) =
+    square_with("wall peg -4 -4 0\ncord 1 sw peg\nseating s -3 -3 -2 -2")
+  expect find_zones(given, laid_out).map(zone => (zone.needed, zone.nodes.sorted()))
+    == [(2_400_000, [0, 4]), (2_000_000, [0, 1, 2, 3, 5])]
+  expect cover_of(given.seating[0], laid_out, junctions) == :open
+}
+
+fn gets_wet(seating: Str, heights: [Height]) -> Bool {
+  (given, laid_out, junctions) = square_with("seating s {seating}")
+  ends = drainage.trace(junctions, heights)
+  find_exposures(given, laid_out, junctions).any(exposure => exposure.is_wet(heights, ends))
+}
+
+const falls_south: List<Height> = [3_000_000, 3_000_000, 4_000_000, 4_000_000, 3_500_000]
+
+test "runoff between two knots wets the seats below, and those within splashing distance" {
+  expect gets_wet("1.9 -1 2.1 1", falls_south)
+  expect gets_wet("1.9 0.499 2.1 1", falls_south) and not gets_wet("1.9 0.5 2.1 1", falls_south)
+  expect gets_wet("1.9 -1 2.1 1\nsplash 0", falls_south)
+}
+
+test "seats under a high edge stay dry" { expect not gets_wet("-1 3 5 5", falls_south) }
