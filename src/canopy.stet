@@ -13,7 +13,7 @@ pub type Canopy {
   pub readonly zones: List<Zone>,
   pub readonly exposures: List<Exposure>,
   balance: Balance,
-  loads: List<F64>,
+  pub readonly loads: List<F64>,  // the upward force of the cloth on each node, in newtons
 }
 
 pub fn Canopy.new(take given: Design) -> Canopy {

@@ -1,0 +1,45 @@
+// The lengths of the cords and the forces in them, in metres and newtons.
+import vectors
+import ./canopy { Canopy, Shape }
+import ./design { metres }
+
+// East, north and up.
+pub type Vector = vectors.Vec3<F64>
+
+pub type Tension = F64 where it > 0.0
+pub data Stretch { length: F64, tension: Tension }
+
+pub data Forces {
+  cords: List<Stretch>,
+  pulls: List<Vector>,  // of the cords and the cloth on each anchor
+}
+
+// Heights are rounded to a micrometre, so a knot may be about that far from its balance.
+const balance_tolerance: F64 = 2e-6
+
+// This adds the forces up again from the finished shape, and so checks the solver's answer.
+pub fn measure(net: Canopy, shape: Shape) -> Forces {
+  places = List.filled_by(
+    shape.heights.size,
+    node => vectors.Vec3.of(net.plan.points[node], metres(shape.heights[node])),
+  )
+  var pulls = net.loads.map(load => vectors.vec3(0.0, 0.0, load))
+  var stiffness = List.filled(places.size, 0.0), cords = List<Stretch>()
+  for cord in net.given.cords {
+    span = places[cord.ends.to] - places[cord.ends.from]
+    pulls[cord.ends.from] += span * cord.density
+    pulls[cord.ends.to] -= span * cord.density
+    stiffness[cord.ends.from] += cord.density
+    stiffness[cord.ends.to] += cord.density
+    tension = Tension.of(cord.density * span.length()) else panic("a cord has a length in plan")
+    cords.push(Stretch { length: span.length(), tension })
+  }
+
+  for knot in net.given.anchors.size..places.size {
+    is_balanced = pulls[knot].length() <= balance_tolerance * stiffness[knot]
+    if not is_balanced { panic("the solver left a knot out of balance") }
+  }
+
+  pulls.truncate(net.given.anchors.size)
+  Forces { cords, pulls }
+}

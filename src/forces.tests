@@ -1,0 +1,25 @@
+import ./design_file { parse }
+import ./samples { grid, is_corner, square }
+
+fn forces_of(text: Str) -> Forces {
+  net = Canopy(parse(text))
+  measure(net, net.first_shape())
+}
+
+test "the forces in a sloping square, worked by hand" {
+  found = forces_of(square("3", "3", "6", "6") + "weight 0\ntension 100")
+  expect found.cords[0] == Stretch { length: 4.0, tension: 400.0 }
+  expect found.cords[1] == Stretch { length: 5.0, tension: 500.0 }
+  expect found.pulls[0] == vectors.vec3(600.0, 600.0, 450.0)
+  expect found.pulls[2] == vectors.vec3(-600.0, -600.0, -450.0)
+}
+
+test "between them, the anchors carry just the cloth's weight" (heights: [u8; 25], weight: u8) {
+  text = grid(5, (x, y) => if is_corner(5, x, y) { "{heights[y * 5 + x]}" } else { "" })
+  net = Canopy(parse(text + "weight {weight}"))
+  found = measure(net, net.first_shape())
+  expect found.cords.size == 40 and found.cords.all(cord => cord.tension > 0.0)
+  expect found.pulls.sum(pull => pull.x).abs() < 0.01
+    and found.pulls.sum(pull => pull.y).abs() < 0.01
+  expect found.pulls.sum(pull => pull.z).is_near(-F64(weight) * net.plan.areas.sum(), 0.01)
+}
