@@ -1,8 +1,110 @@
 // These tests run the real main on a simulated machine.
 import server/scenarios { CommandResult, run_command }
+import ./samples { square }
+
+const courtyard: [u8] = embed "../examples/courtyard.canopy"
+
+const small = """
+  pole sw 0 0 3 4
+  pole se 4 0 3 4
+  wall ne 4 4 3
+  wall nw 0 4 3
+  knots k
+  cord 1 sw se ne nw sw
+  cord 1 sw k ne
+  cord 1 se k nw
+  seating family 1 -1 3 3
+  """
+
+const small_report = """
+  READY: no hollows, enough headroom, and no runoff on the guests.
+  At the poles' first heights, water would pool.
+  The best of all 4 choices of heights changes 1 pole.
+
+  Anchors (m, N)
+  anchor  kind  height    was  pull   east  north     up
+  sw      pole   4.000  3.000  4472   3000   3000  -1415
+  se      pole   3.000         4283  -3000   3000    585
+  ne      wall   3.000         4243  -3000  -3000     85
+  nw      wall   3.000         4283   3000  -3000    585
+
+  Headroom (m)
+  under          lowest  needed  at
+  family          3.000   2.400  se  reaches the cloth's edge
+  all the cloth   3.000   2.000  se
+
+  Drip points (m, m²)
+  at      x      y  height  nodes   area  lands
+  se  4.000  0.000   3.000      3  10.67  clear of the guests
+  ne  4.000  4.000   3.000      1   2.67  clear of the guests
+  nw  0.000  4.000   3.000      1   2.67  clear of the guests
+
+  Cords (m, N)
+  from   to  length  tension
+  sw     se   4.123     2062
+  se     ne   4.000     2000
+  ne     nw   4.000     2000
+  nw     sw   4.123     2062
+  sw     k    2.933     1467
+  k      ne   2.837     1419
+  se     k    2.837     1419
+  k      nw   2.837     1419
+  total      27.691
+
+  Nodes (m)
+  node      x      y  height  drains to
+  sw    0.000  0.000   4.000  drip point se
+  se    4.000  0.000   3.000  drip point se
+  ne    4.000  4.000   3.000  drip point ne
+  nw    0.000  4.000   3.000  drip point nw
+  k     2.000  2.000   3.223  drip point se
+
+  """
 
 fn with_tool(scene: fn()) {
-  scenarios.run(main, autostart: false, files: [("typo", "knots a\ncord 1 a b\n")], scene)
+  scenarios.run(
+    main,
+    autostart: false,
+    files: [("small", small.bytes), ("typo", "knots a\ncord 1 a b\n")],
+    scene,
+  )
+}
+
+test "the whole report for a small canopy" with scenarios {
+  with_tool(() => {
+    expect run_command("small") == CommandResult { stdout: small_report }
+    expect run_command("-", input: small) == CommandResult { stdout: small_report }
+  })
+}
+
+// Checks that a run exits with 1, that its report has this opening, and that it has this line.
+fn expect_unready(arguments: Str, input: Str, opening: Str, line: Str) {
+  run = run_command(arguments, input: input)
+  expect run.exit_code == 1 and run.stdout.starts_with("NOT READY: {opening}")
+  expect run.stdout.lines().any(printed => printed.words().list().join(" ") == line)
+}
+
+test "each fault is named, and exits with 1" with scenarios {
+  with_tool(() => {
+    expect_unready(
+      "small --tries 1",
+      "",
+      "water would pool.\nOnly the poles' first heights were tried.",
+      "k 2.000 2.000 2.973 1 5.33 0.027",
+    )
+    expect_unready(
+      "-",
+      square("3", "3", "4", "4") + "seating s 1 -1 3 3",
+      "runoff lands on the guests.\nNone of the available pole heights work.",
+      "se 4.000 0.000 3.000 2 5.33 ON s",
+    )
+    expect_unready(
+      "- --tries 3",
+      small + "\nheadroom 3.5",
+      "there's too little headroom.\nThis is the nearest miss in 3 tries",
+      "family 3.000 3.500 se TOO LOW",
+    )
+  })
 }
 
 test "a design that can't be used exits with 2" with scenarios {
@@ -12,5 +114,32 @@ test "a design that can't be used exits with 2" with scenarios {
     expect run_command("x")
       == CommandResult { exit_code: 2, stderr: "canopy: \"x\": no such file or folder\n" }
     expect run_command("").exit_code == 2
+    expect run_command("small --tries 0").exit_code == 2
   })
+}
+
+test "the courtyard is ready once its mast and south pole are raised" {
+  net = Canopy(design_file.parse(courtyard.utf8_lossy()))
+  expect net.first_shape().has_hollow
+  shape = search.adjust(net, search.usual_tries(net)).shape
+  expect shape.is_ready() and shape.choice == [0, 0, 0, 0, 0, 0, 1, 0, 2, 0]
+}
+
+table OddWord | text: Str {
+  nothing     | ""
+  zero        | "0"
+  tiny        | "0.001"
+  huge        | "100000"
+  far_back    | "-100000"
+  knot        | "k"
+  corner      | "sw"
+}
+
+test "a design with odd words in it gets a report or a complaint" (changes: List<(u8, OddWord)>) {
+  var words: List<Text> =
+    "{small}\ntension 500\nweight 10\nfall 1".replace("\n", " \n ").split(' ').map(word => word)
+  for (at, word) in changes.first_items(4) { words[Int(at) % words.size] = word.text }
+  net = Canopy(design_file.parse(words.join(" "))) catch _ { return }
+  outcome = search.adjust(net, 10) catch _ { return }
+  expect report.write(net, outcome).starts_with("READY") == outcome.shape.is_ready()
 }

@@ -22,7 +22,9 @@ pub fn grid(size: Int, heights_at: fn(Int, Int) -> Text) -> Text {
   for y in 0..size {
     for x in 0..size {
       heights = heights_at(x, y)
-      text.add(if heights.is_empty() { "knots n{x}_{y}\n" } else { "pole n{x}_{y} {x} {y} {heights}\n" })
+      text.add(
+        if heights.is_empty() { "knots n{x}_{y}\n" } else { "pole n{x}_{y} {x} {y} {heights}\n" }
+      )
       if x > 0 { text.add("cord 1 n{x - 1}_{y} n{x}_{y}\n") }
       if y > 0 { text.add("cord 1 n{x}_{y - 1} n{x}_{y}\n") }
     }

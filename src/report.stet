@@ -1,0 +1,153 @@
+// Writes the report for the tent maker.
+import unicode
+import ./canopy { Canopy, Shape }
+import ./design { Height, metres }
+import ./forces { Forces }
+import ./guests { Zone }
+import ./outlets { Outlet }
+import ./search { Outcome }
+
+// Rounding first, and adding 0, keeps a tiny negative number from printing as -0.000.
+fn fixed(value: F64, places: Int) -> Text { (value.round_to(places) + 0.0).to_fixed(places) }
+
+// Heights are rounded down, so one that's just too low never prints as enough.
+fn height_text(height: Int) -> Text { fixed(metres(height.floor_div(1000) * 1000), 3) }
+
+// Each heading that starts with > is a column of numbers, and is aligned right.
+fn section(title: Str, headings: [Str], rows: [List<Text>]) -> Text {
+  if rows.is_empty() { return "" }
+  alignments: List<unicode.Align> =
+    headings.map(h => if h.starts_with(">") { :right } else { :left })
+  top: List<Text> = headings.map(heading => heading.trim_prefix(">"))
+  "\n{title}\n{unicode.format_table([top] + rows, alignments)}"
+}
+
+fn faults(shape: Shape) -> Text {
+  var found = List<Text>()
+  if shape.has_hollow { found.push("water would pool") }
+  if shape.is_too_low { found.push("there's too little headroom") }
+  if shape.wets_guests { found.push("runoff lands on the guests") }
+  found.join("; ")
+}
+
+fn verdict(shape: Shape) -> Text {
+  if shape.is_ready() {
+    "READY: no hollows, enough headroom, and no runoff on the guests.\n"
+  } else {
+    "NOT READY: {faults(shape)}.\n"
+  }
+}
+
+fn how_it_was_found(net: Canopy, outcome: Outcome) -> Text {
+  moved = outcome.shape.choice.count(index => index != 0).with_noun("pole", "poles")
+  count = outcome.tried.with_commas()
+  if outcome.shape.is_ready() {
+    if outcome.tried == 1 { return "The poles work at their first heights.\n" }
+    extent = if outcome.tried_all { "all {count} choices of heights" } else { "{count} tries" }
+    "At the poles' first heights, {faults(net.first_shape())}.\nThe best of {extent} changes {moved}.\n"
+  } else if outcome.tried_all {
+    "None of the available pole heights work. This is the nearest miss, which changes {moved}.\n"
+  } else if outcome.tried == 1 {
+    "Only the poles' first heights were tried.\n"
+  } else {
+    "This is the nearest miss in {count} tries, and changes {moved}. A higher --tries may do better.\n"
+  }
+}
+
+fn place(net: Canopy, shape: Shape, node: Size) -> List<Text> {
+  at = net.plan.points[node]
+  [net.given.names[node], fixed(at.x, 3), fixed(at.y, 3), height_text(shape.heights[node])]
+}
+
+fn anchors(net: Canopy, shape: Shape, measured: Forces) -> Text {
+  rows = List.filled_by(net.given.anchors.size, node => {
+    anchor = net.given.anchors[node]
+    pull = measured.pulls[node]
+    was: Text = if shape.choice[node] == 0 { "" } else { height_text(anchor.heights[0]) }
+    start: List<Text> = [
+      net.given.names[node],
+      anchor.kind.name,
+      height_text(shape.heights[node]),
+      was,
+    ]
+    start + [pull.length(), pull.x, pull.y, pull.z].map(newtons => fixed(newtons, 0))
+  })
+
+  headings = ["anchor", "kind", ">height", ">was", ">pull", ">east", ">north", ">up"]
+  section("Anchors (m, N)", headings, rows)
+}
+
+fn headroom_row(net: Canopy, shape: Shape, zone: Zone, cover: Str) -> List<Text> {
+  needed = height_text(zone.needed)
+  node =
+    zone.nodes.min_by(node => shape.heights[node]) else return [zone.name, "-", needed, "-", cover]
+  note: Text = if shape.heights[node] < zone.needed { "TOO LOW" } else { cover }
+  [zone.name, height_text(shape.heights[node]), needed, net.given.names[node], note]
+}
+
+fn headroom(net: Canopy, shape: Shape) -> Text {
+  rows = List.filled_by(net.zones.size, at => {
+    cover = net.given.seating.get(at).map(area => guests.cover_of(area, net.plan, net.junctions))
+    headroom_row(net, shape, net.zones[at], cover?.words else "")
+  })
+
+  section("Headroom (m)", ["under", ">lowest", ">needed", "at"], rows)
+}
+
+fn runoff(net: Canopy, shape: Shape, found: [Outlet]) -> Text {
+  var hollows = List<List<Text>>(), drips = List<List<Text>>()
+  for outlet in found {
+    row = place(net, shape, outlet.node) + ["{outlet.node_count}", fixed(outlet.area, 2)]
+    match outlet.kind {
+      :hollow(depth) => hollows.push(row + [fixed(metres(depth), 3)])
+      :drip([]) => drips.push(row + ["clear of the guests"])
+      :drip(wets) =>
+        drips.push(row + ["ON {wets.map(at => net.given.seating[at].name).join(", ")}"])
+    }
+  }
+
+  columns: List<Str> = ["at", ">x", ">y", ">height", ">nodes", ">area"]
+  section("Hollows (m, m²)", columns + [">depth"], hollows)
+    + section("Drip points (m, m²)", columns + ["lands"], drips)
+}
+
+fn cords(net: Canopy, measured: Forces) -> Text {
+  var rows: List<List<Text>> = List.filled_by(measured.cords.size, at => {
+    ends = net.given.cords[at].ends
+    cord = measured.cords[at]
+
+    // Tension is rounded up, so a light one doesn't print as slack.
+    [
+      net.given.names[ends.from],
+      net.given.names[ends.to],
+      fixed(cord.length, 3),
+      fixed(cord.tension.ceil(), 0),
+    ]
+  })
+
+  rows.push(["total", "", fixed(measured.cords.sum(cord => cord.length), 3)])
+  section("Cords (m, N)", ["from", "to", ">length", ">tension"], rows)
+}
+
+fn nodes(net: Canopy, shape: Shape, outlet_of: [Size]) -> Text {
+  rows = List.filled_by(outlet_of.size, node => {
+    outlet = outlet_of[node]
+    kind = if net.junctions[outlet].is_on_rim { "drip point" } else { "hollow" }
+    place(net, shape, node) + ["{kind} {net.given.names[outlet]}"]
+  })
+
+  section("Nodes (m)", ["node", ">x", ">y", ">height", "drains to"], rows)
+}
+
+pub fn write(net: Canopy, outcome: Outcome) -> Text {
+  shape = outcome.shape
+  measured = forces.measure(net, shape)
+  outlet_of = outlets.assign(net, shape)
+  verdict(shape)
+    + how_it_was_found(net, outcome)
+    + anchors(net, shape, measured)
+    + headroom(net, shape)
+    + runoff(net, shape, outlets.describe(net, shape, outlet_of))
+    + cords(net, measured)
+    + nodes(net, shape, outlet_of)
+}
