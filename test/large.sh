@@ -1,0 +1,22 @@
+#!/bin/sh
+# Runs the built program on a net far finer than any tent maker's: 14,641 nodes and 16 poles. They
+# start level, so the search has to tip the canopy away from seats that run out under its south edge.
+set -eu
+
+awk -v last=120 'BEGIN {
+  for (y = 0; y <= last; y++) for (x = 0; x <= last; x++) {
+    on_side = x % last == 0
+    on_end = y % last == 0
+    if ((on_side && y % (last / 4) == 0) || (on_end && x % (last / 4) == 0))
+      print "pole n" x "_" y, x * 12 / last, y * 12 / last, "4 2.5 3 3.5 4.5 5 5.5 6"
+    else
+      print "knots n" x "_" y
+    if (x > 0) print "cord", (on_end ? 100 : 1), "n" (x - 1) "_" y, "n" x "_" y
+    if (y > 0) print "cord", (on_side ? 100 : 1), "n" x "_" (y - 1), "n" x "_" y
+  }
+  print "seating guests 4 -1 8 8"
+}' > net
+
+"$PROGRAM" net > report
+head -n 1 report | grep -q '^READY'
+test "$(grep -c ' drip point n' report)" = 14641
