@@ -61,11 +61,23 @@ pub fn Eave.spills(self, heights: [Height]) -> Bool {
   rise > 2.0 * (1.0 + @fraction.abs())
 }
 
+// Whether a cord leads from one node down to the other.
+pub spec fn leads_down(junction: Junction, heights: [Height], from: Int, to: Int) -> Bool {
+  0 <= from < heights.size
+    and 0 <= to < heights.size
+    and heights[to] < heights[from]
+    and any way in junction.ways { way.to == to }
+}
+
 // Where the water at a node goes next, which is the node itself if it stops there.
 fn next_node(junction: Junction, heights: [Height], node: Size) -> Size {
+  claim result == node or leads_down(junction, heights, node, result)
+
   if junction.eaves.any(eave => eave.spills(heights)) { return node }
   var next = node, steepest = 0.0
   for way in junction.ways {
+    invariant next == node or leads_down(junction, heights, node, next)
+
     drop = heights[node] - heights[way.to]
     if drop < way.least_drop { continue }
     slope = F64(drop) / way.run
@@ -78,12 +90,46 @@ fn next_node(junction: Junction, heights: [Height], node: Size) -> Size {
   next
 }
 
+spec fn only_descends(next: [Size], heights: [Height]) -> Bool {
+  next.size == heights.size and every node in 0..next.size {
+    next[node] < next.size and (next[node] == node or heights[next[node]] < heights[node])
+  }
+}
+
+// Where water gets to by taking one step at a time.
+spec fn end_of(next: [Size], heights: [Height], node: Int) -> Int {
+  decreases if 0 <= node < heights.size { heights[node] + 1_000_000_000_000_000 } else { 0 }
+
+  if not (0 <= node < next.size == heights.size) or next[node] >= next.size { return node }
+  if heights[next[node]] < heights[node] { end_of(next, heights, next[node]) } else { node }
+}
+
+// Each node's entry is further along its path, unless the path stops there.
+spec fn is_ahead(ends: [Size], next: [Size], heights: [Height]) -> Bool {
+  ends.size == next.size == heights.size and every node in 0..next.size {
+    ends[node] < next.size
+      and end_of(next, heights, ends[node]) == end_of(next, heights, node)
+      and if next[node] == node { ends[node] == node } else { heights[ends[node]] < heights[node] }
+  }
+}
+
 // Each pass at least doubles how far ahead a node looks, so long paths take few passes.
-fn follow_to_ends(next: [Size]) -> List<Size> {
+fn follow_to_ends(next: [Size], heights: [Height]) -> List<Size> {
+  proved require only_descends(next, heights)
+  claim is_ahead(result, next, heights)
+  claim every node in 0..next.size { result[result[node]] == result[node] }
+
   var ends = copy next
   loop {
+    invariant is_ahead(ends, next, heights)
+
     var is_done = true
     for node in 0..ends.size {
+      invariant is_ahead(ends, next, heights)
+      invariant if is_done {
+        every done in 0..node { ends[ends[done]] == ends[done] }
+      }
+
       further = ends[ends[node]]
       if further != ends[node] { is_done = false }
       ends[node] = further
@@ -93,7 +139,27 @@ fn follow_to_ends(next: [Size]) -> List<Size> {
   }
 }
 
+// Each node has one end, where water stops. It's either the node itself, or else it's lower, and is
+// also the end of a node that a cord leads down to.
+pub spec fn is_traced(junctions: [Junction], heights: [Height], ends: [Size]) -> Bool {
+  ends.size == junctions.size == heights.size and every node in 0..ends.size {
+    ends[node] < ends.size
+      and ends[ends[node]] == ends[node]
+      and (ends[node] == node
+        or heights[ends[node]] < heights[node] and any to in 0..ends.size {
+          leads_down(junctions[node], heights, node, to) and ends[to] == ends[node]
+        })
+  }
+}
+
 // Returns the node at which each node's water stops.
 pub fn trace(junctions: [Junction], heights: [Height]) -> List<Size> {
-  follow_to_ends(List.filled_by(junctions.size, node => next_node(junctions[node], heights, node)))
+  require heights.size == junctions.size
+  claim is_traced(junctions, heights, result)
+
+  next = List.filled_by(junctions.size, node => next_node(junctions[node], heights, node))
+  ends = follow_to_ends(next, heights)
+  prove every node in 0..ends.size { end_of(next, heights, node) == ends[node] }
+  prove every node in 0..ends.size { ends[next[node]] == ends[node] }
+  ends
 }
