@@ -43,6 +43,36 @@ pub type Shape {
 
 pub fn Shape.is_ready(self) -> Bool { not @has_hollow and not @is_too_low and not @wets_guests }
 
+pub spec fn uses_available_heights(anchors: [Anchor], heights: [Height]) -> Bool {
+  anchors.size <= heights.size
+    and every node, anchor in anchors { anchor.heights.has(heights[node]) }
+}
+
+// This doesn't rest on the trace: a cord leads down from every node that isn't on the rim.
+pub spec fn has_no_dip(junctions: [Junction], heights: [Height]) -> Bool {
+  junctions.size == heights.size and every node, junction in junctions {
+    junction.is_on_rim
+      or any way in junction.ways { way.to < heights.size and heights[way.to] < heights[node] }
+  }
+}
+
+pub spec fn has_headroom(zones: [Zone], heights: [Height]) -> Bool {
+  every zone in zones {
+    every node in zone.nodes { node < heights.size and heights[node] >= zone.needed }
+  }
+}
+
+// What holds of every shape that's reported.
+pub spec fn is_sound(net: Canopy, shape: Shape) -> Bool {
+  uses_available_heights(net.given.anchors, shape.heights)
+    and drainage.is_traced(net.junctions, shape.heights, shape.ends)
+    and if shape.is_ready() {
+      has_no_dip(net.junctions, shape.heights)
+        and has_headroom(net.zones, shape.heights)
+        and every end in shape.ends { net.junctions[end].is_on_rim }
+    }
+}
+
 fn to_height(in_metres: F64) -> Height {
   if (in_metres * 1e6).round().to_int() is some(whole) and Height.of(whole) is some(height) {
     return height
@@ -52,12 +82,24 @@ fn to_height(in_metres: F64) -> Height {
 }
 
 fn Canopy.heights_for(self, choice: [Size]) -> List<Height> {
+  claim if succeeds { uses_available_heights(@given.anchors, result) }
+
   fixed = List.filled_by(@given.anchors.size, at => @given.anchors[at].heights[choice[at]])
   solved = @balance.solve(fixed.map(height => metres(height)), @loads)
   fixed + solved[fixed.size..].map(height => to_height(height))
 }
 
 pub fn Canopy.shape(self, take choice: List<Size>) -> Shape {
+  claim if succeeds { is_sound(self, result) }
+
+  // A shape is ready just when it has none of the three faults.
+  claim if succeeds {
+    result.is_ready()
+      == ((every end in result.ends { @junctions[end].is_on_rim })
+        and has_headroom(@zones, result.heights)
+        and not result.wets_guests)
+  }
+
   heights = @heights_for(choice)
   ends = drainage.trace(@junctions, heights)
   Shape {

@@ -31,6 +31,8 @@ fn faults(shape: Shape) -> Text {
 }
 
 fn verdict(shape: Shape) -> Text {
+  claim result.starts_with("READY") == shape.is_ready()
+
   if shape.is_ready() {
     "READY: no hollows, enough headroom, and no runoff on the guests.\n"
   } else {
@@ -140,6 +142,8 @@ fn nodes(net: Canopy, shape: Shape, outlet_of: [Size]) -> Text {
 }
 
 pub fn write(net: Canopy, outcome: Outcome) -> Text {
+  claim if succeeds { result.starts_with("READY") == outcome.shape.is_ready() }
+
   shape = outcome.shape
   measured = forces.measure(net, shape)
   outlet_of = outlets.assign(net, shape)

@@ -120,6 +120,8 @@ fn has_at_most(counts: [Size], limit: Int) -> Bool {
 
 // Returns the ready shape that moves the fewest poles, or else the nearest miss, of those tried.
 pub fn adjust(net: Canopy, tries: Tries) -> Outcome {
+  claim if succeeds { canopy.is_sound(net, result.shape) }
+
   first = net.first_shape()
   counts: List<Size> = net.given.anchors.map(anchor => anchor.heights.size)
   if first.is_ready() {
