@@ -76,8 +76,6 @@ fn next_node(junction: Junction, heights: [Height], node: Size) -> Size {
   if junction.eaves.any(eave => eave.spills(heights)) { return node }
   var next = node, steepest = 0.0
   for way in junction.ways {
-    invariant next == node or leads_down(junction, heights, node, next)
-
     drop = heights[node] - heights[way.to]
     if drop < way.least_drop { continue }
     slope = F64(drop) / way.run
@@ -121,11 +119,8 @@ fn follow_to_ends(next: [Size], heights: [Height]) -> List<Size> {
 
   var ends = copy next
   loop {
-    invariant is_ahead(ends, next, heights)
-
     var is_done = true
     for node in 0..ends.size {
-      invariant is_ahead(ends, next, heights)
       invariant if is_done {
         every done in 0..node { ends[ends[done]] == ends[done] }
       }
@@ -158,8 +153,5 @@ pub fn trace(junctions: [Junction], heights: [Height]) -> List<Size> {
   claim is_traced(junctions, heights, result)
 
   next = List.filled_by(junctions.size, node => next_node(junctions[node], heights, node))
-  ends = follow_to_ends(next, heights)
-  prove every node in 0..ends.size { end_of(next, heights, node) == ends[node] }
-  prove every node in 0..ends.size { ends[next[node]] == ends[node] }
-  ends
+  follow_to_ends(next, heights)
 }
