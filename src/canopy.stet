@@ -1,7 +1,7 @@
 // Works out the canopy's shape for one choice of pole heights, and judges it.
 import ./balance { Balance }
 import ./design { Anchor, Design, Height, Mistake, metres }
-import ./drainage { Junction }
+import ./drainage { Junction, Pan }
 import ./guests { Exposure, Zone }
 import ./plan { Plan }
 
@@ -13,6 +13,7 @@ pub type Canopy {
   pub readonly zones: List<Zone>,
   pub readonly exposures: List<Exposure>,
   balance: Balance,
+  pans: List<Pan>,
   pub readonly loads: List<F64>,  // the upward force of the cloth on each node, in newtons
 }
 
@@ -23,6 +24,7 @@ pub fn Canopy.new(take given: Design) -> Canopy {
   Canopy {
     zones: guests.find_zones(given, laid_out),
     exposures: guests.find_exposures(given, laid_out, junctions),
+    pans: drainage.find_pans(laid_out, given.settings.fall),
     loads: laid_out.areas.map(area => -area * given.settings.weight),
     given,
     plan: laid_out,
@@ -36,12 +38,15 @@ pub type Shape {
   pub readonly choice: List<Size>,     // for each anchor, which of its heights it has
   pub readonly heights: List<Height>,  // of each node
   pub readonly ends: List<Size>,       // for each node, the node at which its water stops
+  pub readonly level_panels: List<Size>,
   pub readonly has_hollow: Bool,
   pub readonly is_too_low: Bool,
   pub readonly wets_guests: Bool,
 }
 
-pub fn Shape.is_ready(self) -> Bool { not @has_hollow and not @is_too_low and not @wets_guests }
+pub fn Shape.would_pool(self) -> Bool { @has_hollow or not @level_panels.is_empty() }
+
+pub fn Shape.is_ready(self) -> Bool { not @would_pool() and not @is_too_low and not @wets_guests }
 
 pub spec fn uses_available_heights(anchors: [Anchor], heights: [Height]) -> Bool {
   anchors.size <= heights.size
@@ -92,17 +97,24 @@ fn Canopy.heights_for(self, choice: [Size]) -> List<Height> {
 pub fn Canopy.shape(self, take choice: List<Size>) -> Shape {
   claim if succeeds { is_sound(self, result) }
 
-  // A shape is ready just when it has none of the three faults.
+  // A shape is ready just when it has none of these faults.
   claim if succeeds {
     result.is_ready()
       == ((every end in result.ends { @junctions[end].is_on_rim })
         and has_headroom(@zones, result.heights)
+        and result.level_panels.is_empty()
         and not result.wets_guests)
   }
 
   heights = @heights_for(choice)
   ends = drainage.trace(@junctions, heights)
+  var level_panels = List<Size>()
+  for panel, pan in @pans {
+    if pan.is_level(heights) { level_panels.push(panel) }
+  }
+
   Shape {
+    level_panels,
     has_hollow: ends.any(end => not @junctions[end].is_on_rim),
     is_too_low: @zones.any(zone => zone.nodes.any(node => heights[node] < zone.needed)),
     wets_guests: @exposures.any(exposure => exposure.is_wet(heights, ends)),

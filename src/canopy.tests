@@ -29,6 +29,18 @@ test "a millimetre too little headroom isn't ready" {
   expect faults(low) == (false, true, false) and not low.is_ready()
 }
 
+test "a level panel pools, though it has no knot to sag" {
+  north = each("3", "3.039", "3.04")
+  shape =
+    shape_of("wall a 0 0 3\nwall b 4 0 3\nwall c 4 4 {north}\nwall d 0 4 {north}\ncord 1 a b c d a")
+  expect not shape.has_hollow and shape.is_ready() == (north == "3.04")
+}
+
+test "a level panel between four masts pools, though water runs away from each mast" {
+  shape = shape_of(grid(4, (x, y) => if is_edge(4, x, y) { "3" } else { "4" }))
+  expect shape.level_panels.size == 1 and not shape.has_hollow and not shape.is_ready()
+}
+
 test "a pole in the middle makes a peak or a hollow" {
   middle = each(2, 4)
   shape = shape_of(grid(5, (x, y) => if is_edge(5, x, y) {

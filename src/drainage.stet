@@ -17,6 +17,25 @@ pub data Eave { cord: Link, inner: Size, fraction: F64 }
 // What water meets at one node.
 pub data Junction { ways: List<Way>, eaves: List<Eave>, is_on_rim: Bool }
 
+// The sides of a panel. Cloth between level cords holds water, even if none of its corners does.
+pub data Pan { sides: List<(Link, Drop)> }
+
+fn least_drop(plan: Plan, cord: Link, fall: F64) -> Drop {
+  drop = (cord.segment(plan.points).length() * fall * 1e6).round().to_int()
+    else panic("lengths and slopes have a range")
+  max(drop, 1)
+}
+
+pub fn find_pans(plan: Plan, fall: F64) -> List<Pan> {
+  plan.panels.map(panel => Pan {
+    sides: panel.sides().map(side => (side, least_drop(plan, side, fall))),
+  })
+}
+
+pub fn Pan.is_level(self, heights: [Height]) -> Bool {
+  @sides.all(((side, least)) => (heights[side.from] - heights[side.to]).abs() < least)
+}
+
 // `others` are the panel's nodes in order, leading away from the cord's start. Those in line with
 // the cord say nothing about the slope across it, and nor do those beyond it.
 fn make_eave(plan: Plan, cord: Link, others: [Size], inward: F64) -> Eave {
@@ -30,9 +49,8 @@ fn make_eave(plan: Plan, cord: Link, others: [Size], inward: F64) -> Eave {
 pub fn survey(plan: Plan, fall: F64) -> List<Junction> {
   var junctions = List.filled_by(plan.points.size, from => {
     ways = plan.neighbours[from].map(to => {
-      run = Link { from, to }.segment(plan.points).length()
-      drop = (run * fall * 1e6).round().to_int() else panic("lengths and slopes have a range")
-      Way { to, run, least_drop: max(drop, 1) }
+      cord = Link { from, to }
+      Way { to, run: cord.segment(plan.points).length(), least_drop: least_drop(plan, cord, fall) }
     })
 
     Junction { ways, eaves: [], is_on_rim: false }

@@ -94,6 +94,12 @@ test "each fault is named, and exits with 1" with scenarios {
     )
     expect_unready(
       "-",
+      "wall a 0 0 3\nwall b 4 0 3\nwall c 0 4 3\ncord 1 a b c a",
+      "water would pool.",
+      "c a b 8.00",
+    )
+    expect_unready(
+      "-",
       square("3", "3", "4", "4") + "seating s 1 -1 3 3",
       "runoff lands on the guests.\nNone of the available pole heights work.",
       "se 4.000 0.000 3.000 2 5.33 ON s",

@@ -24,7 +24,7 @@ fn section(title: Str, headings: [Str], rows: [List<Text>]) -> Text {
 
 fn faults(shape: Shape) -> Text {
   var found = List<Text>()
-  if shape.has_hollow { found.push("water would pool") }
+  if shape.would_pool() { found.push("water would pool") }
   if shape.is_too_low { found.push("there's too little headroom") }
   if shape.wets_guests { found.push("runoff lands on the guests") }
   found.join("; ")
@@ -113,6 +113,16 @@ fn runoff(net: Canopy, shape: Shape, found: [Outlet]) -> Text {
     + section("Drip points (m, m²)", columns + ["lands"], drips)
 }
 
+fn level_panels(net: Canopy, shape: Shape) -> Text {
+  rows: List<List<Text>> = shape.level_panels.map(at => {
+    panel = net.plan.panels[at]
+    corners = panel.nodes.map(node => net.given.names[node]).join(" ")
+    [corners, fixed(panel.outline(net.plan.points).signed_area(), 2)]
+  })
+
+  section("Panels too level to drain (m²)", ["corners", ">area"], rows)
+}
+
 fn cords(net: Canopy, measured: Forces) -> Text {
   var rows: List<List<Text>> = List.filled_by(measured.cords.size, at => {
     ends = net.given.cords[at].ends
@@ -151,6 +161,7 @@ pub fn write(net: Canopy, outcome: Outcome) -> Text {
     + how_it_was_found(net, outcome)
     + anchors(net, shape, measured)
     + headroom(net, shape)
+    + level_panels(net, shape)
     + runoff(net, shape, outlets.describe(net, shape, outlet_of))
     + cords(net, measured)
     + nodes(net, shape, outlet_of)
