@@ -20,3 +20,24 @@ SPEC.md leaves these open. Each has the answer that the program gives today.
 5. A canopy with too little headroom is never called ready.
 6. A canopy that drips on the guests is never called ready.
 7. I'm only told that no pole heights work when none do.
+
+## Other rules
+- Water runs from node to node along the cord that falls most steeply. It isn't split on a tie.
+- A node on the rim is a drip point if the cloth beside it slopes outward, or if no cord falls from
+  it. That includes a node on a wall: there are no gutters.
+- Runoff falls straight down from a drip point, and from the whole of each rim cord beside it that
+  the cloth slopes toward. Seating is wet if it's closer to any of that than `splash`.
+- A node inside the rim from which no cord falls is a hollow, even if it's on a pole or tied down:
+  the cloth has no drain holes. Neighbouring ones are one hollow, named for the lowest.
+- A hollow's depth is how far its water would rise before it could get to the rim.
+- A panel none of whose cords falls holds water too. It's listed apart from the hollows, since no
+  node drains to it, and a shape that has one isn't ready.
+- Headroom over seating is the lowest corner of any panel, or the lower end of any cord, that
+  reaches over it. On a coarse net that can be less than the true headroom, and is never more.
+- A guy cord, with no cloth on either side, may come down below `clearance`.
+- A panel's weight, and the rain on it, is shared equally among its corners.
+- Cords that come within a millimetre in plan count as touching. A cord that's shorter than that in
+  plan, such as a vertical tie, is refused.
+- Heights print rounded down to a millimetre, and tensions rounded up to a newton.
+- The nearest miss is the shape with the fewest nodes and panels at fault.
+- The same design and `--tries` always give the same report.
