@@ -32,6 +32,8 @@ SPEC.md leaves these open. Each has the answer that the program gives today.
 - A hollow's depth is how far its water would rise before it could get to the rim.
 - A panel none of whose cords falls holds water too. It's listed apart from the hollows, since no
   node drains to it, and a shape that has one isn't ready.
+- So does a cord between panels, if it doesn't fall and along some of it the cloth falls away on
+  neither side. That's so even if both of its ends drain. Such cords are listed too.
 - Headroom over seating is the lowest corner of any panel, or the lower end of any cord, that
   reaches over it. On a coarse net that can be less than the true headroom, and is never more.
 - A guy cord, with no cloth on either side, may come down below `clearance`.
@@ -39,5 +41,5 @@ SPEC.md leaves these open. Each has the answer that the program gives today.
 - Cords that come within a millimetre in plan count as touching. A cord that's shorter than that in
   plan, such as a vertical tie, is refused.
 - Heights print rounded down to a millimetre, and tensions rounded up to a newton.
-- The nearest miss is the shape with the fewest nodes and panels at fault.
+- The nearest miss is the shape with the fewest nodes, panels and cords at fault.
 - The same design and `--tries` always give the same report.

@@ -2,8 +2,10 @@
 import ./balance { Balance }
 import ./design { Anchor, Design, Height, Mistake, metres }
 import ./drainage { Junction, Pan }
+import ./geometry { Link }
 import ./guests { Exposure, Zone }
 import ./plan { Plan }
+import ./troughs { Seam }
 
 // All that stays the same whichever heights the poles have.
 pub type Canopy {
@@ -14,6 +16,7 @@ pub type Canopy {
   pub readonly exposures: List<Exposure>,
   balance: Balance,
   pans: List<Pan>,
+  seams: List<Seam>,
   pub readonly loads: List<F64>,  // the upward force of the cloth on each node, in newtons
 }
 
@@ -25,6 +28,7 @@ pub fn Canopy.new(take given: Design) -> Canopy {
     zones: guests.find_zones(given, laid_out),
     exposures: guests.find_exposures(given, laid_out, junctions),
     pans: drainage.find_pans(laid_out, given.settings.fall),
+    seams: troughs.find_seams(given, laid_out),
     loads: laid_out.areas.map(area => -area * given.settings.weight),
     given,
     plan: laid_out,
@@ -39,12 +43,15 @@ pub type Shape {
   pub readonly heights: List<Height>,  // of each node
   pub readonly ends: List<Size>,       // for each node, the node at which its water stops
   pub readonly level_panels: List<Size>,
+  pub readonly level_cords: List<Link>,  // those that water stands along
   pub readonly has_hollow: Bool,
   pub readonly is_too_low: Bool,
   pub readonly wets_guests: Bool,
 }
 
-pub fn Shape.would_pool(self) -> Bool { @has_hollow or not @level_panels.is_empty() }
+pub fn Shape.would_pool(self) -> Bool {
+  @has_hollow or not @level_panels.is_empty() or not @level_cords.is_empty()
+}
 
 pub fn Shape.is_ready(self) -> Bool { not @would_pool() and not @is_too_low and not @wets_guests }
 
@@ -103,6 +110,7 @@ pub fn Canopy.shape(self, take choice: List<Size>) -> Shape {
       == ((every end in result.ends { @junctions[end].is_on_rim })
         and has_headroom(@zones, result.heights)
         and result.level_panels.is_empty()
+        and result.level_cords.is_empty()
         and not result.wets_guests)
   }
 
@@ -113,8 +121,14 @@ pub fn Canopy.shape(self, take choice: List<Size>) -> Shape {
     if pan.is_level(heights) { level_panels.push(panel) }
   }
 
+  var level_cords = List<Link>()
+  for seam in @seams {
+    if seam.holds_water(heights, @given.settings.fall) { level_cords.push(seam.cord) }
+  }
+
   Shape {
     level_panels,
+    level_cords,
     has_hollow: ends.any(end => not @junctions[end].is_on_rim),
     is_too_low: @zones.any(zone => zone.nodes.any(node => heights[node] < zone.needed)),
     wets_guests: @exposures.any(exposure => exposure.is_wet(heights, ends)),

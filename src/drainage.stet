@@ -1,18 +1,18 @@
 // Traces rain across the canopy. From each node, water takes the cord that falls most steeply. It
 // stops at a drip point if it's on the rim and can spill or go no lower, and otherwise in a hollow.
+import ./banks { Bank, Corner }
 import ./design { Height }
-import ./geometry { Link, Segment, touching }
+import ./geometry { Link }
 import ./plan { Plan }
 
 // In micrometres. Water never runs along a level cord, even if the design's `fall` is 0.
-type Drop = Int where it >= 1
+pub type Drop = Int where it >= 1
 
 // A cord that leaves a node. `run` is its length in plan.
 pub data Way { to: Size, run: F64, least_drop: Drop }
 
-// A cord on the rim, seen from one end. The cloth there is the plane through the cord and `inner`,
-// whose foot on the cord is at `fraction` of its length.
-pub data Eave { cord: Link, inner: Size, fraction: F64 }
+// A cord on the rim, seen from one end. The cloth there is the plane through the cord and `inner`.
+pub data Eave { cord: Link, inner: Corner }
 
 // What water meets at one node.
 pub data Junction { ways: List<Way>, eaves: List<Eave>, is_on_rim: Bool }
@@ -20,7 +20,7 @@ pub data Junction { ways: List<Way>, eaves: List<Eave>, is_on_rim: Bool }
 // The sides of a panel. Cloth between level cords holds water, even if none of its corners does.
 pub data Pan { sides: List<(Link, Drop)> }
 
-fn least_drop(plan: Plan, cord: Link, fall: F64) -> Drop {
+pub fn least_drop(plan: Plan, cord: Link, fall: F64) -> Drop {
   drop = (cord.segment(plan.points).length() * fall * 1e6).round().to_int()
     else panic("lengths and slopes have a range")
   max(drop, 1)
@@ -34,16 +34,6 @@ pub fn find_pans(plan: Plan, fall: F64) -> List<Pan> {
 
 pub fn Pan.is_level(self, heights: [Height]) -> Bool {
   @sides.all(((side, least)) => (heights[side.from] - heights[side.to]).abs() < least)
-}
-
-// `others` are the panel's nodes in order, leading away from the cord's start. Those in line with
-// the cord say nothing about the slope across it, and nor do those beyond it.
-fn make_eave(plan: Plan, cord: Link, others: [Size], inward: F64) -> Eave {
-  line: Segment = cord.segment(plan.points)
-  depths = others.map(node => line.offset_of(plan.points[node]) * inward)
-  at = depths.find_where(depth => depth >= touching)
-    else (depths.find_max_by(depth => depth) else panic("a panel has corners"))
-  Eave { cord, inner: others[at], fraction: line.fraction_at(plan.points[others[at]]) }
 }
 
 pub fn survey(plan: Plan, fall: F64) -> List<Junction> {
@@ -61,11 +51,10 @@ pub fn survey(plan: Plan, fall: F64) -> List<Junction> {
   rim = Set.of(plan.rim.sides())
   for panel in plan.panels {
     for at, side in panel.sides() {
-      back = Link { from: side.to, to: side.from }
-      if not rim.has(back) { continue }
-      onward = panel.nodes[at + 1..] + panel.nodes[..at + 1]
-      junctions[side.from].eaves.push(make_eave(plan, side, onward.reversed(), 1.0))
-      junctions[side.to].eaves.push(make_eave(plan, back, onward, -1.0))
+      if not rim.has(side.reversed()) { continue }
+      bank = Bank(plan, panel, at)
+      junctions[side.from].eaves.push(Eave { cord: side, inner: bank.start })
+      junctions[side.to].eaves.push(Eave { cord: side, inner: bank.end })
     }
   }
 
@@ -74,9 +63,7 @@ pub fn survey(plan: Plan, fall: F64) -> List<Junction> {
 
 // Whether the cloth slopes outward across the cord, by more than the rounding of its heights.
 pub fn Eave.spills(self, heights: [Height]) -> Bool {
-  start = heights[@cord.from]
-  rise = F64(heights[@inner] - start) - @fraction * F64(heights[@cord.to] - start)
-  rise > 2.0 * (1.0 + @fraction.abs())
+  @inner.rise(@cord, heights) > 2.0 * (1.0 + @inner.fraction.abs())
 }
 
 // Whether a cord leads from one node down to the other.

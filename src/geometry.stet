@@ -85,6 +85,8 @@ pub fn Link.segment(self, points: [Point]) -> Segment {
   Segment { from: points[@from], to: points[@to] }
 }
 
+pub fn Link.reversed(self) -> Link { Link { from: @to, to: @from } }
+
 fn Link.has_end(self, end: Size) -> Bool { @from == end or @to == end }
 
 // Whether this link runs into an end of the other that the two don't share.

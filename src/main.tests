@@ -1,6 +1,6 @@
 // These tests run the real main on a simulated machine.
 import server/scenarios { CommandResult, run_command }
-import ./samples { square }
+import ./samples { square, valley }
 
 const courtyard: [u8] = embed "../examples/courtyard.canopy"
 
@@ -97,6 +97,12 @@ test "each fault is named, and exits with 1" with scenarios {
       "wall a 0 0 3\nwall b 4 0 3\nwall c 0 4 3\ncord 1 a b c a",
       "water would pool.",
       "c a b 8.00",
+    )
+    expect_unready(
+      "-",
+      valley(["4", "4", "3", "3", "4", "4"]) + "seating s 1 2 7 8",
+      "water would pool.",
+      "c d",
     )
     expect_unready(
       "-",

@@ -7,9 +7,11 @@ import ./geometry { Link, Point, Polygon, point, touching }
 // The nodes on the way round a mesh of the net, counterclockwise.
 pub data Loop { nodes: List<Size> }
 
-pub fn Loop.sides(self) -> List<Link> {
-  List.filled_by(@nodes.size, at => Link { from: @nodes[at], to: @nodes[(at + 1) % @nodes.size] })
+pub fn Loop.side(self, at: Size) -> Link {
+  Link { from: @nodes[at], to: @nodes[(at + 1) % @nodes.size] }
 }
+
+pub fn Loop.sides(self) -> List<Link> { List.filled_by(@nodes.size, at => @side(at)) }
 
 pub fn Loop.outline(self, points: [Point]) -> Polygon {
   Polygon { corners: @nodes.map(node => points[node]) }

@@ -123,6 +123,12 @@ fn level_panels(net: Canopy, shape: Shape) -> Text {
   section("Panels too level to drain (m²)", ["corners", ">area"], rows)
 }
 
+fn level_cords(net: Canopy, shape: Shape) -> Text {
+  rows: List<List<Text>> =
+    shape.level_cords.map(cord => [net.given.names[cord.from], net.given.names[cord.to]])
+  section("Cords too level to drain", ["from", "to"], rows)
+}
+
 fn cords(net: Canopy, measured: Forces) -> Text {
   var rows: List<List<Text>> = List.filled_by(measured.cords.size, at => {
     ends = net.given.cords[at].ends
@@ -162,6 +168,7 @@ pub fn write(net: Canopy, outcome: Outcome) -> Text {
     + anchors(net, shape, measured)
     + headroom(net, shape)
     + level_panels(net, shape)
+    + level_cords(net, shape)
     + runoff(net, shape, outlets.describe(net, shape, outlet_of))
     + cords(net, measured)
     + nodes(net, shape, outlet_of)

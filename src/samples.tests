@@ -15,6 +15,24 @@ pub fn square(sw: Str, se: Str, ne: Str, nw: Str) -> Text {
     """
 }
 
+// Two panels, each 4 m by 10 m, on either side of the cord c-d. The heights are those of a to f.
+//
+//     b  d  f
+//     a  c  e
+pub fn valley(heights: [Str]) -> Text {
+  """
+    wall a 0 0 {heights[0]}
+    wall b 0 10 {heights[1]}
+    pole c 4 0 {heights[2]}
+    pole d 4 10 {heights[3]}
+    wall e 8 0 {heights[4]}
+    wall f 8 10 {heights[5]}
+    cord 1 a b d f e c a
+    cord 1 c d
+
+    """
+}
+
 // A net of 1 m squares whose nodes have names such as n2_0. A node is a pole if `heights_at` lists
 // any heights for it, and otherwise a knot.
 pub fn grid(size: Int, heights_at: fn(Int, Int) -> Text) -> Text {

@@ -26,7 +26,8 @@ fn rank(net: Canopy, shape: Shape) -> Rank {
     if exposure.is_wet(shape.heights, shape.ends) { is_bad_end[exposure.node] = true }
   }
 
-  var nodes_at_fault = shape.ends.count(end => is_bad_end[end]) + shape.level_panels.size
+  var nodes_at_fault = shape.ends.count(end => is_bad_end[end])
+  nodes_at_fault += shape.level_panels.size + shape.level_cords.size
   var shortfall: i128 = 0, worst = Int.min_value()
   for zone in net.zones {
     for node in zone.nodes {

@@ -1,5 +1,5 @@
 import ./design_file { parse }
-import ./samples { grid, is_edge, square }
+import ./samples { grid, is_edge, square, valley }
 
 test "poles that already work are left alone" {
   outcome = adjust(Canopy(parse(square("3 5", "3 5", "4 6", "4 6"))), 100)
@@ -9,6 +9,11 @@ test "poles that already work are left alone" {
 test "the poles tip the rain away from the seats" {
   outcome = adjust(Canopy(parse(square("3 4", "3 4", "3 4", "3 4") + "seating s -1 -1 5 3")), 16)
   expect outcome.shape.is_ready() and outcome.shape.choice == [1, 1, 0, 0]
+}
+
+test "the poles give a level valley a fall" {
+  outcome = adjust(Canopy(parse(valley(["4", "4", "3 3.05 3.2", "3", "4", "4"]))), 100)
+  expect outcome.shape.is_ready() and outcome.shape.choice == [0, 0, 2, 0, 0, 0]
 }
 
 test "of two ways that move as many poles, the one with more headroom wins" {

@@ -1,0 +1,52 @@
+import arrays
+import ./canopy { Canopy }
+import ./design_file { parse }
+import ./samples { valley }
+
+// The heights are as `valley` takes them.
+fn pools(heights: [Str], extra: Str = "") -> Bool {
+  not Canopy(parse(valley(heights) + extra)).first_shape().level_cords.is_empty()
+}
+
+test "a level valley holds water, and a level ridge or shelf doesn't" {
+  expect pools(["4", "4", "3", "3", "4", "4"])
+  expect not pools(["2", "2", "3", "3", "2", "2"])
+  expect not pools(["4", "4", "3", "3", "2", "2"]) and not pools(["2", "2", "3", "3", "4", "4"])
+}
+
+test "a valley needs the least fall along it" {
+  expect pools(["4", "4", "3", "3.099", "4", "4"]) and pools(["4", "4", "3.099", "3", "4", "4"])
+  expect not pools(["4", "4", "3", "3.1", "4", "4"]) and not pools(["4", "4", "3.1", "3", "4", "4"])
+  expect pools(["4", "4", "3", "3", "4", "4"], "fall 0")
+  expect not pools(["4", "4", "3", "3.001", "4", "4"], "fall 0")
+}
+
+test "the cloth beside a level cord needs the least fall" {
+  expect pools(["4", "4", "3", "3", "2.961", "2.961"])
+  expect not pools(["4", "4", "3", "3", "2.96", "2.96"])
+  expect pools(["4", "4", "3", "3", "3", "3"], "fall 0")
+  expect not pools(["4", "4", "3", "3", "2.999", "2.999"], "fall 0")
+}
+
+test "0.8% along a cord and 0.6% across it make 1%" {
+  expect not pools(["4", "4", "3", "3.08", "2.976", "3.056"])
+  expect pools(["4", "4", "3", "3.08", "2.977", "3.057"])
+}
+
+test "a way out at each end doesn't drain the middle" {
+  expect pools(["2.9", "4", "3", "3", "4", "2.9"])
+  expect not pools(["2", "3.1", "3", "3", "3.1", "2"])
+}
+
+type Step = Int where -3 <= it <= 3
+
+test "a level cord pools just when both sides fail to drain at some point on it" (
+  steps: [Step; 4],
+) {
+  // Each side is a ruled surface, with its far edge 4 m away, so it has to fall by 40 mm.
+  [a, b, e, f] = arrays.map(steps, step => Int(step) * 40)
+  points = List.filled_by(5041, at => at)
+  stands = points.any(at => min(a * (5040 - at) + b * at, e * (5040 - at) + f * at) > -40 * 5040)
+  heights: List<Text> = [a, b, 0, 0, e, f].map(mm => (F64(3000 + mm) / 1000.0).to_fixed(3))
+  expect pools(heights.map(height => height[..])) == stands
+}
