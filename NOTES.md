@@ -23,6 +23,7 @@ SPEC.md leaves these open. Each has the answer that the program gives today.
 
 ## Other rules
 - Water runs from node to node along the cord that falls most steeply. It isn't split on a tie.
+- Water doesn't leave the cloth along a guy cord: it drips where it would without the guy.
 - A node on the rim is a drip point if the cloth beside it slopes outward, or if no cord falls from
   it. That includes a node on a wall: there are no gutters.
 - Runoff falls straight down from a drip point, and from the whole of each rim cord beside it that

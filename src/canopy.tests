@@ -21,6 +21,27 @@ test "a sloping canopy is ready unless it drips on the seats" {
   expect faults(wet) == (false, false, true) and not wet.is_ready()
 }
 
+// All of the cloth drains along c-d, and none of its edges spills.
+const spout = """
+  pole c 0 0 3
+  wall a -4 4 5
+  wall d 0 4 3.2
+  wall e 4 4 5
+  cord 1 c a d e c d
+  seating s -1 -1 1 1
+
+  """
+
+test "a guy cord doesn't carry the runoff away from the seats" {
+  guy = each("", "wall peg 0 -3 2.5\ncord 1 c peg")
+  shape = shape_of(spout + guy)
+  expect shape.ends[..4] == [0, 0, 0, 0] and faults(shape) == (false, false, true)
+}
+
+test "water runs down a guy cord to the cloth" {
+  expect shape_of(spout + "wall hook 0 -3 4\ncord 1 c hook").ends[4] == 0
+}
+
 test "a millimetre too little headroom isn't ready" {
   sloping = square("3", "3", "4", "4") + "seating s 1 1 3 3\n"
   setting = each("headroom", "clearance")

@@ -36,9 +36,19 @@ pub fn Pan.is_level(self, heights: [Height]) -> Bool {
   @sides.all(((side, least)) => (heights[side.from] - heights[side.to]).abs() < least)
 }
 
+// The neighbours that water can run to. It pours off the cloth's edge sooner than follow a guy
+// cord, which has the outside on both of its sides.
+fn ways_from(plan: Plan, rim: Set<Link>, from: Size) -> List<Size> {
+  along_cloth = plan.neighbours[from].filter(
+    to => not (rim.has(Link { from, to }) and rim.has(Link { from: to, to: from }))
+  )
+  if along_cloth.is_empty() { plan.neighbours[from] } else { along_cloth }
+}
+
 pub fn survey(plan: Plan, fall: F64) -> List<Junction> {
+  rim = Set.of(plan.rim.sides())
   var junctions = List.filled_by(plan.points.size, from => {
-    ways = plan.neighbours[from].map(to => {
+    ways = ways_from(plan, rim, from).map(to => {
       cord = Link { from, to }
       Way { to, run: cord.segment(plan.points).length(), least_drop: least_drop(plan, cord, fall) }
     })
@@ -48,7 +58,6 @@ pub fn survey(plan: Plan, fall: F64) -> List<Junction> {
 
   for node in plan.rim.nodes { junctions[node].is_on_rim = true }
 
-  rim = Set.of(plan.rim.sides())
   for panel in plan.panels {
     for at, side in panel.sides() {
       if not rim.has(side.reversed()) { continue }
