@@ -14,8 +14,15 @@ pub fn Corner.rise(self, cord: Link, heights: [Height]) -> F64 {
   F64(heights[@node] - start) - @fraction * F64(heights[cord.to] - start)
 }
 
-// The cloth to the left of a cord, by the corner that sets its slope at each end.
-pub data Bank { start: Corner, end: Corner }
+// The cloth to the left of a cord, by the corner that sets its slope at each end. Where a large
+// panel's edge bends only a little, those say nothing about the middle of the cord. So if another
+// corner has a wider view of the cord than they do, that's `facing`.
+pub data Bank { start: Corner, end: Corner, facing: Corner? }
+
+// The cotangent of the angle that a cord fills, seen from the corner.
+fn Corner.narrowness(self, run: F64) -> F64 {
+  (@fraction * (@fraction - 1.0) * run * run + @depth * @depth) / (run * @depth)
+}
 
 // The bank of the side that starts at the panel's node number `at`.
 pub fn Bank.new(plan: Plan, panel: Loop, at: Size) -> Bank {
@@ -28,9 +35,16 @@ pub fn Bank.new(plan: Plan, panel: Loop, at: Size) -> Bank {
 
   // Corners in line with the cord say nothing about the slope across it, and nor do those beyond
   // it.
-  deepest = corners.max_by(corner => corner.depth) else panic("a panel has corners")
-  Bank {
-    start: corners.last_where(corner => corner.depth >= touching) else deepest,
-    end: corners.first_where(corner => corner.depth >= touching) else deepest,
+  inward = corners.filter(corner => corner.depth >= touching)
+  if inward.is_empty() {
+    deepest = corners.max_by(corner => corner.depth) else panic("a panel has corners")
+    return Bank { start: deepest, end: deepest, facing: none }
   }
+
+  run = line.length()
+  start = inward[inward.size - 1]
+  end = inward[0]
+  widest = inward.min_by(corner => corner.narrowness(run)) else panic("there's an inward corner")
+  is_wider = widest.narrowness(run) < min(start.narrowness(run), end.narrowness(run))
+  Bank { start, end, facing: if is_wider { widest } else { none } }
 }

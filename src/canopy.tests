@@ -21,6 +21,22 @@ test "a sloping canopy is ready unless it drips on the seats" {
   expect faults(wet) == (false, false, true) and not wet.is_ready()
 }
 
+test "the middle of an arched edge drips on the seats, though the edge bends a little" {
+  bend = each("-0.3", "-0.01", "0", "0.01")
+  back = each(6, 2)
+  shape = shape_of("""
+    pole a 0 0 3
+    pole p 2 {bend} 3.2
+    pole q 4 {bend} 3.2
+    pole b 6 0 3
+    wall c 6 4 {back}
+    wall d 0 4 {back}
+    cord 1 a p q b c d a
+    seating s 2.6 -1 3.4 1
+    """)
+  expect shape.wets_guests == (back == 6)
+}
+
 // All of the cloth drains along c-d, and none of its edges spills.
 const spout = """
   pole c 0 0 3

@@ -64,6 +64,9 @@ pub fn survey(plan: Plan, fall: F64) -> List<Junction> {
       bank = Bank(plan, panel, at)
       junctions[side.from].eaves.push(Eave { cord: side, inner: bank.start })
       junctions[side.to].eaves.push(Eave { cord: side, inner: bank.end })
+      if bank.facing is some(inner) {
+        for node in [side.from, side.to] { junctions[node].eaves.push(Eave { cord: side, inner }) }
+      }
     }
   }
 

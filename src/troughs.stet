@@ -36,6 +36,15 @@ fn spare_fall(corner: Corner, cord: Link, heights: [Height], needed: F64) -> F64
   (-corner.rise(cord, heights) - max((needed * corner.depth).round(), 1.0)) / corner.depth
 }
 
+// The spare fall at the cord's start and at its end.
+fn spare_falls(bank: Bank, cord: Link, heights: [Height], needed: F64) -> (F64, F64) {
+  most = bank.facing.map(corner => spare_fall(corner, cord, heights, needed)) else F64.infinity()
+  (
+    min(spare_fall(bank.start, cord, heights, needed), most),
+    min(spare_fall(bank.end, cord, heights, needed), most),
+  )
+}
+
 // Each pair is one side's spare fall at the cord's start and at its end, and changes evenly between
 // them. In a twisted valley, one side may drain the first part of the cord and the other the rest.
 fn drains_all_along(one: (F64, F64), other: (F64, F64)) -> Bool {
@@ -49,10 +58,8 @@ pub fn Seam.holds_water(self, heights: [Height], fall: F64) -> Bool {
 
   // What slope the cord has counts toward the cloth's, so less is needed across it.
   needed = max((fall * 1e6).powi(2) - (F64(drop) / @run).powi(2), 0.0).sqrt()
-  back = @cord.reversed()
-  left =
-    (spare_fall(@left.start, @cord, heights, needed), spare_fall(@left.end, @cord, heights, needed))
-  right =
-    (spare_fall(@right.end, back, heights, needed), spare_fall(@right.start, back, heights, needed))
+  left = spare_falls(@left, @cord, heights, needed)
+  (right_at_end, right_at_start) = spare_falls(@right, @cord.reversed(), heights, needed)
+  right = (right_at_start, right_at_end)
   not drains_all_along(left, right) and not drains_all_along(right, left)
 }

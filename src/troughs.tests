@@ -38,6 +38,23 @@ test "a way out at each end doesn't drain the middle" {
   expect not pools(["2", "3.1", "3", "3", "3.1", "2"])
 }
 
+test "a valley's level middle pools, though both its ends fall and bend a little" {
+  bend = each("3.99", "4", "4.01")
+  net = Canopy(parse("""
+    pole c 4 2 3
+    pole d 4 8 3
+    pole south {bend} 0 2.5
+    pole north {bend} 10 2.5
+    wall a 0 0 4
+    wall b 0 10 4
+    wall e 8 0 4
+    wall f 8 10 4
+    cord 1 a b north f e south a
+    cord 1 south c d north
+    """))
+  expect net.first_shape().level_cords == [Link { from: 0, to: 1 }]
+}
+
 type Step = Int where -3 <= it <= 3
 
 test "a level cord pools just when both sides fail to drain at some point on it" (
