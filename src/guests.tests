@@ -1,5 +1,7 @@
+import random
 import ./balance { Balance }
 import ./design_file { parse }
+import ./lattice { Lattice, in_order }
 import ./samples { square }
 
 // The square's nodes are sw, se, ne and nw, then any other anchors, and then the middle.
@@ -28,6 +30,17 @@ test "a guy cord counts over seating, but isn't cloth" {
   expect find_zones(given, laid_out).map(zone => (zone.needed, zone.nodes.sorted()))
     == [(2_400_000, [0, 4]), (2_000_000, [0, 1, 2, 3, 5])]
   expect cover_of(given.seating[0], laid_out, junctions) == :open
+}
+
+test "under an irregular net, seating of any shape is measured at just the nodes over it" {
+  var rng = random.new(each(0..300))
+  model = Lattice(edit rng)
+  given = parse(model.text())
+  zones = find_zones(given, Plan(given, Balance(given)))
+  expect zones.map(zone => in_order(zone.nodes.map(node => Int(node)))) == [
+    model.nodes_over_seats(),
+    in_order(model.panels().flat_map(region => model.corners(region))),
+  ]
 }
 
 fn gets_wet(seating: Str, heights: [Height]) -> Bool {

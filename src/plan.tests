@@ -1,4 +1,6 @@
+import random
 import ./design_file { parse }
+import ./lattice { Lattice, in_order }
 import ./samples { grid, is_corner, square }
 
 fn plan_of(text: Str) -> Plan {
@@ -24,6 +26,23 @@ test "free edges curve inward, and are still the rim" {
 test "a guy cord is on the rim, and carries no cloth" {
   plan = plan_of(square("3", "3", "3", "3") + "wall peg -2 -2 0\ncord 1 sw peg")
   expect plan.rim.nodes.sorted() == [0, 0, 1, 2, 3, 4] and plan.areas[4] == 0.0
+}
+
+test "an irregular net has the rim and the panels that it was cut to have" {
+  var rng = random.new(each(0..300))
+  model = Lattice(edit rng)
+  plan = plan_of(model.text())
+  for node in 0..lattice.node_count { expect plan.rim.nodes.has(node) == model.is_on_rim(node) }
+  expect plan.panels.map(panel => in_order(panel.nodes.map(node => Int(node)))).sorted()
+    == model.panels().map(region => model.corners(region)).sorted()
+
+  cloth = model.triangles.filter(triangle => triangle.region != lattice.outside)
+  doubled = cloth.sum(triangle => {
+    [a, b, c] = triangle.nodes
+    lattice.turn(model.spots[a], model.spots[b], model.spots[c])
+  })
+
+  expect plan.areas.sum().is_near(F64(doubled) / 50.0, 1e-9)
 }
 
 fn complaint(text: Str) -> Text {
