@@ -84,7 +84,26 @@ fn find_loops(neighbours: [List<Size>]) -> List<Loop> {
   loops
 }
 
+// Checks the rim without walking it. A node has a gap between each cord and the next, and it's on
+// the rim just when a gap has no panel in it. By Euler's formula, no panel is missing.
+pub fn Plan.has_true_rim(self, cord_count: Size) -> Bool {
+  var gaps: List<Int> = @neighbours.map(fan => Int(fan.size))
+  for panel in @panels {
+    if not (panel.outline(@points).signed_area() > 0.0) { return false }
+    for node in panel.nodes { gaps[node] -= 1 }
+  }
+
+  on_rim = Set.of(@rim.nodes)
+  for node, open in gaps {
+    if open < 0 or on_rim.has(node) != (open > 0) { return false }
+  }
+
+  @panels.size == cord_count - @points.size + 1
+}
+
 pub fn Plan.new(given: Design, balance: Balance) -> Plan {
+  claim if succeeds { result.has_true_rim(given.cords.size) }
+
   points = place_nodes(given, balance)
   check_lies_flat(given, points)
   neighbours = fan_out(given, points)
@@ -104,5 +123,7 @@ pub fn Plan.new(given: Design, balance: Balance) -> Plan {
     for node in panel.nodes { areas[node] += share }
   }
 
-  Plan { points, neighbours, panels, rim, areas }
+  plan = Plan { points, neighbours, panels, rim, areas }
+  if not plan.has_true_rim(given.cords.size) { panic("the panels don't fill the rim") }
+  plan
 }

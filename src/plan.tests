@@ -45,6 +45,27 @@ test "an irregular net has the rim and the panels that it was cut to have" {
   expect plan.areas.sum().is_near(F64(doubled) / 50.0, 1e-9)
 }
 
+test "the check refuses a wrong rim" {
+  plan = plan_of(square("3", "3", "3", "3"))
+  expect plan.has_true_rim(8)
+  expect not Plan { ..plan, rim: Loop { nodes: [0, 1, 2, 3, 4] } }.has_true_rim(8)
+  expect not Plan { ..plan, rim: Loop { nodes: [0, 1, 2] } }.has_true_rim(8)
+
+  // With a panel left out, the knot would be on the rim.
+  expect not Plan {
+    ..plan,
+    panels: plan.panels[1..],
+    rim: Loop { nodes: [0, 1, 2, 3, 4] },
+  }.has_true_rim(8)
+
+  // The outside isn't a panel.
+  expect not Plan {
+    ..plan,
+    panels: plan.panels[1..] + [plan.rim],
+    rim: plan.panels[0],
+  }.has_true_rim(8)
+}
+
 fn complaint(text: Str) -> Text {
   _ = plan_of(text) catch e { return e.message }
   "none"
