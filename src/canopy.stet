@@ -19,6 +19,8 @@ pub type Canopy {
   seams: List<Seam>,
   pub readonly loads: List<F64>,  // the upward force of the cloth on each node, in newtons
 }
+  claim plan.follows_cords(@given.cords, @plan.neighbours)
+  claim drainage.is_surveyed(@plan, @given.settings.fall, @junctions)
 
 pub fn Canopy.new(take given: Design) -> Canopy {
   equations = Balance(given)
@@ -60,11 +62,22 @@ pub spec fn uses_available_heights(anchors: [Anchor], heights: [Height]) -> Bool
     and every node, anchor in anchors { anchor.heights.has(heights[node]) }
 }
 
-// This doesn't rest on the trace: a cord leads down from every node that isn't on the rim.
-pub spec fn has_no_dip(junctions: [Junction], heights: [Height]) -> Bool {
-  junctions.size == heights.size and every node, junction in junctions {
-    junction.is_on_rim
-      or any way in junction.ways { way.to < heights.size and heights[way.to] < heights[node] }
+// One of the design's cords falls from the node by the design's `fall`.
+spec fn can_drain(given: Design, laid_out: Plan, heights: [Height], from: Size) -> Bool {
+  from < heights.size and any to: Size {
+    to < heights.size
+      and plan.are_joined(given.cords, from, to)
+      and heights[from] - heights[to]
+        >= drainage.least_drop(laid_out, Link { from, to }, given.settings.fall)
+  }
+}
+
+// This doesn't rest on the trace or the junctions.
+pub spec fn has_no_dip(given: Design, laid_out: Plan, heights: [Height]) -> Bool {
+  laid_out.points.size == heights.size and every node: Size {
+    node >= heights.size
+      or laid_out.rim.nodes.has(node)
+      or can_drain(given, laid_out, heights, node)
   }
 }
 
@@ -79,10 +92,31 @@ pub spec fn is_sound(net: Canopy, shape: Shape) -> Bool {
   uses_available_heights(net.given.anchors, shape.heights)
     and drainage.is_traced(net.junctions, shape.heights, shape.ends)
     and if shape.is_ready() {
-      has_no_dip(net.junctions, shape.heights)
+      has_no_dip(net.given, net.plan, shape.heights)
         and has_headroom(net.zones, shape.heights)
-        and every end in shape.ends { net.junctions[end].is_on_rim }
+        and every end in shape.ends { net.plan.rim.nodes.has(end) }
     }
+}
+
+// Inside the rim, water stops just where it can't drain.
+proof fn stops_in_dip(net: Canopy, heights: [Height], node: Size) {
+  require node < heights.size == net.junctions.size, not net.plan.rim.nodes.has(node)
+  claim drainage.stops_at(net.junctions[node], heights, node)
+    != can_drain(net.given, net.plan, heights, node)
+}
+
+proof fn dips_are_hollows(net: Canopy, heights: [Height], ends: [Size]) {
+  require drainage.is_traced(net.junctions, heights, ends)
+  claim has_no_dip(net.given, net.plan, heights)
+    == every end in ends { net.junctions[end].is_on_rim }
+
+  prove every node: Size {
+    if node < heights.size and not net.plan.rim.nodes.has(node) {
+      (ends[node] == node) != can_drain(net.given, net.plan, heights, node)
+    }
+  } by {
+    stops_in_dip(net, heights, node)
+  }
 }
 
 fn to_height(in_metres: F64) -> Height {
@@ -107,7 +141,7 @@ pub fn Canopy.shape(self, take choice: List<Size>) -> Shape {
   // A shape is ready just when it has none of these faults.
   claim if succeeds {
     result.is_ready()
-      == ((every end in result.ends { @junctions[end].is_on_rim })
+      == (has_no_dip(@given, @plan, result.heights)
         and has_headroom(@zones, result.heights)
         and result.level_panels.is_empty()
         and result.level_cords.is_empty()
@@ -116,6 +150,7 @@ pub fn Canopy.shape(self, take choice: List<Size>) -> Shape {
 
   heights = @heights_for(choice)
   ends = drainage.trace(@junctions, heights)
+  proof dips_are_hollows(self, heights, ends)
   var level_panels = List<Size>()
   for panel, pan in @pans {
     if pan.is_level(heights) { level_panels.push(panel) }

@@ -20,10 +20,18 @@ pub data Junction { ways: List<Way>, eaves: List<Eave>, is_on_rim: Bool }
 // The sides of a panel. Cloth between level cords holds water, even if none of its corners does.
 pub data Pan { sides: List<(Link, Drop)> }
 
-pub fn least_drop(plan: Plan, cord: Link, fall: F64) -> Drop {
-  drop = (cord.segment(plan.points).length() * fall * 1e6).round().to_int()
-    else panic("lengths and slopes have a range")
+// How far a cord has to fall for water to run along it, to the nearest micrometre.
+fn drop_over(run: F64, fall: F64) -> Drop {
+  claim if 0.0 <= run <= 300_000.0 and 0.0 <= fall <= 1000.0 {
+    (F64(result) - max(run * fall * 1e6, 1.0)).abs() <= 0.75
+  }
+
+  drop = (run * fall * 1e6).round().to_int() else panic("lengths and slopes have a range")
   max(drop, 1)
+}
+
+pub fn least_drop(plan: Plan, cord: Link, fall: F64) -> Drop {
+  drop_over(cord.segment(plan.points).length(), fall)
 }
 
 pub fn find_pans(plan: Plan, fall: F64) -> List<Pan> {
@@ -39,35 +47,96 @@ pub fn Pan.is_level(self, heights: [Height]) -> Bool {
 // The neighbours that water can run to. It pours off the cloth's edge sooner than follow a guy
 // cord, which has the outside on both of its sides.
 fn ways_from(plan: Plan, rim: Set<Link>, from: Size) -> List<Size> {
+  claim from < plan.neighbours.size and every to in result { plan.neighbours[from].has(to) }
+  claim every to in plan.neighbours[from] { result.has(to) or rim.has(Link { from, to }) }
+
   along_cloth = plan.neighbours[from].filter(
     to => not (rim.has(Link { from, to }) and rim.has(Link { from: to, to: from }))
   )
   if along_cloth.is_empty() { plan.neighbours[from] } else { along_cloth }
 }
 
-pub fn survey(plan: Plan, fall: F64) -> List<Junction> {
-  rim = Set.of(plan.rim.sides())
-  var junctions = List.filled_by(plan.points.size, from => {
-    ways = ways_from(plan, rim, from).map(to => {
-      cord = Link { from, to }
-      Way { to, run: cord.segment(plan.points).length(), least_drop: least_drop(plan, cord, fall) }
+// Each way is a cord of the plan, with the drop that `fall` asks. Inside the rim, each cord is a
+// way.
+spec fn has_ways(plan: Plan, fall: F64, from: Size, ways: [Way]) -> Bool {
+  from < plan.neighbours.size
+    and (every way in ways {
+      plan.neighbours[from].has(way.to)
+        and way.least_drop == least_drop(plan, Link { from, to: way.to }, fall)
     })
+    and (plan.rim.nodes.has(from) or every to in plan.neighbours[from] {
+      any way in ways { way.to == to }
+    })
+}
 
-    Junction { ways, eaves: [], is_on_rim: false }
-  })
+pub spec fn is_surveyed(plan: Plan, fall: F64, junctions: [Junction]) -> Bool {
+  junctions.size == plan.points.size and every from, junction in junctions {
+    junction.is_on_rim == plan.rim.nodes.has(from)
+      and (junction.is_on_rim or junction.eaves.is_empty())
+      and has_ways(plan, fall, from, junction.ways)
+  }
+}
 
-  for node in plan.rim.nodes { junctions[node].is_on_rim = true }
+fn find_ways(plan: Plan, rim: Set<Link>, fall: F64, from: Size) -> List<Way> {
+  proved require every side in rim { plan.rim.nodes.has(side.from) }
+  claim has_ways(plan, fall, from, result)
 
+  var ways = List<Way>()
+  targets = ways_from(plan, rim, from)
+  for at, to in targets {
+    invariant ways.size == at and every done, way in ways {
+      way.to == targets[done]
+        and way.least_drop == least_drop(plan, Link { from, to: way.to }, fall)
+    }
+
+    cord = Link { from, to }
+    run = cord.segment(plan.points).length()
+    ways.push(Way { to, run, least_drop: least_drop(plan, cord, fall) })
+  }
+
+  ways
+}
+
+// The eaves at each node.
+fn find_eaves(plan: Plan, rim: Set<Link>) -> List<List<Eave>> {
+  proved require every side in rim {
+    plan.rim.nodes.has(side.from) and plan.rim.nodes.has(side.to)
+  }
+
+  claim every node, found in result { found.is_empty() or plan.rim.nodes.has(node) }
+
+  var eaves = List.filled(plan.points.size, List<Eave>())
   for panel in plan.panels {
     for at, side in panel.sides() {
       if not rim.has(side.reversed()) { continue }
       bank = Bank(plan, panel, at)
-      junctions[side.from].eaves.push(Eave { cord: side, inner: bank.start })
-      junctions[side.to].eaves.push(Eave { cord: side, inner: bank.end })
+      eaves[side.from].push(Eave { cord: side, inner: bank.start })
+      eaves[side.to].push(Eave { cord: side, inner: bank.end })
       if bank.facing is some(inner) {
-        for node in [side.from, side.to] { junctions[node].eaves.push(Eave { cord: side, inner }) }
+        for node in [side.from, side.to] { eaves[node].push(Eave { cord: side, inner }) }
       }
     }
+  }
+
+  eaves
+}
+
+pub fn survey(plan: Plan, fall: F64) -> List<Junction> {
+  claim is_surveyed(plan, fall, result)
+
+  rim = Set.of(plan.rim.sides())
+  rim_nodes = Set.of(plan.rim.nodes)
+  eaves = find_eaves(plan, rim)
+  var junctions = List<Junction>()
+  for node in 0..plan.points.size {
+    invariant junctions.size == node and every from, junction in junctions {
+      junction.is_on_rim == plan.rim.nodes.has(from)
+        and (junction.is_on_rim or junction.eaves.is_empty())
+        and has_ways(plan, fall, from, junction.ways)
+    }
+
+    ways = find_ways(plan, rim, fall, node)
+    junctions.push(Junction { ways, eaves: eaves[node], is_on_rim: rim_nodes.has(node) })
   }
 
   junctions
@@ -78,17 +147,23 @@ pub fn Eave.spills(self, heights: [Height]) -> Bool {
   @inner.rise(@cord, heights) > 2.0 * (1.0 + @inner.fraction.abs())
 }
 
-// Whether a cord leads from one node down to the other.
+// Whether a cord leads from one node down to the other, by at least the least fall.
 pub spec fn leads_down(junction: Junction, heights: [Height], from: Int, to: Int) -> Bool {
-  0 <= from < heights.size
-    and 0 <= to < heights.size
-    and heights[to] < heights[from]
-    and any way in junction.ways { way.to == to }
+  0 <= from < heights.size and 0 <= to < heights.size and any way in junction.ways {
+    way.to == to and heights[from] - heights[to] >= way.least_drop
+  }
+}
+
+// Water stops where the cloth spills it, or where it has no way down.
+pub spec fn stops_at(junction: Junction, heights: [Height], node: Int) -> Bool {
+  (any eave in junction.eaves { eave.spills(heights) })
+    or every way in junction.ways { not leads_down(junction, heights, node, way.to) }
 }
 
 // Where the water at a node goes next, which is the node itself if it stops there.
 fn next_node(junction: Junction, heights: [Height], node: Size) -> Size {
   claim result == node or leads_down(junction, heights, node, result)
+  claim (result == node) == stops_at(junction, heights, node)
 
   if junction.eaves.any(eave => eave.spills(heights)) { return node }
   var next = node, steepest = 0.0
@@ -157,6 +232,7 @@ pub spec fn is_traced(junctions: [Junction], heights: [Height], ends: [Size]) ->
   ends.size == junctions.size == heights.size and every node in 0..ends.size {
     ends[node] < ends.size
       and ends[ends[node]] == ends[node]
+      and (ends[node] == node) == stops_at(junctions[node], heights, node)
       and (ends[node] == node
         or heights[ends[node]] < heights[node] and any to in 0..ends.size {
           leads_down(junctions[node], heights, node, to) and ends[to] == ends[node]

@@ -1,7 +1,7 @@
 // The net as seen from above. Poles stand upright and weight pulls straight down, so none of this
 // depends on the heights of the poles.
 import ./balance { Balance }
-import ./design { Design, Mistake }
+import ./design { Cord, Design, Mistake }
 import ./geometry { Link, Point, Polygon, point, touching }
 
 // The nodes on the way round a mesh of the net, counterclockwise.
@@ -46,15 +46,34 @@ fn check_lies_flat(given: Design, points: [Point]) {
   }
 }
 
+pub spec fn are_joined(cords: [Cord], a: Int, b: Int) -> Bool {
+  any cord in cords {
+    (cord.ends.from == a and cord.ends.to == b) or (cord.ends.from == b and cord.ends.to == a)
+  }
+}
+
+// A node's neighbours are just those that the design ties it to.
+pub spec fn follows_cords(cords: [Cord], neighbours: [List<Size>]) -> Bool {
+  every node, fan in neighbours {
+    every other: Size { fan.has(other) == are_joined(cords, node, other) }
+  }
+}
+
 // Each node's neighbours, in counterclockwise order.
 fn fan_out(given: Design, points: [Point]) -> List<List<Size>> {
+  claim result.size == points.size and follows_cords(given.cords, result)
+
   var neighbours = List.filled(points.size, List<Size>())
-  for cord in given.cords {
+  for at, cord in given.cords {
+    invariant neighbours.size == points.size and follows_cords(given.cords[..at], neighbours)
+
     neighbours[cord.ends.from].push(cord.ends.to)
     neighbours[cord.ends.to].push(cord.ends.from)
   }
 
   for node, edit fan in neighbours {
+    invariant neighbours.size == points.size and follows_cords(given.cords, neighbours)
+
     fan.sort_by(other => (points[other].y - points[node].y).atan2(points[other].x - points[node].x))
   }
 
@@ -103,6 +122,9 @@ pub fn Plan.has_true_rim(self, cord_count: Size) -> Bool {
 
 pub fn Plan.new(given: Design, balance: Balance) -> Plan {
   claim if succeeds { result.has_true_rim(given.cords.size) }
+  claim if succeeds {
+    result.neighbours.size == result.points.size and follows_cords(given.cords, result.neighbours)
+  }
 
   points = place_nodes(given, balance)
   check_lies_flat(given, points)
