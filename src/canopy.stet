@@ -21,6 +21,7 @@ pub type Canopy {
 }
   claim plan.follows_cords(@given.cords, @plan.neighbours)
   claim drainage.is_surveyed(@plan, @given.settings.fall, @junctions)
+  claim guests.are_zones(@given, @plan, @zones)
 
 pub fn Canopy.new(take given: Design) -> Canopy {
   equations = Balance(given)
@@ -81,19 +82,13 @@ pub spec fn has_no_dip(given: Design, laid_out: Plan, heights: [Height]) -> Bool
   }
 }
 
-pub spec fn has_headroom(zones: [Zone], heights: [Height]) -> Bool {
-  every zone in zones {
-    every node in zone.nodes { node < heights.size and heights[node] >= zone.needed }
-  }
-}
-
 // What holds of every shape that's reported.
 pub spec fn is_sound(net: Canopy, shape: Shape) -> Bool {
   uses_available_heights(net.given.anchors, shape.heights)
     and drainage.is_traced(net.junctions, shape.heights, shape.ends)
     and if shape.is_ready() {
       has_no_dip(net.given, net.plan, shape.heights)
-        and has_headroom(net.zones, shape.heights)
+        and guests.has_headroom(net.given, net.plan, shape.heights)
         and every end in shape.ends { net.plan.rim.nodes.has(end) }
     }
 }
@@ -142,7 +137,7 @@ pub fn Canopy.shape(self, take choice: List<Size>) -> Shape {
   claim if succeeds {
     result.is_ready()
       == (has_no_dip(@given, @plan, result.heights)
-        and has_headroom(@zones, result.heights)
+        and guests.has_headroom(@given, @plan, result.heights)
         and result.level_panels.is_empty()
         and result.level_cords.is_empty()
         and not result.wets_guests)
@@ -151,6 +146,7 @@ pub fn Canopy.shape(self, take choice: List<Size>) -> Shape {
   heights = @heights_for(choice)
   ends = drainage.trace(@junctions, heights)
   proof dips_are_hollows(self, heights, ends)
+  proof guests.zones_decide_headroom(@given, @plan, @zones, heights)
   var level_panels = List<Size>()
   for panel, pan in @pans {
     if pan.is_level(heights) { level_panels.push(panel) }

@@ -17,16 +17,80 @@ fn covers(plan: Plan, panel: Loop, area: Polygon) -> Bool {
     or panel.outline(plan.points).surrounds(area.corners[0])
 }
 
-fn nodes_over(plan: Plan, area: Polygon) -> List<Size> {
-  cloth = plan.panels.filter(panel => covers(plan, panel, area)).flat_map(panel => panel.nodes)
+spec fn is_corner_over(plan: Plan, panels: [Loop], area: Polygon, node: Size) -> Bool {
+  any panel in panels { covers(plan, panel, area) and panel.nodes.has(node) }
+}
 
-  // A guy cord has no panel, but it's on the rim.
-  cords = plan.rim.sides().filter(side => reaches_over(plan, side, area))
-  Set.of(cloth + cords.flat_map(cord => [cord.from, cord.to])).keys()
+spec fn is_end_over(plan: Plan, cords: [Link], area: Polygon, node: Size) -> Bool {
+  any cord in cords {
+    reaches_over(plan, cord, area) and (node == cord.from or node == cord.to)
+  }
+}
+
+// A guy cord has no panel, but it's on the rim.
+pub spec fn is_over(plan: Plan, area: Polygon, node: Size) -> Bool {
+  is_corner_over(plan, plan.panels, area, node) or is_end_over(plan, plan.rim.sides(), area, node)
+}
+
+pub spec fn is_in_cloth(plan: Plan, node: Size) -> Bool {
+  any panel in plan.panels { panel.nodes.has(node) }
+}
+
+fn corners_over(plan: Plan, area: Polygon) -> List<Size> {
+  claim every node: Size {
+    result.has(node) == is_corner_over(plan, plan.panels, area, node)
+  }
+
+  var nodes = List<Size>()
+  for at, panel in plan.panels {
+    invariant every node: Size {
+      nodes.has(node) == is_corner_over(plan, plan.panels[..at], area, node)
+    }
+
+    if covers(plan, panel, area) { nodes.extend(panel.nodes) }
+  }
+
+  nodes
+}
+
+fn ends_over(plan: Plan, cords: [Link], area: Polygon) -> List<Size> {
+  claim every node: Size { result.has(node) == is_end_over(plan, cords, area, node) }
+
+  var nodes = List<Size>()
+  for at, cord in cords {
+    invariant every node: Size {
+      nodes.has(node) == is_end_over(plan, cords[..at], area, node)
+    }
+
+    if reaches_over(plan, cord, area) { nodes.extend([cord.from, cord.to]) }
+  }
+
+  nodes
+}
+
+fn nodes_over(plan: Plan, area: Polygon) -> List<Size> {
+  claim every node: Size { result.has(node) == is_over(plan, area, node) }
+
+  Set.of(corners_over(plan, area) + ends_over(plan, plan.rim.sides(), area)).keys()
 }
 
 // A zone for each seating area, in order, and then one for all of the cloth.
+pub spec fn are_zones(given: Design, plan: Plan, zones: [Zone]) -> Bool {
+  zones.size == given.seating.size + 1 and every at, zone in zones {
+    if at < given.seating.size {
+      zone.needed == given.settings.headroom and every node: Size {
+        zone.nodes.has(node) == is_over(plan, given.seating[at].outline, node)
+      }
+    } else {
+      zone.needed == given.settings.clearance
+        and every node: Size { zone.nodes.has(node) == is_in_cloth(plan, node) }
+    }
+  }
+}
+
 pub fn find_zones(given: Design, plan: Plan) -> List<Zone> {
+  claim are_zones(given, plan, result)
+
   var zones = given.seating.map(area => Zone {
     name: area.name,
     needed: given.settings.headroom,
@@ -36,6 +100,31 @@ pub fn find_zones(given: Design, plan: Plan) -> List<Zone> {
   nodes = Set.of(plan.panels.flat_map(panel => panel.nodes)).keys()
   zones.push(Zone { name: "all the cloth", needed: given.settings.clearance, nodes })
   zones
+}
+
+// This doesn't rest on the zones.
+pub spec fn has_headroom(given: Design, plan: Plan, heights: [Height]) -> Bool {
+  every node: Size {
+    (if is_in_cloth(plan, node) {
+      node < heights.size and heights[node] >= given.settings.clearance
+    })
+      and every area in given.seating {
+        if is_over(plan, area.outline, node) {
+          node < heights.size and heights[node] >= given.settings.headroom
+        }
+      }
+  }
+}
+
+pub spec fn clears(zones: [Zone], heights: [Height]) -> Bool {
+  every zone in zones {
+    every node in zone.nodes { node < heights.size and heights[node] >= zone.needed }
+  }
+}
+
+pub proof fn zones_decide_headroom(given: Design, plan: Plan, zones: [Zone], heights: [Height]) {
+  require are_zones(given, plan, zones)
+  claim clears(zones, heights) == has_headroom(given, plan, heights)
 }
 
 pub table Cover | words: Str {
