@@ -21,7 +21,9 @@ pub type Canopy {
 }
   claim plan.follows_cords(@given.cords, @plan.neighbours)
   claim drainage.is_surveyed(@plan, @given.settings.fall, @junctions)
+  claim drainage.has_every_eave(@plan, @junctions)
   claim guests.are_zones(@given, @plan, @zones)
+  claim guests.are_exposures(@given, @plan, @junctions, @exposures)
 
 pub fn Canopy.new(take given: Design) -> Canopy {
   equations = Balance(given)
@@ -89,6 +91,7 @@ pub spec fn is_sound(net: Canopy, shape: Shape) -> Bool {
     and if shape.is_ready() {
       has_no_dip(net.given, net.plan, shape.heights)
         and guests.has_headroom(net.given, net.plan, shape.heights)
+        and guests.keeps_guests_dry(net.given, net.plan, net.junctions, shape.heights, shape.ends)
         and every end in shape.ends { net.plan.rim.nodes.has(end) }
     }
 }
@@ -140,13 +143,14 @@ pub fn Canopy.shape(self, take choice: List<Size>) -> Shape {
         and guests.has_headroom(@given, @plan, result.heights)
         and result.level_panels.is_empty()
         and result.level_cords.is_empty()
-        and not result.wets_guests)
+        and guests.keeps_guests_dry(@given, @plan, @junctions, result.heights, result.ends))
   }
 
   heights = @heights_for(choice)
   ends = drainage.trace(@junctions, heights)
   proof dips_are_hollows(self, heights, ends)
   proof guests.zones_decide_headroom(@given, @plan, @zones, heights)
+  proof guests.exposures_decide_wetness(@given, @plan, @junctions, @exposures, heights, ends)
   var level_panels = List<Size>()
   for panel, pan in @pans {
     if pan.is_level(heights) { level_panels.push(panel) }

@@ -3,7 +3,7 @@
 import ./banks { Bank, Corner }
 import ./design { Height }
 import ./geometry { Link }
-import ./plan { Plan }
+import ./plan { Loop, Plan }
 
 // In micrometres. Water never runs along a level cord, even if the design's `fall` is 0.
 pub type Drop = Int where it >= 1
@@ -97,32 +97,92 @@ fn find_ways(plan: Plan, rim: Set<Link>, fall: F64, from: Size) -> List<Way> {
   ways
 }
 
+spec fn has_eave(eaves: [List<Eave>], node: Size, cord: Link, inner: Corner) -> Bool {
+  node < eaves.size
+    and any eave in eaves[node] { eave.cord == cord and identical(eave.inner, inner) }
+}
+
+spec fn has_bank(eaves: [List<Eave>], cord: Link, bank: Bank) -> Bool {
+  has_eave(eaves, cord.from, cord, bank.start)
+    and has_eave(eaves, cord.to, cord, bank.end)
+    and if bank.facing is some(inner) {
+      has_eave(eaves, cord.from, cord, inner) and has_eave(eaves, cord.to, cord, inner)
+    }
+}
+
+// Each of the panel's first `count` sides that's on the rim has its eaves.
+spec fn has_eaves(plan: Plan, eaves: [List<Eave>], panel: Loop, count: Int) -> Bool {
+  every at: Size {
+    if at < count and at < panel.nodes.size and plan.rim.sides().has(panel.side(at).reversed()) {
+      has_bank(eaves, panel.side(at), Bank(plan, panel, at))
+    }
+  }
+}
+
+fn add_eave(edit eaves: List<List<Eave>>, node: Size, cord: Link, inner: Corner) {
+  claim has_eave(eaves, node, cord, inner)
+  claim identical(eaves, (old eaves).with_item_at(node, (old eaves)[node] + [Eave { cord, inner }]))
+
+  eaves[node].push(Eave { cord, inner })
+  prove identical(eaves[node][eaves[node].size - 1].inner, inner)
+}
+
+fn add_eaves(edit eaves: List<List<Eave>>, cord: Link, bank: Bank) {
+  claim has_bank(eaves, cord, bank)
+  claim every other: Link {
+    every kept: Bank {
+      if has_bank(old eaves, other, kept) { has_bank(eaves, other, kept) }
+    }
+  }
+
+  claim eaves.size == (old eaves).size and every node, had in old eaves {
+    node == cord.from or node == cord.to or had.size == eaves[node].size
+  }
+
+  add_eave(edit eaves, cord.from, cord, bank.start)
+  add_eave(edit eaves, cord.to, cord, bank.end)
+  if bank.facing is some(inner) {
+    add_eave(edit eaves, cord.from, cord, inner)
+    add_eave(edit eaves, cord.to, cord, inner)
+  }
+}
+
 // The eaves at each node.
 fn find_eaves(plan: Plan, rim: Set<Link>) -> List<List<Eave>> {
   proved require every side in rim {
     plan.rim.nodes.has(side.from) and plan.rim.nodes.has(side.to)
   }
 
+  proved require every side: Link { rim.has(side) == plan.rim.sides().has(side) }
+  claim result.size == plan.points.size
   claim every node, found in result { found.is_empty() or plan.rim.nodes.has(node) }
+  claim every panel in plan.panels { has_eaves(plan, result, panel, panel.nodes.size) }
 
   var eaves = List.filled(plan.points.size, List<Eave>())
-  for panel in plan.panels {
-    for at, side in panel.sides() {
-      if not rim.has(side.reversed()) { continue }
-      bank = Bank(plan, panel, at)
-      eaves[side.from].push(Eave { cord: side, inner: bank.start })
-      eaves[side.to].push(Eave { cord: side, inner: bank.end })
-      if bank.facing is some(inner) {
-        for node in [side.from, side.to] { eaves[node].push(Eave { cord: side, inner }) }
-      }
+  for index, panel in plan.panels {
+    invariant every done in plan.panels[..index] { has_eaves(plan, eaves, done, done.nodes.size) }
+
+    for at in 0..panel.nodes.size {
+      invariant every done in plan.panels[..index] { has_eaves(plan, eaves, done, done.nodes.size) }
+      invariant has_eaves(plan, eaves, panel, at)
+
+      side = panel.side(at)
+      if rim.has(side.reversed()) { add_eaves(edit eaves, side, Bank(plan, panel, at)) }
     }
   }
 
   eaves
 }
 
+// Every edge of the cloth has an eave at each end, so none can spill unseen.
+pub spec fn has_every_eave(plan: Plan, junctions: [Junction]) -> Bool {
+  every panel in plan.panels {
+    has_eaves(plan, junctions.map(junction => junction.eaves), panel, panel.nodes.size)
+  }
+}
+
 pub fn survey(plan: Plan, fall: F64) -> List<Junction> {
-  claim is_surveyed(plan, fall, result)
+  claim is_surveyed(plan, fall, result) and has_every_eave(plan, result)
 
   rim = Set.of(plan.rim.sides())
   rim_nodes = Set.of(plan.rim.nodes)
@@ -135,10 +195,13 @@ pub fn survey(plan: Plan, fall: F64) -> List<Junction> {
         and has_ways(plan, fall, from, junction.ways)
     }
 
+    invariant every from, junction in junctions { identical(junction.eaves, eaves[from]) }
+
     ways = find_ways(plan, rim, fall, node)
     junctions.push(Junction { ways, eaves: eaves[node], is_on_rim: rim_nodes.has(node) })
   }
 
+  prove identical(junctions.map(junction => junction.eaves), eaves)
   junctions
 }
 

@@ -149,19 +149,77 @@ pub fn Exposure.is_wet(self, heights: [Height], ends: [Size]) -> Bool {
   if @eave is some(eave) { eave.spills(heights) } else { ends[@node] == @node }
 }
 
+// Whether water that falls from between two nodes, which may be the same, gets to the seats.
+fn splashes(plan: Plan, line: Link, area: Seating, splash: F64) -> Bool {
+  area.outline.gap_to(line.segment(plan.points)) < max(splash, touching)
+}
+
+// Whether this is a node on the rim, or an eave beside one, that's within splashing distance.
+spec fn is_exposed(given: Design, plan: Plan, junctions: [Junction], at: Exposure) -> Bool {
+  at.node < junctions.size
+    and junctions[at.node].is_on_rim
+    and at.seating < given.seating.size
+    and if at.eave is some(eave) {
+      (any other in junctions[at.node].eaves { identical(other, eave) })
+        and splashes(plan, eave.cord, given.seating[at.seating], given.settings.splash)
+    } else {
+      splashes(
+        plan,
+        Link { from: at.node, to: at.node },
+        given.seating[at.seating],
+        given.settings.splash,
+      )
+    }
+}
+
+spec fn lists(exposures: [Exposure], wanted: Exposure) -> Bool {
+  any exposure in exposures { identical(exposure, wanted) }
+}
+
+pub spec fn are_exposures(
+  given: Design,
+  plan: Plan,
+  junctions: [Junction],
+  found: [Exposure],
+) -> Bool {
+  every at: Exposure { lists(found, at) == is_exposed(given, plan, junctions, at) }
+}
+
 pub fn find_exposures(given: Design, plan: Plan, junctions: [Junction]) -> List<Exposure> {
-  reach = max(given.settings.splash, touching)
+  claim are_exposures(given, plan, junctions, result)
+
+  splash = given.settings.splash
   var exposures = List<Exposure>()
   for node, junction in junctions {
+    invariant every at: Exposure {
+      lists(exposures, at) == (is_exposed(given, plan, junctions, at) and at.node < node)
+    }
+
     if not junction.is_on_rim { continue }
-    spot = Segment { from: plan.points[node], to: plan.points[node] }
     for seating, area in given.seating {
-      if area.outline.gap_to(spot) < reach {
+      invariant every at: Exposure {
+        lists(exposures, at)
+          == (is_exposed(given, plan, junctions, at)
+            and (at.node < node or (at.node == node and at.seating < seating)))
+      }
+
+      if splashes(plan, Link { from: node, to: node }, area, splash) {
         exposures.push(Exposure { seating, node, eave: none })
       }
 
-      for eave in junction.eaves {
-        if area.outline.gap_to(eave.cord.segment(plan.points)) < reach {
+      spec before = exposures
+      for done, eave in junction.eaves {
+        invariant every at: Exposure {
+          lists(exposures, at)
+            == (lists(before, at)
+              or (at.node == node
+                and at.seating == seating
+                and at.eave is some(listed)
+                and splashes(plan, listed.cord, area, splash)
+                and any other in junction.eaves[..done] { identical(other, listed) }))
+        }
+
+        if splashes(plan, eave.cord, area, splash) {
           exposures.push(Exposure { seating, node, eave })
         }
       }
@@ -169,4 +227,81 @@ pub fn find_exposures(given: Design, plan: Plan, junctions: [Junction]) -> List<
   }
 
   exposures
+}
+
+// Whether the node drips on the seats, or an eave beside it spills on them.
+spec fn wets(
+  given: Design,
+  plan: Plan,
+  junctions: [Junction],
+  heights: [Height],
+  ends: [Size],
+  node: Size,
+  seating: Size,
+) -> Bool {
+  node < junctions.size == ends.size
+    and junctions[node].is_on_rim
+    and seating < given.seating.size
+    and ((ends[node] == node
+        and splashes(
+          plan,
+          Link { from: node, to: node },
+          given.seating[seating],
+          given.settings.splash,
+        ))
+      or any eave in junctions[node].eaves {
+        eave.spills(heights)
+          and splashes(plan, eave.cord, given.seating[seating], given.settings.splash)
+      })
+}
+
+// This doesn't rest on the exposures.
+pub spec fn keeps_guests_dry(
+  given: Design,
+  plan: Plan,
+  junctions: [Junction],
+  heights: [Height],
+  ends: [Size],
+) -> Bool {
+  every node: Size {
+    every seating: Size {
+      not wets(given, plan, junctions, heights, ends, node, seating)
+    }
+  }
+}
+
+pub proof fn exposures_decide_wetness(
+  given: Design,
+  plan: Plan,
+  junctions: [Junction],
+  exposures: [Exposure],
+  heights: [Height],
+  ends: [Size],
+) {
+  require are_exposures(given, plan, junctions, exposures), junctions.size == ends.size
+  claim keeps_guests_dry(given, plan, junctions, heights, ends)
+    == every at in exposures { not at.is_wet(heights, ends) }
+
+  prove every at in exposures {
+    if at.is_wet(heights, ends) {
+      wets(given, plan, junctions, heights, ends, at.node, at.seating)
+    }
+  } by {
+    prove lists(exposures, at)
+  }
+
+  prove every node: Size {
+    every seating: Size {
+      if wets(given, plan, junctions, heights, ends, node, seating) {
+        any at in exposures { at.is_wet(heights, ends) }
+      }
+    }
+  } by {
+    prove lists(exposures, Exposure { seating, node, eave: none })
+      == is_exposed(given, plan, junctions, Exposure { seating, node, eave: none })
+    prove every eave in junctions[node].eaves {
+      lists(exposures, Exposure { seating, node, eave })
+        == is_exposed(given, plan, junctions, Exposure { seating, node, eave })
+    }
+  }
 }
