@@ -22,6 +22,8 @@ pub type Canopy {
   claim plan.follows_cords(@given.cords, @plan.neighbours)
   claim drainage.is_surveyed(@plan, @given.settings.fall, @junctions)
   claim drainage.has_every_eave(@plan, @junctions)
+  claim drainage.are_pans(@plan, @given.settings.fall, @pans)
+  claim troughs.has_every_seam(@given.cords, @plan, @given.settings.fall, @seams)
   claim guests.are_zones(@given, @plan, @zones)
   claim guests.are_exposures(@given, @plan, @junctions, @exposures)
 
@@ -84,15 +86,22 @@ pub spec fn has_no_dip(given: Design, laid_out: Plan, heights: [Height]) -> Bool
   }
 }
 
+// Whether a shape breaks none of the rules on pools, headroom and runoff.
+pub spec fn is_fit(net: Canopy, heights: [Height], ends: [Size]) -> Bool {
+  has_no_dip(net.given, net.plan, heights)
+    and drainage.has_no_level_panel(net.plan, net.given.settings.fall, heights)
+    and troughs.has_no_level_valley(net.seams, heights, net.given.settings.fall)
+    and guests.has_headroom(net.given, net.plan, heights)
+    and guests.keeps_guests_dry(net.given, net.plan, net.junctions, heights, ends)
+}
+
 // What holds of every shape that's reported.
 pub spec fn is_sound(net: Canopy, shape: Shape) -> Bool {
   uses_available_heights(net.given.anchors, shape.heights)
     and drainage.is_traced(net.junctions, shape.heights, shape.ends)
+    and shape.is_ready() == is_fit(net, shape.heights, shape.ends)
     and if shape.is_ready() {
-      has_no_dip(net.given, net.plan, shape.heights)
-        and guests.has_headroom(net.given, net.plan, shape.heights)
-        and guests.keeps_guests_dry(net.given, net.plan, net.junctions, shape.heights, shape.ends)
-        and every end in shape.ends { net.plan.rim.nodes.has(end) }
+      every end in shape.ends { net.plan.rim.nodes.has(end) }
     }
 }
 
@@ -136,34 +145,15 @@ fn Canopy.heights_for(self, choice: [Size]) -> List<Height> {
 pub fn Canopy.shape(self, take choice: List<Size>) -> Shape {
   claim if succeeds { is_sound(self, result) }
 
-  // A shape is ready just when it has none of these faults.
-  claim if succeeds {
-    result.is_ready()
-      == (has_no_dip(@given, @plan, result.heights)
-        and guests.has_headroom(@given, @plan, result.heights)
-        and result.level_panels.is_empty()
-        and result.level_cords.is_empty()
-        and guests.keeps_guests_dry(@given, @plan, @junctions, result.heights, result.ends))
-  }
-
   heights = @heights_for(choice)
   ends = drainage.trace(@junctions, heights)
   proof dips_are_hollows(self, heights, ends)
   proof guests.zones_decide_headroom(@given, @plan, @zones, heights)
   proof guests.exposures_decide_wetness(@given, @plan, @junctions, @exposures, heights, ends)
-  var level_panels = List<Size>()
-  for panel, pan in @pans {
-    if pan.is_level(heights) { level_panels.push(panel) }
-  }
-
-  var level_cords = List<Link>()
-  for seam in @seams {
-    if seam.holds_water(heights, @given.settings.fall) { level_cords.push(seam.cord) }
-  }
-
+  proof drainage.pans_decide_panels(@plan, @given.settings.fall, @pans, heights)
   Shape {
-    level_panels,
-    level_cords,
+    level_panels: drainage.find_level_panels(@pans, heights),
+    level_cords: troughs.find_level_cords(@seams, heights, @given.settings.fall),
     has_hollow: ends.any(end => not @junctions[end].is_on_rim),
     is_too_low: @zones.any(zone => zone.nodes.any(node => heights[node] < zone.needed)),
     wets_guests: @exposures.any(exposure => exposure.is_wet(heights, ends)),

@@ -34,13 +34,76 @@ pub fn least_drop(plan: Plan, cord: Link, fall: F64) -> Drop {
   drop_over(cord.segment(plan.points).length(), fall)
 }
 
-pub fn find_pans(plan: Plan, fall: F64) -> List<Pan> {
-  plan.panels.map(panel => Pan {
-    sides: panel.sides().map(side => (side, least_drop(plan, side, fall))),
-  })
+// Whether the cord falls by `fall`, in either direction.
+pub spec fn has_fall(plan: Plan, fall: F64, heights: [Height], cord: Link) -> Bool {
+  cord.from < heights.size
+    and cord.to < heights.size
+    and (heights[cord.from] - heights[cord.to]).abs() >= least_drop(plan, cord, fall)
 }
 
-pub fn Pan.is_level(self, heights: [Height]) -> Bool {
+spec fn is_pan_of(plan: Plan, fall: F64, sides: [Link], pan: Pan) -> Bool {
+  pan.sides.size == sides.size and every at, side in sides {
+    pan.sides[at].0 == side and pan.sides[at].1 == least_drop(plan, side, fall)
+  }
+}
+
+pub spec fn are_pans(plan: Plan, fall: F64, pans: [Pan]) -> Bool {
+  pans.size == plan.panels.size
+    and every at, panel in plan.panels { is_pan_of(plan, fall, panel.sides(), pans[at]) }
+}
+
+fn make_pan(plan: Plan, fall: F64, sides: [Link]) -> Pan {
+  claim is_pan_of(plan, fall, sides, result)
+
+  Pan { sides: sides.map(side => (side, least_drop(plan, side, fall))) }
+}
+
+pub fn find_pans(plan: Plan, fall: F64) -> List<Pan> {
+  claim are_pans(plan, fall, result)
+
+  plan.panels.map(panel => make_pan(plan, fall, panel.sides()))
+}
+
+// This doesn't rest on the pans.
+pub spec fn has_no_level_panel(plan: Plan, fall: F64, heights: [Height]) -> Bool {
+  every panel in plan.panels {
+    any side in panel.sides() { has_fall(plan, fall, heights, side) }
+  }
+}
+
+pub fn find_level_panels(pans: [Pan], heights: [Height]) -> List<Size> {
+  claim result.is_empty() == every pan in pans { can_shed(pan, heights) }
+
+  var level = List<Size>()
+  for at, pan in pans {
+    invariant level.is_empty() == every done in pans[..at] { can_shed(done, heights) }
+
+    if pan.is_level(heights) { level.push(at) }
+  }
+
+  level
+}
+
+pub spec fn can_shed(pan: Pan, heights: [Height]) -> Bool {
+  any side in pan.sides {
+    side.0.from < heights.size
+      and side.0.to < heights.size
+      and (heights[side.0.from] - heights[side.0.to]).abs() >= side.1
+  }
+}
+
+pub proof fn pans_decide_panels(plan: Plan, fall: F64, pans: [Pan], heights: [Height]) {
+  require are_pans(plan, fall, pans)
+  claim has_no_level_panel(plan, fall, heights) == every pan in pans { can_shed(pan, heights) }
+
+  prove every at, panel in plan.panels {
+    can_shed(pans[at], heights) == any side in panel.sides() { has_fall(plan, fall, heights, side) }
+  }
+}
+
+fn Pan.is_level(self, heights: [Height]) -> Bool {
+  claim result != can_shed(self, heights)
+
   @sides.all(((side, least)) => (heights[side.from] - heights[side.to]).abs() < least)
 }
 

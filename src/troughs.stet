@@ -1,22 +1,65 @@
 // Finds level valleys. Water stands along a level cord unless the cloth beside it falls away, even
 // if it drains from both of the cord's ends.
 import ./banks { Bank, Corner }
-import ./design { Design, Height }
+import ./design { Cord, Design, Height }
 import ./drainage { Drop }
 import ./geometry { Link }
-import ./plan { Plan }
+import ./plan { Loop, Plan }
 
 // A cord with cloth on both sides. `right` is the bank of the reversed cord.
 pub data Seam { cord: Link, run: F64, least_drop: Drop, left: Bank, right: Bank }
 
-pub fn find_seams(given: Design, plan: Plan) -> List<Seam> {
+spec fn is_side_of(panel: Loop, count: Int, cord: Link) -> Bool {
+  any at: Size {
+    at < count and at < panel.nodes.size and panel.side(at) == cord
+  }
+}
+
+spec fn has_cloth_on_left(panels: [Loop], cord: Link) -> Bool {
+  any panel in panels { is_side_of(panel, panel.nodes.size, cord) }
+}
+
+// For each side of a panel, which panel that is and which of its sides.
+fn index_sides(panels: [Loop]) -> Map<Link, (Size, Size)> {
+  claim every cord: Link { result.has(cord) == has_cloth_on_left(panels, cord) }
+
   var places = Map<Link, (Size, Size)>()
-  for index, panel in plan.panels {
-    for at in 0..panel.nodes.size { places[panel.side(at)] = (index, at) }
+  for index, panel in panels {
+    invariant every cord: Link { places.has(cord) == has_cloth_on_left(panels[..index], cord) }
+
+    for at in 0..panel.nodes.size {
+      invariant every cord: Link {
+        places.has(cord)
+          == (has_cloth_on_left(panels[..index], cord) or is_side_of(panel, at, cord))
+      }
+
+      places[panel.side(at)] = (index, at)
+    }
   }
 
+  places
+}
+
+// Each of these cords that has cloth on both sides has a seam, with the drop that `fall` asks.
+pub spec fn has_every_seam(cords: [Cord], plan: Plan, fall: F64, seams: [Seam]) -> Bool {
+  every cord in cords {
+    if has_cloth_on_left(plan.panels, cord.ends)
+        and has_cloth_on_left(plan.panels, cord.ends.reversed()) {
+      any seam in seams {
+        seam.cord == cord.ends and seam.least_drop == drainage.least_drop(plan, cord.ends, fall)
+      }
+    }
+  }
+}
+
+pub fn find_seams(given: Design, plan: Plan) -> List<Seam> {
+  claim has_every_seam(given.cords, plan, given.settings.fall, result)
+
+  places = index_sides(plan.panels)
   var seams = List<Seam>()
-  for cord in given.cords {
+  for at, cord in given.cords {
+    invariant has_every_seam(given.cords[..at], plan, given.settings.fall, seams)
+
     (left, left_at) = places.get(cord.ends) else continue
     (right, right_at) = places.get(cord.ends.reversed()) else continue
     seams.push(Seam {
@@ -51,15 +94,38 @@ fn drains_all_along(one: (F64, F64), other: (F64, F64)) -> Bool {
   one.0 >= 0.0 and (one.1 >= 0.0 or (other.1 >= 0.0 and one.0 * other.1 >= one.1 * other.0))
 }
 
-// Whether the cord is level, and along some of it the cloth falls away on neither side.
-pub fn Seam.holds_water(self, heights: [Height], fall: F64) -> Bool {
-  drop = (heights[@cord.from] - heights[@cord.to]).abs()
-  if drop >= @least_drop { return false }
+// Whether the cloth falls away from all of the cord, on one side or the other.
+fn Seam.sheds_sideways(self, heights: [Height], fall: F64) -> Bool {
+  drop = heights[@cord.from] - heights[@cord.to]
 
   // What slope the cord has counts toward the cloth's, so less is needed across it.
   needed = max((fall * 1e6).powi(2) - (F64(drop) / @run).powi(2), 0.0).sqrt()
   left = spare_falls(@left, @cord, heights, needed)
   (right_at_end, right_at_start) = spare_falls(@right, @cord.reversed(), heights, needed)
   right = (right_at_start, right_at_end)
-  not drains_all_along(left, right) and not drains_all_along(right, left)
+  drains_all_along(left, right) or drains_all_along(right, left)
+}
+
+pub spec fn has_no_level_valley(seams: [Seam], heights: [Height], fall: F64) -> Bool {
+  every seam in seams {
+    seam.cord.from < heights.size
+      and seam.cord.to < heights.size
+      and ((heights[seam.cord.from] - heights[seam.cord.to]).abs() >= seam.least_drop
+        or seam.sheds_sideways(heights, fall))
+  }
+}
+
+// The cords that water stands along.
+pub fn find_level_cords(seams: [Seam], heights: [Height], fall: F64) -> List<Link> {
+  claim result.is_empty() == has_no_level_valley(seams, heights, fall)
+
+  var level = List<Link>()
+  for at, seam in seams {
+    invariant level.is_empty() == has_no_level_valley(seams[..at], heights, fall)
+
+    is_level = (heights[seam.cord.from] - heights[seam.cord.to]).abs() < seam.least_drop
+    if is_level and not seam.sheds_sideways(heights, fall) { level.push(seam.cord) }
+  }
+
+  level
 }
