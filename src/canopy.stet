@@ -143,7 +143,7 @@ fn Canopy.heights_for(self, choice: [Size]) -> List<Height> {
 }
 
 pub fn Canopy.shape(self, take choice: List<Size>) -> Shape {
-  claim if succeeds { is_sound(self, result) }
+  claim if succeeds { is_sound(self, result) and result.choice == old choice }
 
   heights = @heights_for(choice)
   ends = drainage.trace(@junctions, heights)

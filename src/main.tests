@@ -119,6 +119,16 @@ test "each fault is named, and exits with 1" with scenarios {
   })
 }
 
+test "it only says that no heights work once it has tried them all" with scenarios {
+  with_tool(() => {
+    hopeless = small + "\nheadroom 3.5"
+    expect run_command("- --tries 4", input: hopeless).stdout.contains("None of the available")
+    for tries in 1..4 {
+      expect not run_command("- --tries {tries}", input: hopeless).stdout.contains("None of")
+    }
+  })
+}
+
 test "a design that can't be used exits with 2" with scenarios {
   with_tool(() => {
     expect run_command("typo")

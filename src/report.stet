@@ -41,6 +41,9 @@ fn verdict(shape: Shape) -> Text {
 }
 
 fn how_it_was_found(net: Canopy, outcome: Outcome) -> Text {
+  proved require search.is_honest(net, outcome)
+  claim if succeeds and result.starts_with("None") { search.none_work(net) }
+
   moved = outcome.shape.choice.count(index => index != 0).with_noun("pole", "poles")
   count = outcome.tried.with_commas()
   if outcome.shape.is_ready() {
@@ -158,7 +161,11 @@ fn nodes(net: Canopy, shape: Shape, outlet_of: [Size]) -> Text {
 }
 
 pub fn write(net: Canopy, outcome: Outcome) -> Text {
+  proved require search.is_honest(net, outcome)
   claim if succeeds { result.starts_with("READY") == outcome.shape.is_ready() }
+  claim if succeeds {
+    result.starts_with("READY") == canopy.is_fit(net, outcome.shape.heights, outcome.shape.ends)
+  }
 
   shape = outcome.shape
   measured = forces.measure(net, shape)

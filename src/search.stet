@@ -1,6 +1,7 @@
 // Chooses the poles' heights. The search only proposes them, and `Canopy.shape` gives each verdict.
 import random
 import ./canopy { Canopy, Shape }
+import ./design { Anchor }
 
 pub type Tries = Int where it >= 1
 
@@ -21,6 +22,8 @@ data Rank {
 Rank is Ordered
 
 fn rank(net: Canopy, shape: Shape) -> Rank {
+  claim result.is_unready != shape.is_ready()
+
   var is_bad_end = net.junctions.map(junction => not junction.is_on_rim)
   for exposure in net.exposures {
     if exposure.is_wet(shape.heights, shape.ends) { is_bad_end[exposure.node] = true }
@@ -48,9 +51,35 @@ fn rank(net: Canopy, shape: Shape) -> Rank {
   }
 }
 
+// Whether a choice gives each anchor one of its heights.
+pub spec fn is_choice(anchors: [Anchor], choice: [Size]) -> Bool {
+  choice.size == anchors.size and every at, anchor in anchors { choice[at] < anchor.heights.size }
+}
+
+// This is none if the shape can't be worked out.
+fn works(net: Canopy, choice: [Size]) -> Bool? {
+  shape = net.shape(choice) catch _ { return none }
+  shape.is_ready()
+}
+
+pub spec fn none_work(net: Canopy) -> Bool {
+  every choice: List<Size> {
+    if is_choice(net.given.anchors, choice) { works(net, choice) == false }
+  }
+}
+
 type Search { best: List<Size>, best_rank: Rank, tried: Int }
 
+spec fn knows_best(search: Search, net: Canopy) -> Bool {
+  works(net, search.best) == not search.best_rank.is_unready
+}
+
 fn Search.try_choice(edit self, net: Canopy, choice: [Size]) -> Rank {
+  claim if succeeds and knows_best(old self, net) { knows_best(self, net) }
+  claim if succeeds and @best_rank.is_unready {
+    old @best_rank.is_unready and works(net, choice) == false
+  }
+
   found = rank(net, net.shape(choice))
   @tried += 1
   if found < @best_rank {
@@ -61,18 +90,67 @@ fn Search.try_choice(edit self, net: Canopy, choice: [Size]) -> Rank {
   found
 }
 
-// Counts through the choices as an odometer does, starting after the first.
-fn Search.try_all(edit self, net: Canopy, counts: [Size]) {
-  var choice = List.filled(counts.size, Size(0))
-  loop {
-    var at = 0
-    while at < counts.size and choice[at] + 1 == counts[at] {
-      choice[at] = 0
-      at += 1
+// Whether an odometer, whose first wheel turns fastest, shows `a` no later than `b`.
+spec fn is_no_later(a: [Size], b: [Size]) -> Bool {
+  a.size == b.size
+    and (a == b or any at in 0..a.size {
+      a[at] < b[at] and every slower in at + 1..a.size { a[slower] == b[slower] }
+    })
+}
+
+// Turns the odometer to the next choice, and returns false if there's none.
+fn advance(edit choice: List<Size>, anchors: [Anchor]) -> Bool {
+  proved require is_choice(anchors, choice)
+  claim is_choice(anchors, choice)
+
+  // No choice is skipped.
+  claim every other: List<Size> {
+    if is_choice(anchors, other) and not is_no_later(other, old choice) {
+      result and (other == choice or not is_no_later(other, choice))
+    }
+  }
+
+  spec before = choice
+  for at, anchor in anchors {
+    invariant choice.size == anchors.size and every wheel in 0..anchors.size {
+      if wheel < at {
+        choice[wheel] == 0 and before[wheel] + 1 == anchors[wheel].heights.size
+      } else {
+        choice[wheel] == before[wheel]
+      }
     }
 
-    if at == counts.size { return }
-    choice[at] += 1
+    if choice[at] + 1 < anchor.heights.size {
+      choice[at] += 1
+      return true
+    }
+
+    choice[at] = 0
+  }
+
+  false
+}
+
+// Tries every choice after the first.
+fn Search.try_all(edit self, net: Canopy) {
+  proved require knows_best(self, net), @best_rank.is_unready
+  proved require @best.size == net.given.anchors.size, every index in @best { index == 0 }
+  claim if succeeds {
+    knows_best(self, net) and if @best_rank.is_unready { none_work(net) }
+  }
+
+  var choice = copy @best
+  loop {
+    invariant knows_best(self, net) and is_choice(net.given.anchors, choice)
+    invariant if @best_rank.is_unready {
+      every other: List<Size> {
+        if is_choice(net.given.anchors, other) and is_no_later(other, choice) {
+          works(net, other) == false
+        }
+      }
+    }
+
+    if not advance(edit choice, net.given.anchors) { return }
     _ = @try_choice(net, choice)
   }
 }
@@ -113,6 +191,12 @@ fn Search.explore(edit self, net: Canopy, counts: [Size], tries: Tries) {
 
 pub data Outcome { shape: Shape, tried: Int, tried_all: Bool }
 
+// The shape keeps the rules, and the search only gives up for good if no choice of heights works.
+pub spec fn is_honest(net: Canopy, outcome: Outcome) -> Bool {
+  canopy.is_sound(net, outcome.shape)
+    and if outcome.tried_all and not outcome.shape.is_ready() { none_work(net) }
+}
+
 fn has_at_most(counts: [Size], limit: Int) -> Bool {
   var product = 1
   for count in counts { product = product.checked_mul(count) else return false }
@@ -121,7 +205,7 @@ fn has_at_most(counts: [Size], limit: Int) -> Bool {
 
 // Returns the ready shape that moves the fewest poles, or else the nearest miss, of those tried.
 pub fn adjust(net: Canopy, tries: Tries) -> Outcome {
-  claim if succeeds { canopy.is_sound(net, result.shape) }
+  claim if succeeds { is_honest(net, result) }
 
   first = net.first_shape()
   counts: List<Size> = net.given.anchors.map(anchor => anchor.heights.size)
@@ -131,6 +215,6 @@ pub fn adjust(net: Canopy, tries: Tries) -> Outcome {
 
   var search = Search { best: first.choice, best_rank: rank(net, first), tried: 1 }
   tried_all = has_at_most(counts, tries)
-  if tried_all { search.try_all(net, counts) } else { search.explore(net, counts, tries) }
+  if tried_all { search.try_all(net) } else { search.explore(net, counts, tries) }
   Outcome { shape: net.shape(search.best), tried: search.tried, tried_all }
 }

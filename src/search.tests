@@ -1,3 +1,4 @@
+import random
 import ./design_file { parse }
 import ./samples { grid, is_edge, square, valley }
 
@@ -52,4 +53,52 @@ test "it finds a ready shape if there's any, and moves no more poles than it has
   found = adjust(net, 81).shape
   expect found.is_ready() == not ready.is_empty()
   expect ready.all(choice => choice.count(at => at > 0) >= found.choice.count(at => at > 0))
+}
+
+// Every way to take one height from each list.
+fn all_choices(counts: [Size]) -> List<List<Size>> {
+  [count, ..] = counts else return [[]]
+  all_choices(counts[1..]).flat_map(rest => List.filled_by(count, index => [Size(index)] + rest))
+}
+
+fn poles_moved(choice: [Size]) -> Int { choice.count(index => index != 0) }
+
+fn spare_headroom(net: Canopy, shape: Shape) -> Int {
+  net.zones.flat_map(zone => zone.nodes.map(node => shape.heights[node] - zone.needed)).min()
+    else panic("there's some cloth")
+}
+
+test "with from one to four heights for each pole, it finds the best ready shape or says there's none" {
+  var rng = random.new(each(0..150)), lists = List<Text>()
+  for _ in 0..6 {
+    offered: List<Text> = ["2", "2.5", "3", "3.05", "4"]
+    lists.push(rng.sample(offered, rng.between(1, 4)).join(" "))
+  }
+
+  (x, y) = (rng.between(-2, 1), rng.between(-2, 1))
+  anchors = [0, 1, 2, 5, 6, 8]
+  text = grid(3, (i, j) => anchors.find(j * 3 + i).map(at => lists[at]) else "")
+  net = Canopy(parse(text + "seating s {x} {y} {x + 3} {y + 3}"))
+  choices = all_choices(net.given.anchors.map(anchor => anchor.heights.size))
+  ready = choices.map(choice => net.shape(choice)).filter(shape => shape.is_ready())
+
+  outcome = adjust(net, choices.size)
+  expect outcome.shape.is_ready() == not ready.is_empty()
+  if net.first_shape().is_ready() { return }
+  expect outcome.tried_all and outcome.tried == choices.size
+  best = (poles_moved(outcome.shape.choice), -spare_headroom(net, outcome.shape))
+  expect ready.all(shape => (poles_moved(shape.choice), -spare_headroom(net, shape)) >= best)
+  if choices.size > 1 { expect not adjust(net, choices.size - 1).tried_all }
+}
+
+test "the one choice that works is found, wherever it comes" {
+  // Only a pole's one tall height has the clearance, and the tall ones make a slope.
+  (a, b, c) = (each(0..2), each(0..4), each(0..3))
+  net = Canopy(parse(square(list(2, a, "3"), list(4, b, "3"), "4", list(3, c, "4"))))
+  outcome = adjust(net, 24)
+  expect outcome.shape.is_ready() and outcome.shape.choice == [a, b, 0, c]
+}
+
+fn list(count: Int, tall_at: Int, tall: Str) -> Text {
+  List.filled_by(count, at => if at == tall_at { "{tall}" } else { "1.{at}" }).join(" ")
 }
