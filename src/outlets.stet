@@ -1,7 +1,8 @@
 // Gathers the places where water stops into drip points and hollows.
 import graph
 import ./canopy { Canopy, Shape }
-import ./design { Height }
+import ./drainage
+import ./design { Cord, Height }
 
 pub type Kind =
   | drip(wets: List<Size>)  // the seating areas that it splashes
@@ -10,27 +11,115 @@ pub type Kind =
 // An outlet is known by its lowest node.
 pub data Outlet { node: Size, kind: Kind, node_count: Int, area: F64 }
 
-// Returns each node's outlet. Neighbouring nodes where water stands are one hollow.
-pub fn assign(net: Canopy, shape: Shape) -> List<Size> {
-  holds_water = List.filled_by(
-    shape.ends.size,
-    node => shape.ends[node] == node and not net.junctions[node].is_on_rim,
-  )
+spec fn stands_along(cord: Cord, holds_water: [Bool]) -> Bool {
+  cord.ends.from < holds_water.size
+    and cord.ends.to < holds_water.size
+    and holds_water[cord.ends.from]
+    and holds_water[cord.ends.to]
+}
+
+// Names each node's pool by one of its nodes. A node that holds no water is on its own.
+fn find_pools(cords: [Cord], holds_water: [Bool]) -> List<Size> {
+  claim result.size == holds_water.size and every node, pool in result {
+    pool < result.size and (pool == node or holds_water[node] and holds_water[pool])
+  }
+
+  claim every cord in cords {
+    if stands_along(cord, holds_water) { result[cord.ends.from] == result[cord.ends.to] }
+  }
+
   var pools = graph.UnionFind.new()
-  for cord in net.given.cords {
+  for at, cord in cords {
+    invariant every node in 0..holds_water.size {
+      0 <= pools.smallest_in_set(node) < holds_water.size
+        and (pools.smallest_in_set(node) == node
+          or holds_water[node] and holds_water[pools.smallest_in_set(node)])
+    }
+
+    invariant every done in cords[..at] {
+      if stands_along(done, holds_water) {
+        pools.smallest_in_set(done.ends.from) == pools.smallest_in_set(done.ends.to)
+      }
+    }
+
     if holds_water[cord.ends.from] and holds_water[cord.ends.to] {
       _ = pools.union(cord.ends.from, cord.ends.to)
     }
   }
 
-  pool_of = pools.labels(shape.ends.size)
-  var lowest = Map<Size, Size>()
-  for node, pool in pool_of {
-    edit bottom = lowest.get_or_insert(pool, node)
-    if shape.heights[node] < shape.heights[bottom] { bottom = node }
+  pools.labels(holds_water.size)
+}
+
+// For each node, the lowest node of its pool.
+fn find_bottoms(pool_of: [Size], heights: [Height]) -> List<Size> {
+  claim result.size == pool_of.size and every node, bottom in result {
+    bottom < pool_of.size and pool_of[bottom] == pool_of[node] and heights[bottom] <= heights[node]
   }
 
-  shape.ends.map(end => lowest.get(pool_of[end]) else panic("every pool has a lowest node"))
+  claim every a in 0..pool_of.size {
+    every b in 0..pool_of.size {
+      if pool_of[a] == pool_of[b] { result[a] == result[b] }
+    }
+  }
+
+  require heights.size == pool_of.size
+
+  var lowest = Map<Size, Size>()
+  for node, pool in pool_of {
+    invariant every key, bottom in lowest { bottom < node and pool_of[bottom] == key }
+    invariant every done in 0..node {
+      lowest.get(pool_of[done]) is some(bottom)
+        and bottom < node
+        and heights[bottom] <= heights[done]
+    }
+
+    edit bottom = lowest.get_or_insert(pool, node)
+    if heights[node] < heights[bottom] { bottom = node }
+  }
+
+  pool_of.map(pool => lowest.get(pool) else panic("every pool has a lowest node"))
+}
+
+// Each node has one outlet, where water stops. If its water gets to the rim, that's the very node
+// that it gets to. Otherwise the outlet is inside the rim too, and no higher than where it stops.
+pub spec fn is_assigned(net: Canopy, shape: Shape, outlet_of: [Size]) -> Bool {
+  outlet_of.size == shape.ends.size == shape.heights.size and every node, outlet in outlet_of {
+    outlet < outlet_of.size
+      and shape.ends[node] < outlet_of.size
+      and outlet_of[outlet] == outlet
+      and shape.ends[outlet] == outlet
+      and outlet_of[shape.ends[node]] == outlet
+      and if net.plan.rim.nodes.has(shape.ends[node]) {
+        outlet == shape.ends[node]
+      } else {
+        not net.plan.rim.nodes.has(outlet)
+          and shape.heights[outlet] <= shape.heights[shape.ends[node]]
+      }
+  }
+}
+
+spec fn is_in_hollow(net: Canopy, shape: Shape, node: Size) -> Bool {
+  node < shape.ends.size and shape.ends[node] == node and not net.plan.rim.nodes.has(node)
+}
+
+// Returns each node's outlet.
+pub fn assign(net: Canopy, shape: Shape) -> List<Size> {
+  proved require drainage.is_traced(net.junctions, shape.heights, shape.ends)
+  claim is_assigned(net, shape, result)
+
+  // Neighbouring nodes where water stands are one hollow.
+  claim every cord in net.given.cords {
+    if is_in_hollow(net, shape, cord.ends.from) and is_in_hollow(net, shape, cord.ends.to) {
+      result[cord.ends.from] == result[cord.ends.to]
+    }
+  }
+
+  holds_water = List.filled_by(
+    shape.ends.size,
+    node => shape.ends[node] == node and not net.junctions[node].is_on_rim,
+  )
+  bottoms = find_bottoms(find_pools(net.given.cords, holds_water), shape.heights)
+  shape.ends.map(end => bottoms[end])
 }
 
 // How high water would have to rise at each node to get to the rim.
@@ -51,10 +140,27 @@ fn flood_levels(net: Canopy, heights: [Height]) -> List<Height> {
 
 // Lists the outlets, with those that take the most water first.
 pub fn describe(net: Canopy, shape: Shape, outlet_of: [Size]) -> List<Outlet> {
+  // Each node's outlet is listed once, and nothing else is.
+  claim every node in outlet_of { result.count(outlet => outlet.node == node) == 1 }
+  claim every outlet in result {
+    outlet.node_count == outlet_of.count(node => node == outlet.node) > 0
+  }
+
+  claim every outlet in result {
+    (outlet.kind is :drip(_)) == net.plan.rim.nodes.has(outlet.node)
+  }
+
   levels = flood_levels(net, shape.heights)
   wet = net.exposures.filter(exposure => exposure.is_wet(shape.heights, shape.ends))
   var outlets = Map<Size, Outlet>()
   for source, node in outlet_of {
+    invariant every done in outlet_of[..source] { outlets.has(done) }
+    invariant every key, found in outlets {
+      found.node == key
+        and found.node_count == outlet_of[..source].count(done => done == key) > 0
+        and (found.kind is :drip(_)) == net.plan.rim.nodes.has(key)
+    }
+
     edit outlet = outlets.get_or_insert_by(node, () => {
       kind: Kind = if net.junctions[node].is_on_rim {
         :drip(Set.of(wet.filter(at => at.node == node).map(at => at.seating)).keys())

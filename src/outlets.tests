@@ -1,3 +1,4 @@
+import random
 import ./design_file { parse }
 import ./samples { grid, is_edge, square }
 
@@ -10,6 +11,13 @@ fn outlets_of(text: Str) -> List<Outlet> {
 test "a sheet of level cloth is one hollow" {
   found = outlets_of(grid(6, (x, y) => if is_edge(6, x, y) { "3" } else { "" }) + "weight 0")
   expect found.filter(outlet => outlet.kind is :hollow(_)).map(outlet => outlet.node_count) == [16]
+}
+
+test "a hollow is named for its lowest node" {
+  row = ["3", "2.005", "2", "2.005", "3"]
+  found = outlets_of(grid(5, (x, y) => if y == 2 { row[x] } else { "3" }))
+  expect found.filter(outlet => outlet.kind is :hollow(_)).map(outlet => (outlet.node, outlet.kind))
+    == [(12, :hollow(1_000_000))]
 }
 
 test "a pool is as deep as the lowest way out of it" {
@@ -45,4 +53,43 @@ test "every node drains to one outlet, and the outlets agree with the verdict" (
   expect found.sum(outlet => outlet.area).is_near(16.0, 1e-9)
   expect found.any(outlet => outlet.kind is :hollow(_)) == shape.has_hollow
   expect found.any(outlet => outlet.kind is :drip([_, ..])) == shape.wets_guests
+}
+
+// The nodes of a 6 by 6 grid that can be reached from one, by way of those that are allowed.
+fn spread(from: Int, is_allowed: fn(Int) -> Bool) -> List<Int> {
+  var reached: List<Int> = [from], at = 0
+  while at < reached.size {
+    node = reached[at]
+    at += 1
+    if is_edge(6, node % 6, node / 6) { continue }
+    for other in [node - 6, node - 1, node + 1, node + 6] {
+      if is_allowed(other) { reached.push_unique(other) }
+    }
+  }
+
+  reached
+}
+
+test "hollows are merged only where they touch, and fill until they reach the rim" {
+  var rng = random.new(each(0..100)), levels = List<Text>()
+  for _ in 0..36 {
+    levels.push(["2", "2.004", "2.008", "2.5", "3", "3.5"][rng.below(6)])
+  }
+
+  net = Canopy(parse(grid(6, (x, y) => levels[y * 6 + x])))
+  shape = net.first_shape()
+  outlet_of = assign(net, shape)
+  for outlet in describe(net, shape, outlet_of) {
+    :hollow(depth) = outlet.kind else continue
+    pool =
+      spread(outlet.node, node => shape.ends[node] == node and not is_edge(6, node % 6, node / 6))
+    for node, end in shape.ends { expect (outlet_of[node] == outlet.node) == pool.has(end) }
+
+    brim = shape.heights[outlet.node] + depth
+    for level in [brim - 1, brim] {
+      flooded = spread(outlet.node, node => shape.heights[node] <= level)
+      if level < shape.heights[outlet.node] { continue }
+      expect flooded.any(node => is_edge(6, node % 6, node / 6)) == (level == brim)
+    }
+  }
 }
