@@ -1,3 +1,5 @@
+import sim
+import tasks
 import ./design_file { parse }
 import ./samples { grid, is_corner, square }
 
@@ -22,4 +24,13 @@ test "between them, the anchors carry just the cloth's weight" (heights: [u8; 25
   expect found.pulls.sum(pull => pull.x).abs() < 0.01
     and found.pulls.sum(pull => pull.y).abs() < 0.01
   expect found.pulls.sum(pull => pull.z).is_near(-F64(weight) * net.plan.areas.sum(), 0.01)
+}
+
+test "a shape whose knot is a tenth of a millimetre out of balance is never measured" {
+  net = Canopy(parse(square("3", "3", "4", "4")))
+  other = Canopy(parse(square("3", "3", "4", "4") + "weight 10.04"))
+  sim.allow_panics(1)
+  (own, wrong) = (net.first_shape(), other.first_shape())
+  expect tasks.isolated(() => measure(net, own)) succeeds
+  expect tasks.isolated(() => measure(net, wrong)) fails _
 }

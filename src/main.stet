@@ -19,6 +19,13 @@ data Options {
 Options is cli.Cli { file as "FILE", tries as "--tries N" }
 
 fn run(options: Options) -> u8 {
+  // The report is all that's printed, and the exit code agrees with it.
+  claim if succeeds {
+    any report.write(_, _) returned written {
+      io.printed() == written.bytes and result == if written.starts_with("READY") { 0 } else { 1 }
+    }
+  }
+
   bytes = io.reader_or_stdin(options.file.path()).read_all()
   text = bytes.utf8() else fail Mistake { message: "the design isn't UTF-8 text" }
   net = Canopy(design_file.parse(text))
