@@ -16,8 +16,9 @@ pub fn Corner.rise(self, cord: Link, heights: [Height]) -> F64 {
 
 // The cloth to the left of a cord, by the corner that sets its slope at each end. Where a large
 // panel's edge bends only a little, those say nothing about the middle of the cord. So if another
-// corner has a wider view of the cord than they do, that's `facing`.
-pub data Bank { start: Corner, end: Corner, facing: Corner? }
+// corner has a wider view of the cord than they do, that's `facing`. Only with three or four
+// corners is a panel ruled, so that its slope changes evenly from one end to the other.
+pub data Bank { start: Corner, end: Corner, facing: Corner?, is_ruled: Bool }
 
 // The cotangent of the angle that a cord fills, seen from the corner.
 fn Corner.narrowness(self, run: F64) -> F64 {
@@ -35,10 +36,11 @@ pub fn Bank.new(plan: Plan, panel: Loop, at: Size) -> Bank {
 
   // Corners in line with the cord say nothing about the slope across it, and nor do those beyond
   // it.
+  is_ruled = panel.nodes.size <= 4
   inward = corners.filter(corner => corner.depth >= touching)
   if inward.is_empty() {
     deepest = corners.max_by(corner => corner.depth) else panic("a panel has corners")
-    return Bank { start: deepest, end: deepest, facing: none }
+    return Bank { start: deepest, end: deepest, facing: none, is_ruled }
   }
 
   run = line.length()
@@ -46,5 +48,5 @@ pub fn Bank.new(plan: Plan, panel: Loop, at: Size) -> Bank {
   end = inward[0]
   widest = inward.min_by(corner => corner.narrowness(run)) else panic("there's an inward corner")
   is_wider = widest.narrowness(run) < min(start.narrowness(run), end.narrowness(run))
-  Bank { start, end, facing: if is_wider { widest } else { none } }
+  Bank { start, end, facing: if is_wider { widest } else { none }, is_ruled }
 }

@@ -74,18 +74,18 @@ pub fn find_seams(given: Design, plan: Plan) -> List<Seam> {
   seams
 }
 
-// By how much the cloth falls away more steeply than it has to, in micrometres for each metre.
+// How much further the cloth falls to a corner than it has to, in micrometres.
 fn spare_fall(corner: Corner, cord: Link, heights: [Height], needed: F64) -> F64 {
-  (-corner.rise(cord, heights) - max((needed * corner.depth).round(), 1.0)) / corner.depth
+  -corner.rise(cord, heights) - max((needed * corner.depth).round(), 1.0)
 }
 
-// The spare fall at the cord's start and at its end.
+// The spare fall at the cord's start and at its end. A larger panel is judged by its worst corner.
 fn spare_falls(bank: Bank, cord: Link, heights: [Height], needed: F64) -> (F64, F64) {
-  most = bank.facing.map(corner => spare_fall(corner, cord, heights, needed)) else F64.infinity()
-  (
-    min(spare_fall(bank.start, cord, heights, needed), most),
-    min(spare_fall(bank.end, cord, heights, needed), most),
-  )
+  start = spare_fall(bank.start, cord, heights, needed)
+  end = spare_fall(bank.end, cord, heights, needed)
+  if bank.is_ruled { return (start, end) }
+  worst = min(min(start, end), spare_fall(bank.facing else bank.start, cord, heights, needed))
+  (worst, worst)
 }
 
 // Each pair is one side's spare fall at the cord's start and at its end, and changes evenly between

@@ -39,12 +39,13 @@ test "a way out at each end doesn't drain the middle" {
 }
 
 test "a valley's level middle pools, though both its ends fall and bend a little" {
-  bend = each("3.99", "4", "4.01")
+  (south, north) = (each("3.99", "4", "4.01"), each("3.99", "4", "4.01"))
+  low = each("2.5", "0.5")
   net = Canopy(parse("""
     pole c 4 2 3
     pole d 4 8 3
-    pole south {bend} 0 2.5
-    pole north {bend} 10 2.5
+    pole south {south} 0 {low}
+    pole north {north} 10 {low}
     wall a 0 0 4
     wall b 0 10 4
     wall e 8 0 4
