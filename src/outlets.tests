@@ -34,6 +34,11 @@ test "a drip point names the seating that its edge wets" {
     == [(0, :drip([1])), (1, :drip([1]))]
 }
 
+test "a drip point only names the seating beside it" {
+  found = outlets_of(square("4", "4", "4", "4") + "seating a 4.1 4.1 5 5\nweight 0")
+  expect found.filter(outlet => outlet.kind is :drip([_, ..])).map(outlet => outlet.node) == [2]
+}
+
 type Metres = Int where 1 <= it <= 4
 
 test "every node drains to one outlet, and the outlets agree with the verdict" (

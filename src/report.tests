@@ -118,3 +118,10 @@ test "the drawn designs get each verdict" {
     expect reports.count(printed => printed.lines()[0].contains(words)) >= 5
   }
 }
+
+// A height that's just too low mustn't print as enough.
+test height_text {
+  2_399_999 => "2.399"
+  2_400_000 => "2.400"
+  -1        => "-0.001"
+}

@@ -17,6 +17,11 @@ test "the poles give a level valley a fall" {
   expect outcome.shape.is_ready() and outcome.shape.choice == [0, 0, 2, 0, 0, 0]
 }
 
+test "a level valley counts against the nearest miss" {
+  outcome = adjust(Canopy(parse(valley(["4", "4", "3 2.8", "3", "4", "4"]) + "clearance 5")), 9)
+  expect not outcome.shape.is_ready() and outcome.shape.choice == [0, 0, 1, 0, 0, 0]
+}
+
 test "of two ways that move as many poles, the one with more headroom wins" {
   outcome = adjust(Canopy(parse(square("3 2.5 3.5", "3", "3", "3") + "fall 0")), 100)
   expect outcome.shape.is_ready() and outcome.shape.choice == [2, 0, 0, 0]
