@@ -56,6 +56,22 @@ test "a valley's level middle pools, though both its ends fall and bend a little
   expect net.first_shape().level_cords == [Link { from: 0, to: 1 }]
 }
 
+test "a panel of five corners drains a level cord only if it falls to all three that count" {
+  (e, f, g) = (each(2, 4), each(2, 4), each(2, 4))
+  net = Canopy(parse("""
+    wall a 0 0 4
+    wall b 0 10 4
+    pole c 4 0 3
+    pole d 4 10 3
+    wall e 8 0 {e}
+    wall f 8 10 {f}
+    wall g 9 5 {g}
+    cord 1 a b d f g e c a
+    cord 1 c d
+    """))
+  expect net.first_shape().level_cords.is_empty() == (e == 2 and f == 2 and g == 2)
+}
+
 type Step = Int where -3 <= it <= 3
 
 test "a level cord pools just when both sides fail to drain at some point on it" (
