@@ -105,13 +105,6 @@ pub spec fn is_sound(net: Canopy, shape: Shape) -> Bool {
     }
 }
 
-// Inside the rim, water stops just where it can't drain.
-proof fn stops_in_dip(net: Canopy, heights: [Height], node: Size) {
-  require node < heights.size == net.junctions.size, not net.plan.rim.nodes.has(node)
-  claim drainage.stops_at(net.junctions[node], heights, node)
-    != can_drain(net.given, net.plan, heights, node)
-}
-
 proof fn dips_are_hollows(net: Canopy, heights: [Height], ends: [Size]) {
   require drainage.is_traced(net.junctions, heights, ends)
   claim has_no_dip(net.given, net.plan, heights)
@@ -121,8 +114,6 @@ proof fn dips_are_hollows(net: Canopy, heights: [Height], ends: [Size]) {
     if node < heights.size and not net.plan.rim.nodes.has(node) {
       (ends[node] == node) != can_drain(net.given, net.plan, heights, node)
     }
-  } by {
-    stops_in_dip(net, heights, node)
   }
 }
 

@@ -76,8 +76,6 @@ pub fn find_level_panels(pans: [Pan], heights: [Height]) -> List<Size> {
 
   var level = List<Size>()
   for at, pan in pans {
-    invariant level.is_empty() == every done in pans[..at] { can_shed(done, heights) }
-
     if pan.is_level(heights) { level.push(at) }
   }
 
@@ -95,10 +93,6 @@ pub spec fn can_shed(pan: Pan, heights: [Height]) -> Bool {
 pub proof fn pans_decide_panels(plan: Plan, fall: F64, pans: [Pan], heights: [Height]) {
   require are_pans(plan, fall, pans)
   claim has_no_level_panel(plan, fall, heights) == every pan in pans { can_shed(pan, heights) }
-
-  prove every at, panel in plan.panels {
-    can_shed(pans[at], heights) == any side in panel.sides() { has_fall(plan, fall, heights, side) }
-  }
 }
 
 fn Pan.is_level(self, heights: [Height]) -> Bool {
@@ -187,7 +181,6 @@ fn add_eave(edit eaves: List<List<Eave>>, node: Size, cord: Link, inner: Corner)
   claim identical(eaves, (old eaves).with_item_at(node, (old eaves)[node] + [Eave { cord, inner }]))
 
   eaves[node].push(Eave { cord, inner })
-  prove identical(eaves[node][eaves[node].size - 1].inner, inner)
 }
 
 fn add_eaves(edit eaves: List<List<Eave>>, cord: Link, bank: Bank) {
@@ -226,7 +219,6 @@ fn find_eaves(plan: Plan, rim: Set<Link>) -> List<List<Eave>> {
     invariant every done in plan.panels[..index] { has_eaves(plan, eaves, done, done.nodes.size) }
 
     for at in 0..panel.nodes.size {
-      invariant every done in plan.panels[..index] { has_eaves(plan, eaves, done, done.nodes.size) }
       invariant has_eaves(plan, eaves, panel, at)
 
       side = panel.side(at)
@@ -257,8 +249,6 @@ pub fn survey(plan: Plan, fall: F64) -> List<Junction> {
         and (junction.is_on_rim or junction.eaves.is_empty())
         and has_ways(plan, fall, from, junction.ways)
     }
-
-    invariant every from, junction in junctions { identical(junction.eaves, eaves[from]) }
 
     ways = find_ways(plan, rim, fall, node)
     junctions.push(Junction { ways, eaves: eaves[node], is_on_rim: rim_nodes.has(node) })

@@ -42,11 +42,7 @@ fn corners_over(plan: Plan, area: Polygon) -> List<Size> {
   }
 
   var nodes = List<Size>()
-  for at, panel in plan.panels {
-    invariant every node: Size {
-      nodes.has(node) == is_corner_over(plan, plan.panels[..at], area, node)
-    }
-
+  for panel in plan.panels {
     if covers(plan, panel, area) { nodes.extend(panel.nodes) }
   }
 

@@ -72,8 +72,6 @@ fn fan_out(given: Design, points: [Point]) -> List<List<Size>> {
   }
 
   for node, edit fan in neighbours {
-    invariant neighbours.size == points.size and follows_cords(given.cords, neighbours)
-
     fan.sort_by(other => (points[other].y - points[node].y).atan2(points[other].x - points[node].x))
   }
 

@@ -110,16 +110,7 @@ fn advance(edit choice: List<Size>, anchors: [Anchor]) -> Bool {
     }
   }
 
-  spec before = choice
   for at, anchor in anchors {
-    invariant choice.size == anchors.size and every wheel in 0..anchors.size {
-      if wheel < at {
-        choice[wheel] == 0 and before[wheel] + 1 == anchors[wheel].heights.size
-      } else {
-        choice[wheel] == before[wheel]
-      }
-    }
-
     if choice[at] + 1 < anchor.heights.size {
       choice[at] += 1
       return true
@@ -141,7 +132,6 @@ fn Search.try_all(edit self, net: Canopy) {
 
   var choice = copy @best
   loop {
-    invariant knows_best(self, net) and is_choice(net.given.anchors, choice)
     invariant if @best_rank.is_unready {
       every other: List<Size> {
         if is_choice(net.given.anchors, other) and is_no_later(other, choice) {

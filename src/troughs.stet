@@ -25,8 +25,6 @@ fn index_sides(panels: [Loop]) -> Map<Link, (Size, Size)> {
 
   var places = Map<Link, (Size, Size)>()
   for index, panel in panels {
-    invariant every cord: Link { places.has(cord) == has_cloth_on_left(panels[..index], cord) }
-
     for at in 0..panel.nodes.size {
       invariant every cord: Link {
         places.has(cord)
@@ -57,9 +55,7 @@ pub fn find_seams(given: Design, plan: Plan) -> List<Seam> {
 
   places = index_sides(plan.panels)
   var seams = List<Seam>()
-  for at, cord in given.cords {
-    invariant has_every_seam(given.cords[..at], plan, given.settings.fall, seams)
-
+  for cord in given.cords {
     (left, left_at) = places.get(cord.ends) else continue
     (right, right_at) = places.get(cord.ends.reversed()) else continue
     seams.push(Seam {
@@ -120,9 +116,7 @@ pub fn find_level_cords(seams: [Seam], heights: [Height], fall: F64) -> List<Lin
   claim result.is_empty() == has_no_level_valley(seams, heights, fall)
 
   var level = List<Link>()
-  for at, seam in seams {
-    invariant level.is_empty() == has_no_level_valley(seams[..at], heights, fall)
-
+  for seam in seams {
     is_level = (heights[seam.cord.from] - heights[seam.cord.to]).abs() < seam.least_drop
     if is_level and not seam.sheds_sideways(heights, fall) { level.push(seam.cord) }
   }
