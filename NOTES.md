@@ -10,6 +10,10 @@ SPEC.md leaves these open. Each has the answer that the program gives today.
 - **Does the cloth weigh anything?** Yes. A weightless net can't sag between its anchors, so it
   would hide most hollows. The weight of water that has pooled isn't added, and nor is wind.
 - **How flat is too flat?** Water stands at a node unless one of its cords falls by 1% (`fall`).
+- **Is a level valley a pool if it's open at its ends?** Yes, since rain stands along it, and its
+  weight would then sag the cord.
+- **Does cloth sag between its cords?** No, only knots do. So a large panel may really hang lower,
+  or hold more water, than the report says.
 - **Is seating that the canopy doesn't cover a fault?** No, but the report says that it's uncovered.
 
 ## What must always hold
@@ -26,8 +30,8 @@ SPEC.md leaves these open. Each has the answer that the program gives today.
 - Water doesn't leave the cloth along a guy cord: it drips where it would without the guy.
 - A node on the rim is a drip point if the cloth beside it slopes outward, or if no cord falls from
   it. That includes a node on a wall: there are no gutters.
-- The cloth's slope beside a cord is judged by its panel's next corner at each end, and by the corner
-  with the widest view of the cord. Where they differ, the one that spills or pools counts,
+- The cloth's slope beside a cord is judged by its panel's next corner at each end, and by the
+  corner with the widest view of the cord. Where they differ, the one that spills or pools counts,
   but beside a level cord, a panel of four corners twists evenly from one end to the other.
 - Runoff falls straight down from a drip point, and from the whole of each rim cord beside it that
   the cloth slopes toward. Seating is wet if it's closer to any of that than `splash`.
@@ -39,7 +43,8 @@ SPEC.md leaves these open. Each has the answer that the program gives today.
 - So does a cord between panels, if it doesn't fall and along some of it the cloth falls away on
   neither side. That's so even if both of its ends drain. Such cords are listed too.
 - Headroom over seating is the lowest corner of any panel, or the lower end of any cord, that
-  reaches over it. On a coarse net that can be less than the true headroom, and is never more.
+  reaches over it. On a coarse net that can be less than the true headroom, and is never more than
+  that of cloth that doesn't sag.
 - A guy cord, with no cloth on either side, may come down below `clearance`.
 - A panel's weight, and the rain on it, is shared equally among its corners.
 - Cords that come within a millimetre in plan count as touching. A cord that's shorter than that in

@@ -52,18 +52,39 @@ seconds' worth for a courtyard. Otherwise it searches, may miss a ready shape, a
 A net of 15,000 nodes takes about 4 seconds, and one of 200,000 about 80.
 
 ## What's proved, and what isn't
-Proved, for every shape that the search returns:
+The proofs start from the design as it was read, and from the net's layout in plan: where its nodes
+are, and its panels and rim. They say nothing about a run that panics.
+
+**Proved,** for every shape that's reported:
 - Every pole stands at one of its available heights.
-- The water from each node has exactly one end, and gets there only by running downhill.
-- In a ready shape, all the water ends on the rim, and every node inside the rim has a lower neighbour.
-- In a ready shape, each node that was found to be over the seating, or in the cloth, is high enough.
-- The report begins with READY just when the shape is ready, and it's ready just when no hollow,
-  level panel, low headroom or wet seating was found.
+- The water from each node has exactly one end, and gets there only along the design's cords, each
+  of which falls by `fall`. Inside the rim, it stops only where no cord does.
+- Each node is given one drip point or hollow, which is listed once, with the right count of nodes.
+  If its water gets to the rim, that's the node that it gets to. Neighbouring nodes where water
+  stands are one hollow.
+- In a ready shape, a cord falls by `fall` from every node inside the rim, and along a side of every
+  panel. Every cord between panels falls by that too, or the cloth beside it was judged to fall away.
+- In a ready shape, every corner of every panel has the `clearance`. Every panel and rim cord is set
+  against every seating area, and if it's judged to reach over it, its nodes have the `headroom`.
+- In a ready shape, no drip point is within `splash` of any seating, and nor is any edge of the cloth
+  that's judged to spill. Every edge is judged, at both ends.
+- A shape is only refused for one of those faults.
+- "None of the available pole heights work" is only written if no choice of heights gives a shape
+  that the program would call ready.
+- The report begins with READY, and the exit code is 0, just when the shape is ready.
 
-Checked on every run, before anything is printed: every cord's tension is above zero, and the forces
-on every knot balance.
+**Checked on every run,** before anything is printed: every cord's tension is above zero; the forces
+on every knot balance; and no panel is missing, and the rim is just the nodes that panels don't
+surround.
 
-Only tested: reading the design; finding the rim, each node's neighbours, and the nodes over the
-seating; that water takes the steepest cord and spills where it should; finding level panels and wet
-seating; merging the water's ends into hollows; that the search finds the best shape when it tries
-every choice; and the report's tables and the exit code.
+**Only tested:**
+- The geometry that the proofs share with the code: a panel's sides, lengths and distances, whether
+  a panel or a cord reaches over the seating, and how the cloth slopes beside a cord, which decides
+  spills and level valleys. These, the rim and the panels are compared with a plain model, on
+  hundreds of irregular nets and seating areas. That model's panels are flat, so twisted ones have
+  only smaller tests of their own.
+- That water takes the steepest cord, and doesn't leave the cloth along a guy cord.
+- That hollows which don't touch stay apart, how deep they are, and which seating a drip point names.
+- That the search tries every choice when `--tries` allows, and then finds the best ready shape.
+- Reading the design, the messages and exit code for one that can't be used, and writing the
+  report's tables. Generated reports are read back, and their figures checked against the rules.
