@@ -34,9 +34,9 @@ pub fn Bank.new(plan: Plan, panel: Loop, at: Size) -> Bank {
     depth: line.offset_of(plan.points[node]),
   })
 
-  // Corners in line with the cord say nothing about the slope across it, and nor do those beyond
-  // it.
   is_ruled = panel.nodes.size <= 4
+
+  // Corners in line with the cord, or beyond it, say nothing about the slope across it.
   inward = corners.filter(corner => corner.depth >= touching)
   if inward.is_empty() {
     deepest = corners.max_by(corner => corner.depth) else panic("a panel has corners")

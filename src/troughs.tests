@@ -1,4 +1,3 @@
-import arrays
 import ./canopy { Canopy }
 import ./design_file { parse }
 import ./samples { valley }
@@ -78,7 +77,7 @@ test "a level cord pools just when both sides fail to drain at some point on it"
   steps: [Step; 4],
 ) {
   // Each side is a ruled surface, with its far edge 4 m away, so it has to fall by 40 mm.
-  [a, b, e, f] = arrays.map(steps, step => Int(step) * 40)
+  [a, b, e, f] = steps.map(step => Int(step) * 40) else panic("there are four")
   points = List.filled_by(5041, at => at)
   stands = points.any(at => min(a * (5040 - at) + b * at, e * (5040 - at) + f * at) > -40 * 5040)
   heights: List<Text> = [a, b, 0, 0, e, f].map(mm => (F64(3000 + mm) / 1000.0).to_fixed(3))
