@@ -110,3 +110,15 @@ test "a sag that's beyond measuring is refused" {
     tension 0.001
     """) fails Mistake { message: "the cords are far too slack to carry the cloth" }
 }
+
+test "seats that are just `splash` from the low edge stay dry" {
+  expect shape_of("""
+    wall a 0 0 3
+    wall b 4 0 3
+    pole c 4 4.1 2.5
+    pole d 0 4.1 2.5
+    cord 1 a b c d a
+    seating s 1 1 3 3.6
+    """)
+    .is_ready()
+}
