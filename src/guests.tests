@@ -1,5 +1,6 @@
 import random
 import ./balance { Balance }
+import ./canopy { Canopy }
 import ./design_file { parse }
 import ./lattice { Lattice, in_order }
 import ./samples { square }
@@ -58,3 +59,36 @@ test "runoff between two knots wets the seats below, and those within splashing 
 }
 
 test "seats under a high edge stay dry" { expect not gets_wet("-1 3 5 5", falls_south) }
+
+// Millimetres, as a design writes them.
+fn written(millimetres: Int) -> Text { (F64(millimetres) / 1000.0).to_fixed(3) }
+
+test "to the millimetre, seats are wet just when they're closer than `splash`, wherever they are" {
+  var rng = random.new(each(0..200))
+  reach = [10_000, 90_000_000][rng.below(2)]
+  (east, north) = (rng.between(-reach, reach), rng.between(-reach, reach))
+  splash = rng.between(1, 300) * 5
+  for spare in [-1, 0, 1] {
+    // The south edge spills. The seats face its middle, or lie off its corner, 3 across to 4 down.
+    (x, y) = if rng.below(2) == 0 { (2000, -splash) } else { (-splash * 3 / 5, -splash * 4 / 5) }
+    [sw, se, ne, nw, near, far] = [
+      (0, 0),
+      (4000, 0),
+      (4000, 4000),
+      (0, 4000),
+      (x, y),
+      (x - 900, y - 900),
+    ].map(((i, j)) => "{written(east + i)} {written(north + j)}") else panic("there are six")
+    shape = Canopy(parse("""
+      pole sw {sw} 3
+      pole se {se} 3
+      pole ne {ne} 4
+      pole nw {nw} 4
+      cord 1 sw se ne nw sw
+      seating s {near} {far}
+      splash {written(splash - spare)}
+      """))
+      .first_shape()
+    expect shape.wets_guests == (spare < 0)
+  }
+}
