@@ -4,8 +4,11 @@ import vectors
 pub type Point = vectors.Vec2<F64>
 pub data Segment { from: Point, to: Point }
 
+// A distance that's just at a limit may come out below it, though by less than this.
+pub const rounding: F64 = 1e-6
+
 // Things that are closer than a millimetre count as touching.
-pub const touching: F64 = 0.000_999
+pub const touching: F64 = 0.001 - rounding
 
 pub fn point(x: F64, y: F64) -> Point { vectors.vec2(x, y) }
 

@@ -2,7 +2,7 @@
 // and the places on the rim whose runoff would reach their seats.
 import ./design { Design, Height, Seating }
 import ./drainage { Eave, Junction }
-import ./geometry { Link, Polygon, Segment, touching }
+import ./geometry { Link, Polygon, Segment, rounding, touching }
 import ./plan { Loop, Plan }
 
 // Cloth is never lower than the lowest corner of its panel, so only nodes have to be measured.
@@ -147,7 +147,7 @@ pub fn Exposure.is_wet(self, heights: [Height], ends: [Size]) -> Bool {
 
 // Whether water that falls from between two nodes, which may be the same, gets to the seats.
 fn splashes(plan: Plan, line: Link, area: Seating, splash: F64) -> Bool {
-  area.outline.gap_to(line.segment(plan.points)) < max(splash, touching)
+  area.outline.gap_to(line.segment(plan.points)) < max(splash - rounding, touching)
 }
 
 // Whether this is a node on the rim, or an eave beside one, that's within splashing distance.
