@@ -122,3 +122,16 @@ test "seats that are just `splash` from the low edge stay dry" {
     """)
     .is_ready()
 }
+
+test "a tall pole at the far end of a panel sheds its rain over the seats" {
+  shape = shape_of("""
+    pole a 0 0 3
+    pole b 4 0 3
+    pole c 4 2 2.9
+    pole d 2 5 6
+    pole e 0 2 2.9
+    cord 1 a b c d e a
+    seating s 1.5 -1 2.5 1
+    """)
+  expect shape.wets_guests
+}

@@ -83,3 +83,16 @@ test "a level cord pools just when both sides fail to drain at some point on it"
   heights: List<Text> = [a, b, 0, 0, e, f].map(mm => (F64(3000 + mm) / 1000.0).to_fixed(3))
   expect pools(heights.map(height => height[..])) == stands
 }
+
+test "a level cord pools below a tall pole at the far end of its panel" {
+  net = Canopy(parse("""
+    pole a 0 0 3
+    pole b 4 0 3
+    pole c 4 2 2.9
+    pole d 2 5 6
+    pole e 0 2 2.9
+    wall f 2 -3 4
+    cord 1 a b c d e a f b
+    """))
+  expect net.first_shape().level_cords == [Link { from: 0, to: 1 }]
+}
