@@ -30,9 +30,10 @@ SPEC.md leaves these open. Each has the answer that the program gives today.
 - Water doesn't leave the cloth along a guy cord: it drips where it would without the guy.
 - A node on the rim is a drip point if the cloth beside it slopes outward, or if no cord falls from
   it. That includes a node on a wall: there are no gutters.
-- The cloth's slope beside a cord is judged by its panel's next corner at each end, and by the
-  corner with the widest view of the cord. Where they differ, the one that spills or pools counts,
-  but beside a level cord, a panel of four corners twists evenly from one end to the other.
+- A triangle is flat, and a convex panel of four corners twists evenly along each side. In any
+  other panel, the cloth only counts as falling away from a side if all of the corners are under a
+  plane that does. A corner that's in line with the side, or behind it, may be above that plane by
+  as much as the plane falls in half of the corner's distance from the side.
 - Runoff falls straight down from a drip point, and from the whole of each rim cord beside it that
   the cloth slopes toward. Seating is wet if it's closer to any of that than `splash`.
 - A node inside the rim from which no cord falls is a hollow, even if it's on a pole or tied down:

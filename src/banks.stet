@@ -1,12 +1,16 @@
 // How the cloth slopes beside a cord. A panel needn't be flat, so it's judged by planes, each of
 // which passes through the cord and one other corner of the panel.
 import ./design { Height }
-import ./geometry { Link, touching }
-import ./plan { Loop, Plan }
+import ./geometry { Link, Point, Segment, touching }
+import ./plan { Plan }
 
 // A panel's corner, as seen from one of its sides. Its foot is at `fraction` of that cord's length,
 // and it's `depth` metres to the left.
 pub data Corner { node: Size, fraction: F64, depth: F64 }
+
+fn Corner.new(line: Segment, points: [Point], node: Size) -> Corner {
+  Corner { node, fraction: line.fraction_at(points[node]), depth: line.offset_of(points[node]) }
+}
 
 // How far the corner is above its foot, in micrometres.
 pub fn Corner.rise(self, cord: Link, heights: [Height]) -> F64 {
@@ -14,39 +18,60 @@ pub fn Corner.rise(self, cord: Link, heights: [Height]) -> F64 {
   F64(heights[@node] - start) - @fraction * F64(heights[cord.to] - start)
 }
 
-// The cloth to the left of a cord, by the corner that sets its slope at each end. Where a large
-// panel's edge bends only a little, those say nothing about the middle of the cord. So if another
-// corner has a wider view of the cord than they do, that's `facing`. Only with three or four
-// corners is a panel ruled, so that its slope changes evenly from one end to the other.
-pub data Bank { start: Corner, end: Corner, facing: Corner?, is_ruled: Bool }
-
-// The cotangent of the angle that a cord fills, seen from the corner.
-fn Corner.narrowness(self, run: F64) -> F64 {
-  (@fraction * (@fraction - 1.0) * run * run + @depth * @depth) / (run * @depth)
+// The rise, less all that the rounding of the heights could have added to it.
+pub fn Corner.least_rise(self, cord: Link, heights: [Height]) -> F64 {
+  @rise(cord, heights) - 2.0 * (1.0 + @fraction.abs())
 }
 
+// The cloth to the left of a cord. A triangle or a convex panel of four corners is ruled: its slope
+// changes evenly along the cord, from that to the `start` corner to that to the `end` corner. In
+// any other panel, every corner has a say.
+pub data Bank { panel: Size, start: Corner, end: Corner, is_ruled: Bool }
+
 // The bank of the side that starts at the panel's node number `at`.
-pub fn Bank.new(plan: Plan, panel: Loop, at: Size) -> Bank {
-  line = panel.side(at).segment(plan.points)
-  corners = (panel.nodes[at + 1..] + panel.nodes[..at + 1]).map(node => Corner {
-    node,
-    fraction: line.fraction_at(plan.points[node]),
-    depth: line.offset_of(plan.points[node]),
-  })
+pub fn Bank.new(plan: Plan, panel: Size, at: Size) -> Bank {
+  ring = plan.panels[panel]
+  line = ring.side(at).segment(plan.points)
+  corners =
+    (ring.nodes[at + 1..] + ring.nodes[..at + 1]).map(node => Corner(line, plan.points, node))
 
-  is_ruled = panel.nodes.size <= 4
-
-  // Corners in line with the cord, or beyond it, say nothing about the slope across it.
+  // A corner that's in line with the cord, or beyond it, gives no plane.
   inward = corners.filter(corner => corner.depth >= touching)
   if inward.is_empty() {
     deepest = corners.max_by(corner => corner.depth) else panic("a panel has corners")
-    return Bank { start: deepest, end: deepest, facing: none, is_ruled }
+    return Bank { panel, start: deepest, end: deepest, is_ruled: true }
   }
 
-  run = line.length()
-  start = inward[inward.size - 1]
-  end = inward[0]
-  widest = inward.min_by(corner => corner.narrowness(run)) else panic("there's an inward corner")
-  is_wider = widest.narrowness(run) < min(start.narrowness(run), end.narrowness(run))
-  Bank { start, end, facing: if is_wider { widest } else { none }, is_ruled }
+  is_ruled = ring.nodes.size <= 4 and ring.outline(plan.points).is_convex()
+  Bank { panel, start: inward[inward.size - 1], end: inward[0], is_ruled }
+}
+
+// Whether the cloth beside all of the cord is sure to slope down as `is_low` asks of a corner. Taut
+// cloth stays under any plane that all of its corners are under, so this looks for such a plane.
+pub fn Bank.stays_low(
+  self,
+  plan: Plan,
+  cord: Link,
+  heights: [Height],
+  is_low: fn(Corner) -> Bool,
+) -> Bool {
+  if not (is_low(@start) and is_low(@end)) { return false }
+  line = cord.segment(plan.points)
+  nodes = plan.panels[@panel].nodes
+  var slope = -F64.infinity()
+  for node in nodes {
+    corner = Corner(line, plan.points, node)
+    if corner.depth < touching { continue }
+    if not is_low(corner) { return false }
+    slope = max(slope, corner.least_rise(cord, heights) / corner.depth)
+  }
+
+  // A corner that gives no plane can only lift the cloth round the cord's end. That's slight if
+  // it's above the plane by less than the plane falls in half of its distance from the cord.
+  nodes.all(node => {
+    corner = Corner(line, plan.points, node)
+    corner.depth >= touching
+      or corner.least_rise(cord, heights)
+        <= slope * (corner.depth - line.distance_to(plan.points[node]) / 2.0)
+  })
 }

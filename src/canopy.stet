@@ -90,7 +90,7 @@ pub spec fn has_no_dip(given: Design, laid_out: Plan, heights: [Height]) -> Bool
 pub spec fn is_fit(net: Canopy, heights: [Height], ends: [Size]) -> Bool {
   has_no_dip(net.given, net.plan, heights)
     and drainage.has_no_level_panel(net.plan, net.given.settings.fall, heights)
-    and troughs.has_no_level_valley(net.seams, heights, net.given.settings.fall)
+    and troughs.has_no_level_valley(net.plan, net.seams, heights, net.given.settings.fall)
     and guests.has_headroom(net.given, net.plan, heights)
     and guests.keeps_guests_dry(net.given, net.plan, net.junctions, heights, ends)
 }
@@ -98,7 +98,7 @@ pub spec fn is_fit(net: Canopy, heights: [Height], ends: [Size]) -> Bool {
 // What holds of every shape that's reported.
 pub spec fn is_sound(net: Canopy, shape: Shape) -> Bool {
   uses_available_heights(net.given.anchors, shape.heights)
-    and drainage.is_traced(net.junctions, shape.heights, shape.ends)
+    and drainage.is_traced(net.plan, net.junctions, shape.heights, shape.ends)
     and shape.is_ready() == is_fit(net, shape.heights, shape.ends)
     and if shape.is_ready() {
       every end in shape.ends { net.plan.rim.nodes.has(end) }
@@ -106,7 +106,7 @@ pub spec fn is_sound(net: Canopy, shape: Shape) -> Bool {
 }
 
 proof fn dips_are_hollows(net: Canopy, heights: [Height], ends: [Size]) {
-  require drainage.is_traced(net.junctions, heights, ends)
+  require drainage.is_traced(net.plan, net.junctions, heights, ends)
   claim has_no_dip(net.given, net.plan, heights)
     == every end in ends { net.junctions[end].is_on_rim }
 
@@ -137,17 +137,17 @@ pub fn Canopy.shape(self, take choice: List<Size>) -> Shape {
   claim if succeeds { is_sound(self, result) and result.choice == old choice }
 
   heights = @heights_for(choice)
-  ends = drainage.trace(@junctions, heights)
+  ends = drainage.trace(@plan, @junctions, heights)
   proof dips_are_hollows(self, heights, ends)
   proof guests.zones_decide_headroom(@given, @plan, @zones, heights)
   proof guests.exposures_decide_wetness(@given, @plan, @junctions, @exposures, heights, ends)
   proof drainage.pans_decide_panels(@plan, @given.settings.fall, @pans, heights)
   Shape {
     level_panels: drainage.find_level_panels(@pans, heights),
-    level_cords: troughs.find_level_cords(@seams, heights, @given.settings.fall),
+    level_cords: troughs.find_level_cords(@plan, @seams, heights, @given.settings.fall),
     has_hollow: ends.any(end => not @junctions[end].is_on_rim),
     is_too_low: @zones.any(zone => zone.nodes.any(node => heights[node] < zone.needed)),
-    wets_guests: @exposures.any(exposure => exposure.is_wet(heights, ends)),
+    wets_guests: @exposures.any(exposure => exposure.is_wet(@plan, heights, ends)),
     choice,
     heights,
     ends,

@@ -11,8 +11,8 @@ pub type Drop = Int where it >= 1
 // A cord that leaves a node. `run` is its length in plan.
 pub data Way { to: Size, run: F64, least_drop: Drop }
 
-// A cord on the rim, seen from one end. The cloth there is the plane through the cord and `inner`.
-pub data Eave { cord: Link, inner: Corner }
+// A cord on the rim, seen from one end. `inner` is the bank's corner for that end.
+pub data Eave { cord: Link, bank: Bank, inner: Corner }
 
 // What water meets at one node.
 pub data Junction { ways: List<Way>, eaves: List<Eave>, is_on_rim: Bool }
@@ -154,33 +154,30 @@ fn find_ways(plan: Plan, rim: Set<Link>, fall: F64, from: Size) -> List<Way> {
   ways
 }
 
-spec fn has_eave(eaves: [List<Eave>], node: Size, cord: Link, inner: Corner) -> Bool {
-  node < eaves.size
-    and any eave in eaves[node] { eave.cord == cord and identical(eave.inner, inner) }
+spec fn has_eave(eaves: [List<Eave>], node: Size, wanted: Eave) -> Bool {
+  node < eaves.size and any eave in eaves[node] { identical(eave, wanted) }
 }
 
 spec fn has_bank(eaves: [List<Eave>], cord: Link, bank: Bank) -> Bool {
-  has_eave(eaves, cord.from, cord, bank.start)
-    and has_eave(eaves, cord.to, cord, bank.end)
-    and if bank.facing is some(inner) {
-      has_eave(eaves, cord.from, cord, inner) and has_eave(eaves, cord.to, cord, inner)
-    }
+  has_eave(eaves, cord.from, Eave { cord, bank, inner: bank.start })
+    and has_eave(eaves, cord.to, Eave { cord, bank, inner: bank.end })
 }
 
 // Each of the panel's first `count` sides that's on the rim has its eaves.
-spec fn has_eaves(plan: Plan, eaves: [List<Eave>], panel: Loop, count: Int) -> Bool {
+spec fn has_eaves(plan: Plan, eaves: [List<Eave>], index: Size, count: Int) -> Bool {
+  panel = plan.panels[index]
   every at: Size {
     if at < count and at < panel.nodes.size and plan.rim.sides().has(panel.side(at).reversed()) {
-      has_bank(eaves, panel.side(at), Bank(plan, panel, at))
+      has_bank(eaves, panel.side(at), Bank(plan, index, at))
     }
   }
 }
 
-fn add_eave(edit eaves: List<List<Eave>>, node: Size, cord: Link, inner: Corner) {
-  claim has_eave(eaves, node, cord, inner)
-  claim identical(eaves, (old eaves).with_item_at(node, (old eaves)[node] + [Eave { cord, inner }]))
+fn add_eave(edit eaves: List<List<Eave>>, node: Size, eave: Eave) {
+  claim has_eave(eaves, node, eave)
+  claim identical(eaves, (old eaves).with_item_at(node, (old eaves)[node] + [eave]))
 
-  eaves[node].push(Eave { cord, inner })
+  eaves[node].push(eave)
 }
 
 fn add_eaves(edit eaves: List<List<Eave>>, cord: Link, bank: Bank) {
@@ -195,12 +192,8 @@ fn add_eaves(edit eaves: List<List<Eave>>, cord: Link, bank: Bank) {
     node == cord.from or node == cord.to or had.size == eaves[node].size
   }
 
-  add_eave(edit eaves, cord.from, cord, bank.start)
-  add_eave(edit eaves, cord.to, cord, bank.end)
-  if bank.facing is some(inner) {
-    add_eave(edit eaves, cord.from, cord, inner)
-    add_eave(edit eaves, cord.to, cord, inner)
-  }
+  add_eave(edit eaves, cord.from, Eave { cord, bank, inner: bank.start })
+  add_eave(edit eaves, cord.to, Eave { cord, bank, inner: bank.end })
 }
 
 // The eaves at each node.
@@ -212,17 +205,17 @@ fn find_eaves(plan: Plan, rim: Set<Link>) -> List<List<Eave>> {
   proved require every side: Link { rim.has(side) == plan.rim.sides().has(side) }
   claim result.size == plan.points.size
   claim every node, found in result { found.is_empty() or plan.rim.nodes.has(node) }
-  claim every panel in plan.panels { has_eaves(plan, result, panel, panel.nodes.size) }
+  claim every index, panel in plan.panels { has_eaves(plan, result, index, panel.nodes.size) }
 
   var eaves = List.filled(plan.points.size, List<Eave>())
   for index, panel in plan.panels {
-    invariant every done in plan.panels[..index] { has_eaves(plan, eaves, done, done.nodes.size) }
+    invariant every done in 0..index { has_eaves(plan, eaves, done, plan.panels[done].nodes.size) }
 
     for at in 0..panel.nodes.size {
-      invariant has_eaves(plan, eaves, panel, at)
+      invariant has_eaves(plan, eaves, index, at)
 
       side = panel.side(at)
-      if rim.has(side.reversed()) { add_eaves(edit eaves, side, Bank(plan, panel, at)) }
+      if rim.has(side.reversed()) { add_eaves(edit eaves, side, Bank(plan, index, at)) }
     }
   }
 
@@ -231,8 +224,8 @@ fn find_eaves(plan: Plan, rim: Set<Link>) -> List<List<Eave>> {
 
 // Every edge of the cloth has an eave at each end, so none can spill unseen.
 pub spec fn has_every_eave(plan: Plan, junctions: [Junction]) -> Bool {
-  every panel in plan.panels {
-    has_eaves(plan, junctions.map(junction => junction.eaves), panel, panel.nodes.size)
+  every index, panel in plan.panels {
+    has_eaves(plan, junctions.map(junction => junction.eaves), index, panel.nodes.size)
   }
 }
 
@@ -258,9 +251,10 @@ pub fn survey(plan: Plan, fall: F64) -> List<Junction> {
   junctions
 }
 
-// Whether the cloth slopes outward across the cord, by more than the rounding of its heights.
-pub fn Eave.spills(self, heights: [Height]) -> Bool {
-  @inner.rise(@cord, heights) > 2.0 * (1.0 + @inner.fraction.abs())
+// Whether the cloth may slope outward across the cord.
+pub fn Eave.spills(self, plan: Plan, heights: [Height]) -> Bool {
+  if @bank.is_ruled { return @inner.least_rise(@cord, heights) > 0.0 }
+  not @bank.stays_low(plan, @cord, heights, corner => corner.least_rise(@cord, heights) <= 0.0)
 }
 
 // Whether a cord leads from one node down to the other, by at least the least fall.
@@ -271,17 +265,17 @@ pub spec fn leads_down(junction: Junction, heights: [Height], from: Int, to: Int
 }
 
 // Water stops where the cloth spills it, or where it has no way down.
-pub spec fn stops_at(junction: Junction, heights: [Height], node: Int) -> Bool {
-  (any eave in junction.eaves { eave.spills(heights) })
+pub spec fn stops_at(plan: Plan, junction: Junction, heights: [Height], node: Int) -> Bool {
+  (any eave in junction.eaves { eave.spills(plan, heights) })
     or every way in junction.ways { not leads_down(junction, heights, node, way.to) }
 }
 
 // Where the water at a node goes next, which is the node itself if it stops there.
-fn next_node(junction: Junction, heights: [Height], node: Size) -> Size {
+fn next_node(plan: Plan, junction: Junction, heights: [Height], node: Size) -> Size {
   claim result == node or leads_down(junction, heights, node, result)
-  claim (result == node) == stops_at(junction, heights, node)
+  claim (result == node) == stops_at(plan, junction, heights, node)
 
-  if junction.eaves.any(eave => eave.spills(heights)) { return node }
+  if junction.eaves.any(eave => eave.spills(plan, heights)) { return node }
   var next = node, steepest = 0.0
   for way in junction.ways {
     drop = heights[node] - heights[way.to]
@@ -344,11 +338,11 @@ fn follow_to_ends(next: [Size], heights: [Height]) -> List<Size> {
 
 // Each node has one end, where water stops. It's either the node itself, or else it's lower, and is
 // also the end of a node that a cord leads down to.
-pub spec fn is_traced(junctions: [Junction], heights: [Height], ends: [Size]) -> Bool {
+pub spec fn is_traced(plan: Plan, junctions: [Junction], heights: [Height], ends: [Size]) -> Bool {
   ends.size == junctions.size == heights.size and every node in 0..ends.size {
     ends[node] < ends.size
       and ends[ends[node]] == ends[node]
-      and (ends[node] == node) == stops_at(junctions[node], heights, node)
+      and (ends[node] == node) == stops_at(plan, junctions[node], heights, node)
       and (ends[node] == node
         or heights[ends[node]] < heights[node] and any to in 0..ends.size {
           leads_down(junctions[node], heights, node, to) and ends[to] == ends[node]
@@ -357,10 +351,10 @@ pub spec fn is_traced(junctions: [Junction], heights: [Height], ends: [Size]) ->
 }
 
 // Returns the node at which each node's water stops.
-pub fn trace(junctions: [Junction], heights: [Height]) -> List<Size> {
+pub fn trace(plan: Plan, junctions: [Junction], heights: [Height]) -> List<Size> {
   require heights.size == junctions.size
-  claim is_traced(junctions, heights, result)
+  claim is_traced(plan, junctions, heights, result)
 
-  next = List.filled_by(junctions.size, node => next_node(junctions[node], heights, node))
+  next = List.filled_by(junctions.size, node => next_node(plan, junctions[node], heights, node))
   follow_to_ends(next, heights)
 }

@@ -2,17 +2,20 @@ import ./balance { Balance }
 import ./design_file { parse }
 import ./samples { grid, square }
 
-fn junctions_of(text: Str) -> List<Junction> {
+fn surveyed(text: Str) -> (Plan, List<Junction>) {
   given = parse(text)
-  survey(Plan(given, Balance(given)), given.settings.fall)
+  plan = Plan(given, Balance(given))
+  (plan, survey(plan, given.settings.fall))
+}
+
+fn trace_design(text: Str, heights: [Height]) -> List<Size> {
+  (plan, junctions) = surveyed(text)
+  trace(plan, junctions, heights)
 }
 
 // The heights are those of sw, se, ne, nw and the middle, in millimetres.
 fn trace_square(millimetres: [Int], settings: Str = "") -> List<Size> {
-  trace(
-    junctions_of(square("3", "3", "3", "3") + settings),
-    millimetres.map(mm => Height(mm * 1000)),
-  )
+  trace_design(square("3", "3", "3", "3") + settings, millimetres.map(mm => Height(mm * 1000)))
 }
 
 test "a bowl gathers all the water" {
@@ -39,15 +42,16 @@ test "water needs the least fall" {
 }
 
 test "the slope across an edge is found past a knot that's in line with it" {
-  junctions = junctions_of("""
+  (plan, junctions) = surveyed("""
     wall a 0 0 3
     wall b 4 0 3
     wall c 2 4 3
     knots k
     cord 1 a k b c a
     """)
-  expect junctions[3].eaves.map(eave => eave.spills([3000, 3000, 4000, 3000])) == [true, true]
-  expect junctions[3].eaves.map(eave => eave.spills([3000, 3000, 2000, 3000])) == [false, false]
+  expect junctions[3].eaves.map(eave => eave.spills(plan, [3000, 3000, 4000, 3000])) == [true, true]
+  expect junctions[3].eaves.map(eave => eave.spills(plan, [3000, 3000, 2000, 3000]))
+    == [false, false]
 }
 
 type Level = Int where 0 <= it <= 4
@@ -69,6 +73,6 @@ fn possible_stops(levels: [Level], x: Int, y: Int) -> List<Int> {
 }
 
 test "the trace agrees with a drop that's moved by hand" (levels: [Level; 16]) {
-  ends = trace(junctions_of(grid(4, (_, _) => "3")), levels.map(level => Height(level * 100_000)))
+  ends = trace_design(grid(4, (_, _) => "3"), levels.map(level => Height(level * 100_000)))
   for node, end in ends { expect possible_stops(levels, node % 4, node / 4).has(end) }
 }

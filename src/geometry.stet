@@ -60,6 +60,15 @@ pub fn Polygon.signed_area(self) -> F64 {
   doubled / 2.0
 }
 
+// Whether the outline turns left at every corner.
+pub fn Polygon.is_convex(self) -> Bool {
+  for index in 0..@corners.size {
+    if @side(index).offset_of(@corners[(index + 2) % @corners.size]) < touching { return false }
+  }
+
+  true
+}
+
 // A point on the outline itself may count as inside or outside.
 pub fn Polygon.surrounds(self, at: Point) -> Bool {
   var is_inside = false

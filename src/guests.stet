@@ -140,9 +140,19 @@ pub fn cover_of(area: Seating, plan: Plan, junctions: [Junction]) -> Cover {
 // A seating area that's within splashing distance of a node on the rim, or of an eave beside it.
 pub data Exposure { seating: Size, node: Size, eave: Eave? }
 
+pub spec fn gets_water(plan: Plan, at: Exposure, heights: [Height], ends: [Size]) -> Bool {
+  if at.eave is some(eave) {
+    eave.spills(plan, heights)
+  } else {
+    at.node < ends.size and ends[at.node] == at.node
+  }
+}
+
 // Cloth that slopes outward sheds water all along its edge, and not only at the knots.
-pub fn Exposure.is_wet(self, heights: [Height], ends: [Size]) -> Bool {
-  if @eave is some(eave) { eave.spills(heights) } else { ends[@node] == @node }
+pub fn Exposure.is_wet(self, plan: Plan, heights: [Height], ends: [Size]) -> Bool {
+  claim result == gets_water(plan, self, heights, ends)
+
+  if @eave is some(eave) { eave.spills(plan, heights) } else { ends[@node] == @node }
 }
 
 // Whether water that falls from between two nodes, which may be the same, gets to the seats.
@@ -246,7 +256,7 @@ spec fn wets(
           given.settings.splash,
         ))
       or any eave in junctions[node].eaves {
-        eave.spills(heights)
+        eave.spills(plan, heights)
           and splashes(plan, eave.cord, given.seating[seating], given.settings.splash)
       })
 }
@@ -276,10 +286,10 @@ pub proof fn exposures_decide_wetness(
 ) {
   require are_exposures(given, plan, junctions, exposures), junctions.size == ends.size
   claim keeps_guests_dry(given, plan, junctions, heights, ends)
-    == every at in exposures { not at.is_wet(heights, ends) }
+    == every at in exposures { not gets_water(plan, at, heights, ends) }
 
   prove every at in exposures {
-    if at.is_wet(heights, ends) {
+    if gets_water(plan, at, heights, ends) {
       wets(given, plan, junctions, heights, ends, at.node, at.seating)
     }
   } by {
@@ -289,7 +299,7 @@ pub proof fn exposures_decide_wetness(
   prove every node: Size {
     every seating: Size {
       if wets(given, plan, junctions, heights, ends, node, seating) {
-        any at in exposures { at.is_wet(heights, ends) }
+        any at in exposures { gets_water(plan, at, heights, ends) }
       }
     }
   } by {

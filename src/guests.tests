@@ -46,8 +46,9 @@ test "under an irregular net, seating of any shape is measured at just the nodes
 
 fn gets_wet(seating: Str, heights: [Height]) -> Bool {
   (given, laid_out, junctions) = square_with("seating s {seating}")
-  ends = drainage.trace(junctions, heights)
-  find_exposures(given, laid_out, junctions).any(exposure => exposure.is_wet(heights, ends))
+  ends = drainage.trace(laid_out, junctions, heights)
+  find_exposures(given, laid_out, junctions)
+    .any(exposure => exposure.is_wet(laid_out, heights, ends))
 }
 
 const falls_south: List<Height> = [3_000_000, 3_000_000, 4_000_000, 4_000_000, 3_500_000]

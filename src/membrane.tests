@@ -169,3 +169,21 @@ test "a level cord pools if the sheet doesn't fall from all of it, and its other
     expect shape.level_cords == [Link { from: side, to: next }]
   }
 }
+
+// Corners only bound the cloth's slope, so some dry edges are refused.
+test "of the edges that the sheet falls away from, three in four are known to be dry" {
+  var falling = 0, dry = 0
+  for seed in 0..seeds {
+    var rng = random.new(seed)
+    panel = draw(edit rng)
+    sheet = Sheet(panel)
+    for side in 0..panel.poles.size {
+      stitch = sheet.worst_stitch(panel, side)
+      if sheet.climb(stitch) > -0.01 { continue }
+      falling += 1
+      if not panel.wets_seat_under(stitch) { dry += 1 }
+    }
+  }
+
+  expect falling > seeds and dry * 4 >= falling * 3
+}

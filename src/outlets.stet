@@ -104,7 +104,7 @@ spec fn is_in_hollow(net: Canopy, shape: Shape, node: Size) -> Bool {
 
 // Returns each node's outlet.
 pub fn assign(net: Canopy, shape: Shape) -> List<Size> {
-  proved require drainage.is_traced(net.junctions, shape.heights, shape.ends)
+  proved require drainage.is_traced(net.plan, net.junctions, shape.heights, shape.ends)
   claim is_assigned(net, shape, result)
 
   // Neighbouring nodes where water stands are one hollow.
@@ -151,7 +151,7 @@ pub fn describe(net: Canopy, shape: Shape, outlet_of: [Size]) -> List<Outlet> {
   }
 
   levels = flood_levels(net, shape.heights)
-  wet = net.exposures.filter(exposure => exposure.is_wet(shape.heights, shape.ends))
+  wet = net.exposures.filter(exposure => exposure.is_wet(net.plan, shape.heights, shape.ends))
   var outlets = Map<Size, Outlet>()
   for source, node in outlet_of {
     invariant every done in outlet_of[..source] { outlets.has(done) }

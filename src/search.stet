@@ -7,7 +7,9 @@ pub type Tries = Int where it >= 1
 
 // A few seconds' worth, whatever the size of the net.
 pub fn usual_tries(net: Canopy) -> Tries {
-  max(100_000_000 / (net.given.names.size + net.given.cords.size), 100)
+  // Each side of a large panel is judged by all of its corners.
+  pairs = net.plan.panels.sum(panel => panel.nodes.size * max(panel.nodes.size - 4, 0))
+  max(100_000_000 / (net.given.names.size + net.given.cords.size + pairs), 100)
 }
 
 // Lower is better, and earlier fields come first.
@@ -26,7 +28,7 @@ fn rank(net: Canopy, shape: Shape) -> Rank {
 
   var is_bad_end = net.junctions.map(junction => not junction.is_on_rim)
   for exposure in net.exposures {
-    if exposure.is_wet(shape.heights, shape.ends) { is_bad_end[exposure.node] = true }
+    if exposure.is_wet(net.plan, shape.heights, shape.ends) { is_bad_end[exposure.node] = true }
   }
 
   var nodes_at_fault = shape.ends.count(end => is_bad_end[end])

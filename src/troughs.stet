@@ -62,8 +62,8 @@ pub fn find_seams(given: Design, plan: Plan) -> List<Seam> {
       cord: cord.ends,
       run: cord.ends.segment(plan.points).length(),
       least_drop: drainage.least_drop(plan, cord.ends, given.settings.fall),
-      left: Bank(plan, plan.panels[left], left_at),
-      right: Bank(plan, plan.panels[right], right_at),
+      left: Bank(plan, left, left_at),
+      right: Bank(plan, right, right_at),
     })
   }
 
@@ -75,13 +75,19 @@ fn spare_fall(corner: Corner, cord: Link, heights: [Height], needed: F64) -> F64
   -corner.rise(cord, heights) - max((needed * corner.depth).round(), 1.0)
 }
 
-// The spare fall at the cord's start and at its end. A larger panel is judged by its worst corner.
-fn spare_falls(bank: Bank, cord: Link, heights: [Height], needed: F64) -> (F64, F64) {
-  start = spare_fall(bank.start, cord, heights, needed)
-  end = spare_fall(bank.end, cord, heights, needed)
-  if bank.is_ruled { return (start, end) }
-  worst = min(min(start, end), spare_fall(bank.facing else bank.start, cord, heights, needed))
-  (worst, worst)
+// The spare fall at the cord's start and at its end. A bank that isn't ruled drains all of the cord
+// or none of it.
+fn spare_falls(plan: Plan, bank: Bank, cord: Link, heights: [Height], needed: F64) -> (F64, F64) {
+  if bank.is_ruled {
+    return (
+      spare_fall(bank.start, cord, heights, needed),
+      spare_fall(bank.end, cord, heights, needed),
+    )
+  }
+
+  drains =
+    bank.stays_low(plan, cord, heights, corner => spare_fall(corner, cord, heights, needed) >= 0.0)
+  if drains { (0.0, 0.0) } else { (-1.0, -1.0) }
 }
 
 // Each pair is one side's spare fall at the cord's start and at its end, and changes evenly between
@@ -91,34 +97,34 @@ fn drains_all_along(one: (F64, F64), other: (F64, F64)) -> Bool {
 }
 
 // Whether the cloth falls away from all of the cord, on one side or the other.
-fn Seam.sheds_sideways(self, heights: [Height], fall: F64) -> Bool {
+fn Seam.sheds_sideways(self, plan: Plan, heights: [Height], fall: F64) -> Bool {
   drop = heights[@cord.from] - heights[@cord.to]
 
   // What slope the cord has counts toward the cloth's, so less is needed across it.
   needed = max((fall * 1e6).powi(2) - (F64(drop) / @run).powi(2), 0.0).sqrt()
-  left = spare_falls(@left, @cord, heights, needed)
-  (right_at_end, right_at_start) = spare_falls(@right, @cord.reversed(), heights, needed)
+  left = spare_falls(plan, @left, @cord, heights, needed)
+  (right_at_end, right_at_start) = spare_falls(plan, @right, @cord.reversed(), heights, needed)
   right = (right_at_start, right_at_end)
   drains_all_along(left, right) or drains_all_along(right, left)
 }
 
-pub spec fn has_no_level_valley(seams: [Seam], heights: [Height], fall: F64) -> Bool {
+pub spec fn has_no_level_valley(plan: Plan, seams: [Seam], heights: [Height], fall: F64) -> Bool {
   every seam in seams {
     seam.cord.from < heights.size
       and seam.cord.to < heights.size
       and ((heights[seam.cord.from] - heights[seam.cord.to]).abs() >= seam.least_drop
-        or seam.sheds_sideways(heights, fall))
+        or seam.sheds_sideways(plan, heights, fall))
   }
 }
 
 // The cords that water stands along.
-pub fn find_level_cords(seams: [Seam], heights: [Height], fall: F64) -> List<Link> {
-  claim result.is_empty() == has_no_level_valley(seams, heights, fall)
+pub fn find_level_cords(plan: Plan, seams: [Seam], heights: [Height], fall: F64) -> List<Link> {
+  claim result.is_empty() == has_no_level_valley(plan, seams, heights, fall)
 
   var level = List<Link>()
   for seam in seams {
     is_level = (heights[seam.cord.from] - heights[seam.cord.to]).abs() < seam.least_drop
-    if is_level and not seam.sheds_sideways(heights, fall) { level.push(seam.cord) }
+    if is_level and not seam.sheds_sideways(plan, heights, fall) { level.push(seam.cord) }
   }
 
   level

@@ -55,7 +55,7 @@ test "a valley's level middle pools, though both its ends fall and bend a little
   expect net.first_shape().level_cords == [Link { from: 0, to: 1 }]
 }
 
-test "a panel of five corners drains a level cord only if it falls to all three that count" {
+test "a panel of five corners drains a level cord only if it falls to all the other three" {
   (e, f, g) = (each(2, 4), each(2, 4), each(2, 4))
   net = Canopy(parse("""
     wall a 0 0 4
