@@ -135,3 +135,28 @@ test "a tall pole at the far end of a panel sheds its rain over the seats" {
     """)
   expect shape.wets_guests
 }
+
+test "a slightly lower pole at the door doesn't drain a large level panel" {
+  shape = shape_of("""
+    pole a 0 0 3
+    pole p 4.5 0 3
+    pole door 5 0 2.9
+    pole q 5.5 0 3
+    pole b 10 0 3
+    pole c 10 10 3
+    pole d 0 10 3
+    cord 1 a p door q b c d a
+    """)
+  expect shape.level_panels == [0]
+}
+
+test "nor does a millimetre's fall along its one short side" {
+  shape = shape_of("""
+    pole a 0 0 3
+    pole b 10 0 3
+    pole c 5.05 10 3.001
+    pole d 4.95 10 3
+    cord 1 a b c d a
+    """)
+  expect shape.level_panels == [0]
+}
