@@ -91,11 +91,21 @@ fn Sheet.climb(self, stitch: Stitch) -> F64 {
   rise * F64(steps_in_metre) / F64(east).hypot(F64(north))
 }
 
+// How steep the sheet is at each point inside it.
+fn Sheet.slopes(self) -> List<F64> {
+  @inside.map(at => {
+    east = @heights[at + 1] - @heights[at - 1]
+    north = @heights[at + grid_size] - @heights[at - grid_size]
+    east.hypot(north) * F64(steps_in_metre) / 2.0
+  })
+}
+
 // A tilted outline with some more poles along its sides. A few of the poles are out of the plane.
-fn draw(edit rng: random.Rng) -> Panel {
+fn draw(edit rng: random.Rng, is_gentle: Bool = false) -> Panel {
   outline = outlines[rng.below(outlines.size)]
-  (east, north) = (rng.between(-3, 3) * 40, rng.between(-3, 3) * 40)
-  roughness = [20, 200, 2000][rng.below(3)]
+  tilt = if is_gentle { [0, 1, 10][rng.below(3)] } else { 40 }
+  (east, north) = (rng.between(-3, 3) * tilt, rng.between(-3, 3) * tilt)
+  roughness = (if is_gentle { [15, 30, 100] } else { [20, 200, 2000] })[rng.below(3)]
   var poles = List<Pole>()
   for at, from in outline {
     to = outline[(at + 1) % outline.size]
@@ -186,4 +196,13 @@ test "of the edges that the sheet falls away from, three in four are known to be
   }
 
   expect falling > seeds and dry * 4 >= falling * 3
+}
+
+test "a panel is level if most of the sheet has under half the fall, and not if all has twice it" {
+  var rng = random.new(each(0..seeds))
+  panel = draw(edit rng, is_gentle: true)
+  slopes = Sheet(panel).slopes()
+  is_level = not panel.shape().level_panels.is_empty()
+  if slopes.count(slope => slope < 0.005) * 2 > slopes.size { expect is_level }
+  if slopes.all(slope => slope > 0.02) { expect not is_level }
 }
