@@ -39,8 +39,9 @@ SPEC.md leaves these open. Each has the answer that the program gives today.
 - A node inside the rim from which no cord falls is a hollow, even if it's on a pole or tied down:
   the cloth has no drain holes. Neighbouring ones are one hollow, named for the lowest.
 - A hollow's depth is how far its water would rise before it could get to the rim.
-- A panel none of whose cords falls holds water too. It's listed apart from the hollows, since no
-  node drains to it, and a shape that has one isn't ready.
+- A panel holds water too if none of its cords falls, or if beside any one of them the cloth slopes
+  by less than `fall`. That slope is a mean over the corners, in which the near ones count most.
+  The panel is listed apart from the hollows, since no node drains to it, and the shape isn't ready.
 - So does a cord between panels, if it doesn't fall and along some of it the cloth falls away on
   neither side. That's so even if both of its ends drain. Such cords are listed too.
 - Headroom over seating is the lowest corner of any panel, or the lower end of any cord, that

@@ -2,7 +2,7 @@
 // which passes through the cord and one other corner of the panel.
 import ./design { Height }
 import ./geometry { Link, Point, Segment, touching }
-import ./plan { Plan }
+import ./plan { Loop, Plan }
 
 // A panel's corner, as seen from one of its sides. Its foot is at `fraction` of that cord's length,
 // and it's `depth` metres to the left.
@@ -18,9 +18,32 @@ pub fn Corner.rise(self, cord: Link, heights: [Height]) -> F64 {
   F64(heights[@node] - start) - @fraction * F64(heights[cord.to] - start)
 }
 
-// The rise, less all that the rounding of the heights could have added to it.
+// The most that the rounding of the heights can change the rise.
+fn Corner.doubt(self) -> F64 { 2.0 * (1.0 + @fraction.abs()) }
+
 pub fn Corner.least_rise(self, cord: Link, heights: [Height]) -> F64 {
-  @rise(cord, heights) - 2.0 * (1.0 + @fraction.abs())
+  @rise(cord, heights) - @doubt()
+}
+
+// About how steep the panel is beside the middle of a side, along it and across it together. The
+// slope across is a mean over the corners, up or down, in which the near ones count most.
+pub fn steepness(plan: Plan, panel: Loop, side: Link, heights: [Height]) -> F64 {
+  line = side.segment(plan.points)
+  middle = line.from.mix(line.to, 0.5)
+  var rise = 0.0
+  var depth = 0.0
+  var last_length = panel.side(panel.nodes.size - 1).segment(plan.points).length()
+  for at, node in panel.nodes {
+    length = panel.side(at).segment(plan.points).length()
+    weight = (last_length + length) / (plan.points[node] - middle).length_squared()
+    last_length = length
+    if node == side.from or node == side.to { continue }
+    corner = Corner(line, plan.points, node)
+    rise += weight * (corner.rise(side, heights).abs() + corner.doubt())
+    depth += weight * corner.depth.abs()
+  }
+
+  (rise / depth).hypot(F64(heights[side.from] - heights[side.to]) / line.length()) / 1e6
 }
 
 // The cloth to the left of a cord. A triangle or a convex panel of four corners is ruled: its slope

@@ -141,9 +141,8 @@ pub fn Canopy.shape(self, take choice: List<Size>) -> Shape {
   proof dips_are_hollows(self, heights, ends)
   proof guests.zones_decide_headroom(@given, @plan, @zones, heights)
   proof guests.exposures_decide_wetness(@given, @plan, @junctions, @exposures, heights, ends)
-  proof drainage.pans_decide_panels(@plan, @given.settings.fall, @pans, heights)
   Shape {
-    level_panels: drainage.find_level_panels(@pans, heights),
+    level_panels: drainage.find_level_panels(@plan, @given.settings.fall, @pans, heights),
     level_cords: troughs.find_level_cords(@plan, @seams, heights, @given.settings.fall),
     has_hollow: ends.any(end => not @junctions[end].is_on_rim),
     is_too_low: @zones.any(zone => zone.nodes.any(node => heights[node] < zone.needed)),

@@ -64,41 +64,49 @@ pub fn find_pans(plan: Plan, fall: F64) -> List<Pan> {
   plan.panels.map(panel => make_pan(plan, fall, panel.sides()))
 }
 
-// This doesn't rest on the pans.
-pub spec fn has_no_level_panel(plan: Plan, fall: F64, heights: [Height]) -> Bool {
-  every panel in plan.panels {
-    any side in panel.sides() { has_fall(plan, fall, heights, side) }
-  }
+// One of the panel's sides falls, and the cloth slopes beside each one that doesn't.
+spec fn can_shed(plan: Plan, fall: F64, heights: [Height], panel: Loop) -> Bool {
+  (any side in panel.sides() { has_fall(plan, fall, heights, side) })
+    and every side in panel.sides() {
+      has_fall(plan, fall, heights, side) or banks.steepness(plan, panel, side, heights) >= fall
+    }
 }
 
-pub fn find_level_panels(pans: [Pan], heights: [Height]) -> List<Size> {
-  claim result.is_empty() == every pan in pans { can_shed(pan, heights) }
+// This doesn't rest on the pans.
+pub spec fn has_no_level_panel(plan: Plan, fall: F64, heights: [Height]) -> Bool {
+  every panel in plan.panels { can_shed(plan, fall, heights, panel) }
+}
+
+fn Pan.sheds(self, plan: Plan, fall: F64, heights: [Height], panel: Loop) -> Bool {
+  proved require is_pan_of(plan, fall, panel.sides(), self)
+  claim result == can_shed(plan, fall, heights, panel)
+
+  var has_falling_side = false
+  for at, (side, least) in @sides {
+    invariant has_falling_side
+      == any done in 0..at { has_fall(plan, fall, heights, panel.sides()[done]) }
+    invariant every done in panel.sides()[..at] {
+      has_fall(plan, fall, heights, done) or banks.steepness(plan, panel, done, heights) >= fall
+    }
+
+    falls = (heights[side.from] - heights[side.to]).abs() >= least
+    if not (falls or banks.steepness(plan, panel, side, heights) >= fall) { return false }
+    if falls { has_falling_side = true }
+  }
+
+  has_falling_side
+}
+
+pub fn find_level_panels(plan: Plan, fall: F64, pans: [Pan], heights: [Height]) -> List<Size> {
+  proved require are_pans(plan, fall, pans)
+  claim result.is_empty() == has_no_level_panel(plan, fall, heights)
 
   var level = List<Size>()
-  for at, pan in pans {
-    if pan.is_level(heights) { level.push(at) }
+  for at, panel in plan.panels {
+    if not pans[at].sheds(plan, fall, heights, panel) { level.push(at) }
   }
 
   level
-}
-
-pub spec fn can_shed(pan: Pan, heights: [Height]) -> Bool {
-  any side in pan.sides {
-    side.0.from < heights.size
-      and side.0.to < heights.size
-      and (heights[side.0.from] - heights[side.0.to]).abs() >= side.1
-  }
-}
-
-pub proof fn pans_decide_panels(plan: Plan, fall: F64, pans: [Pan], heights: [Height]) {
-  require are_pans(plan, fall, pans)
-  claim has_no_level_panel(plan, fall, heights) == every pan in pans { can_shed(pan, heights) }
-}
-
-fn Pan.is_level(self, heights: [Height]) -> Bool {
-  claim result != can_shed(self, heights)
-
-  @sides.all(((side, least)) => (heights[side.from] - heights[side.to]).abs() < least)
 }
 
 // The neighbours that water can run to. It pours off the cloth's edge sooner than follow a guy
