@@ -160,3 +160,32 @@ test "nor does a millimetre's fall along its one short side" {
     """)
   expect shape.level_panels == [0]
 }
+
+test "the middle pole of a gable's ridge isn't a hollow" {
+  middle = each("pole m 4 5 5", "pole m 4 5 5.01", "knots m")
+  expect shape_of("""
+    pole a 0 0 3
+    pole b 0 10 3
+    pole c 4 0 5
+    pole d 4 10 5.02
+    pole e 8 0 3
+    pole f 8 10 3
+    {middle}
+    cord 1 a b d f e c a
+    cord 6 c m d
+    """)
+    .is_ready()
+}
+
+test "the middle hook on an awning's high edge doesn't drip on the seats" {
+  expect shape_of("""
+    wall a 0 4 3
+    wall m 2 4 3
+    wall b 4 4 3
+    pole c 4 0 2.5
+    pole d 0 0 2.5
+    cord 1 a m b c d a
+    seating s 1 1 3 4
+    """)
+    .is_ready()
+}
