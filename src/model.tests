@@ -143,3 +143,21 @@ test "the drawn canopies include ready ones, and ones that have only each fault"
 
   expect faults.size == 8 and has_lone_valley
 }
+
+// The cloth is the same with a pole under the middle of a cord, at the height that the cord had.
+test "a pole that only touches a cord changes no verdict" {
+  model = draw(each(0..seeds))
+  text = model.net.text(model.heights) + settings
+  bare = Canopy(parse(text)).first_shape()
+  for (from, to) in model.net.cords {
+    // A level guy cord drips from each of its nodes, so there a new one does count.
+    if model.net.region(from, to) == outside == model.net.region(to, from) { continue }
+    (a, b) = (model.net.spots[from], model.net.spots[to])
+    height = F64(model.heights[from] + model.heights[to]) / 2000.0
+    place = [F64(a.x + b.x) / 10.0, F64(a.y + b.y) / 10.0, height].map(metres => metres.to_fixed(3))
+    with_pole = "pole m {place.join(" ")}\ncord 1 n{from} m n{to}\n"
+    propped = Canopy(parse(text.replace("cord 1 n{from} n{to}\n", with_pole))).first_shape()
+    expect propped.would_pool() == bare.would_pool()
+    if not bare.would_pool() { expect propped.wets_guests == bare.wets_guests }
+  }
+}
