@@ -9,7 +9,7 @@ SPEC.md leaves these open. Each has the answer that the program gives today.
   headroom, but dry guests are what the poles are adjusted for.
 - **Does the cloth weigh anything?** Yes. A weightless net can't sag between its anchors, so it
   would hide most hollows. The weight of water that has pooled isn't added, and nor is wind.
-- **How flat is too flat?** Water stands at a node unless one of its cords falls by 1% (`fall`).
+- **How flat is too flat?** Water stands unless a cord or the cloth falls by 1% (`fall`).
 - **Is a level valley a pool if it's open at its ends?** Yes, since rain stands along it, and its
   weight would then sag the cord.
 - **Does cloth sag between its cords?** No, only knots do. So a large panel may really hang lower,
@@ -27,16 +27,18 @@ SPEC.md leaves these open. Each has the answer that the program gives today.
 
 ## Other rules
 - Water runs from node to node along the cord that falls most steeply. It isn't split on a tie.
+- If no cord falls, but a panel runs straight past the node or bends round it, and falls away from
+  one of its two cords there, water runs to that panel's lowest corner.
 - Water doesn't leave the cloth along a guy cord: it drips where it would without the guy.
-- A node on the rim is a drip point if the cloth beside it slopes outward, or if no cord falls from
-  it. That includes a node on a wall: there are no gutters.
+- A node on the rim is a drip point if the cloth beside it slopes outward, or if water has no way
+  down from it. That includes a node on a wall: there are no gutters.
 - A triangle is flat, and a convex panel of four corners twists evenly along each side. In any
   other panel, the cloth only counts as falling away from a side if all of the corners are under a
   plane that does. A corner that's in line with the side, or behind it, may be above that plane by
   as much as the plane falls in half of the corner's distance from the side.
 - Runoff falls straight down from a drip point, and from the whole of each rim cord beside it that
   the cloth slopes toward. Seating is wet if it's closer to any of that than `splash`.
-- A node inside the rim from which no cord falls is a hollow, even if it's on a pole or tied down:
+- A node inside the rim with no way down is a hollow, even if it's on a pole or tied down:
   the cloth has no drain holes. Neighbouring ones are one hollow, named for the lowest.
 - A hollow's depth is how far its water would rise before it could get to the rim.
 - A panel holds water too if none of its cords falls, or if beside any one of them the cloth slopes

@@ -57,13 +57,15 @@ are, and its panels and rim. They say nothing about a run that panics.
 
 **Proved,** for every shape that's reported:
 - Every pole stands at one of its available heights.
-- The water from each node has exactly one end, and gets there only along the design's cords, each
-  of which falls by `fall`. Inside the rim, it stops only where no cord does.
+- The water from each node has exactly one end, and only runs downhill. Each step is along one of
+  the design's cords that falls by `fall`, or across a panel that's judged to fall away, to a lower
+  corner of it. Inside the rim, it stops only where there's no such step.
 - Each node is given one drip point or hollow, which is listed once, with the right count of nodes.
   If its water gets to the rim, that's the node that it gets to. Neighbouring nodes where water
   stands are one hollow.
-- In a ready shape, a cord falls by `fall` from every node inside the rim, and along a side of every
-  panel. Every cord between panels falls by that too, or the cloth beside it was judged to fall away.
+- In a ready shape, there's such a step from every node inside the rim. Every panel has a side that
+  falls by `fall`, and the cloth was judged to slope beside each side that doesn't. Every cord between
+  panels falls by that too, or the cloth beside it was judged to fall away.
 - In a ready shape, every corner of every panel has the `clearance`. Every panel and rim cord is set
   against every seating area, and if it's judged to reach over it, its nodes have the `headroom`.
 - In a ready shape, no drip point is within `splash` of any seating, and nor is any edge of the cloth

@@ -25,6 +25,18 @@ pub fn Corner.least_rise(self, cord: Link, heights: [Height]) -> F64 {
   @rise(cord, heights) - @doubt()
 }
 
+// How steeply cloth has to fall away from a cord, in micrometres for each metre. What slope the
+// cord has counts toward the cloth's, so less is needed across it.
+pub fn needed_across(plan: Plan, cord: Link, heights: [Height], fall: F64) -> F64 {
+  along = F64(heights[cord.from] - heights[cord.to]) / cord.segment(plan.points).length()
+  max((fall * 1e6).powi(2) - along.powi(2), 0.0).sqrt()
+}
+
+// How much further the cloth falls to the corner than it has to, in micrometres.
+pub fn Corner.spare_fall(self, cord: Link, heights: [Height], needed: F64) -> F64 {
+  -@rise(cord, heights) - max((needed * @depth).round(), 1.0)
+}
+
 // About how steep the panel is beside the middle of a side, along it and across it together. The
 // slope across is a mean over the corners, up or down, in which the near ones count most.
 pub fn steepness(plan: Plan, panel: Loop, side: Link, heights: [Height]) -> F64 {
@@ -97,4 +109,8 @@ pub fn Bank.stays_low(
       or corner.least_rise(cord, heights)
         <= slope * (corner.depth - line.distance_to(plan.points[node]) / 2.0)
   })
+}
+
+pub fn Bank.falls_away(self, plan: Plan, cord: Link, heights: [Height], needed: F64) -> Bool {
+  @stays_low(plan, cord, heights, corner => corner.spare_fall(cord, heights, needed) >= 0.0)
 }

@@ -77,18 +77,19 @@ spec fn can_drain(given: Design, laid_out: Plan, heights: [Height], from: Size) 
   }
 }
 
-// This doesn't rest on the trace or the junctions.
-pub spec fn has_no_dip(given: Design, laid_out: Plan, heights: [Height]) -> Bool {
-  laid_out.points.size == heights.size and every node: Size {
+// This doesn't rest on the trace, and only its crossings rest on the junctions.
+pub spec fn has_no_dip(net: Canopy, heights: [Height]) -> Bool {
+  net.plan.points.size == heights.size and every node: Size {
     node >= heights.size
-      or laid_out.rim.nodes.has(node)
-      or can_drain(given, laid_out, heights, node)
+      or net.plan.rim.nodes.has(node)
+      or can_drain(net.given, net.plan, heights, node)
+      or drainage.can_cross(net.plan, net.junctions[node], heights, node)
   }
 }
 
 // Whether a shape breaks none of the rules on pools, headroom and runoff.
 pub spec fn is_fit(net: Canopy, heights: [Height], ends: [Size]) -> Bool {
-  has_no_dip(net.given, net.plan, heights)
+  has_no_dip(net, heights)
     and drainage.has_no_level_panel(net.plan, net.given.settings.fall, heights)
     and troughs.has_no_level_valley(net.plan, net.seams, heights, net.given.settings.fall)
     and guests.has_headroom(net.given, net.plan, heights)
@@ -107,12 +108,13 @@ pub spec fn is_sound(net: Canopy, shape: Shape) -> Bool {
 
 proof fn dips_are_hollows(net: Canopy, heights: [Height], ends: [Size]) {
   require drainage.is_traced(net.plan, net.junctions, heights, ends)
-  claim has_no_dip(net.given, net.plan, heights)
-    == every end in ends { net.junctions[end].is_on_rim }
+  claim has_no_dip(net, heights) == every end in ends { net.junctions[end].is_on_rim }
 
   prove every node: Size {
     if node < heights.size and not net.plan.rim.nodes.has(node) {
-      (ends[node] == node) != can_drain(net.given, net.plan, heights, node)
+      (ends[node] == node)
+        != (can_drain(net.given, net.plan, heights, node)
+          or drainage.can_cross(net.plan, net.junctions[node], heights, node))
     }
   }
 }

@@ -1,6 +1,8 @@
-// Traces rain across the canopy. From each node, water takes the cord that falls most steeply. It
-// stops at a drip point if it's on the rim and can spill or go no lower, and otherwise in a hollow.
+// Traces rain across the canopy. From each node, water takes the cord that falls most steeply, or
+// else crosses a panel that falls away. It stops at a drip point if it's on the rim and can spill
+// or go no lower, and otherwise in a hollow.
 import ./banks { Bank, Corner }
+import ./crossings { Crossing }
 import ./design { Height }
 import ./geometry { Link }
 import ./plan { Loop, Plan }
@@ -15,7 +17,7 @@ pub data Way { to: Size, run: F64, least_drop: Drop }
 pub data Eave { cord: Link, bank: Bank, inner: Corner }
 
 // What water meets at one node.
-pub data Junction { ways: List<Way>, eaves: List<Eave>, is_on_rim: Bool }
+pub data Junction { ways: List<Way>, crossings: List<Crossing>, eaves: List<Eave>, is_on_rim: Bool }
 
 // The sides of a panel. Cloth between level cords holds water, even if none of its corners does.
 pub data Pan { sides: List<(Link, Drop)> }
@@ -139,6 +141,7 @@ pub spec fn is_surveyed(plan: Plan, fall: F64, junctions: [Junction]) -> Bool {
     junction.is_on_rim == plan.rim.nodes.has(from)
       and (junction.is_on_rim or junction.eaves.is_empty())
       and has_ways(plan, fall, from, junction.ways)
+      and crossings.are_crossings(plan, fall, from, junction.crossings)
   }
 }
 
@@ -243,16 +246,23 @@ pub fn survey(plan: Plan, fall: F64) -> List<Junction> {
   rim = Set.of(plan.rim.sides())
   rim_nodes = Set.of(plan.rim.nodes)
   eaves = find_eaves(plan, rim)
+  across = crossings.find_crossings(plan, fall)
   var junctions = List<Junction>()
   for node in 0..plan.points.size {
     invariant junctions.size == node and every from, junction in junctions {
       junction.is_on_rim == plan.rim.nodes.has(from)
         and (junction.is_on_rim or junction.eaves.is_empty())
         and has_ways(plan, fall, from, junction.ways)
+        and crossings.are_crossings(plan, fall, from, junction.crossings)
     }
 
     ways = find_ways(plan, rim, fall, node)
-    junctions.push(Junction { ways, eaves: eaves[node], is_on_rim: rim_nodes.has(node) })
+    junctions.push(Junction {
+      ways,
+      crossings: across[node],
+      eaves: eaves[node],
+      is_on_rim: rim_nodes.has(node),
+    })
   }
 
   prove identical(junctions.map(junction => junction.eaves), eaves)
@@ -272,15 +282,36 @@ pub spec fn leads_down(junction: Junction, heights: [Height], from: Int, to: Int
   }
 }
 
+// Whether the cloth falls away from one node, in a panel whose lowest corner is the other.
+spec fn leads_across(
+  plan: Plan,
+  junction: Junction,
+  heights: [Height],
+  from: Size,
+  to: Int,
+) -> Bool {
+  any crossing in junction.crossings {
+    crossing.leads_to(plan, heights, from) is some(end) and end == to
+  }
+}
+
+pub spec fn can_cross(plan: Plan, junction: Junction, heights: [Height], from: Size) -> Bool {
+  any crossing in junction.crossings { crossing.leads_to(plan, heights, from) is not none }
+}
+
 // Water stops where the cloth spills it, or where it has no way down.
-pub spec fn stops_at(plan: Plan, junction: Junction, heights: [Height], node: Int) -> Bool {
+pub spec fn stops_at(plan: Plan, junction: Junction, heights: [Height], node: Size) -> Bool {
   (any eave in junction.eaves { eave.spills(plan, heights) })
-    or every way in junction.ways { not leads_down(junction, heights, node, way.to) }
+    or (not can_cross(plan, junction, heights, node)
+      and every way in junction.ways { not leads_down(junction, heights, node, way.to) })
 }
 
 // Where the water at a node goes next, which is the node itself if it stops there.
 fn next_node(plan: Plan, junction: Junction, heights: [Height], node: Size) -> Size {
-  claim result == node or leads_down(junction, heights, node, result)
+  claim result == node
+    or leads_down(junction, heights, node, result)
+    or leads_across(plan, junction, heights, node, result)
+  claim result == node or (result < heights.size and heights[result] < heights[node])
   claim (result == node) == stops_at(plan, junction, heights, node)
 
   if junction.eaves.any(eave => eave.spills(plan, heights)) { return node }
@@ -295,7 +326,12 @@ fn next_node(plan: Plan, junction: Junction, heights: [Height], node: Size) -> S
     }
   }
 
-  next
+  if next != node { return next }
+  for crossing in junction.crossings {
+    if crossing.leads_to(plan, heights, node) is some(to) { return to }
+  }
+
+  node
 }
 
 spec fn only_descends(next: [Size], heights: [Height]) -> Bool {
@@ -345,7 +381,7 @@ fn follow_to_ends(next: [Size], heights: [Height]) -> List<Size> {
 }
 
 // Each node has one end, where water stops. It's either the node itself, or else it's lower, and is
-// also the end of a node that a cord leads down to.
+// also the end of a node that a cord or a crossing leads down to.
 pub spec fn is_traced(plan: Plan, junctions: [Junction], heights: [Height], ends: [Size]) -> Bool {
   ends.size == junctions.size == heights.size and every node in 0..ends.size {
     ends[node] < ends.size
@@ -353,7 +389,9 @@ pub spec fn is_traced(plan: Plan, junctions: [Junction], heights: [Height], ends
       and (ends[node] == node) == stops_at(plan, junctions[node], heights, node)
       and (ends[node] == node
         or heights[ends[node]] < heights[node] and any to in 0..ends.size {
-          leads_down(junctions[node], heights, node, to) and ends[to] == ends[node]
+          (leads_down(junctions[node], heights, node, to)
+              or leads_across(plan, junctions[node], heights, node, to))
+            and ends[to] == ends[node]
         })
   }
 }

@@ -60,10 +60,14 @@ pub fn Polygon.signed_area(self) -> F64 {
   doubled / 2.0
 }
 
+pub fn Polygon.turns_left_after(self, side: Size) -> Bool {
+  @side(side).offset_of(@corners[(side + 2) % @corners.size]) >= touching
+}
+
 // Whether the outline turns left at every corner.
 pub fn Polygon.is_convex(self) -> Bool {
-  for index in 0..@corners.size {
-    if @side(index).offset_of(@corners[(index + 2) % @corners.size]) < touching { return false }
+  for side in 0..@corners.size {
+    if not @turns_left_after(side) { return false }
   }
 
   true

@@ -206,3 +206,26 @@ test "a panel is level if most of the sheet has under half the fall, and not if 
   if slopes.count(slope => slope < 0.005) * 2 > slopes.size { expect is_level }
   if slopes.all(slope => slope > 0.02) { expect not is_level }
 }
+
+test "water only leaves a pole if the sheet is lower somewhere beside it" {
+  var crossed = 0
+  for seed in 0..seeds * 5 {
+    var rng = random.new(seed)
+    panel = draw(edit rng)
+    ends = panel.shape().ends
+    for at, pole in panel.poles {
+      beside =
+        [at + 1, at + panel.poles.size - 1].map(other => panel.poles[other % panel.poles.size])
+      if ends[at] == at or beside.any(other => other.millimetres < pole.millimetres) { continue }
+      crossed += 1
+      sheet = Sheet(panel)
+      here = (pole.y * grid_size + pole.x) * steps_in_metre
+      expect sheet.inside.any(
+        point => [1, grid_size - 1, grid_size, grid_size + 1].has((point - here).abs())
+          and sheet.heights[point] < sheet.heights[here]
+      )
+    }
+  }
+
+  expect crossed >= 50
+}

@@ -42,6 +42,22 @@ fn Model.spilling_edges(self) -> List<(Int, Int)> {
   )
 }
 
+// The lowest corners of each panel that falls away from a node, on a side where it has no cord.
+fn Model.crossing_ends(self, node: Int, around: [Int]) -> List<Int> {
+  sides = (around.map(to => (node, to)) + around.map(from => (from, node))).filter(
+    ((from, to)) => around.all(
+      other => turn(@net.spots[from], @net.spots[to], @net.spots[other]) <= 0
+    )
+      and @climb(from, to) is some(climb)
+      and climb < 0.0
+      and climb.hypot(@descent(from, to)) >= least_slope
+  )
+  sides.flat_map(((from, to)) => {
+    corners = @net.corners(@net.region(from, to))
+    corners.filter(low => corners.all(other => @heights[low] <= @heights[other]))
+  })
+}
+
 // Where a node's water may go next, since cords can be equally steep.
 fn Model.next_nodes(self, node: Int) -> List<Int> {
   if @spilling_edges().any(((from, to)) => from == node or to == node) { return [] }
@@ -50,6 +66,7 @@ fn Model.next_nodes(self, node: Int) -> List<Int> {
   ways = (if on_cloth.is_empty() { around } else { on_cloth }).filter(
     to => @descent(node, to) >= least_slope
   )
+  if ways.is_empty() { return @crossing_ends(node, around) }
   ways.filter(to => ways.all(other => @descent(node, other) <= @descent(node, to) + 1e-12))
 }
 

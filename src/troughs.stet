@@ -1,13 +1,13 @@
 // Finds level valleys. Water stands along a level cord unless the cloth beside it falls away, even
 // if it drains from both of the cord's ends.
-import ./banks { Bank, Corner }
+import ./banks { Bank }
 import ./design { Cord, Design, Height }
 import ./drainage { Drop }
 import ./geometry { Link }
 import ./plan { Loop, Plan }
 
 // A cord with cloth on both sides. `right` is the bank of the reversed cord.
-pub data Seam { cord: Link, run: F64, least_drop: Drop, left: Bank, right: Bank }
+pub data Seam { cord: Link, least_drop: Drop, left: Bank, right: Bank }
 
 spec fn is_side_of(panel: Loop, count: Int, cord: Link) -> Bool {
   any at: Size {
@@ -60,7 +60,6 @@ pub fn find_seams(given: Design, plan: Plan) -> List<Seam> {
     (right, right_at) = places.get(cord.ends.reversed()) else continue
     seams.push(Seam {
       cord: cord.ends,
-      run: cord.ends.segment(plan.points).length(),
       least_drop: drainage.least_drop(plan, cord.ends, given.settings.fall),
       left: Bank(plan, left, left_at),
       right: Bank(plan, right, right_at),
@@ -70,24 +69,16 @@ pub fn find_seams(given: Design, plan: Plan) -> List<Seam> {
   seams
 }
 
-// How much further the cloth falls to a corner than it has to, in micrometres.
-fn spare_fall(corner: Corner, cord: Link, heights: [Height], needed: F64) -> F64 {
-  -corner.rise(cord, heights) - max((needed * corner.depth).round(), 1.0)
-}
-
 // The spare fall at the cord's start and at its end. A bank that isn't ruled drains all of the cord
 // or none of it.
 fn spare_falls(plan: Plan, bank: Bank, cord: Link, heights: [Height], needed: F64) -> (F64, F64) {
   if bank.is_ruled {
-    return (
-      spare_fall(bank.start, cord, heights, needed),
-      spare_fall(bank.end, cord, heights, needed),
-    )
+    (bank.start.spare_fall(cord, heights, needed), bank.end.spare_fall(cord, heights, needed))
+  } else if bank.falls_away(plan, cord, heights, needed) {
+    (0.0, 0.0)
+  } else {
+    (-1.0, -1.0)
   }
-
-  drains =
-    bank.stays_low(plan, cord, heights, corner => spare_fall(corner, cord, heights, needed) >= 0.0)
-  if drains { (0.0, 0.0) } else { (-1.0, -1.0) }
 }
 
 // Each pair is one side's spare fall at the cord's start and at its end, and changes evenly between
@@ -98,10 +89,7 @@ fn drains_all_along(one: (F64, F64), other: (F64, F64)) -> Bool {
 
 // Whether the cloth falls away from all of the cord, on one side or the other.
 fn Seam.sheds_sideways(self, plan: Plan, heights: [Height], fall: F64) -> Bool {
-  drop = heights[@cord.from] - heights[@cord.to]
-
-  // What slope the cord has counts toward the cloth's, so less is needed across it.
-  needed = max((fall * 1e6).powi(2) - (F64(drop) / @run).powi(2), 0.0).sqrt()
+  needed = banks.needed_across(plan, @cord, heights, fall)
   left = spare_falls(plan, @left, @cord, heights, needed)
   (right_at_end, right_at_start) = spare_falls(plan, @right, @cord.reversed(), heights, needed)
   right = (right_at_start, right_at_end)
