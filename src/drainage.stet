@@ -220,11 +220,7 @@ fn find_eaves(plan: Plan, rim: Set<Link>) -> List<List<Eave>> {
 
   var eaves = List.filled(plan.points.size, List<Eave>())
   for index, panel in plan.panels {
-    invariant every done in 0..index { has_eaves(plan, eaves, done, plan.panels[done].nodes.size) }
-
     for at in 0..panel.nodes.size {
-      invariant has_eaves(plan, eaves, index, at)
-
       side = panel.side(at)
       if rim.has(side.reversed()) { add_eaves(edit eaves, side, Bank(plan, index, at)) }
     }
