@@ -189,3 +189,9 @@ test "the middle hook on an awning's high edge doesn't drip on the seats" {
     """)
     .is_ready()
 }
+
+test "a twisted panel drains, though it's gentle toward the corner where it's level" {
+  // Its slope is under 1% in 35% of it, and 2.1% at the raised corner.
+  shape = shape_of("wall a 0 0 3\nwall b 4 0 3\nwall c 4 4 3.06\nwall d 0 4 3\ncord 1 a b c d a")
+  expect shape.is_ready()
+}
