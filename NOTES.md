@@ -41,8 +41,9 @@ SPEC.md leaves these open. Each has the answer that the program gives today.
 - A node inside the rim with no way down is a hollow, even if it's on a pole or tied down:
   the cloth has no drain holes. Neighbouring ones are one hollow, named for the lowest.
 - A hollow's depth is how far its water would rise before it could get to the rim.
-- A panel holds water too if none of its cords falls, or if beside any one of them the cloth slopes
-  by less than `fall`. That slope is a mean over the corners, in which the near ones count most.
+- A panel holds water too if none of its cords falls, or if the cloth slopes by less than `fall`
+  beside any one of them. With four corners, it has to be beside over 60% of their length. That
+  slope is a mean over the corners, in which the near ones count most.
   The panel is listed apart from the hollows, since no node drains to it, and the shape isn't ready.
 - So does a cord between panels, if it doesn't fall and along some of it the cloth falls away on
   neither side. That's so even if both of its ends drain. Such cords are listed too.

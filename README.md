@@ -64,7 +64,7 @@ are, and its panels and rim. They say nothing about a run that panics.
   If its water gets to the rim, that's the node that it gets to. Neighbouring nodes where water
   stands are one hollow.
 - In a ready shape, there's such a step from every node inside the rim. Every panel has a side that
-  falls by `fall`, and the cloth was judged to slope beside each side that doesn't. Every cord between
+  falls by `fall`, and if they don't all, its cloth was judged not to be too level. Every cord between
   panels falls by that too, or the cloth beside it was judged to fall away.
 - In a ready shape, every corner of every panel has the `clearance`. Every panel and rim cord is set
   against every seating area, and if it's judged to reach over it, its nodes have the `headroom`.

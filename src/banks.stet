@@ -39,7 +39,7 @@ pub fn Corner.spare_fall(self, cord: Link, heights: [Height], needed: F64) -> F6
 
 // About how steep the panel is beside the middle of a side, along it and across it together. The
 // slope across is a mean over the corners, up or down, in which the near ones count most.
-pub fn steepness(plan: Plan, panel: Loop, side: Link, heights: [Height]) -> F64 {
+fn steepness(plan: Plan, panel: Loop, side: Link, heights: [Height]) -> F64 {
   line = side.segment(plan.points)
   middle = line.from.mix(line.to, 0.5)
   var rise = 0.0
@@ -56,6 +56,25 @@ pub fn steepness(plan: Plan, panel: Loop, side: Link, heights: [Height]) -> F64 
   }
 
   (rise / depth).hypot(F64(heights[side.from] - heights[side.to]) / line.length()) / 1e6
+}
+
+// Whether too much of a panel slopes by less than `fall`. With four corners, it may do so toward
+// one of them, beside two of its sides. With more, one such side can stand for most of the cloth.
+pub fn is_too_gentle(plan: Plan, panel: Loop, heights: [Height], fall: F64) -> Bool {
+  var whole = 0.0, gentle = 0.0
+  for at in 0..panel.nodes.size {
+    side = panel.side(at)
+    length = side.segment(plan.points).length()
+    whole += length
+
+    // A side that falls is steep enough, and that's quicker to see.
+    if F64((heights[side.from] - heights[side.to]).abs()) >= fall * length * 1e6 { continue }
+    if steepness(plan, panel, side, heights) >= fall { continue }
+    if panel.nodes.size > 4 { return true }
+    gentle += length
+  }
+
+  gentle > 0.6 * whole
 }
 
 // The cloth to the left of a cord. A triangle or a convex panel of four corners is ruled: its slope

@@ -66,12 +66,11 @@ pub fn find_pans(plan: Plan, fall: F64) -> List<Pan> {
   plan.panels.map(panel => make_pan(plan, fall, panel.sides()))
 }
 
-// One of the panel's sides falls, and the cloth slopes beside each one that doesn't.
+// All of the panel's sides fall, or else one does and the cloth isn't too gentle beside the rest.
 spec fn can_shed(plan: Plan, fall: F64, heights: [Height], panel: Loop) -> Bool {
   (any side in panel.sides() { has_fall(plan, fall, heights, side) })
-    and every side in panel.sides() {
-      has_fall(plan, fall, heights, side) or banks.steepness(plan, panel, side, heights) >= fall
-    }
+    and ((every side in panel.sides() { has_fall(plan, fall, heights, side) })
+      or not banks.is_too_gentle(plan, panel, heights, fall))
 }
 
 // This doesn't rest on the pans.
@@ -83,20 +82,19 @@ fn Pan.sheds(self, plan: Plan, fall: F64, heights: [Height], panel: Loop) -> Boo
   proved require is_pan_of(plan, fall, panel.sides(), self)
   claim result == can_shed(plan, fall, heights, panel)
 
-  var has_falling_side = false
+  var any_falls = false, all_fall = true
   for at, (side, least) in @sides {
-    invariant has_falling_side
-      == any done in 0..at { has_fall(plan, fall, heights, panel.sides()[done]) }
-    invariant every done in panel.sides()[..at] {
-      has_fall(plan, fall, heights, done) or banks.steepness(plan, panel, done, heights) >= fall
-    }
+    invariant any_falls == any done in 0..at { has_fall(plan, fall, heights, panel.sides()[done]) }
+    invariant all_fall == every done in 0..at { has_fall(plan, fall, heights, panel.sides()[done]) }
 
-    falls = (heights[side.from] - heights[side.to]).abs() >= least
-    if not (falls or banks.steepness(plan, panel, side, heights) >= fall) { return false }
-    if falls { has_falling_side = true }
+    if (heights[side.from] - heights[side.to]).abs() >= least {
+      any_falls = true
+    } else {
+      all_fall = false
+    }
   }
 
-  has_falling_side
+  any_falls and (all_fall or not banks.is_too_gentle(plan, panel, heights, fall))
 }
 
 pub fn find_level_panels(plan: Plan, fall: F64, pans: [Pan], heights: [Height]) -> List<Size> {
