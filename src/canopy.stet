@@ -28,6 +28,8 @@ pub type Canopy {
   claim guests.are_exposures(@given, @plan, @junctions, @exposures)
 
 pub fn Canopy.new(take given: Design) -> Canopy {
+  claim if succeeds { identical(result.given, old given) }
+
   equations = Balance(given)
   laid_out = Plan(given, equations)
   junctions = drainage.survey(laid_out, given.settings.fall)
