@@ -13,7 +13,15 @@ SPEC.md leaves these open. Each has the answer that the program gives today.
 - **Is a level valley a pool if it's open at its ends?** Yes, since rain stands along it, and its
   weight would then sag the cord.
 - **Does cloth sag between its cords?** No, only knots do. So a large panel may really hang lower,
-  or hold more water, than the report says.
+  or hold more water, than the report says. One panel of 12 m by 8 m that falls from 2.5 m to 2.4 m
+  is ready, but with a knot in its middle it sags to 2.29 m and pools. To work that out, the design
+  would have to give the cloth's own tension. Or panels above some size could be refused.
+- **What if a panel's corners leave its slope in doubt?** It counts as spilling, or as pooling. So a
+  panel that's concave or has over four corners may be refused though it would work, as about one
+  dry edge in five is in the tests. So may a node where a level edge bends just a little. More
+  cords across the panel settle it. The alternative is to solve each panel as a fine net of its own.
+- **Does rain on a guy cord count as runoff?** Yes. The low end of a guy is a drip point though no
+  cloth drains to it, so a peg or a hook beside the seats makes a shape unready. It could be ignored.
 - **Is seating that the canopy doesn't cover a fault?** No, but the report says that it's uncovered.
 
 ## What must always hold
@@ -38,13 +46,13 @@ SPEC.md leaves these open. Each has the answer that the program gives today.
   as much as the plane falls in half of the corner's distance from the side.
 - Runoff falls straight down from a drip point, and from the whole of each rim cord beside it that
   the cloth slopes toward. Seating is wet if it's closer to any of that than `splash`.
-- A node inside the rim with no way down is a hollow, even if it's on a pole or tied down:
-  the cloth has no drain holes. Neighbouring ones are one hollow, named for the lowest.
-- A hollow's depth is how far its water would rise before it could get to the rim.
+- A node inside the rim with no way down is a hollow, even if it's on a pole or tied down: the
+  cloth has no drain holes. Neighbouring ones are one hollow, named for the lowest.
+- A hollow's depth is how far its water would rise before it could get to the rim along cords.
 - A panel holds water too if none of its cords falls, or if the cloth slopes by less than `fall`
   beside any one of them. With four corners, it has to be beside over 60% of their length. That
-  slope is a mean over the corners, in which the near ones count most.
-  The panel is listed apart from the hollows, since no node drains to it, and the shape isn't ready.
+  slope is a mean over the corners, in which the near ones count most. The panel is listed apart
+  from the hollows, since no node drains to it, and the shape isn't ready.
 - So does a cord between panels, if it doesn't fall and along some of it the cloth falls away on
   neither side. That's so even if both of its ends drain. Such cords are listed too.
 - Headroom over seating is the lowest corner of any panel, or the lower end of any cord, that
@@ -55,5 +63,6 @@ SPEC.md leaves these open. Each has the answer that the program gives today.
 - Cords that come within a millimetre in plan count as touching. A cord that's shorter than that in
   plan, such as a vertical tie, is refused.
 - Heights print rounded down to a millimetre, and tensions rounded up to a newton.
-- The nearest miss is the shape with the fewest nodes, panels and cords at fault.
+- The nearest miss is the shape with the fewest nodes, panels and cords at fault. A node counts once
+  if it drains badly, and once for each row of the headroom table that it's too low for.
 - The same design and `--tries` always give the same report.

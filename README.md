@@ -49,7 +49,8 @@ poles, and among those the one with the most headroom to spare. If it finds none
 nearest miss. It tries every choice of heights if that fits in `--tries`, which by default is a few
 seconds' worth for a courtyard. Otherwise it searches, may miss a ready shape, and says so.
 
-A net of 15,000 nodes takes about 4 seconds, and one of 200,000 about 80.
+A net of 15,000 nodes takes about 4 seconds, and one of 200,000 about 90. A single panel of
+5,000 corners takes about 35, and that grows with the square of their number.
 
 ## What's proved, and what isn't
 The proofs start from the design as it was read, and from the net's layout in plan: where its nodes
@@ -64,13 +65,13 @@ are, and its panels and rim. They say nothing about a run that panics.
   If its water gets to the rim, that's the node that it gets to. Neighbouring nodes where water
   stands are one hollow.
 - In a ready shape, there's such a step from every node inside the rim. Every panel has a side that
-  falls by `fall`, and if they don't all, its cloth was judged not to be too level. Every cord between
-  panels falls by that too, or the cloth beside it was judged to fall away.
+  falls by `fall`, and if they don't all, its cloth was judged not to be too level. Every cord
+  between panels falls by that too, or the cloth beside it was judged to fall away.
 - In a ready shape, every corner of every panel has the `clearance`. Every panel and rim cord is set
   against every seating area, and if it's judged to reach over it, its nodes have the `headroom`.
 - In a ready shape, no drip point is within `splash` of any seating, and nor is any edge of the cloth
   that's judged to spill. Every edge is judged, at both ends.
-- A shape is only refused for one of those faults.
+- A shape is only refused if it's judged to have one of those faults.
 - "None of the available pole heights work" is only written if no choice of heights gives a shape
   that the program would call ready.
 - The report begins with READY, and the exit code is 0, just when the shape is ready.
@@ -82,9 +83,13 @@ surround.
 **Only tested:**
 - The geometry that the proofs share with the code: a panel's sides, lengths and distances, whether
   a panel or a cord reaches over the seating, and how the cloth slopes beside a cord, which decides
-  spills and level valleys. These, the rim and the panels are compared with a plain model, on
-  hundreds of irregular nets and seating areas. That model's panels are flat, so twisted ones have
-  only smaller tests of their own.
+  spills, level panels, level valleys and where water crosses a panel. These, the rim and the panels
+  are compared with a plain model, on hundreds of irregular nets of flat panels. Twisted panels are
+  compared with a fine sheet of taut cloth, in which no spill or valley may be missed, though some
+  that the sheet doesn't have are reported.
+- That only real edges and cords between panels are judged, and that every place where water can
+  cross a panel is found.
+- How the cloth's weight is shared among the knots, which the check of their balance takes as given.
 - That water takes the steepest cord, and doesn't leave the cloth along a guy cord.
 - That hollows which don't touch stay apart, how deep they are, and which seating a drip point names.
 - That the search tries every choice when `--tries` allows, and then finds the best ready shape.
