@@ -165,3 +165,21 @@ test "a design with odd words in it gets a report or a complaint" (changes: List
   outcome = search.adjust(net, 10) catch _ { return }
   expect report.write(net, outcome).starts_with("READY") == outcome.shape.is_ready()
 }
+
+// With one knot in its middle, this would sag to 2.29 m and pool over the guests.
+const wide = """
+  wall a 0 0 2.4
+  wall b 12 0 2.4
+  wall c 12 8 2.5
+  wall d 0 8 2.5
+  cord 1 a b c d a
+  seating guests 2 2 10 6
+
+  """
+
+test "a panel that's too wide to judge is refused" with scenarios {
+  with_tool(() => {
+    run = run_command("-", input: wide)
+    expect run.exit_code == 2 and run.stdout == "" and run.stderr.contains("14.422")
+  })
+}
