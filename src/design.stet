@@ -26,6 +26,7 @@ pub data Settings {
   splash: F64,        // how far runoff has to stay from the seating, in metres
   fall: F64,          // the gentlest slope that water runs down, as a fraction
   weight: F64,        // of the wet cloth, in newtons for each square metre of ground
+  span: Int,          // the widest panel that's taken not to sag, in millimetres
 }
 
 // A node is a position in `names`. The anchors come first, and the rest are free knots.

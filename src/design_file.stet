@@ -16,6 +16,7 @@ table Setting | usual: Number {
   fall        | 1
   weight      | 10
   tension     | 500
+  span        | 6
 }
 
 // A cord's ends are looked up last, so the lines of a file can come in any order.
@@ -97,7 +98,7 @@ fn Draft.add_seating(edit self, name: Str, words: [Str]) {
 
 fn Draft.set(edit self, setting: Setting, value: Number) {
   if @settings.has(setting) { fail mistake("{setting.name} is set twice") }
-  if setting == :tension and value <= 0 { fail mistake("tension has to be above 0") }
+  if setting is :tension | :span and value <= 0 { fail mistake("{setting.name} has to be above 0") }
   if value < 0 { fail mistake("{setting.name} can't be negative") }
   @settings[setting] = value
 }
@@ -172,6 +173,7 @@ pub fn parse(text: Str) -> Design {
       splash: to_float(draft.value_of(:splash)),
       fall: to_float(draft.value_of(:fall)) / 100.0,
       weight: to_float(draft.value_of(:weight)),
+      span: draft.value_of(:span).units,
     },
   }
 }

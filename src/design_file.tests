@@ -19,8 +19,14 @@ test "a design's lines can come in any order, and its anchors are numbered first
     Cord { ends: Link { from: 2, to: 1 }, density: 200.0 },
   ]
   expect read.seating[0].outline.signed_area() == 2.0
-  expect read.settings
-    == Settings { headroom: 2_400_000, clearance: 2_000_000, splash: 0.5, fall: 0.02, weight: 10.0 }
+  expect read.settings == Settings {
+    headroom: 2_400_000,
+    clearance: 2_000_000,
+    splash: 0.5,
+    fall: 0.02,
+    weight: 10.0,
+    span: 6000,
+  }
 }
 
 test "a file from Windows is read" {
@@ -53,6 +59,8 @@ test "each mistake is reported with its line" {
     ("seating s 0 0 0 1", "the outline of s crosses or touches itself"),
     ("seating s 0 0 1 1 1 0 0 1", "the outline of s crosses or touches itself"),
     ("tension 0", "tension has to be above 0"),
+    ("span 0", "span has to be above 0"),
+    ("span -1", "span has to be above 0"),
     ("weight -1", "weight can't be negative"),
     ("headroom", "expected headroom NUMBER"),
   )
@@ -72,3 +80,4 @@ test "a number is never rounded or cut to fit" {
 }
 
 expect parse("knots a b\ncord 0.001 a b\ntension 0.001").cords[0].density == 1e-6
+expect parse("span 0.001").settings.span == 1
