@@ -6,6 +6,7 @@ import ./geometry { Link }
 import ./guests { Exposure, Zone }
 import ./plan { Plan }
 import ./troughs { Seam }
+import ./widths
 
 // All that stays the same whichever heights the poles have.
 pub type Canopy {
@@ -20,6 +21,7 @@ pub type Canopy {
   pub readonly loads: List<F64>,  // the upward force of the cloth on each node, in newtons
 }
   claim plan.follows_cords(@given.cords, @plan.neighbours)
+  claim widths.are_within(@plan, @given.settings.span)
   claim drainage.is_surveyed(@plan, @given.settings.fall, @junctions)
   claim drainage.has_every_eave(@plan, @junctions)
   claim drainage.are_pans(@plan, @given.settings.fall, @pans)
