@@ -12,10 +12,6 @@ SPEC.md leaves these open. Each has the answer that the program gives today.
 - **How flat is too flat?** Water stands unless a cord or the cloth falls by 1% (`fall`).
 - **Is a level valley a pool if it's open at its ends?** Yes, since rain stands along it, and its
   weight would then sag the cord.
-- **Does cloth sag between its cords?** No, only knots do. So a large panel may really hang lower,
-  or hold more water, than the report says. One panel of 12 m by 8 m that falls from 2.5 m to 2.4 m
-  is ready, but with a knot in its middle it sags to 2.29 m and pools. To work that out, the design
-  would have to give the cloth's own tension. Or panels above some size could be refused.
 - **What if a panel's corners leave its slope in doubt?** It counts as spilling, or as pooling. So a
   panel that's concave or has over four corners may be refused though it would work, as about one
   dry edge in five is in the tests. So may a node where a level edge bends just a little. More
@@ -32,6 +28,7 @@ SPEC.md leaves these open. Each has the answer that the program gives today.
 5. A canopy with too little headroom is never called ready.
 6. A canopy that drips on the guests is never called ready.
 7. I'm only told that no pole heights work when none do.
+8. A canopy with a panel wider than `span` is never called ready.
 
 ## Other rules
 - Water runs from node to node along the cord that falls most steeply. It isn't split on a tie.
@@ -59,6 +56,8 @@ SPEC.md leaves these open. Each has the answer that the program gives today.
   reaches over it. On a coarse net that can be less than the true headroom, and is never more than
   that of cloth that doesn't sag.
 - A guy cord, with no cloth on either side, may come down below `clearance`.
+- A design with panels that are too wide is refused before any heights are tried. The message counts
+  them, and names the widest one's two furthest corners, or one such pair on a tie.
 - A panel's weight, and the rain on it, is shared equally among its corners.
 - Cords that come within a millimetre in plan count as touching. A cord that's shorter than that in
   plan, such as a vertical tie, is refused.

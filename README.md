@@ -38,10 +38,16 @@ to the north, and heights from level ground. Numbers go up to 100000, with up to
 | `fall` | 1 | The gentlest slope that drains, in percent |
 | `weight` | 10 | The wet cloth's weight, in newtons for each square metre of ground |
 | `tension` | 500 | The newtons in each metre of a cord whose tautness is 1 |
+| `span` | 6 | The greatest width of a panel of cloth. It has to be above 0 |
 
 Cloth covers every mesh of the net. The net has to be in one piece, and seen from above its cords
 may only meet at nodes. Cord lengths are as stretched, with nothing added for knots. Pulls are for
 still air, so they aren't enough to size an anchor for wind.
+
+The cloth in one mesh is a panel, and its width is the greatest distance in plan between two of its
+corners, to the nearest millimetre. A design can't be used if a panel is wider than `span`: add
+knots, or raise `span`. **Cloth within `span` is taken not to sag between its cords, and raising it
+is at the tent maker's risk.** A guy cord, which has no cloth on either side, may have any length.
 
 ## Choosing the heights
 If the first heights aren't ready, the program looks for the ready shape that changes the fewest
@@ -57,6 +63,7 @@ The proofs start from the design as it was read, and from the net's layout in pl
 are, and its panels and rim. They say nothing about a run that panics.
 
 **Proved,** for every shape that's reported:
+- No panel is wider than `span`. The check of the widths refuses a design only if one is.
 - Every pole stands at one of its available heights.
 - The water from each node has exactly one end, and only runs downhill. Each step is along one of
   the design's cords that falls by `fall`, or across a panel that's judged to fall away, to a lower
@@ -87,6 +94,8 @@ surround.
   are compared with a plain model, on hundreds of irregular nets of flat panels. Twisted panels are
   compared with a fine sheet of taut cloth, in which no spill or valley may be missed, though some
   that the sheet doesn't have are reported.
+- That a width is rounded to the nearest millimetre, and which corners and how many panels a
+  refusal names.
 - That only real edges and cords between panels are judged, and that every place where water can
   cross a panel is found.
 - How the cloth's weight is shared among the knots, which the check of their balance takes as given.

@@ -34,6 +34,7 @@ pub fn Canopy.new(take given: Design) -> Canopy {
 
   equations = Balance(given)
   laid_out = Plan(given, equations)
+  widths.check(given, laid_out)
   junctions = drainage.survey(laid_out, given.settings.fall)
   Canopy {
     zones: guests.find_zones(given, laid_out),

@@ -33,6 +33,7 @@ test "the middle of an arched edge drips on the seats, though the edge bends a l
     wall d 0 4 {back}
     cord 1 a p q b c d a
     seating s 2.6 -1 3.4 1
+    span 8
     """)
   expect shape.wets_guests == (back == 6)
 }
@@ -108,6 +109,7 @@ test "a sag that's beyond measuring is refused" {
     knots k
     cord 0.001 a k b c a
     tension 0.001
+    span 1500
     """) fails Mistake { message: "the cords are far too slack to carry the cloth" }
 }
 
@@ -146,6 +148,7 @@ test "a slightly lower pole at the door doesn't drain a large level panel" {
     pole c 10 10 3
     pole d 0 10 3
     cord 1 a p door q b c d a
+    span 15
     """)
   expect shape.level_panels == [0]
 }
@@ -157,6 +160,7 @@ test "nor does a millimetre's fall along its one short side" {
     pole c 5.05 10 3.001
     pole d 4.95 10 3
     cord 1 a b c d a
+    span 12
     """)
   expect shape.level_panels == [0]
 }
@@ -173,6 +177,7 @@ test "the middle pole of a gable's ridge isn't a hollow" {
     {middle}
     cord 1 a b d f e c a
     cord 6 c m d
+    span 11
     """)
     .is_ready()
 }

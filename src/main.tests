@@ -161,7 +161,9 @@ test "a design with odd words in it gets a report or a complaint" (changes: List
   var words: List<Text> =
     "{small}\ntension 500\nweight 10\nfall 1".replace("\n", " \n ").split(' ').map(word => word)
   for (at, word) in changes.first_items(4) { words[Int(at) % words.size] = word.text }
-  net = Canopy(design_file.parse(words.join(" "))) catch _ { return }
+  var given = design_file.parse(words.join(" ")) catch _ { return }
+  given.settings.span = Int.max_value()  // Even the furthest corner then gets a report.
+  net = Canopy(given) catch _ { return }
   outcome = search.adjust(net, 10) catch _ { return }
   expect report.write(net, outcome).starts_with("READY") == outcome.shape.is_ready()
 }
@@ -177,9 +179,75 @@ const wide = """
 
   """
 
-test "a panel that's too wide to judge is refused" with scenarios {
+const wide_report = """
+  READY: no hollows, enough headroom, and no runoff on the guests.
+  The poles work at their first heights.
+
+  Anchors (m, N)
+  anchor  kind  height  was  pull   east  north    up
+  a       wall   2.400       7214   6000   4000  -190
+  b       wall   2.400       7214  -6000   4000  -190
+  c       wall   2.500       7217  -6000  -4000  -290
+  d       wall   2.500       7217   6000  -4000  -290
+
+  Headroom (m)
+  under          lowest  needed  at
+  guests          2.400   2.400  a   covered
+  all the cloth   2.400   2.000  a
+
+  Drip points (m, m²)
+  at       x      y  height  nodes   area  lands
+  a    0.000  0.000   2.400      2  48.00  clear of the guests
+  b   12.000  0.000   2.400      2  48.00  clear of the guests
+
+  Cords (m, N)
+  from   to  length  tension
+  a      b   12.000     6000
+  b      c    8.001     4001
+  c      d   12.000     6000
+  d      a    8.001     4001
+  total      40.001
+
+  Nodes (m)
+  node       x      y  height  drains to
+  a      0.000  0.000   2.400  drip point a
+  b     12.000  0.000   2.400  drip point b
+  c     12.000  8.000   2.500  drip point b
+  d      0.000  8.000   2.500  drip point a
+
+  """
+
+fn refusal(message: Str) -> CommandResult {
+  CommandResult { exit_code: 2, stderr: "canopy: {message}: add knots or raise span\n" }
+}
+
+test "a panel that's too wide to judge is refused, unless `span` is raised" with scenarios {
   with_tool(() => {
-    run = run_command("-", input: wide)
-    expect run.exit_code == 2 and run.stdout == "" and run.stderr.contains("14.422")
+    expect run_command("-", input: wide) == refusal(
+      "1 panel is too wide for a span of 6.000 m, and the widest is 14.422 m from b to d"
+    )
+    expect run_command("-", input: wide + "span 15") == CommandResult { stdout: wide_report }
+  })
+}
+
+// A panel that's 3.6 m from west to east, with a guy of 9 m.
+fn guyed(north: Str) -> Text {
+  """
+    wall a 0 0 3
+    wall b 3.6 0 3
+    wall c 3.6 {north} 3.5
+    wall d 0 {north} 3.5
+    wall peg -6 -6 0
+    cord 1 a b c d a
+    cord 1 a peg
+
+    """
+}
+
+test "exactly `span` is allowed, and so is a longer guy" with scenarios {
+  with_tool(() => {
+    expect run_command("-", input: guyed("4.8")).exit_code == 0
+    expect run_command("-", input: guyed("4.802"))
+      == refusal("1 panel is too wide for a span of 6.000 m, and the widest is 6.002 m from b to d")
   })
 }

@@ -6,7 +6,7 @@ import ./design_file { parse }
 import ./lattice { Lattice, Spot, outside, turn }
 
 // These are odd figures, so that no slope or distance ties with them.
-const settings = "fall 2.537\nsplash 0.537\nheadroom 2.9\nclearance 2.5\n"
+const settings = "fall 2.537\nsplash 0.537\nheadroom 2.9\nclearance 2.5\nspan 8\n"
 const least_slope: F64 = 0.02537
 const splash: F64 = 0.537
 

@@ -29,6 +29,7 @@ pub fn valley(heights: [Str]) -> Text {
     wall f 8 10 {heights[5]}
     cord 1 a b d f e c a
     cord 1 c d
+    span 11
 
     """
 }

@@ -51,6 +51,7 @@ test "a valley's level middle pools, though both its ends fall and bend a little
     wall f 8 10 4
     cord 1 a b north f e south a
     cord 1 south c d north
+    span 11
     """))
   expect net.first_shape().level_cords == [Link { from: 0, to: 1 }]
 }
@@ -67,6 +68,7 @@ test "a panel of five corners drains a level cord only if it falls to all the ot
     wall g 9 5 {g}
     cord 1 a b d f g e c a
     cord 1 c d
+    span 11
     """))
   expect net.first_shape().level_cords.is_empty() == (e == 2 and f == 2 and g == 2)
 }
