@@ -251,3 +251,68 @@ test "exactly `span` is allowed, and so is a longer guy" with scenarios {
       == refusal("1 panel is too wide for a span of 6.000 m, and the widest is 6.002 m from b to d")
   })
 }
+
+// A guy runs to a peg that's 0.3 m from the band. The pole has these heights.
+fn pegged(heights: Str) -> Text {
+  """
+    wall a 0 0 3
+    wall b 4 0 3
+    pole c 4 4 {heights}
+    wall d 0 4 3.6
+    wall peg 6 6 0
+    cord 1 a b c d a
+    cord 1 c peg
+    seating guests 1 1 3 3
+    seating band 6.3 5 8 7
+
+    """
+}
+
+const pegged_report = """
+  READY: no hollows, enough headroom, and no runoff on the guests.
+  The poles work at their first heights.
+
+  Anchors (m, N)
+  anchor  kind  height  was  pull   east  north     up
+  a       wall   3.000       2840   2000   2000    260
+  b       wall   3.000       2840  -2000   2000    260
+  c       pole   3.600       2565  -1000  -1000  -2140
+  d       wall   3.600       2849   2000  -2000   -340
+  peg     wall   0.000       2289  -1000  -1000   1800
+
+  Headroom (m)
+  under          lowest  needed  at
+  guests          3.000   2.400  a   covered
+  band                -   2.400  -   uncovered
+  all the cloth   3.000   2.000  a
+
+  Drip points (m, m²)
+  at       x      y  height  nodes  area  lands
+  a    0.000  0.000   3.000      2  8.00  clear of the guests
+  b    4.000  0.000   3.000      2  8.00  clear of the guests
+  peg  6.000  6.000   0.000      1  0.00  no cloth drains here
+
+  Cords (m, N)
+  from   to   length  tension
+  a      b     4.000     2000
+  b      c     4.045     2023
+  c      d     4.000     2000
+  d      a     4.045     2023
+  c      peg   4.578     2290
+  total       20.668
+
+  Nodes (m)
+  node      x      y  height  drains to
+  a     0.000  0.000   3.000  drip point a
+  b     4.000  0.000   3.000  drip point b
+  c     4.000  4.000   3.600  drip point b
+  d     0.000  4.000   3.600  drip point a
+  peg   6.000  6.000   0.000  drip point peg
+
+  """
+
+test "a peg beside the seats wets nobody" with scenarios {
+  with_tool(() => {
+    expect run_command("-", input: pegged("3.6 4")) == CommandResult { stdout: pegged_report }
+  })
+}
