@@ -235,7 +235,8 @@ pub fn find_exposures(given: Design, plan: Plan, junctions: [Junction]) -> List<
   exposures
 }
 
-// Whether the node drips on the seats, or an eave beside it spills on them.
+// Whether the node is a corner of a panel, and it drips on the seats or an eave beside it spills on
+// them.
 spec fn wets(
   given: Design,
   plan: Plan,
@@ -247,6 +248,7 @@ spec fn wets(
 ) -> Bool {
   node < junctions.size == ends.size
     and junctions[node].is_on_rim
+    and is_in_cloth(plan, node)
     and seating < given.seating.size
     and ((ends[node] == node
         and splashes(

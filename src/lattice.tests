@@ -54,6 +54,10 @@ pub fn Lattice.corners(self, region: Int) -> List<Int> {
   in_order(parts.flat_map(triangle => triangle.nodes.map(node => node)))
 }
 
+pub fn Lattice.is_in_cloth(self, node: Int) -> Bool {
+  @triangles.any(triangle => triangle.region != outside and triangle.nodes.has(node))
+}
+
 pub fn in_order(nodes: [Int]) -> List<Int> { Set.of(nodes).keys().sorted() }
 
 // A cord between two regions can go without splitting the net. The last panel is kept.

@@ -113,7 +113,8 @@ fn Model.splashes(self, from: Int, to: Int) -> Bool {
 
 fn Model.wets_guests(self) -> Bool {
   @spilling_edges().any(((from, to)) => @splashes(from, to))
-    or @stops().any(node => @net.is_on_rim(node) and @splashes(node, node))
+    or @stops()
+      .any(node => @net.is_on_rim(node) and @net.is_in_cloth(node) and @splashes(node, node))
 }
 
 // Panels of any shape are flat if the canopy is one plane, and triangles are flat at any heights.
@@ -138,6 +139,7 @@ test "each fault is found just when the plain model finds it" {
   for node, end in shape.ends {
     next = model.next_nodes(node)
     expect if next.is_empty() { end == node } else { next.any(to => shape.ends[to] == end) }
+    if model.net.is_in_cloth(node) { expect model.net.is_in_cloth(end) }
   }
 
   expect shape.has_hollow == model.stops().any(node => not model.net.is_on_rim(node))
@@ -167,8 +169,6 @@ test "a pole that only touches a cord changes no verdict" {
   text = model.net.text(model.heights) + settings
   bare = Canopy(parse(text)).first_shape()
   for (from, to) in model.net.cords {
-    // A level guy cord drips from each of its nodes, so there a new one does count.
-    if model.net.region(from, to) == outside == model.net.region(to, from) { continue }
     (a, b) = (model.net.spots[from], model.net.spots[to])
     height = F64(model.heights[from] + model.heights[to]) / 2000.0
     place = [F64(a.x + b.x) / 10.0, F64(a.y + b.y) / 10.0, height].map(metres => metres.to_fixed(3))

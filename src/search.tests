@@ -107,3 +107,18 @@ test "the one choice that works is found, wherever it comes" {
 fn list(count: Int, tall_at: Int, tall: Str) -> Text {
   List.filled_by(count, at => if at == tall_at { "{tall}" } else { "1.{at}" }).join(" ")
 }
+
+// The guy runs to a peg, straight or by way of a knot or a stake. Those are 0.3 m from the band.
+test "a guy beside the seats changes neither the verdict nor the poles that are chosen" {
+  var rng = random.new(each(0..100)), lists = List<Text>()
+  offered: List<Text> = ["2", "2.5", "3", "3.5", "4"]
+  for _ in 0..4 { lists.push(rng.sample(offered, rng.between(1, 3)).join(" ")) }
+  (x, y) = (rng.between(-1, 2), rng.between(-1, 1))
+  text = square(lists[0], lists[1], lists[2], lists[3])
+    + "seating s {x} {y} {x + 2} {y + 2}\nseating band 6 4.3 12 6\n"
+  guy = each("cord 1 ne peg", "knots m\ncord 1 ne m peg", "pole m 7 4 0 1\ncord 1 ne m peg")
+  bare = adjust(Canopy(parse(text)), 200).shape
+  guyed = adjust(Canopy(parse("{text}wall peg 10 4 0\n{guy}")), 200).shape
+  expect guyed.is_ready() == bare.is_ready() and guyed.wets_guests == bare.wets_guests
+  expect guyed.choice[..4] == bare.choice and guyed.choice[4..].all(index => index == 0)
+}
