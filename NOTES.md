@@ -16,8 +16,6 @@ SPEC.md leaves these open. Each has the answer that the program gives today.
   panel that's concave or has over four corners may be refused though it would work, as about one
   dry edge in five is in the tests. So may a node where a level edge bends just a little. More
   cords across the panel settle it. The alternative is to solve each panel as a fine net of its own.
-- **Does rain on a guy cord count as runoff?** Yes. The low end of a guy is a drip point though no
-  cloth drains to it, so a peg or a hook beside the seats makes a shape unready. It could be ignored.
 - **Is seating that the canopy doesn't cover a fault?** No, but the report says that it's uncovered.
 
 ## What must always hold
@@ -26,7 +24,7 @@ SPEC.md leaves these open. Each has the answer that the program gives today.
 3. The water from each node ends at exactly one drip point or hollow, and only runs downhill.
 4. A canopy that would hold a pool is never called ready.
 5. A canopy with too little headroom is never called ready.
-6. A canopy that drips on the guests is never called ready.
+6. Water from the cloth never lands on the guests under a ready canopy, whatever guys it has.
 7. I'm only told that no pole heights work when none do.
 8. A canopy with a panel wider than `span` is never called ready.
 
@@ -37,11 +35,13 @@ SPEC.md leaves these open. Each has the answer that the program gives today.
 - Water doesn't leave the cloth along a guy cord: it drips where it would without the guy.
 - A node on the rim is a drip point if the cloth beside it slopes outward, or if water has no way
   down from it. That includes a node on a wall: there are no gutters.
+- Runoff is water from the cloth. A drip point that's a corner of no panel wets nobody, in the
+  verdict or in the search. It's listed with its nodes, and `lands` reads `no cloth drains here`.
 - A triangle is flat, and a convex panel of four corners twists evenly along each side. In any
   other panel, the cloth only counts as falling away from a side if all of the corners are under a
   plane that does. A corner that's in line with the side, or behind it, may be above that plane by
   as much as the plane falls in half of the corner's distance from the side.
-- Runoff falls straight down from a drip point, and from the whole of each rim cord beside it that
+- Runoff falls straight down from the cloth's drip points, and from the whole of each rim cord that
   the cloth slopes toward. Seating is wet if it's closer to any of that than `splash`.
 - A node inside the rim with no way down is a hollow, even if it's on a pole or tied down: the
   cloth has no drain holes. Neighbouring ones are one hollow, named for the lowest.
@@ -55,7 +55,8 @@ SPEC.md leaves these open. Each has the answer that the program gives today.
 - Headroom over seating is the lowest corner of any panel, or the lower end of any cord, that
   reaches over it. On a coarse net that can be less than the true headroom, and is never more than
   that of cloth that doesn't sag.
-- A guy cord, with no cloth on either side, may come down below `clearance`.
+- A guy cord, with no cloth on either side, may come down below `clearance`. Over seating, it still
+  needs the `headroom`.
 - A design with panels that are too wide is refused before any heights are tried. The message counts
   them, and names the widest one's two furthest corners, or one such pair on a tie.
 - A panel's weight, and the rain on it, is shared equally among its corners.

@@ -76,8 +76,8 @@ are, and its panels and rim. They say nothing about a run that panics.
   between panels falls by that too, or the cloth beside it was judged to fall away.
 - In a ready shape, every corner of every panel has the `clearance`. Every panel and rim cord is set
   against every seating area, and if it's judged to reach over it, its nodes have the `headroom`.
-- In a ready shape, no drip point is within `splash` of any seating, and nor is any edge of the cloth
-  that's judged to spill. Every edge is judged, at both ends.
+- In a ready shape, no drip point that's a corner of a panel is within `splash` of any seating, and
+  nor is any edge of the cloth that's judged to spill. Every edge is judged, at both ends.
 - A shape is only refused if it's judged to have one of those faults.
 - "None of the available pole heights work" is only written if no choice of heights gives a shape
   that the program would call ready.

@@ -5,7 +5,7 @@ import ./banks { Bank, Corner }
 import ./crossings { Crossing }
 import ./design { Height }
 import ./geometry { Link }
-import ./plan { Loop, Plan }
+import ./plan { Loop, Plan, is_in_cloth }
 
 // In micrometres. Water never runs along a level cord, even if the design's `fall` is 0.
 pub type Drop = Int where it >= 1
@@ -17,7 +17,13 @@ pub data Way { to: Size, run: F64, least_drop: Drop }
 pub data Eave { cord: Link, bank: Bank, inner: Corner }
 
 // What water meets at one node.
-pub data Junction { ways: List<Way>, crossings: List<Crossing>, eaves: List<Eave>, is_on_rim: Bool }
+pub data Junction {
+  ways: List<Way>,
+  crossings: List<Crossing>,
+  eaves: List<Eave>,
+  is_on_rim: Bool,
+  is_in_cloth: Bool,
+}
 
 // The sides of a panel. Cloth between level cords holds water, even if none of its corners does.
 pub data Pan { sides: List<(Link, Drop)> }
@@ -137,6 +143,7 @@ spec fn has_ways(plan: Plan, fall: F64, from: Size, ways: [Way]) -> Bool {
 pub spec fn is_surveyed(plan: Plan, fall: F64, junctions: [Junction]) -> Bool {
   junctions.size == plan.points.size and every from, junction in junctions {
     junction.is_on_rim == plan.rim.nodes.has(from)
+      and junction.is_in_cloth == is_in_cloth(plan, from)
       and (junction.is_on_rim or junction.eaves.is_empty())
       and has_ways(plan, fall, from, junction.ways)
       and crossings.are_crossings(plan, fall, from, junction.crossings)
@@ -239,12 +246,14 @@ pub fn survey(plan: Plan, fall: F64) -> List<Junction> {
 
   rim = Set.of(plan.rim.sides())
   rim_nodes = Set.of(plan.rim.nodes)
+  corners = Set.of(plan.panels.flat_map(panel => panel.nodes))
   eaves = find_eaves(plan, rim)
   across = crossings.find_crossings(plan, fall)
   var junctions = List<Junction>()
   for node in 0..plan.points.size {
     invariant junctions.size == node and every from, junction in junctions {
       junction.is_on_rim == plan.rim.nodes.has(from)
+        and junction.is_in_cloth == is_in_cloth(plan, from)
         and (junction.is_on_rim or junction.eaves.is_empty())
         and has_ways(plan, fall, from, junction.ways)
         and crossings.are_crossings(plan, fall, from, junction.crossings)
@@ -256,6 +265,7 @@ pub fn survey(plan: Plan, fall: F64) -> List<Junction> {
       crossings: across[node],
       eaves: eaves[node],
       is_on_rim: rim_nodes.has(node),
+      is_in_cloth: corners.has(node),
     })
   }
 

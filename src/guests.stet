@@ -3,7 +3,7 @@
 import ./design { Design, Height, Seating }
 import ./drainage { Eave, Junction }
 import ./geometry { Link, Polygon, Segment, rounding, touching }
-import ./plan { Loop, Plan }
+import ./plan { Loop, Plan, is_in_cloth }
 
 // Cloth is never lower than the lowest corner of its panel, so only nodes have to be measured.
 pub data Zone { name: Text, needed: Height, nodes: List<Size> }
@@ -30,10 +30,6 @@ spec fn is_end_over(plan: Plan, cords: [Link], area: Polygon, node: Size) -> Boo
 // A guy cord has no panel, but it's on the rim.
 pub spec fn is_over(plan: Plan, area: Polygon, node: Size) -> Bool {
   is_corner_over(plan, plan.panels, area, node) or is_end_over(plan, plan.rim.sides(), area, node)
-}
-
-pub spec fn is_in_cloth(plan: Plan, node: Size) -> Bool {
-  any panel in plan.panels { panel.nodes.has(node) }
 }
 
 fn corners_over(plan: Plan, area: Polygon) -> List<Size> {
@@ -137,7 +133,8 @@ pub fn cover_of(area: Seating, plan: Plan, junctions: [Junction]) -> Cover {
   if plan.panels.any(panel => covers(plan, panel, area.outline)) { :whole } else { :open }
 }
 
-// A seating area that's within splashing distance of a node on the rim, or of an eave beside it.
+// A seating area that's within splashing distance of a panel's corner on the rim, or of an eave
+// beside it.
 pub data Exposure { seating: Size, node: Size, eave: Eave? }
 
 pub spec fn gets_water(plan: Plan, at: Exposure, heights: [Height], ends: [Size]) -> Bool {
@@ -160,10 +157,11 @@ fn splashes(plan: Plan, line: Link, area: Seating, splash: F64) -> Bool {
   area.outline.gap_to(line.segment(plan.points)) < max(splash - rounding, touching)
 }
 
-// Whether this is a node on the rim, or an eave beside one, that's within splashing distance.
+// Whether this is a corner on the rim, or an eave beside one, that's within splashing distance.
 spec fn is_exposed(given: Design, plan: Plan, junctions: [Junction], at: Exposure) -> Bool {
   at.node < junctions.size
     and junctions[at.node].is_on_rim
+    and junctions[at.node].is_in_cloth
     and at.seating < given.seating.size
     and if at.eave is some(eave) {
       (any other in junctions[at.node].eaves { identical(other, eave) })
@@ -201,7 +199,7 @@ pub fn find_exposures(given: Design, plan: Plan, junctions: [Junction]) -> List<
       lists(exposures, at) == (is_exposed(given, plan, junctions, at) and at.node < node)
     }
 
-    if not junction.is_on_rim { continue }
+    if not (junction.is_on_rim and junction.is_in_cloth) { continue }
     for seating, area in given.seating {
       invariant every at: Exposure {
         lists(exposures, at)
@@ -287,6 +285,7 @@ pub proof fn exposures_decide_wetness(
   ends: [Size],
 ) {
   require are_exposures(given, plan, junctions, exposures), junctions.size == ends.size
+  require drainage.is_surveyed(plan, given.settings.fall, junctions)
   claim keeps_guests_dry(given, plan, junctions, heights, ends)
     == every at in exposures { not gets_water(plan, at, heights, ends) }
 

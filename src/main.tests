@@ -244,9 +244,50 @@ fn guyed(north: Str) -> Text {
     """
 }
 
+const guyed_report = """
+  READY: no hollows, enough headroom, and no runoff on the guests.
+  The poles work at their first heights.
+
+  Anchors (m, N)
+  anchor  kind  height  was  pull   east  north     up
+  a       wall   3.000       1863  -1200   -600  -1293
+  b       wall   3.000       3007  -1800   2400    207
+  c       wall   3.500       3014  -1800  -2400   -293
+  d       wall   3.500       3014   1800  -2400   -293
+  peg     wall   0.000       4500   3000   3000   1500
+
+  Headroom (m)
+  under          lowest  needed  at
+  all the cloth   3.000   2.000  a
+
+  Drip points (m, m²)
+  at        x       y  height  nodes  area  lands
+  a     0.000   0.000   3.000      2  8.64  clear of the guests
+  b     3.600   0.000   3.000      2  8.64  clear of the guests
+  peg  -6.000  -6.000   0.000      1  0.00  no cloth drains here
+
+  Cords (m, N)
+  from   to   length  tension
+  a      b     3.600     1800
+  b      c     4.826     2413
+  c      d     3.600     1800
+  d      a     4.826     2413
+  a      peg   9.000     4500
+  total       25.852
+
+  Nodes (m)
+  node       x       y  height  drains to
+  a      0.000   0.000   3.000  drip point a
+  b      3.600   0.000   3.000  drip point b
+  c      3.600   4.800   3.500  drip point b
+  d      0.000   4.800   3.500  drip point a
+  peg   -6.000  -6.000   0.000  drip point peg
+
+  """
+
 test "exactly `span` is allowed, and so is a longer guy" with scenarios {
   with_tool(() => {
-    expect run_command("-", input: guyed("4.8")).exit_code == 0
+    expect run_command("-", input: guyed("4.8")) == CommandResult { stdout: guyed_report }
     expect run_command("-", input: guyed("4.802"))
       == refusal("1 panel is too wide for a span of 6.000 m, and the widest is 6.002 m from b to d")
   })
@@ -314,5 +355,65 @@ const pegged_report = """
 test "a peg beside the seats wets nobody" with scenarios {
   with_tool(() => {
     expect run_command("-", input: pegged("3.6 4")) == CommandResult { stdout: pegged_report }
+  })
+}
+
+const door_report = """
+  NOT READY: runoff lands on the guests.
+  None of the available pole heights work. This is the nearest miss, which changes 0 poles.
+
+  Anchors (m, N)
+  anchor  kind  height  was  pull   east  north     up
+  a       wall   3.000       2840   2000   2000    260
+  b       wall   3.000       2840  -2000   2000    260
+  c       pole   3.600       2565  -1000  -1000  -2140
+  d       wall   3.600       2849   2000  -2000   -340
+  peg     wall   0.000       2289  -1000  -1000   1800
+
+  Headroom (m)
+  under          lowest  needed  at
+  guests          3.000   2.400  a   covered
+  band                -   2.400  -   uncovered
+  door                -   2.400  -   uncovered
+  all the cloth   3.000   2.000  a
+
+  Drip points (m, m²)
+  at       x      y  height  nodes  area  lands
+  a    0.000  0.000   3.000      2  8.00  ON door
+  b    4.000  0.000   3.000      2  8.00  ON door
+  peg  6.000  6.000   0.000      1  0.00  no cloth drains here
+
+  Cords (m, N)
+  from   to   length  tension
+  a      b     4.000     2000
+  b      c     4.045     2023
+  c      d     4.000     2000
+  d      a     4.045     2023
+  c      peg   4.578     2290
+  total       20.668
+
+  Nodes (m)
+  node      x      y  height  drains to
+  a     0.000  0.000   3.000  drip point a
+  b     4.000  0.000   3.000  drip point b
+  c     4.000  4.000   3.600  drip point b
+  d     0.000  4.000   3.600  drip point a
+  peg   6.000  6.000   0.000  drip point peg
+
+  """
+
+test "the cloth's runoff still wets the guests, with a peg beside others" with scenarios {
+  with_tool(() => {
+    expect run_command("-", input: pegged("3.6") + "seating door 3 -2 5 -0.3")
+      == CommandResult { exit_code: 1, stdout: door_report }
+  })
+}
+
+test "a guy over the seats wets nobody, but is too low for them" with scenarios {
+  with_tool(() => {
+    over = pegged("3.6") + "seating aisle 5.5 5.5 6.1 6.1"
+    opening = "there's too little headroom.\n"
+    expect_unready("-", over, opening, "aisle 0.000 2.400 peg TOO LOW")
+    expect_unready("-", over, opening, "peg 6.000 6.000 0.000 1 0.00 no cloth drains here")
   })
 }

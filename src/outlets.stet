@@ -3,9 +3,11 @@ import graph
 import ./canopy { Canopy, Shape }
 import ./drainage
 import ./design { Cord, Height }
+import ./plan { is_in_cloth }
 
 pub type Kind =
   | drip(wets: List<Size>)  // the seating areas that it splashes
+  | guy_drip                // a drip point that's a corner of no panel
   | hollow(depth: Int)      // in micrometres, when it's full enough to overflow
 
 // An outlet is known by its lowest node.
@@ -138,6 +140,15 @@ fn flood_levels(net: Canopy, heights: [Height]) -> List<Height> {
   levels
 }
 
+// An outlet on the rim is a drip point, which is a guy's just if it's a corner of no panel.
+spec fn is_kind_of(net: Canopy, node: Size, kind: Kind) -> Bool {
+  match kind {
+    :drip(_) => net.plan.rim.nodes.has(node) and is_in_cloth(net.plan, node)
+    :guy_drip => net.plan.rim.nodes.has(node) and not is_in_cloth(net.plan, node)
+    :hollow(_) => not net.plan.rim.nodes.has(node)
+  }
+}
+
 // Lists the outlets, with those that take the most water first.
 pub fn describe(net: Canopy, shape: Shape, outlet_of: [Size]) -> List<Outlet> {
   // Each node's outlet is listed once, and nothing else is.
@@ -146,9 +157,7 @@ pub fn describe(net: Canopy, shape: Shape, outlet_of: [Size]) -> List<Outlet> {
     outlet.node_count == outlet_of.count(node => node == outlet.node) > 0
   }
 
-  claim every outlet in result {
-    (outlet.kind is :drip(_)) == net.plan.rim.nodes.has(outlet.node)
-  }
+  claim every outlet in result { is_kind_of(net, outlet.node, outlet.kind) }
 
   levels = flood_levels(net, shape.heights)
   wet = net.exposures.filter(exposure => exposure.is_wet(net.plan, shape.heights, shape.ends))
@@ -158,14 +167,16 @@ pub fn describe(net: Canopy, shape: Shape, outlet_of: [Size]) -> List<Outlet> {
     invariant every key, found in outlets {
       found.node == key
         and found.node_count == outlet_of[..source].count(done => done == key) > 0
-        and (found.kind is :drip(_)) == net.plan.rim.nodes.has(key)
+        and is_kind_of(net, key, found.kind)
     }
 
     edit outlet = outlets.get_or_insert_by(node, () => {
-      kind: Kind = if net.junctions[node].is_on_rim {
+      kind: Kind = if not net.junctions[node].is_on_rim {
+        :hollow(levels[node] - shape.heights[node])
+      } else if net.junctions[node].is_in_cloth {
         :drip(Set.of(wet.filter(at => at.node == node).map(at => at.seating)).keys())
       } else {
-        :hollow(levels[node] - shape.heights[node])
+        :guy_drip
       }
 
       Outlet { node, kind, node_count: 0, area: 0.0 }

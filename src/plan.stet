@@ -25,6 +25,11 @@ pub data Plan {
   areas: List<F64>,    // Each node's share of the ground under the cloth, in square metres.
 }
 
+// Whether the node is a corner of a panel. If it isn't, all of its cords are guys.
+pub spec fn is_in_cloth(plan: Plan, node: Size) -> Bool {
+  any panel in plan.panels { panel.nodes.has(node) }
+}
+
 fn place_nodes(given: Design, balance: Balance) -> List<Point> {
   no_load = List.filled(given.names.size, 0.0)
   xs = balance.solve(given.anchors.map(anchor => anchor.at.x), no_load)

@@ -105,6 +105,7 @@ fn runoff(net: Canopy, shape: Shape, found: [Outlet]) -> Text {
     row = place(net, shape, outlet.node) + ["{outlet.node_count}", fixed(outlet.area, 2)]
     match outlet.kind {
       :hollow(depth) => hollows.push(row + [fixed(metres(depth), 3)])
+      :guy_drip => drips.push(row + ["no cloth drains here"])
       :drip([]) => drips.push(row + ["clear of the guests"])
       :drip(wets) =>
         drips.push(row + ["ON {wets.map(at => net.given.seating[at].name).join(", ")}"])
