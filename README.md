@@ -78,14 +78,16 @@ are, and its panels and rim. They say nothing about a run that panics.
   against every seating area, and if it's judged to reach over it, its nodes have the `headroom`.
 - In a ready shape, no drip point that's a corner of a panel is within `splash` of any seating, and
   nor is any edge of the cloth that's judged to spill. Every edge is judged, at both ends.
+- Water from a corner of a panel ends at a corner of a panel, and never at a guy's drip point. In a
+  ready shape, that end isn't within `splash` of any seating. This rests on the last check below.
 - A shape is only refused if it's judged to have one of those faults.
 - "None of the available pole heights work" is only written if no choice of heights gives a shape
   that the program would call ready.
 - The report begins with READY, and the exit code is 0, just when the shape is ready.
 
 **Checked on every run,** before anything is printed: every cord's tension is above zero; the forces
-on every knot balance; and no panel is missing, and the rim is just the nodes that panels don't
-surround.
+on every knot balance; no panel is missing, and the rim is just the nodes that panels don't
+surround; and each cord that water may take from a corner of a panel leads to another such corner.
 
 **Only tested:**
 - The geometry that the proofs share with the code: a panel's sides, lengths and distances, whether
@@ -99,7 +101,7 @@ surround.
 - That only real edges and cords between panels are judged, and that every place where water can
   cross a panel is found.
 - How the cloth's weight is shared among the knots, which the check of their balance takes as given.
-- That water takes the steepest cord, and doesn't leave the cloth along a guy cord.
+- That water takes the steepest cord, and doesn't follow a guy from one piece of cloth to another.
 - That hollows which don't touch stay apart, how deep they are, and which seating a drip point names.
 - That the search tries every choice when `--tries` allows, and then finds the best ready shape.
 - Reading the design, the messages and exit code for one that can't be used, and writing the

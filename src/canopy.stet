@@ -107,7 +107,8 @@ pub spec fn is_sound(net: Canopy, shape: Shape) -> Bool {
     and drainage.is_traced(net.plan, net.junctions, shape.heights, shape.ends)
     and shape.is_ready() == is_fit(net, shape.heights, shape.ends)
     and if shape.is_ready() {
-      every end in shape.ends { net.plan.rim.nodes.has(end) }
+      (every end in shape.ends { net.plan.rim.nodes.has(end) })
+        and guests.cloth_drains_clear(net.given, net.plan, shape.ends)
     }
 }
 
@@ -148,6 +149,7 @@ pub fn Canopy.shape(self, take choice: List<Size>) -> Shape {
   proof dips_are_hollows(self, heights, ends)
   proof guests.zones_decide_headroom(@given, @plan, @zones, heights)
   proof guests.exposures_decide_wetness(@given, @plan, @junctions, @exposures, heights, ends)
+  proof guests.guys_hide_no_runoff(@given, @plan, @junctions, heights, ends)
   Shape {
     level_panels: drainage.find_level_panels(@plan, @given.settings.fall, @pans, heights),
     level_cords: troughs.find_level_cords(@plan, @seams, heights, @given.settings.fall),

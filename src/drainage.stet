@@ -140,12 +140,20 @@ spec fn has_ways(plan: Plan, fall: F64, from: Size, ways: [Way]) -> Bool {
     })
 }
 
+// No way leads from the cloth out along a guy.
+spec fn keeps_to_cloth(plan: Plan, from: Size, ways: [Way]) -> Bool {
+  if is_in_cloth(plan, from) {
+    every way in ways { is_in_cloth(plan, way.to) }
+  }
+}
+
 pub spec fn is_surveyed(plan: Plan, fall: F64, junctions: [Junction]) -> Bool {
   junctions.size == plan.points.size and every from, junction in junctions {
     junction.is_on_rim == plan.rim.nodes.has(from)
       and junction.is_in_cloth == is_in_cloth(plan, from)
       and (junction.is_on_rim or junction.eaves.is_empty())
       and has_ways(plan, fall, from, junction.ways)
+      and keeps_to_cloth(plan, from, junction.ways)
       and crossings.are_crossings(plan, fall, from, junction.crossings)
   }
 }
@@ -256,10 +264,15 @@ pub fn survey(plan: Plan, fall: F64) -> List<Junction> {
         and junction.is_in_cloth == is_in_cloth(plan, from)
         and (junction.is_on_rim or junction.eaves.is_empty())
         and has_ways(plan, fall, from, junction.ways)
+        and keeps_to_cloth(plan, from, junction.ways)
         and crossings.are_crossings(plan, fall, from, junction.crossings)
     }
 
     ways = find_ways(plan, rim, fall, node)
+    if corners.has(node) and not ways.all(way => corners.has(way.to)) {
+      panic("water would leave the cloth along a guy")
+    }
+
     junctions.push(Junction {
       ways,
       crossings: across[node],
@@ -407,4 +420,27 @@ pub fn trace(plan: Plan, junctions: [Junction], heights: [Height]) -> List<Size>
 
   next = List.filled_by(junctions.size, node => next_node(plan, junctions[node], heights, node))
   follow_to_ends(next, heights)
+}
+
+// Water from the cloth stops on the cloth, since each of its steps is to a lower corner.
+pub proof fn ends_on_cloth(
+  plan: Plan,
+  fall: F64,
+  junctions: [Junction],
+  heights: [Height],
+  ends: [Size],
+  node: Size,
+) {
+  require is_surveyed(plan, fall, junctions), is_traced(plan, junctions, heights, ends)
+  require node < ends.size, is_in_cloth(plan, node)
+  claim is_in_cloth(plan, ends[node])
+  decreases heights[node] + 1_000_000_000_000_000
+
+  prove every to: Size {
+    if to < ends.size and heights[to] < heights[node] and is_in_cloth(plan, to) {
+      is_in_cloth(plan, ends[to])
+    }
+  } by {
+    ends_on_cloth(plan, fall, junctions, heights, ends, to)
+  }
 }

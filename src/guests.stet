@@ -312,3 +312,36 @@ pub proof fn exposures_decide_wetness(
     }
   }
 }
+
+// The water from each corner of each panel stops clear of the seats, wherever that is. This makes
+// no exception for a guy's drip point.
+pub spec fn cloth_drains_clear(given: Design, plan: Plan, ends: [Size]) -> Bool {
+  every node, end in ends {
+    if is_in_cloth(plan, node) {
+      every area in given.seating {
+        not splashes(plan, Link { from: end, to: end }, area, given.settings.splash)
+      }
+    }
+  }
+}
+
+pub proof fn guys_hide_no_runoff(
+  given: Design,
+  plan: Plan,
+  junctions: [Junction],
+  heights: [Height],
+  ends: [Size],
+) {
+  require drainage.is_surveyed(plan, given.settings.fall, junctions)
+  require drainage.is_traced(plan, junctions, heights, ends)
+  claim if keeps_guests_dry(given, plan, junctions, heights, ends)
+      and (every end in ends { plan.rim.nodes.has(end) }) {
+    cloth_drains_clear(given, plan, ends)
+  }
+
+  prove every node: Size {
+    if node < ends.size and is_in_cloth(plan, node) { is_in_cloth(plan, ends[node]) }
+  } by {
+    drainage.ends_on_cloth(plan, given.settings.fall, junctions, heights, ends, node)
+  }
+}
