@@ -417,3 +417,125 @@ test "a guy over the seats wets nobody, but is too low for them" with scenarios 
     expect_unready("-", over, opening, "peg 6.000 6.000 0.000 1 0.00 no cloth drains here")
   })
 }
+
+const gentle_square = """
+  wall a 0 0 3
+  wall b 4 0 3
+  wall c 4 4 2.975
+  wall d 0 4 3.025
+  cord 1 a b c d a
+
+  """
+
+const gentle_square_report = """
+  NOT READY: water would pool.
+  None of the available pole heights work. This is the nearest miss, which changes 0 poles.
+
+  Anchors (m, N)
+  anchor  kind  height  was  pull   east  north   up
+  a       wall   3.000       2829   2000   2000  -28
+  b       wall   3.000       2829  -2000   2000  -52
+  c       wall   2.975       2828  -2000  -2000   -3
+  d       wall   3.025       2829   2000  -2000  -77
+
+  Headroom (m)
+  under          lowest  needed  at
+  all the cloth   2.975   2.000  c
+
+  Panels too level to drain (m²)
+  corners   area
+  d a b c  16.00
+
+  Drip points (m, m²)
+  at      x      y  height  nodes  area  lands
+  c   4.000  4.000   2.975      2  8.00  clear of the guests
+  a   0.000  0.000   3.000      1  4.00  clear of the guests
+  b   4.000  0.000   3.000      1  4.00  clear of the guests
+
+  Cords (m, N)
+  from   to  length  tension
+  a      b    4.000     2000
+  b      c    4.000     2001
+  c      d    4.000     2001
+  d      a    4.000     2001
+  total      16.000
+
+  Nodes (m)
+  node      x      y  height  drains to
+  a     0.000  0.000   3.000  drip point a
+  b     4.000  0.000   3.000  drip point b
+  c     4.000  4.000   2.975  drip point c
+  d     0.000  4.000   3.025  drip point c
+
+  """
+
+test "a square that's gentle beside three sides isn't ready" with scenarios {
+  with_tool(() => {
+    expect run_command("-", input: gentle_square)
+      == CommandResult { exit_code: 1, stdout: gentle_square_report }
+  })
+}
+
+const gentle_pentagon = """
+  wall a 0 0 3
+  wall b 4 0 3
+  wall c 4 3 3
+  wall d 2 4 2.9
+  wall e 0 3 3
+  cord 1 a b c d e a
+
+  """
+
+const gentle_pentagon_report = """
+  NOT READY: water would pool.
+  None of the available pole heights work. This is the nearest miss, which changes 0 poles.
+
+  Anchors (m, N)
+  anchor  kind  height  was  pull   east  north   up
+  a       wall   3.000       2500   2000   1500  -28
+  b       wall   3.000       2500  -2000   1500  -28
+  c       wall   3.000       1416  -1000  -1000  -78
+  d       wall   2.900       1003      0  -1000   72
+  e       wall   3.000       1416   1000  -1000  -78
+
+  Headroom (m)
+  under          lowest  needed  at
+  all the cloth   2.900   2.000  d
+
+  Panels too level to drain (m²)
+  corners     area
+  e a b c d  14.00
+
+  Drip points (m, m²)
+  at      x      y  height  nodes  area  lands
+  a   0.000  0.000   3.000      1  2.80  clear of the guests
+  b   4.000  0.000   3.000      1  2.80  clear of the guests
+  c   4.000  3.000   3.000      1  2.80  clear of the guests
+  d   2.000  4.000   2.900      1  2.80  clear of the guests
+  e   0.000  3.000   3.000      1  2.80  clear of the guests
+
+  Cords (m, N)
+  from   to  length  tension
+  a      b    4.000     2000
+  b      c    3.000     1500
+  c      d    2.238     1120
+  d      e    2.238     1120
+  e      a    3.000     1500
+  total      14.477
+
+  Nodes (m)
+  node      x      y  height  drains to
+  a     0.000  0.000   3.000  drip point a
+  b     4.000  0.000   3.000  drip point b
+  c     4.000  3.000   3.000  drip point c
+  d     2.000  4.000   2.900  drip point d
+  e     0.000  3.000   3.000  drip point e
+
+  """
+
+test "a panel of five corners that's gentle beside a side isn't ready" with scenarios {
+  with_tool(() => {
+    expect run_command("-", input: gentle_pentagon)
+      == CommandResult { exit_code: 1, stdout: gentle_pentagon_report }
+  })
+}
