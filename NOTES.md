@@ -1,22 +1,7 @@
 # Notes
 
 ## Open questions
-SPEC.md leaves these open. Each has the answer that the program gives today.
-
-- **Where does headroom count?** Over each seating area (`headroom`), and by a lower figure under
-  all of the cloth (`clearance`), since guests walk about too.
-- **Is a shape ready if its runoff lands on the guests?** No. SPEC.md only forbids hollows and low
-  headroom, but dry guests are what the poles are adjusted for.
-- **Does the cloth weigh anything?** Yes. A weightless net can't sag between its anchors, so it
-  would hide most hollows. The weight of water that has pooled isn't added, and nor is wind.
-- **How flat is too flat?** Water stands unless a cord or the cloth falls by 1% (`fall`).
-- **Is a level valley a pool if it's open at its ends?** Yes, since rain stands along it, and its
-  weight would then sag the cord.
-- **What if a panel's corners leave its slope in doubt?** It counts as spilling, or as pooling. So a
-  panel that's concave or has over four corners may be refused though it would work, as about one
-  dry edge in five is in the tests. So may a node where a level edge bends just a little. More
-  cords across the panel settle it. The alternative is to solve each panel as a fine net of its own.
-- **Is seating that the canopy doesn't cover a fault?** No, but the report says that it's uncovered.
+None.
 
 ## What must always hold
 1. Every cord is in tension, and every knot is balanced.
@@ -29,18 +14,27 @@ SPEC.md leaves these open. Each has the answer that the program gives today.
 8. A canopy with a panel wider than `span` is never called ready.
 
 ## Other rules
+- Headroom counts over each seating area (`headroom`), and by a lower figure under all of the cloth
+  (`clearance`), since guests walk about too.
+- Seating that the canopy doesn't cover isn't a fault, but the report says that it's uncovered.
+- The cloth has weight, which makes its knots sag. The weight of pooled water isn't added, and nor
+  is wind.
+- Water stands unless a cord or the cloth falls by `fall`.
 - Water runs from node to node along the cord that falls most steeply. It isn't split on a tie.
 - If no cord falls, but a panel runs straight past the node or bends round it, and falls away from
   one of its two cords there, water runs to that panel's lowest corner.
 - Water doesn't leave the cloth along a guy cord: it drips where it would without the guy.
 - A node on the rim is a drip point if the cloth beside it slopes outward, or if water has no way
   down from it. That includes a node on a wall: there are no gutters.
-- Runoff is water from the cloth. A drip point that's a corner of no panel wets nobody, in the
-  verdict or in the search. It's listed with its nodes, and `lands` reads `no cloth drains here`.
 - A triangle is flat, and a convex panel of four corners twists evenly along each side. In any
   other panel, the cloth only counts as falling away from a side if all of the corners are under a
   plane that does. A corner that's in line with the side, or behind it, may be above that plane by
   as much as the plane falls in half of the corner's distance from the side.
+- Where a panel's corners leave its slope in doubt, it counts as spilling, or as pooling. So a panel
+  that's concave or has over four corners may be refused though it would work, and so may a node
+  where a level edge bends just a little. More cords across the panel settle it.
+- Runoff is water from the cloth. A drip point that's a corner of no panel wets nobody, in the
+  verdict or in the search. It's listed with its nodes, and `lands` reads `no cloth drains here`.
 - Runoff falls straight down from the cloth's drip points, and from the whole of each rim cord that
   the cloth slopes toward. Seating is wet if it's closer to any of that than `splash`.
 - A node inside the rim with no way down is a hollow, even if it's on a pole or tied down: the
