@@ -10,8 +10,11 @@ None.
 4. A canopy that would hold a pool is never called ready.
 5. A canopy with too little headroom is never called ready.
 6. Water from the cloth never lands on the guests under a ready canopy, whatever guys it has.
-7. I'm only told that no pole heights work when none do.
+7. I'm only told that no pole heights work when none serve all conditions and limits together.
 8. A canopy with a panel wider than `span` is never called ready.
+9. A ready canopy, at one set of heights, has no pool, enough headroom and dry guests in every
+   condition.
+10. No anchor or cord of a ready canopy exceeds its limit in any condition.
 
 ## Other rules
 - Headroom counts over each seating area (`headroom`), and by a lower figure under all of the cloth
@@ -56,7 +59,17 @@ None.
 - A panel's weight, and the rain on it, is shared equally among its corners.
 - Cords that come within a millimetre in plan count as touching. A cord that's shorter than that in
   plan, such as a vertical tie, is refused.
-- Heights print rounded down to a millimetre, and tensions rounded up to a newton.
-- The nearest miss is the shape with the fewest nodes, panels and cords at fault. A node counts once
-  if it drains badly, and once for each row of the headroom table that it's too low for.
+- Heights, and headroom to spare, print rounded down to a millimetre. Tensions are rounded up to a
+  newton, and pulls to the nearest. A limit is compared with that rounded figure.
+- A condition is judged just as the design would be with its settings written in. So if the cords
+  are far too slack to carry the cloth in any condition, the design is refused.
+- A condition's name, like a node's, can't have a control character.
+- A limit's number may be written with decimals if they're all 0, as in `700.0`.
+- A limit on a cord names its nodes in the order of the `limit` line.
+- The nearest miss is the choice of heights with the fewest faults, added up over all conditions. In
+  each, a node counts once if it drains badly, and once for each row of the headroom table that it's
+  too low for. A level panel or cord counts once, and an anchor or a cord once for each limit that
+  it's over, however far.
+- A try is one choice of heights, in all conditions. The default for `--tries` is divided by the
+  number of conditions.
 - The same design and `--tries` always give the same report.
