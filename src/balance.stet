@@ -73,12 +73,13 @@ pub fn Balance.new(given: Design) -> Balance {
   for cord in given.cords {
     low = min(cord.ends.from, cord.ends.to)
     high = max(cord.ends.from, cord.ends.to)
+    density = given.density_of(cord)
     if low >= first_knot {
-      links[low][high] = cord.density
-      links[high][low] = cord.density
+      links[low][high] = density
+      links[high][low] = density
     } else if high >= first_knot {
-      held[high] += cord.density
-      ties.push(Tie { anchor: low, knot: high, density: cord.density })
+      held[high] += density
+      ties.push(Tie { anchor: low, knot: high, density })
     }
   }
 

@@ -46,7 +46,7 @@ test "the forces on every knot of any net cancel" (
   var forces = loads.map(load => F64(load))
   places = Balance(given).solve(anchors.map(place => F64(place)), forces)
   for cord in given.cords {
-    pull = cord.density * (places[cord.ends.to] - places[cord.ends.from])
+    pull = given.density_of(cord) * (places[cord.ends.to] - places[cord.ends.from])
     forces[cord.ends.from] += pull
     forces[cord.ends.to] -= pull
   }

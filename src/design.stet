@@ -17,7 +17,10 @@ pub data Anchor { kind: AnchorKind, at: Point, heights: List<Height> } where hei
 // A cord's tension for each metre of its length, in newtons. A cord can pull but can't push.
 pub type ForceDensity = F64 where it >= 1e-6
 
-pub data Cord { ends: Link, density: ForceDensity }
+// A number above 0, in thousandths.
+pub type Factor = Int where 1 <= it <= 100_000_000
+
+pub data Cord { ends: Link, tautness: Factor }
 pub data Seating { name: Text, outline: Polygon }
 
 pub data Settings {
@@ -26,6 +29,7 @@ pub data Settings {
   splash: F64,        // how far runoff has to stay from the seating, in metres
   fall: F64,          // the gentlest slope that water runs down, as a fraction
   weight: F64,        // of the wet cloth, in newtons for each square metre of ground
+  tension: Factor,    // the newtons in each metre of a cord whose tautness is 1
   span: Int,          // the widest panel that's taken not to sag, in millimetres
 }
 
@@ -39,6 +43,11 @@ pub data Design {
 }
 
 pub fn Design.name_of(self, cord: Link) -> Text { "{@names[cord.from]}-{@names[cord.to]}" }
+
+pub fn Design.density_of(self, cord: Cord) -> ForceDensity {
+  ForceDensity.of(F64(cord.tautness * @settings.tension) / 1e6)
+    else panic("tautness and tension are each at least a thousandth")
+}
 
 // Why a design can't be used, in words for the tent maker.
 pub data Mistake { message: Text }

@@ -1,7 +1,5 @@
 // Reads the text of a design. README.md describes the format.
-import ./design {
-  Anchor, AnchorKind, Cord, Design, ForceDensity, Height, Mistake, Seating, Settings,
-}
+import ./design { Anchor, AnchorKind, Cord, Design, Factor, Height, Mistake, Seating, Settings }
 import ./geometry { Link, Point, Polygon, point }
 
 type Thousandths = Decimal(3)
@@ -145,10 +143,7 @@ fn Draft.tie_cords(self, names: [Text]) -> List<Cord> {
     }
 
     tied.add(pair)
-
-    density = ForceDensity.of(F64(cord.tautness.units * @value_of(:tension).units) / 1e6)
-      else panic("tautness and tension are each at least a thousandth")
-    cords.push(Cord { ends: Link { from, to }, density })
+    cords.push(Cord { ends: Link { from, to }, tautness: Factor(cord.tautness.units) })
   }
 
   cords
@@ -173,6 +168,7 @@ pub fn parse(text: Str) -> Design {
       splash: to_float(draft.value_of(:splash)),
       fall: to_float(draft.value_of(:fall)) / 100.0,
       weight: to_float(draft.value_of(:weight)),
+      tension: Factor(draft.value_of(:tension).units),
       span: draft.value_of(:span).units,
     },
   }

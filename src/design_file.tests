@@ -15,9 +15,10 @@ test "a design's lines can come in any order, and its anchors are numbered first
     Anchor { kind: :wall, at: point(4.0, -1.25), heights: [2_750_000] },
   ]
   expect read.cords == [
-    Cord { ends: Link { from: 0, to: 2 }, density: 200.0 },
-    Cord { ends: Link { from: 2, to: 1 }, density: 200.0 },
+    Cord { ends: Link { from: 0, to: 2 }, tautness: 2000 },
+    Cord { ends: Link { from: 2, to: 1 }, tautness: 2000 },
   ]
+  expect read.cords.map(cord => read.density_of(cord)) == [200.0, 200.0]
   expect read.seating[0].outline.signed_area() == 2.0
   expect read.settings == Settings {
     headroom: 2_400_000,
@@ -25,6 +26,7 @@ test "a design's lines can come in any order, and its anchors are numbered first
     splash: 0.5,
     fall: 0.02,
     weight: 10.0,
+    tension: 100_000,
     span: 6000,
   }
 }
@@ -79,5 +81,9 @@ test "a number is never rounded or cut to fit" {
     == "line 2: expected a number from -100000 to 100000 with up to 3 decimals, not '{word}'"
 }
 
-expect parse("knots a b\ncord 0.001 a b\ntension 0.001").cords[0].density == 1e-6
+test "the slackest cord still pulls" {
+  read = parse("knots a b\ncord 0.001 a b\ntension 0.001")
+  expect read.density_of(read.cords[0]) == 1e-6
+}
+
 expect parse("span 0.001").settings.span == 1

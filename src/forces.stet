@@ -27,11 +27,12 @@ pub fn measure(net: Canopy, shape: Shape) -> Forces {
   var stiffness = List.filled(places.size, 0.0), cords = List<Stretch>()
   for cord in net.given.cords {
     span = places[cord.ends.to] - places[cord.ends.from]
-    pulls[cord.ends.from] += span * cord.density
-    pulls[cord.ends.to] -= span * cord.density
-    stiffness[cord.ends.from] += cord.density
-    stiffness[cord.ends.to] += cord.density
-    tension = Tension.of(cord.density * span.length()) else panic("a cord has a length in plan")
+    density = net.given.density_of(cord)
+    pulls[cord.ends.from] += span * density
+    pulls[cord.ends.to] -= span * density
+    stiffness[cord.ends.from] += density
+    stiffness[cord.ends.to] += density
+    tension = Tension.of(density * span.length()) else panic("a cord has a length in plan")
     cords.push(Stretch { length: span.length(), tension })
   }
 
