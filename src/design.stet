@@ -33,6 +33,12 @@ pub data Settings {
   span: Int,          // the widest panel that's taken not to sag, in millimetres
 }
 
+// A state that the canopy has to get through.
+pub data Condition { name: Text, settings: Settings }
+
+// The name of the condition that has the design's own settings.
+pub const usual: Str = "usual"
+
 // A node is a position in `names`. The anchors come first, and the rest are free knots.
 pub data Design {
   names: List<Text>,
@@ -40,6 +46,7 @@ pub data Design {
   cords: List<Cord>,
   seating: List<Seating>,
   settings: Settings,
+  conditions: List<Condition>,  // besides the usual one
 }
 
 pub fn Design.name_of(self, cord: Link) -> Text { "{@names[cord.from]}-{@names[cord.to]}" }

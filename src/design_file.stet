@@ -1,5 +1,7 @@
 // Reads the text of a design. README.md describes the format.
-import ./design { Anchor, AnchorKind, Cord, Design, Factor, Height, Mistake, Seating, Settings }
+import ./design {
+  Anchor, AnchorKind, Condition, Cord, Design, Factor, Height, Mistake, Seating, Settings,
+}
 import ./geometry { Link, Point, Polygon, point }
 
 type Thousandths = Decimal(3)
@@ -17,6 +19,9 @@ table Setting | usual: Number {
   span        | 6
 }
 
+// The settings that a design, or one of its conditions, has set.
+type Values = Map<Setting, Number>
+
 // A cord's ends are looked up last, so the lines of a file can come in any order.
 data NamedCord { line: Int, from: Text, to: Text, tautness: Number }
 
@@ -26,7 +31,8 @@ type Draft {
   knots: List<Text> = [],
   cords: List<NamedCord> = [],
   seating: List<Seating> = [],
-  settings: Map<Setting, Number> = Map(),
+  settings: Values = Map(),
+  conditions: Map<Text, Values> = Map(),
 }
 
 fn mistake(message: Str) -> Mistake { Mistake { message } }
@@ -50,8 +56,12 @@ fn read_height(word: Str) -> Height {
   to_height(number)
 }
 
-fn Draft.take_name(edit self, name: Str) {
+fn check_printable(name: Str) {
   if name.chars.any(c => c.is_unsafe_to_print()) { fail mistake("a name has a control character") }
+}
+
+fn Draft.take_name(edit self, name: Str) {
+  check_printable(name)
   if @taken.has(name) { fail mistake("there's already a node called {name}") }
   @taken.add(name)
 }
@@ -94,11 +104,30 @@ fn Draft.add_seating(edit self, name: Str, words: [Str]) {
   @seating.push(Seating { name, outline })
 }
 
-fn Draft.set(edit self, setting: Setting, value: Number) {
-  if @settings.has(setting) { fail mistake("{setting.name} is set twice") }
+fn set(edit values: Values, setting: Setting, value: Number) {
+  if values.has(setting) { fail mistake("{setting.name} is set twice") }
   if setting is :tension | :span and value <= 0 { fail mistake("{setting.name} has to be above 0") }
   if value < 0 { fail mistake("{setting.name} can't be negative") }
-  @settings[setting] = value
+  values[setting] = value
+}
+
+fn Draft.add_condition(edit self, name: Str, words: [Str]) {
+  check_printable(name)
+  if name == design.usual {
+    fail mistake("{name} is the name for the design's own settings")
+  }
+
+  if @conditions.has(name) { fail mistake("there's already a condition called {name}") }
+  var values: Values = Map()
+  for at in 0..words.size by 2 {
+    if Setting.from_name(words[at]) is some(setting) and setting is :weight | :tension | :splash {
+      set(edit values, setting, read_number(words[at + 1]))
+    } else {
+      fail mistake("a condition can set weight, tension or splash, not '{words[at]}'")
+    }
+  }
+
+  @conditions[name] = values
 }
 
 fn Draft.add_line(edit self, line: Int, words: [Str]) {
@@ -117,15 +146,31 @@ fn Draft.add_line(edit self, line: Int, words: [Str]) {
     ["cord", ..] => fail mistake("expected cord TAUTNESS NODE NODE...")
     ["seating", name, _, _, _, _, ..] if words.size % 2 == 0 => @add_seating(name, words[2..])
     ["seating", ..] => fail mistake("expected seating NAME X Y X Y...")
+    ["condition", name, _, _, ..] if words.size % 2 == 0 => @add_condition(name, words[2..])
+    ["condition", ..] => fail mistake("expected condition NAME SETTING VALUE...")
     [keyword, ..] => {
       setting = Setting.from_name(keyword) else fail mistake("a line can't begin with '{keyword}'")
       [_, value] = words else fail mistake("expected {keyword} NUMBER")
-      @set(setting, read_number(value))
+      set(edit @settings, setting, read_number(value))
     }
   }
 }
 
-fn Draft.value_of(self, setting: Setting) -> Number { @settings.get(setting) else setting.usual }
+fn Draft.value_of(self, setting: Setting, changes: Values) -> Number {
+  changes.get(setting) else @settings.get(setting) else setting.usual
+}
+
+fn Draft.settings_with(self, changes: Values) -> Settings {
+  Settings {
+    headroom: to_height(@value_of(:headroom, changes)),
+    clearance: to_height(@value_of(:clearance, changes)),
+    splash: to_float(@value_of(:splash, changes)),
+    fall: to_float(@value_of(:fall, changes)) / 100.0,
+    weight: to_float(@value_of(:weight, changes)),
+    tension: Factor(@value_of(:tension, changes).units),
+    span: @value_of(:span, changes).units,
+  }
+}
 
 fn Draft.tie_cords(self, names: [Text]) -> List<Cord> {
   var nodes = Map<Text, Size>(), tied = Set<(Size, Size)>(), cords = List<Cord>()
@@ -162,14 +207,10 @@ pub fn parse(text: Str) -> Design {
     anchors: draft.anchors.map(((_, anchor)) => anchor),
     cords: draft.tie_cords(names),
     seating: draft.seating,
-    settings: Settings {
-      headroom: to_height(draft.value_of(:headroom)),
-      clearance: to_height(draft.value_of(:clearance)),
-      splash: to_float(draft.value_of(:splash)),
-      fall: to_float(draft.value_of(:fall)) / 100.0,
-      weight: to_float(draft.value_of(:weight)),
-      tension: Factor(draft.value_of(:tension).units),
-      span: draft.value_of(:span).units,
-    },
+    settings: draft.settings_with(Map()),
+    conditions: draft.conditions.map((name, changes) => Condition {
+      name,
+      settings: draft.settings_with(changes),
+    }),
   }
 }

@@ -65,6 +65,16 @@ test "each mistake is reported with its line" {
     ("span -1", "span has to be above 0"),
     ("weight -1", "weight can't be negative"),
     ("headroom", "expected headroom NUMBER"),
+    ("condition", "expected condition NAME SETTING VALUE..."),
+    ("condition wet", "expected condition NAME SETTING VALUE..."),
+    ("condition weight 30", "expected condition NAME SETTING VALUE..."),
+    ("condition wet weight 30 tension", "expected condition NAME SETTING VALUE..."),
+    ("condition usual weight 30", "usual is the name for the design's own settings"),
+    ("condition \u{1b} weight 30", "a name has a control character"),
+    ("condition wet weight 30 weight 30", "weight is set twice"),
+    ("condition wet weight -1", "weight can't be negative"),
+    ("condition wet splash -1", "splash can't be negative"),
+    ("condition wet tension 0", "tension has to be above 0"),
   )
   expect complaint(line) == "line 2: {message}"
 }
@@ -73,11 +83,38 @@ test "nothing is given twice" {
   expect complaint("fall 1\nfall 1") == "line 3: fall is set twice"
   expect complaint("seating s 0 0 1 1\nseating s 2 2 3 3")
     == "line 3: there's already seating called s"
+  expect complaint("condition wet weight 30\ncondition wet splash 1")
+    == "line 3: there's already a condition called wet"
+}
+
+test "a condition takes what it doesn't set from the design, and not from another condition" {
+  read = parse("""
+    weight 12
+    condition wet weight 30
+    condition slack splash 0 tension 300
+    tension 400
+    fall 2
+    """)
+  expect read.settings == parse("weight 12\ntension 400\nfall 2").settings
+  expect read.conditions == [
+    Condition { name: "wet", settings: Settings { ..read.settings, weight: 30.0 } },
+    Condition {
+      name: "slack",
+      settings: Settings { ..read.settings, splash: 0.0, tension: 300_000 },
+    },
+  ]
+}
+
+test "a condition sets nothing but weight, tension and splash" {
+  word = each("headroom", "clearance", "fall", "span", "wind")
+  expect complaint("condition wet weight 30 {word} 3")
+    == "line 2: a condition can set weight, tension or splash, not '{word}'"
 }
 
 test "a number is never rounded or cut to fit" {
   word = each("nan", "inf", "2.4m", "2.4001", "100000.001", "99999999999999999999999")
-  expect complaint("headroom {word}")
+  start = each("headroom", "condition wet weight")
+  expect complaint("{start} {word}")
     == "line 2: expected a number from -100000 to 100000 with up to 3 decimals, not '{word}'"
 }
 
