@@ -72,6 +72,13 @@ pub spec fn uses_available_heights(anchors: [Anchor], heights: [Height]) -> Bool
     and every node, anchor in anchors { anchor.heights.has(heights[node]) }
 }
 
+// Each anchor has the height that was chosen for it.
+pub spec fn stands_at(anchors: [Anchor], choice: [Size], heights: [Height]) -> Bool {
+  anchors.size <= choice.size and anchors.size <= heights.size and every node, anchor in anchors {
+    choice[node] < anchor.heights.size and heights[node] == anchor.heights[choice[node]]
+  }
+}
+
 // One of the design's cords falls from the node by the design's `fall`.
 spec fn can_drain(given: Design, laid_out: Plan, heights: [Height], from: Size) -> Bool {
   from < heights.size and any to: Size {
@@ -135,6 +142,7 @@ fn to_height(in_metres: F64) -> Height {
 
 fn Canopy.heights_for(self, choice: [Size]) -> List<Height> {
   claim if succeeds { uses_available_heights(@given.anchors, result) }
+  claim if succeeds { stands_at(@given.anchors, choice, result) }
 
   fixed = List.filled_by(@given.anchors.size, at => @given.anchors[at].heights[choice[at]])
   solved = @balance.solve(fixed.map(height => metres(height)), @loads)
@@ -143,6 +151,7 @@ fn Canopy.heights_for(self, choice: [Size]) -> List<Height> {
 
 pub fn Canopy.shape(self, take choice: List<Size>) -> Shape {
   claim if succeeds { is_sound(self, result) and result.choice == old choice }
+  claim if succeeds { stands_at(@given.anchors, result.choice, result.heights) }
 
   heights = @heights_for(choice)
   ends = drainage.trace(@plan, @junctions, heights)

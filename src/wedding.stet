@@ -1,0 +1,70 @@
+// The canopy in each of its conditions. The poles go up once, so all have the same pole heights.
+import ./canopy { Canopy, Shape }
+import ./design { Condition, Design }
+
+// Each condition has a whole canopy, so it's judged just as a design with its settings would be.
+pub type Wedding {
+  pub readonly given: Design,
+  pub readonly conditions: List<Condition>,  // The usual one comes first.
+  pub readonly nets: List<Canopy>,           // one for each condition
+}
+  claim lists_conditions(@given, @conditions)
+  claim @nets.size == @conditions.size
+    and every at, net in @nets { is_under(@given, @conditions[at], net.given) }
+
+spec fn lists_conditions(given: Design, conditions: [Condition]) -> Bool {
+  conditions.size == given.conditions.size + 1
+    and identical(conditions[0].settings, given.settings)
+    and every at, condition in given.conditions { identical(conditions[at + 1], condition) }
+}
+
+// Whether `changed` is the design with the condition's settings.
+spec fn is_under(given: Design, condition: Condition, changed: Design) -> Bool {
+  changed.conditions.is_empty() and identical(changed, Design {
+    ..given,
+    settings: condition.settings,
+    conditions: changed.conditions,
+  })
+}
+
+pub fn Wedding.new(take given: Design) -> Wedding {
+  claim if succeeds { identical(result.given, old given) }
+
+  conditions = [Condition { name: design.usual, settings: given.settings }] + given.conditions
+  nets = conditions.map(condition => Canopy(Design {
+    ..given,
+    settings: condition.settings,
+    conditions: [],
+  }))
+
+  Wedding { given, conditions, nets }
+}
+
+// One choice of pole heights, and its shape in each condition.
+pub data Trial { choice: List<Size>, shapes: List<Shape> }
+
+pub fn Trial.is_ready(self) -> Bool { @shapes.all(shape => shape.is_ready()) }
+
+// Every condition has a sound shape, and they all stand at the same heights.
+pub spec fn is_sound(wedding: Wedding, trial: Trial) -> Bool {
+  trial.shapes.size == wedding.nets.size and every at, shape in trial.shapes {
+    canopy.is_sound(wedding.nets[at], shape)
+      and canopy.stands_at(wedding.given.anchors, trial.choice, shape.heights)
+  }
+}
+
+// Whether no rule is broken in any condition.
+pub spec fn is_fit(wedding: Wedding, trial: Trial) -> Bool {
+  trial.shapes.size == wedding.nets.size and every at, shape in trial.shapes {
+    canopy.is_fit(wedding.nets[at], shape.heights, shape.ends)
+  }
+}
+
+pub fn Wedding.trial(self, take choice: List<Size>) -> Trial {
+  claim if succeeds { is_sound(self, result) and result.choice == old choice }
+
+  Trial { shapes: @nets.map(net => net.shape(choice)), choice }
+}
+
+// The trial with every pole at its first height.
+pub fn Wedding.first_trial(self) -> Trial { @trial(List.filled(@given.anchors.size, 0)) }
