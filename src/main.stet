@@ -1,37 +1,41 @@
-// canopy FILE [--tries N]
+// canopy FILE [--tries N] [--condition NAME]
 //
 // Exits with 0 if the canopy is ready, 1 if it isn't, and 2 if there's no verdict.
 import cli
 import io
 import system
-import ./canopy { Canopy }
 import ./design { Mistake }
 import ./design_file
 import ./report
 import ./search
+import ./wedding { Wedding }
 
 // Finds the shape of a canopy, and pole heights that send the rain away from the guests.
 data Options {
   file: cli.FileOrDash,  // the design, or - for standard input
   tries: search.Tries?,  // try at most N choices of pole heights; 1 keeps the first heights
+  condition: Text?,      // show the tables for this condition
 }
 
-Options is cli.Cli { file as "FILE", tries as "--tries N" }
+Options is cli.Cli {
+  file as "FILE", tries as "--tries N", condition as "--condition NAME"
+}
 
 fn run(options: Options) -> u8 {
   // The report is all that's printed, and the exit code agrees with it.
   claim if succeeds {
-    any report.write(_, _) returned written {
+    any report.write(_, _, _) returned written {
       io.printed() == written.bytes and result == if written.starts_with("READY") { 0 } else { 1 }
     }
   }
 
   bytes = io.reader_or_stdin(options.file.path()).read_all()
   text = bytes.utf8() else fail Mistake { message: "the design isn't UTF-8 text" }
-  net = Canopy(design_file.parse(text))
-  outcome = search.adjust(net, options.tries else search.usual_tries(net))
-  io.write_stdout(report.write(net, outcome))
-  if outcome.shape.is_ready() { 0 } else { 1 }
+  event = Wedding(design_file.parse(text))
+  picked = options.condition.map(name => event.find_condition(name))
+  outcome = search.adjust(event, options.tries else search.usual_tries(event))
+  io.write_stdout(report.write(event, outcome, picked))
+  if outcome.trial.is_ready() { 0 } else { 1 }
 }
 
 fn main() -> u8 {

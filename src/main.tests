@@ -141,10 +141,17 @@ test "a design that can't be used exits with 2" with scenarios {
 }
 
 test "the courtyard is ready once its mast and south pole are raised" {
-  net = Canopy(design_file.parse(courtyard.utf8_lossy()))
-  expect net.first_shape().has_hollow
-  shape = search.adjust(net, search.usual_tries(net)).shape
-  expect shape.is_ready() and shape.choice == [0, 0, 0, 0, 0, 0, 1, 0, 2, 0]
+  event = Wedding(design_file.parse(courtyard.utf8_lossy()))
+  expect event.first_trial().shapes[0].has_hollow
+  trial = search.adjust(event, search.usual_tries(event)).trial
+  expect trial.is_ready() and trial.choice == [0, 0, 0, 0, 0, 0, 1, 0, 2, 0]
+}
+
+test "the courtyard needs other heights if its cords get very slack" {
+  event = Wedding(design_file.parse(courtyard.utf8_lossy() + "condition slack tension 100"))
+  for_usual = event.trial([0, 0, 0, 0, 0, 0, 1, 0, 2, 0])
+  expect for_usual.shapes.map(shape => shape.would_pool()) == [false, true]
+  expect search.adjust(event, search.usual_tries(event)).trial.is_ready()
 }
 
 table OddWord | text: Str {
@@ -163,9 +170,9 @@ test "a design with odd words in it gets a report or a complaint" (changes: List
   for (at, word) in changes.first_items(4) { words[Int(at) % words.size] = word.text }
   var given = design_file.parse(words.join(" ")) catch _ { return }
   given.settings.span = Int.max_value()  // Even the furthest corner then gets a report.
-  net = Canopy(given) catch _ { return }
-  outcome = search.adjust(net, 10) catch _ { return }
-  expect report.write(net, outcome).starts_with("READY") == outcome.shape.is_ready()
+  event = Wedding(given) catch _ { return }
+  outcome = search.adjust(event, 10) catch _ { return }
+  expect report.write(event, outcome).starts_with("READY") == outcome.trial.is_ready()
 }
 
 // With one knot in its middle, this would sag to 2.29 m and pool over the guests.
@@ -537,5 +544,232 @@ test "a panel of five corners that's gentle beside a side isn't ready" with scen
   with_tool(() => {
     expect run_command("-", input: gentle_pentagon)
       == CommandResult { exit_code: 1, stdout: gentle_pentagon_report }
+  })
+}
+
+// Two hooks and two poles, which have these heights.
+fn veranda(sw: Str = "3.1 2.6 2.5", se: Str = "3.4 2.7 2.9") -> Text {
+  """
+    wall nw 0 4.1 3.4
+    wall ne 5.2 4.3 3.4
+    pole sw 0 0 {sw}
+    pole se 5 0 {se}
+    knots a b
+    cord 2 nw ne se sw nw
+    cord 1 nw a b ne
+    cord 1.1 sw a
+    cord 1 se b
+    seating guests 1.5 0.8 3.5 3
+
+    """
+}
+
+const five_days = "condition downpour weight 40\ncondition day-five weight 30 tension 300\n"
+
+const five_days_report = """
+  READY: no hollows, enough headroom, and no runoff on the guests.
+  At the poles' first heights, water would pool.
+  The best of all 9 choices of heights changes 1 pole.
+  The tables are for usual.
+
+  Conditions (m)
+  condition  spare  verdict
+  usual      0.500  ready
+  downpour   0.500  ready
+  day-five   0.500  ready
+
+  Anchors (m, N)
+  anchor  kind  height    was  pull   east  north    up
+  nw      wall   3.400         7649   5814  -4950  -443
+  ne      wall   3.400         8304  -6095  -5600  -668
+  sw      pole   3.100         7699   5676   5200   113
+  se      pole   2.900  3.400  7638  -5395   5350   784
+
+  Headroom (m)
+  under          lowest  needed  at
+  guests          2.900   2.400  se  covered
+  all the cloth   2.900   2.000  se
+
+  Drip points (m, m²)
+  at      x      y  height  nodes   area  lands
+  se  5.000  0.000   2.900      3  10.83  clear of the guests
+  sw  0.000  0.000   3.100      3  10.58  clear of the guests
+
+  Cords (m, N)
+  from   to  length  tension
+  nw     ne   5.204     5204
+  ne     se   4.334     4334
+  se     sw   5.004     5004
+  sw     nw   4.111     4111
+  nw     a    2.444     1222
+  a      b    2.583     1292
+  b      ne   2.617     1309
+  sw     a    2.349     1292
+  se     b    2.424     1213
+  total      31.069
+
+  Nodes (m)
+  node      x      y  height  drains to
+  nw    0.000  4.100   3.400  drip point sw
+  ne    5.200  4.300   3.400  drip point se
+  sw    0.000  0.000   3.100  drip point sw
+  se    5.000  0.000   2.900  drip point se
+  a     1.229  2.000   3.173  drip point sw
+  b     3.810  2.100   3.124  drip point se
+
+  """
+
+test "one choice of heights serves every condition" with scenarios {
+  with_tool(() => {
+    expect run_command("-", input: veranda() + five_days)
+      == CommandResult { stdout: five_days_report }
+  })
+}
+
+const day_five_report = """
+  READY: no hollows, enough headroom, and no runoff on the guests.
+  At the poles' first heights, water would pool.
+  The best of all 9 choices of heights changes 1 pole.
+  The tables are for day-five.
+
+  Conditions (m)
+  condition  spare  verdict
+  usual      0.500  ready
+  downpour   0.500  ready
+  day-five   0.500  ready
+
+  Anchors (m, N)
+  anchor  kind  height    was  pull   east  north    up
+  nw      wall   3.400         4598   3489  -2970  -392
+  ne      wall   3.400         4995  -3657  -3360  -531
+  sw      pole   3.100         4619   3406   3120   -61
+  se      pole   2.900  3.400  4572  -3237   3210   343
+
+  Headroom (m)
+  under          lowest  needed  at
+  guests          2.900   2.400  se  covered
+  all the cloth   2.900   2.000  se
+
+  Drip points (m, m²)
+  at      x      y  height  nodes   area  lands
+  se  5.000  0.000   2.900      6  21.41  clear of the guests
+
+  Cords (m, N)
+  from   to  length  tension
+  nw     ne   5.204     3123
+  ne     se   4.334     2601
+  se     sw   5.004     3003
+  sw     nw   4.111     2467
+  nw     a    2.468      741
+  a      b    2.583      775
+  b      ne   2.645      794
+  sw     a    2.350      776
+  se     b    2.414      725
+  total      31.113
+
+  Nodes (m)
+  node      x      y  height  drains to
+  nw    0.000  4.100   3.400  drip point se
+  ne    5.200  4.300   3.400  drip point se
+  sw    0.000  0.000   3.100  drip point se
+  se    5.000  0.000   2.900  drip point se
+  a     1.229  2.000   2.984  drip point se
+  b     3.810  2.100   2.929  drip point se
+
+  """
+
+test "--condition picks the tables" with scenarios {
+  with_tool(() => {
+    expect run_command("- --condition day-five", input: veranda() + five_days)
+      == CommandResult { stdout: day_five_report }
+    expect run_command("small --condition usual") == CommandResult { stdout: small_report }
+  })
+}
+
+test "an unknown condition is named, and exits with 2" with scenarios {
+  with_tool(() => {
+    expect run_command("- --condition monsoon", input: veranda() + each("", five_days))
+      == CommandResult { exit_code: 2, stderr: "canopy: there's no condition called monsoon\n" }
+  })
+}
+
+const no_common_heights_report = """
+  NOT READY: water would pool.
+  None of the available pole heights work. This is the nearest miss, which changes 2 poles.
+  The tables are for usual.
+
+  Conditions (m)
+  condition  spare  verdict
+  usual      0.600  water would pool
+  downpour   0.600  ready
+  day-five   0.600  ready
+
+  Anchors (m, N)
+  anchor  kind  height    was  pull   east  north    up
+  nw      wall   3.400         7638   5814  -4950   163
+  ne      wall   3.400         8293  -6095  -5600  -516
+  sw      pole   3.600  3.000  7756   5676   5200  -947
+  se      pole   3.000  3.300  7675  -5395   5350  1086
+
+  Headroom (m)
+  under          lowest  needed  at
+  guests          3.000   2.400  se  covered
+  all the cloth   3.000   2.000  se
+
+  Cords too level to drain
+  from  to
+  nw    a
+
+  Drip points (m, m²)
+  at      x      y  height  nodes   area  lands
+  se  5.000  0.000   3.000      4  15.47  clear of the guests
+  ne  5.200  4.300   3.400      1   3.01  clear of the guests
+  nw  0.000  4.100   3.400      1   2.93  clear of the guests
+
+  Cords (m, N)
+  from   to  length  tension
+  nw     ne   5.204     5204
+  ne     se   4.323     4324
+  se     sw   5.036     5036
+  sw     nw   4.105     4105
+  nw     a    2.433     1217
+  a      b    2.587     1294
+  b      ne   2.608     1305
+  sw     a    2.357     1297
+  se     b    2.425     1213
+  total      31.078
+
+  Nodes (m)
+  node      x      y  height  drains to
+  nw    0.000  4.100   3.400  drip point nw
+  ne    5.200  4.300   3.400  drip point ne
+  sw    0.000  0.000   3.600  drip point se
+  se    5.000  0.000   3.000  drip point se
+  a     1.229  2.000   3.384  drip point se
+  b     3.810  2.100   3.228  drip point se
+
+  """
+
+test "no heights work if none serve all of the conditions" with scenarios {
+  with_tool(() => {
+    text = veranda("3 3.6", "3.3 3") + five_days
+    expect run_command("-", input: text)
+      == CommandResult { exit_code: 1, stdout: no_common_heights_report }
+
+    // The tables of a condition that's ready don't make the canopy ready.
+    picked = run_command("- --condition downpour", input: text)
+    expect picked.exit_code == 1
+      and picked.stdout.lines()[..2] == no_common_heights_report.lines()[..2]
+    expect picked.stdout.lines()[2] == "The tables are for downpour."
+  })
+}
+
+test "headroom that's lacking is negative, and is rounded down" with scenarios {
+  with_tool(() => {
+    // The knot sags to 2.973333 m as usual, and to 2.946667 m when it's wet.
+    text = square("3", "3", "3", "3") + "clearance 2.947\ncondition wet weight 20"
+    opening = "water would pool; there's too little headroom.\n"
+    expect_unready("-", text, opening, "usual 0.026 water would pool")
+    expect_unready("-", text, opening, "wet -0.001 water would pool; there's too little headroom")
   })
 }

@@ -6,6 +6,7 @@ import ./forces { Forces }
 import ./guests { Zone }
 import ./outlets { Outlet }
 import ./search { Outcome }
+import ./wedding { Trial, Wedding }
 
 // Rounding first, and adding 0, keeps a tiny negative number from printing as -0.000.
 fn fixed(value: F64, places: Int) -> Text { (value.round_to(places) + 0.0).to_fixed(places) }
@@ -22,34 +23,34 @@ fn section(title: Str, headings: [Str], rows: [List<Text>]) -> Text {
   "\n{title}\n{unicode.format_table([top] + rows, alignments)}"
 }
 
-fn faults(shape: Shape) -> Text {
+fn faults(shapes: [Shape]) -> Text {
   var found = List<Text>()
-  if shape.would_pool() { found.push("water would pool") }
-  if shape.is_too_low { found.push("there's too little headroom") }
-  if shape.wets_guests { found.push("runoff lands on the guests") }
+  if shapes.any(shape => shape.would_pool()) { found.push("water would pool") }
+  if shapes.any(shape => shape.is_too_low) { found.push("there's too little headroom") }
+  if shapes.any(shape => shape.wets_guests) { found.push("runoff lands on the guests") }
   found.join("; ")
 }
 
-fn verdict(shape: Shape) -> Text {
-  claim result.starts_with("READY") == shape.is_ready()
+fn verdict(trial: Trial) -> Text {
+  claim result.starts_with("READY") == trial.is_ready()
 
-  if shape.is_ready() {
+  if trial.is_ready() {
     "READY: no hollows, enough headroom, and no runoff on the guests.\n"
   } else {
-    "NOT READY: {faults(shape)}.\n"
+    "NOT READY: {faults(trial.shapes)}.\n"
   }
 }
 
-fn how_it_was_found(net: Canopy, outcome: Outcome) -> Text {
-  proved require search.is_honest(net, outcome)
-  claim if succeeds and result.starts_with("None") { search.none_work(net) }
+fn how_it_was_found(event: Wedding, outcome: Outcome) -> Text {
+  proved require search.is_honest(event, outcome)
+  claim if succeeds and result.starts_with("None") { search.none_work(event) }
 
-  moved = outcome.shape.choice.count(index => index != 0).with_noun("pole", "poles")
+  moved = outcome.trial.choice.count(index => index != 0).with_noun("pole", "poles")
   count = outcome.tried.with_commas()
-  if outcome.shape.is_ready() {
+  if outcome.trial.is_ready() {
     if outcome.tried == 1 { return "The poles work at their first heights.\n" }
     extent = if outcome.tried_all { "all {count} choices of heights" } else { "{count} tries" }
-    "At the poles' first heights, {faults(net.first_shape())}.\nThe best of {extent} changes {moved}.\n"
+    "At the poles' first heights, {faults(event.first_trial().shapes)}.\nThe best of {extent} changes {moved}.\n"
   } else if outcome.tried_all {
     "None of the available pole heights work. This is the nearest miss, which changes {moved}.\n"
   } else if outcome.tried == 1 {
@@ -161,23 +162,52 @@ fn nodes(net: Canopy, shape: Shape, outlet_of: [Size]) -> Text {
   section("Nodes (m)", ["node", ">x", ">y", ">height", "drains to"], rows)
 }
 
-pub fn write(net: Canopy, outcome: Outcome) -> Text {
-  proved require search.is_honest(net, outcome)
-  claim if succeeds { result.starts_with("READY") == outcome.shape.is_ready() }
-  claim if succeeds {
-    result.starts_with("READY") == canopy.is_fit(net, outcome.shape.heights, outcome.shape.ends)
-  }
+// This is negative if headroom is lacking.
+fn least_spare(net: Canopy, shape: Shape) -> Int {
+  spares = net.zones.flat_map(zone => zone.nodes.map(node => shape.heights[node] - zone.needed))
+  spares.min() else panic("there's some cloth")
+}
 
-  shape = outcome.shape
-  measured = forces.measure(net, shape)
+fn conditions(event: Wedding, shapes: [Shape], shown: Size) -> Text {
+  if event.given.conditions.is_empty() { return "" }
+  rows: List<List<Text>> = List.filled_by(shapes.size, at => {
+    found: Text = if shapes[at].is_ready() { "ready" } else { faults(shapes[at..at + 1]) }
+    [event.conditions[at].name, height_text(least_spare(event.nets[at], shapes[at])), found]
+  })
+
+  "The tables are for {event.conditions[shown].name}.\n"
+    + section("Conditions (m)", ["condition", ">spare", "verdict"], rows)
+}
+
+// The tables that describe one condition.
+fn tables(net: Canopy, shape: Shape, measured: Forces) -> Text {
+  proved require canopy.is_sound(net, shape)
+
   outlet_of = outlets.assign(net, shape)
-  verdict(shape)
-    + how_it_was_found(net, outcome)
-    + anchors(net, shape, measured)
+  anchors(net, shape, measured)
     + headroom(net, shape)
     + level_panels(net, shape)
     + level_cords(net, shape)
     + runoff(net, shape, outlets.describe(net, shape, outlet_of))
     + cords(net, measured)
     + nodes(net, shape, outlet_of)
+}
+
+// `picked` is the condition that the tent maker wants the tables for, if he named one.
+pub fn write(event: Wedding, outcome: Outcome, picked: Size? = none) -> Text {
+  proved require search.is_honest(event, outcome)
+  claim if succeeds { result.starts_with("READY") == outcome.trial.is_ready() }
+  claim if succeeds {
+    result.starts_with("READY") == wedding.is_fit(event, outcome.trial)
+  }
+
+  shapes = outcome.trial.shapes
+
+  // This checks the balance of every condition, and not only of the one that's shown.
+  measured = List.filled_by(shapes.size, at => forces.measure(event.nets[at], shapes[at]))
+  shown = picked else shapes.find_where(shape => not shape.is_ready()) else 0
+  verdict(outcome.trial)
+    + how_it_was_found(event, outcome)
+    + conditions(event, shapes, shown)
+    + tables(event.nets[shown], shapes[shown], measured[shown])
 }

@@ -44,8 +44,8 @@ fn draw(seed: Int) -> (Text, Map<Text, List<Text>>) {
 }
 
 fn report_on(text: Str) -> Text {
-  net = Canopy(parse(text))
-  write(net, search.adjust(net, 40))
+  event = Wedding(parse(text))
+  write(event, search.adjust(event, 40))
 }
 
 const seeds = 100

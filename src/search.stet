@@ -1,21 +1,25 @@
-// Chooses the poles' heights. The search only proposes them, and `Canopy.shape` gives each verdict.
+// Chooses the poles' heights. The search only proposes them, and `Wedding.trial` judges them.
 import random
 import ./canopy { Canopy, Shape }
 import ./design { Anchor }
+import ./wedding { Trial, Wedding }
 
 pub type Tries = Int where it >= 1
 
-// A few seconds' worth, whatever the size of the net.
-pub fn usual_tries(net: Canopy) -> Tries {
+// A few seconds' worth, whatever the size of the net and the number of conditions.
+pub fn usual_tries(event: Wedding) -> Tries {
+  net = event.nets[0]
+
   // Each side of a large panel is judged by all of its corners.
   pairs = net.plan.panels.sum(panel => panel.nodes.size * max(panel.nodes.size - 4, 0))
-  max(100_000_000 / (net.given.names.size + net.given.cords.size + pairs), 100)
+  shapes = max(100_000_000 / (net.given.names.size + net.given.cords.size + pairs), 100)
+  shapes.ceil_div(event.nets.size)
 }
 
 // Lower is better, and earlier fields come first.
 data Rank {
   is_unready: Bool,
-  nodes_at_fault: Int,
+  faults: Int,
   shortfall: i128,  // This leads the search upward while the same nodes are still too low.
   poles_moved: Int,
   worst_lack: Int,  // This is negative when there's headroom to spare.
@@ -23,34 +27,40 @@ data Rank {
 
 Rank is Ordered
 
-fn rank(net: Canopy, shape: Shape) -> Rank {
-  claim result.is_unready != shape.is_ready()
+fn Rank.add_faults(edit self, net: Canopy, shape: Shape) {
+  claim @is_unready == old @is_unready
 
   var is_bad_end = net.junctions.map(junction => not junction.is_on_rim)
   for exposure in net.exposures {
     if exposure.is_wet(net.plan, shape.heights, shape.ends) { is_bad_end[exposure.node] = true }
   }
 
-  var nodes_at_fault = shape.ends.count(end => is_bad_end[end])
-  nodes_at_fault += shape.level_panels.size + shape.level_cords.size
-  var shortfall: i128 = 0, worst = Int.min_value()
+  @faults += shape.ends.count(end => is_bad_end[end])
+  @faults += shape.level_panels.size + shape.level_cords.size
   for zone in net.zones {
     for node in zone.nodes {
       lacking = zone.needed - shape.heights[node]
-      worst = max(worst, lacking)
+      @worst_lack = max(@worst_lack, lacking)
       if lacking <= 0 { continue }
-      nodes_at_fault += 1
-      shortfall += lacking
+      @faults += 1
+      @shortfall += lacking
     }
   }
+}
 
-  Rank {
-    is_unready: not shape.is_ready(),
-    nodes_at_fault,
-    shortfall,
-    poles_moved: shape.choice.count(index => index != 0),
-    worst_lack: worst,
+fn rank(event: Wedding, trial: Trial) -> Rank {
+  claim result.is_unready != trial.is_ready()
+
+  var total = Rank {
+    is_unready: not trial.is_ready(),
+    faults: 0,
+    shortfall: 0,
+    poles_moved: trial.choice.count(index => index != 0),
+    worst_lack: Int.min_value(),
   }
+
+  for at, shape in trial.shapes { total.add_faults(event.nets[at], shape) }
+  total
 }
 
 // Whether a choice gives each anchor one of its heights.
@@ -58,31 +68,31 @@ pub spec fn is_choice(anchors: [Anchor], choice: [Size]) -> Bool {
   choice.size == anchors.size and every at, anchor in anchors { choice[at] < anchor.heights.size }
 }
 
-// This is none if the shape can't be worked out.
-fn works(net: Canopy, choice: [Size]) -> Bool? {
-  shape = net.shape(choice) catch _ { return none }
-  shape.is_ready()
+// This is none if a shape can't be worked out.
+fn works(event: Wedding, choice: [Size]) -> Bool? {
+  trial = event.trial(choice) catch _ { return none }
+  trial.is_ready()
 }
 
-pub spec fn none_work(net: Canopy) -> Bool {
+pub spec fn none_work(event: Wedding) -> Bool {
   every choice: List<Size> {
-    if is_choice(net.given.anchors, choice) { works(net, choice) == false }
+    if is_choice(event.given.anchors, choice) { works(event, choice) == false }
   }
 }
 
 type Search { best: List<Size>, best_rank: Rank, tried: Int }
 
-spec fn knows_best(search: Search, net: Canopy) -> Bool {
-  works(net, search.best) == not search.best_rank.is_unready
+spec fn knows_best(search: Search, event: Wedding) -> Bool {
+  works(event, search.best) == not search.best_rank.is_unready
 }
 
-fn Search.try_choice(edit self, net: Canopy, choice: [Size]) -> Rank {
-  claim if succeeds and knows_best(old self, net) { knows_best(self, net) }
+fn Search.try_choice(edit self, event: Wedding, choice: [Size]) -> Rank {
+  claim if succeeds and knows_best(old self, event) { knows_best(self, event) }
   claim if succeeds and @best_rank.is_unready {
-    old @best_rank.is_unready and works(net, choice) == false
+    old @best_rank.is_unready and works(event, choice) == false
   }
 
-  found = rank(net, net.shape(choice))
+  found = rank(event, event.trial(choice))
   @tried += 1
   if found < @best_rank {
     @best = choice
@@ -125,31 +135,37 @@ fn advance(edit choice: List<Size>, anchors: [Anchor]) -> Bool {
 }
 
 // Tries every choice after the first.
-fn Search.try_all(edit self, net: Canopy) {
-  proved require knows_best(self, net), @best_rank.is_unready
-  proved require @best.size == net.given.anchors.size, every index in @best { index == 0 }
+fn Search.try_all(edit self, event: Wedding) {
+  proved require knows_best(self, event), @best_rank.is_unready
+  proved require @best.size == event.given.anchors.size, every index in @best { index == 0 }
   claim if succeeds {
-    knows_best(self, net) and if @best_rank.is_unready { none_work(net) }
+    knows_best(self, event) and if @best_rank.is_unready { none_work(event) }
   }
 
   var choice = copy @best
   loop {
     invariant if @best_rank.is_unready {
       every other: List<Size> {
-        if is_choice(net.given.anchors, other) and is_no_later(other, choice) {
-          works(net, other) == false
+        if is_choice(event.given.anchors, other) and is_no_later(other, choice) {
+          works(event, other) == false
         }
       }
     }
 
-    if not advance(edit choice, net.given.anchors) { return }
-    _ = @try_choice(net, choice)
+    if not advance(edit choice, event.given.anchors) { return }
+    _ = @try_choice(event, choice)
   }
 }
 
 // Changes one pole at a time for as long as that helps.
-fn Search.descend(edit self, net: Canopy, counts: [Size], take choice: List<Size>, tries: Tries) {
-  var current = @try_choice(net, choice)
+fn Search.descend(
+  edit self,
+  event: Wedding,
+  counts: [Size],
+  take choice: List<Size>,
+  tries: Tries,
+) {
+  var current = @try_choice(event, choice)
   loop {
     before = current
     for pole, count in counts {
@@ -158,7 +174,7 @@ fn Search.descend(edit self, net: Canopy, counts: [Size], take choice: List<Size
         kept = choice[pole]
         if index == kept { continue }
         choice[pole] = index
-        found = @try_choice(net, choice)
+        found = @try_choice(event, choice)
         if found < current { current = found } else { choice[pole] = kept }
       }
     }
@@ -169,11 +185,11 @@ fn Search.descend(edit self, net: Canopy, counts: [Size], take choice: List<Size
 
 // Descends again and again, each time from the best choice with some of its poles shaken up. The
 // seed is fixed, so a design always gets the same answer.
-fn Search.explore(edit self, net: Canopy, counts: [Size], tries: Tries) {
+fn Search.explore(edit self, event: Wedding, counts: [Size], tries: Tries) {
   poles = List.filled_by(counts.size, anchor => anchor).filter(anchor => counts[anchor] > 1)
   var rng = random.new(1), start = @best
   while @tried < tries {
-    @descend(net, counts, start, tries)
+    @descend(event, counts, start, tries)
     start = @best
     for pole in rng.sample(poles, rng.between(1, poles.size)) {
       start[pole] = rng.below(counts[pole])
@@ -181,12 +197,12 @@ fn Search.explore(edit self, net: Canopy, counts: [Size], tries: Tries) {
   }
 }
 
-pub data Outcome { shape: Shape, tried: Int, tried_all: Bool }
+pub data Outcome { trial: Trial, tried: Int, tried_all: Bool }
 
-// The shape keeps the rules, and the search only gives up for good if no choice of heights works.
-pub spec fn is_honest(net: Canopy, outcome: Outcome) -> Bool {
-  canopy.is_sound(net, outcome.shape)
-    and if outcome.tried_all and not outcome.shape.is_ready() { none_work(net) }
+// The shapes keep the rules, and the search only gives up for good if no choice of heights works.
+pub spec fn is_honest(event: Wedding, outcome: Outcome) -> Bool {
+  wedding.is_sound(event, outcome.trial)
+    and if outcome.tried_all and not outcome.trial.is_ready() { none_work(event) }
 }
 
 fn has_at_most(counts: [Size], limit: Int) -> Bool {
@@ -195,18 +211,18 @@ fn has_at_most(counts: [Size], limit: Int) -> Bool {
   product <= limit
 }
 
-// Returns the ready shape that moves the fewest poles, or else the nearest miss, of those tried.
-pub fn adjust(net: Canopy, tries: Tries) -> Outcome {
-  claim if succeeds { is_honest(net, result) }
+// Returns the ready choice that moves the fewest poles, or else the nearest miss, of those tried.
+pub fn adjust(event: Wedding, tries: Tries) -> Outcome {
+  claim if succeeds { is_honest(event, result) }
 
-  first = net.first_shape()
-  counts: List<Size> = net.given.anchors.map(anchor => anchor.heights.size)
+  first = event.first_trial()
+  counts: List<Size> = event.given.anchors.map(anchor => anchor.heights.size)
   if first.is_ready() {
-    return Outcome { shape: first, tried: 1, tried_all: has_at_most(counts, 1) }
+    return Outcome { trial: first, tried: 1, tried_all: has_at_most(counts, 1) }
   }
 
-  var search = Search { best: first.choice, best_rank: rank(net, first), tried: 1 }
+  var search = Search { best: first.choice, best_rank: rank(event, first), tried: 1 }
   tried_all = has_at_most(counts, tries)
-  if tried_all { search.try_all(net) } else { search.explore(net, counts, tries) }
-  Outcome { shape: net.shape(search.best), tried: search.tried, tried_all }
+  if tried_all { search.try_all(event) } else { search.explore(event, counts, tries) }
+  Outcome { trial: event.trial(search.best), tried: search.tried, tried_all }
 }

@@ -3,42 +3,42 @@ import ./design_file { parse }
 import ./samples { grid, is_edge, square, valley }
 
 test "poles that already work are left alone" {
-  outcome = adjust(Canopy(parse(square("3 5", "3 5", "4 6", "4 6"))), 100)
-  expect outcome.shape.choice == [0, 0, 0, 0] and outcome.tried == 1
+  outcome = adjust(Wedding(parse(square("3 5", "3 5", "4 6", "4 6"))), 100)
+  expect outcome.trial.choice == [0, 0, 0, 0] and outcome.tried == 1
 }
 
 test "the poles tip the rain away from the seats" {
-  outcome = adjust(Canopy(parse(square("3 4", "3 4", "3 4", "3 4") + "seating s -1 -1 5 3")), 16)
-  expect outcome.shape.is_ready() and outcome.shape.choice == [1, 1, 0, 0]
+  outcome = adjust(Wedding(parse(square("3 4", "3 4", "3 4", "3 4") + "seating s -1 -1 5 3")), 16)
+  expect outcome.trial.is_ready() and outcome.trial.choice == [1, 1, 0, 0]
 }
 
 test "the poles give a level valley a fall" {
-  outcome = adjust(Canopy(parse(valley(["4", "4", "3 3.05 3.2", "3", "4", "4"]))), 100)
-  expect outcome.shape.is_ready() and outcome.shape.choice == [0, 0, 2, 0, 0, 0]
+  outcome = adjust(Wedding(parse(valley(["4", "4", "3 3.05 3.2", "3", "4", "4"]))), 100)
+  expect outcome.trial.is_ready() and outcome.trial.choice == [0, 0, 2, 0, 0, 0]
 }
 
 test "a level valley counts against the nearest miss" {
-  outcome = adjust(Canopy(parse(valley(["4", "4", "3 2.8", "3", "4", "4"]) + "clearance 5")), 9)
-  expect not outcome.shape.is_ready() and outcome.shape.choice == [0, 0, 1, 0, 0, 0]
+  outcome = adjust(Wedding(parse(valley(["4", "4", "3 2.8", "3", "4", "4"]) + "clearance 5")), 9)
+  expect not outcome.trial.is_ready() and outcome.trial.choice == [0, 0, 1, 0, 0, 0]
 }
 
 test "of two ways that move as many poles, the one with more headroom wins" {
-  outcome = adjust(Canopy(parse(square("3 2.5 3.5", "3", "3", "3") + "fall 0")), 100)
-  expect outcome.shape.is_ready() and outcome.shape.choice == [2, 0, 0, 0]
+  outcome = adjust(Wedding(parse(square("3 2.5 3.5", "3", "3", "3") + "fall 0")), 100)
+  expect outcome.trial.is_ready() and outcome.trial.choice == [2, 0, 0, 0]
 }
 
 test "it never takes more tries than it's given, or says that it tried all when it didn't" {
   tries = each(1..20)
-  hopeless = Canopy(parse(square("1 2", "1 2", "1 2", "1 2") + "clearance 3"))
+  hopeless = Wedding(parse(square("1 2", "1 2", "1 2", "1 2") + "clearance 3"))
   outcome = adjust(hopeless, tries)
   expect outcome.tried == min(tries, 16) and outcome.tried_all == (tries >= 16)
-  expect not outcome.shape.is_ready()
+  expect not outcome.trial.is_ready()
 }
 
 test "it finds a ready shape among more choices than can be counted" {
   text = grid(9, (x, y) => if is_edge(9, x, y) { "3 2 2.5 3.5 4" } else { "" })
-  outcome = adjust(Canopy(parse(text + "seating s 1 -1 7 6")), 3000)
-  expect outcome.shape.is_ready() and not outcome.tried_all
+  outcome = adjust(Wedding(parse(text + "seating s 1 -1 7 6")), 3000)
+  expect outcome.trial.is_ready() and not outcome.tried_all
 }
 
 type Metres = Int where 1 <= it <= 5
@@ -51,11 +51,11 @@ test "it finds a ready shape if there's any, and moves no more poles than it has
 ) {
   lists = starts.map(start => "{start} {start % 5 + 1} {(start + 2) % 5 + 1}")
   seating = "seating s {x} {y} {x + 2} {y + 2}"
-  net = Canopy(parse(square(lists[0], lists[1], lists[2], lists[3]) + seating))
+  event = Wedding(parse(square(lists[0], lists[1], lists[2], lists[3]) + seating))
   choices = List.filled_by(81, n => [27, 9, 3, 1].map(unit => Size(n / unit % 3)))
-  ready = choices.filter(choice => net.shape(choice).is_ready())
+  ready = choices.filter(choice => event.trial(choice).is_ready())
 
-  found = adjust(net, 81).shape
+  found = adjust(event, 81).trial
   expect found.is_ready() == not ready.is_empty()
   expect ready.all(choice => choice.count(at => at > 0) >= found.choice.count(at => at > 0))
 }
@@ -68,9 +68,13 @@ fn all_choices(counts: [Size]) -> List<List<Size>> {
 
 fn poles_moved(choice: [Size]) -> Int { choice.count(index => index != 0) }
 
-fn spare_headroom(net: Canopy, shape: Shape) -> Int {
-  net.zones.flat_map(zone => zone.nodes.map(node => shape.heights[node] - zone.needed)).min()
-    else panic("there's some cloth")
+fn spare_headroom(event: Wedding, trial: Trial) -> Int {
+  spares = trial.shapes.flat_map(
+    shape => event.nets[0].zones.flat_map(
+      zone => zone.nodes.map(node => shape.heights[node] - zone.needed)
+    )
+  )
+  spares.min() else panic("there's some cloth")
 }
 
 test "with from one to four heights for each pole, it finds the best ready shape or says there's none" {
@@ -83,25 +87,25 @@ test "with from one to four heights for each pole, it finds the best ready shape
   (x, y) = (rng.between(-2, 1), rng.between(-2, 1))
   anchors = [0, 1, 2, 5, 6, 8]
   text = grid(3, (i, j) => anchors.find(j * 3 + i).map(at => lists[at]) else "")
-  net = Canopy(parse(text + "seating s {x} {y} {x + 3} {y + 3}"))
-  choices = all_choices(net.given.anchors.map(anchor => anchor.heights.size))
-  ready = choices.map(choice => net.shape(choice)).filter(shape => shape.is_ready())
+  event = Wedding(parse(text + "seating s {x} {y} {x + 3} {y + 3}"))
+  choices = all_choices(event.given.anchors.map(anchor => anchor.heights.size))
+  ready = choices.map(choice => event.trial(choice)).filter(trial => trial.is_ready())
 
-  outcome = adjust(net, choices.size)
-  expect outcome.shape.is_ready() == not ready.is_empty()
-  if net.first_shape().is_ready() { return }
+  outcome = adjust(event, choices.size)
+  expect outcome.trial.is_ready() == not ready.is_empty()
+  if event.first_trial().is_ready() { return }
   expect outcome.tried_all and outcome.tried == choices.size
-  best = (poles_moved(outcome.shape.choice), -spare_headroom(net, outcome.shape))
-  expect ready.all(shape => (poles_moved(shape.choice), -spare_headroom(net, shape)) >= best)
-  if choices.size > 1 { expect not adjust(net, choices.size - 1).tried_all }
+  best = (poles_moved(outcome.trial.choice), -spare_headroom(event, outcome.trial))
+  expect ready.all(trial => (poles_moved(trial.choice), -spare_headroom(event, trial)) >= best)
+  if choices.size > 1 { expect not adjust(event, choices.size - 1).tried_all }
 }
 
 test "the one choice that works is found, wherever it comes" {
   // Only a pole's one tall height has the clearance, and the tall ones make a slope.
   (a, b, c) = (each(0..2), each(0..4), each(0..3))
-  net = Canopy(parse(square(list(2, a, "3"), list(4, b, "3"), "4", list(3, c, "4"))))
-  outcome = adjust(net, 24)
-  expect outcome.shape.is_ready() and outcome.shape.choice == [a, b, 0, c]
+  event = Wedding(parse(square(list(2, a, "3"), list(4, b, "3"), "4", list(3, c, "4"))))
+  outcome = adjust(event, 24)
+  expect outcome.trial.is_ready() and outcome.trial.choice == [a, b, 0, c]
 }
 
 fn list(count: Int, tall_at: Int, tall: Str) -> Text {
@@ -117,8 +121,23 @@ test "a guy beside the seats changes neither the verdict nor the poles that are 
   text = square(lists[0], lists[1], lists[2], lists[3])
     + "seating s {x} {y} {x + 2} {y + 2}\nseating band 6 4.3 12 6\n"
   guy = each("cord 1 ne peg", "knots m\ncord 1 ne m peg", "pole m 7 4 0 1\ncord 1 ne m peg")
-  bare = adjust(Canopy(parse(text)), 200).shape
-  guyed = adjust(Canopy(parse("{text}wall peg 10 4 0\n{guy}")), 200).shape
-  expect guyed.is_ready() == bare.is_ready() and guyed.wets_guests == bare.wets_guests
+  bare = adjust(Wedding(parse(text)), 200).trial
+  guyed = adjust(Wedding(parse("{text}wall peg 10 4 0\n{guy}")), 200).trial
+  expect guyed.is_ready() == bare.is_ready()
+  expect guyed.shapes[0].wets_guests == bare.shapes[0].wets_guests
   expect guyed.choice[..4] == bare.choice and guyed.choice[4..].all(index => index == 0)
+}
+
+test "the poles are changed for a condition, though they work as usual" {
+  text = square("3", "3", "3.2 3.3 4", "3.2") + "seating s 1 1 3 3\n"
+  expect adjust(Wedding(parse(text)), 3).trial.choice == [0, 0, 0, 0]
+  outcome = adjust(Wedding(parse(text + "condition slack tension 100")), 3)
+  expect outcome.trial.is_ready() and outcome.trial.choice == [0, 0, 2, 0] and outcome.tried == 3
+}
+
+test "the usual tries are shared among the conditions" {
+  text = square("3", "3", "4", "4")
+  alone = usual_tries(Wedding(parse(text)))
+  expect alone == 100_000_000 / 13
+  expect usual_tries(Wedding(parse(text + "condition wet weight 30"))) == alone.ceil_div(2)
 }

@@ -1,6 +1,6 @@
 // The canopy in each of its conditions. The poles go up once, so all have the same pole heights.
 import ./canopy { Canopy, Shape }
-import ./design { Condition, Design }
+import ./design { Condition, Design, Mistake }
 
 // Each condition has a whole canopy, so it's judged just as a design with its settings would be.
 pub type Wedding {
@@ -38,6 +38,11 @@ pub fn Wedding.new(take given: Design) -> Wedding {
   }))
 
   Wedding { given, conditions, nets }
+}
+
+pub fn Wedding.find_condition(self, name: Str) -> Size {
+  @conditions.find_where(condition => condition.name == name)
+    else fail Mistake { message: "there's no condition called {name}" }
 }
 
 // One choice of pole heights, and its shape in each condition.
