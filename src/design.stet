@@ -39,6 +39,17 @@ pub data Condition { name: Text, settings: Settings }
 // The name of the condition that has the design's own settings.
 pub const usual: Str = "usual"
 
+pub table LimitKind {
+  pull  // on an anchor's whole pull
+  lift  // on an anchor's upward pull
+  cord  // on a cord's tension
+}
+
+pub type Newtons = Int where 0 <= it <= 100_000
+
+// `at` is a position among the design's anchors, or its cords. `on` names the nodes as written.
+pub data Limit { kind: LimitKind, at: Size, on: Text, allowed: Newtons }
+
 // A node is a position in `names`. The anchors come first, and the rest are free knots.
 pub data Design {
   names: List<Text>,
@@ -47,6 +58,7 @@ pub data Design {
   seating: List<Seating>,
   settings: Settings,
   conditions: List<Condition>,  // besides the usual one
+  limits: List<Limit>,
 }
 
 pub fn Design.name_of(self, cord: Link) -> Text { "{@names[cord.from]}-{@names[cord.to]}" }

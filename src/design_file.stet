@@ -1,6 +1,7 @@
 // Reads the text of a design. README.md describes the format.
 import ./design {
-  Anchor, AnchorKind, Condition, Cord, Design, Factor, Height, Mistake, Seating, Settings,
+  Anchor, AnchorKind, Condition, Cord, Design, Factor, Height, Limit, LimitKind, Mistake, Newtons,
+  Seating, Settings,
 }
 import ./geometry { Link, Point, Polygon, point }
 
@@ -22,8 +23,9 @@ table Setting | usual: Number {
 // The settings that a design, or one of its conditions, has set.
 type Values = Map<Setting, Number>
 
-// A cord's ends are looked up last, so the lines of a file can come in any order.
+// The nodes of cords and limits are looked up last, so the lines of a file can come in any order.
 data NamedCord { line: Int, from: Text, to: Text, tautness: Number }
+data NamedLimit { line: Int, kind: LimitKind, nodes: List<Text>, allowed: Newtons }
 
 type Draft {
   taken: Set<Text> = Set(),
@@ -33,6 +35,7 @@ type Draft {
   seating: List<Seating> = [],
   settings: Values = Map(),
   conditions: Map<Text, Values> = Map(),
+  limits: List<NamedLimit> = [],
 }
 
 fn mistake(message: Str) -> Mistake { Mistake { message } }
@@ -54,6 +57,16 @@ fn read_height(word: Str) -> Height {
   number = read_number(word)
   if number < 0 { fail mistake("the height {word} is below the ground") }
   to_height(number)
+}
+
+fn read_newtons(word: Str) -> Newtons {
+  if Thousandths.read(word) is some(value)
+      and value.units % 1000 == 0
+      and Newtons.of(value.units / 1000) is some(newtons) {
+    return newtons
+  }
+
+  fail mistake("expected a whole number of newtons from 0 to 100000, not '{word}'")
 }
 
 fn check_printable(name: Str) {
@@ -130,6 +143,14 @@ fn Draft.add_condition(edit self, name: Str, words: [Str]) {
   @conditions[name] = values
 }
 
+fn Draft.add_limits(edit self, line: Int, kind: LimitKind, allowed: Newtons, names: [Str]) {
+  // A cord is named by two nodes, and an anchor by one.
+  count = if kind is :cord { 2 } else { 1 }
+  for at in 0..=names.size - count {
+    @limits.push(NamedLimit { line, kind, nodes: names[at..at + count].map(name => name), allowed })
+  }
+}
+
 fn Draft.add_line(edit self, line: Int, words: [Str]) {
   match words {
     [] => {}
@@ -148,6 +169,13 @@ fn Draft.add_line(edit self, line: Int, words: [Str]) {
     ["seating", ..] => fail mistake("expected seating NAME X Y X Y...")
     ["condition", name, _, _, ..] if words.size % 2 == 0 => @add_condition(name, words[2..])
     ["condition", ..] => fail mistake("expected condition NAME SETTING VALUE...")
+    ["limit", "pull", newtons, _, ..] => @add_limits(line, :pull, read_newtons(newtons), words[3..])
+    ["limit", "lift", newtons, _, ..] => @add_limits(line, :lift, read_newtons(newtons), words[3..])
+    ["limit", "cord", newtons, _, _, ..] =>
+      @add_limits(line, :cord, read_newtons(newtons), words[3..])
+    ["limit", "pull" | "lift", ..] => fail mistake("expected limit {words[1]} NEWTONS ANCHOR...")
+    ["limit", "cord", ..] => fail mistake("expected limit cord NEWTONS NODE NODE...")
+    ["limit", ..] => fail mistake("expected limit pull, limit lift or limit cord")
     [keyword, ..] => {
       setting = Setting.from_name(keyword) else fail mistake("a line can't begin with '{keyword}'")
       [_, value] = words else fail mistake("expected {keyword} NUMBER")
@@ -172,17 +200,23 @@ fn Draft.settings_with(self, changes: Values) -> Settings {
   }
 }
 
-fn Draft.tie_cords(self, names: [Text]) -> List<Cord> {
-  var nodes = Map<Text, Size>(), tied = Set<(Size, Size)>(), cords = List<Cord>()
-  for node, name in names { nodes[name] = node }
+fn find_node(nodes: Map<Text, Size>, line: Int, name: Str) -> Size {
+  nodes.get(name) else fail on_line(line, "there's no node called {name}")
+}
+
+// A cord is the same whichever way it's written.
+fn either_way(from: Size, to: Size) -> (Size, Size) { (min(from, to), max(from, to)) }
+
+fn Draft.tie_cords(self, nodes: Map<Text, Size>) -> List<Cord> {
+  var tied = Set<(Size, Size)>(), cords = List<Cord>()
   for cord in @cords {
-    from = nodes.get(cord.from) else fail on_line(cord.line, "there's no node called {cord.from}")
-    to = nodes.get(cord.to) else fail on_line(cord.line, "there's no node called {cord.to}")
+    from = find_node(nodes, cord.line, cord.from)
+    to = find_node(nodes, cord.line, cord.to)
     if from == to {
       fail on_line(cord.line, "a cord can't join {cord.from} to itself")
     }
 
-    pair = (min(from, to), max(from, to))
+    pair = either_way(from, to)
     if tied.has(pair) {
       fail on_line(cord.line, "{cord.from} and {cord.to} are already joined")
     }
@@ -194,6 +228,30 @@ fn Draft.tie_cords(self, names: [Text]) -> List<Cord> {
   cords
 }
 
+fn Draft.place_limits(self, nodes: Map<Text, Size>, cords: [Cord]) -> List<Limit> {
+  var cord_at = Map<(Size, Size), Size>(), placed = Set<(LimitKind, Size)>(), limits = List<Limit>()
+  for at, cord in cords { cord_at[either_way(cord.ends.from, cord.ends.to)] = at }
+  for limit in @limits {
+    on = limit.nodes.join(" ")
+    found = limit.nodes.map(name => find_node(nodes, limit.line, name))
+    at = match limit.kind {
+      :cord => cord_at.get(either_way(found[0], found[1]))
+        else fail on_line(limit.line, "no cord joins {limit.nodes.join(" and ")}")
+      :pull | :lift if found[0] < @anchors.size => found[0]
+      :pull | :lift => fail on_line(limit.line, "{on} is a knot, not a wall or a pole")
+    }
+
+    if placed.has((limit.kind, at)) {
+      fail on_line(limit.line, "there's already a {limit.kind.name} limit on {on}")
+    }
+
+    placed.add((limit.kind, at))
+    limits.push(Limit { kind: limit.kind, at, on, allowed: limit.allowed })
+  }
+
+  limits
+}
+
 pub fn parse(text: Str) -> Design {
   var draft = Draft {}
   for index, line in text.trim_prefix("\u{feff}").lines() {
@@ -202,15 +260,20 @@ pub fn parse(text: Str) -> Design {
   }
 
   names = draft.anchors.map(((name, _)) => name) + draft.knots
+  var nodes = Map<Text, Size>()
+  for node, name in names { nodes[name] = node }
+  cords = draft.tie_cords(nodes)
+  limits = draft.place_limits(nodes, cords)
   Design {
     names,
     anchors: draft.anchors.map(((_, anchor)) => anchor),
-    cords: draft.tie_cords(names),
+    cords,
     seating: draft.seating,
     settings: draft.settings_with(Map()),
     conditions: draft.conditions.map((name, changes) => Condition {
       name,
       settings: draft.settings_with(changes),
     }),
+    limits,
   }
 }

@@ -124,3 +124,48 @@ test "the slackest cord still pulls" {
 }
 
 expect parse("span 0.001").settings.span == 1
+
+const tied = "wall w 0 0 3\npole p 4 0 3\ncord 1 w a b p"
+
+test "limits are kept in the order written, and a cord may be named either way" {
+  read = parse("limit cord 100000 p b a\nknots a b\nlimit pull 700.0 p w\n{tied}\nlimit lift 0 p")
+  expect read.limits == [
+    Limit { kind: :cord, at: 2, on: "p b", allowed: 100_000 },
+    Limit { kind: :cord, at: 1, on: "b a", allowed: 100_000 },
+    Limit { kind: :pull, at: 1, on: "p", allowed: 700 },
+    Limit { kind: :pull, at: 0, on: "w", allowed: 700 },
+    Limit { kind: :lift, at: 1, on: "p", allowed: 0 },
+  ]
+}
+
+test "each mistake in a limit is reported with its line" {
+  (line, message) = each(
+    ("limit", "expected limit pull, limit lift or limit cord"),
+    ("limit push 5 w", "expected limit pull, limit lift or limit cord"),
+    ("limit pull 5", "expected limit pull NEWTONS ANCHOR..."),
+    ("limit lift w", "expected limit lift NEWTONS ANCHOR..."),
+    ("limit cord 5 w", "expected limit cord NEWTONS NODE NODE..."),
+    ("limit pull 5 w x", "there's no node called x"),
+    ("limit cord 5 w a x", "there's no node called x"),
+    ("limit pull 5 a", "a is a knot, not a wall or a pole"),
+    ("limit lift 5 p b", "b is a knot, not a wall or a pole"),
+    ("limit cord 5 w a p", "no cord joins a and p"),
+    ("limit cord 5 a a", "no cord joins a and a"),
+    ("limit pull 5 w p w", "there's already a pull limit on w"),
+    ("limit cord 5 w a w", "there's already a cord limit on a w"),
+  )
+  expect complaint("{line}\n{tied}") == "line 2: {message}"
+}
+
+test "of two limits of one kind on the same thing, the later is refused" {
+  expect complaint("limit lift 5 p\nlimit lift 5 p\n{tied}")
+    == "line 3: there's already a lift limit on p"
+  expect complaint("limit cord 5 a b\nlimit cord 6 b a\n{tied}")
+    == "line 3: there's already a cord limit on b a"
+}
+
+test "a limit is a whole number from 0 to 100000" {
+  word = each("-1", "100001", "0.5", "-0.5", "700.001", "5N", "nan", "99999999999999999999999")
+  expect complaint("limit {each("pull", "lift", "cord")} {word} w p\n{tied}")
+    == "line 2: expected a whole number of newtons from 0 to 100000, not '{word}'"
+}

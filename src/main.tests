@@ -773,3 +773,10 @@ test "headroom that's lacking is negative, and is rounded down" with scenarios {
     expect_unready("-", text, opening, "wet -0.001 water would pool; there's too little headroom")
   })
 }
+
+test "a limit on two nodes that no cord joins exits with 2" with scenarios {
+  with_tool(() => {
+    expect run_command("-", input: veranda() + "limit cord 5000 nw a se\n")
+      == CommandResult { exit_code: 2, stderr: "canopy: line 11: no cord joins a and se\n" }
+  })
+}
