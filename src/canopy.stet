@@ -2,6 +2,7 @@
 import ./balance { Balance }
 import ./design { Anchor, Design, Height, Mistake, metres }
 import ./drainage { Junction, Pan }
+import ./gear
 import ./geometry { Link }
 import ./guests { Exposure, Zone }
 import ./plan { Plan }
@@ -59,13 +60,16 @@ pub type Shape {
   pub readonly has_hollow: Bool,
   pub readonly is_too_low: Bool,
   pub readonly wets_guests: Bool,
+  pub readonly limits_exceeded: Size,
 }
 
 pub fn Shape.would_pool(self) -> Bool {
   @has_hollow or not @level_panels.is_empty() or not @level_cords.is_empty()
 }
 
-pub fn Shape.is_ready(self) -> Bool { not @would_pool() and not @is_too_low and not @wets_guests }
+pub fn Shape.is_ready(self) -> Bool {
+  not @would_pool() and not @is_too_low and not @wets_guests and @limits_exceeded == 0
+}
 
 pub spec fn uses_available_heights(anchors: [Anchor], heights: [Height]) -> Bool {
   anchors.size <= heights.size
@@ -99,13 +103,14 @@ pub spec fn has_no_dip(net: Canopy, heights: [Height]) -> Bool {
   }
 }
 
-// Whether a shape breaks none of the rules on pools, headroom and runoff.
+// Whether a shape breaks none of the rules on pools, headroom, runoff and limits.
 pub spec fn is_fit(net: Canopy, heights: [Height], ends: [Size]) -> Bool {
   has_no_dip(net, heights)
     and drainage.has_no_level_panel(net.plan, net.given.settings.fall, heights)
     and troughs.has_no_level_valley(net.plan, net.seams, heights, net.given.settings.fall)
     and guests.has_headroom(net.given, net.plan, heights)
     and guests.keeps_guests_dry(net.given, net.plan, net.junctions, heights, ends)
+    and gear.keeps_limits(net, heights)
 }
 
 // What holds of every shape that's reported.
@@ -165,6 +170,7 @@ pub fn Canopy.shape(self, take choice: List<Size>) -> Shape {
     has_hollow: ends.any(end => not @junctions[end].is_on_rim),
     is_too_low: @zones.any(zone => zone.nodes.any(node => heights[node] < zone.needed)),
     wets_guests: @exposures.any(exposure => exposure.is_wet(@plan, heights, ends)),
+    limits_exceeded: gear.count_exceeded(self, heights),
     choice,
     heights,
     ends,

@@ -1,7 +1,7 @@
 // The lengths of the cords and the forces in them, in metres and newtons.
 import vectors
-import ./canopy { Canopy, Shape }
-import ./design { metres }
+import ./canopy { Canopy }
+import ./design { Height, LimitKind, metres }
 
 // East, north and up.
 pub type Vector = vectors.Vec3<F64>
@@ -14,14 +14,25 @@ pub data Forces {
   pulls: List<Vector>,  // of the cords and the cloth on each anchor
 }
 
+// The whole newtons that are printed for an anchor or a cord, and that its limit is compared with.
+pub fn Forces.figure(self, kind: LimitKind, at: Size) -> F64 {
+  match kind {
+    :pull => @pulls[at].length().round()
+    :lift => @pulls[at].z.round()
+
+    // Tension is rounded up, so a light one doesn't print as slack.
+    :cord => @cords[at].tension.ceil()
+  }
+}
+
 // Heights are rounded to a micrometre, so a knot may be about that far from its balance.
 const balance_tolerance: F64 = 2e-6
 
 // This adds the forces up again from the finished shape, and so checks the solver's answer.
-pub fn measure(net: Canopy, shape: Shape) -> Forces {
+pub fn measure(net: Canopy, heights: [Height]) -> Forces {
   places = List.filled_by(
-    shape.heights.size,
-    node => vectors.Vec3.of(net.plan.points[node], metres(shape.heights[node])),
+    heights.size,
+    node => vectors.Vec3.of(net.plan.points[node], metres(heights[node])),
   )
   var pulls = net.loads.map(load => vectors.vec3(0.0, 0.0, load))
   var stiffness = List.filled(places.size, 0.0), cords = List<Stretch>()

@@ -5,7 +5,7 @@ import ./samples { grid, is_corner, square }
 
 fn forces_of(text: Str) -> Forces {
   net = Canopy(parse(text))
-  measure(net, net.first_shape())
+  measure(net, net.first_shape().heights)
 }
 
 test "the forces in a sloping square, worked by hand" {
@@ -19,7 +19,7 @@ test "the forces in a sloping square, worked by hand" {
 test "between them, the anchors carry just the cloth's weight" (heights: [u8; 25], weight: u8) {
   text = grid(5, (x, y) => if is_corner(5, x, y) { "{heights[y * 5 + x]}" } else { "" })
   net = Canopy(parse(text + "weight {weight}"))
-  found = measure(net, net.first_shape())
+  found = measure(net, net.first_shape().heights)
   expect found.cords.size == 40 and found.cords.all(cord => cord.tension > 0.0)
   expect found.pulls.sum(pull => pull.x).abs() < 0.01
     and found.pulls.sum(pull => pull.y).abs() < 0.01
@@ -30,7 +30,7 @@ test "a shape whose knot is a tenth of a millimetre out of balance is never meas
   net = Canopy(parse(square("3", "3", "4", "4")))
   other = Canopy(parse(square("3", "3", "4", "4") + "weight 10.04"))
   sim.allow_panics(1)
-  (own, wrong) = (net.first_shape(), other.first_shape())
+  (own, wrong) = (net.first_shape().heights, other.first_shape().heights)
   expect tasks.isolated(() => measure(net, own)) succeeds
   expect tasks.isolated(() => measure(net, wrong)) fails _
 }

@@ -28,6 +28,7 @@ fn faults(shapes: [Shape]) -> Text {
   if shapes.any(shape => shape.would_pool()) { found.push("water would pool") }
   if shapes.any(shape => shape.is_too_low) { found.push("there's too little headroom") }
   if shapes.any(shape => shape.wets_guests) { found.push("runoff lands on the guests") }
+  if shapes.any(shape => shape.limits_exceeded > 0) { found.push("a limit is exceeded") }
   found.join("; ")
 }
 
@@ -76,7 +77,8 @@ fn anchors(net: Canopy, shape: Shape, measured: Forces) -> Text {
       height_text(shape.heights[node]),
       was,
     ]
-    start + [pull.length(), pull.x, pull.y, pull.z].map(newtons => fixed(newtons, 0))
+    figures = [measured.figure(:pull, node), pull.x, pull.y, measured.figure(:lift, node)]
+    start + figures.map(newtons => fixed(newtons, 0))
   })
 
   headings = ["anchor", "kind", ">height", ">was", ">pull", ">east", ">north", ">up"]
@@ -137,14 +139,11 @@ fn level_cords(net: Canopy, shape: Shape) -> Text {
 fn cords(net: Canopy, measured: Forces) -> Text {
   var rows: List<List<Text>> = List.filled_by(measured.cords.size, at => {
     ends = net.given.cords[at].ends
-    cord = measured.cords[at]
-
-    // Tension is rounded up, so a light one doesn't print as slack.
     [
       net.given.names[ends.from],
       net.given.names[ends.to],
-      fixed(cord.length, 3),
-      fixed(cord.tension.ceil(), 0),
+      fixed(measured.cords[at].length, 3),
+      fixed(measured.figure(:cord, at), 0),
     ]
   })
 
@@ -204,7 +203,7 @@ pub fn write(event: Wedding, outcome: Outcome, picked: Size? = none) -> Text {
   shapes = outcome.trial.shapes
 
   // This checks the balance of every condition, and not only of the one that's shown.
-  measured = List.filled_by(shapes.size, at => forces.measure(event.nets[at], shapes[at]))
+  measured = List.filled_by(shapes.size, at => forces.measure(event.nets[at], shapes[at].heights))
   shown = picked else shapes.find_where(shape => not shape.is_ready()) else 0
   verdict(outcome.trial)
     + how_it_was_found(event, outcome)

@@ -36,7 +36,7 @@ fn Rank.add_faults(edit self, net: Canopy, shape: Shape) {
   }
 
   @faults += shape.ends.count(end => is_bad_end[end])
-  @faults += shape.level_panels.size + shape.level_cords.size
+  @faults += shape.level_panels.size + shape.level_cords.size + shape.limits_exceeded
   for zone in net.zones {
     for node in zone.nodes {
       lacking = zone.needed - shape.heights[node]

@@ -141,3 +141,13 @@ test "the usual tries are shared among the conditions" {
   expect alone == 100_000_000 / 13
   expect usual_tries(Wedding(parse(text + "condition wet weight 30"))) == alone.ceil_div(2)
 }
+
+test "a pole is changed to keep within a limit that only a condition exceeds" {
+  // As usual, the cord from se to ne has 2,500 N if ne is at 6 m, and 2,062 N if it's at 4 m.
+  text = square("3", "3", "6 4", "4") + "limit cord 2500 se ne\n"
+  expect adjust(Wedding(parse(text)), 2).trial.choice == [0, 0, 0, 0]
+  tight = adjust(Wedding(parse(text + "condition fresh tension 600")), 2).trial
+  expect tight.is_ready() and tight.choice == [0, 0, 1, 0]
+  tighter = adjust(Wedding(parse(text + "condition fresh tension 610")), 2)
+  expect tighter.tried_all and not tighter.trial.is_ready()
+}

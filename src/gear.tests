@@ -1,0 +1,43 @@
+import ./design_file { parse }
+import ./samples { square }
+
+// The pull on sw is (600, 600, 450), which is 960.47 N, and the pull on ne is the opposite. The
+// cord from se to ne has just 500 N, and the one from sw to k has 320.16 N.
+fn exceeded(lines: Str) -> Size {
+  text = square("3", "3", "6", "6") + "weight 0\ntension 100\n"
+  Canopy(parse(text + lines)).first_shape().limits_exceeded
+}
+
+test "a limit that equals the printed figure passes, and a newton less doesn't" {
+  (kind, figure, on) = each(
+    ("pull", 960, "sw"),
+    ("pull", 960, "ne"),
+    ("lift", 450, "sw"),
+    ("cord", 500, "se ne"),
+    ("cord", 500, "ne se"),
+    ("cord", 321, "sw k"),
+  )
+  expect exceeded("limit {kind} {figure} {on}") == 0
+  expect exceeded("limit {kind} {figure - 1} {on}") == 1
+}
+
+test "a downward pull passes any limit on lift" { expect exceeded("limit lift 0 ne nw") == 0 }
+
+test "each anchor and cord counts once for each limit that it's over" {
+  expect exceeded("limit pull 0 sw ne\nlimit lift 0 sw ne\nlimit cord 450 sw se ne nw sw") == 5
+}
+
+test "half a newton of lift rounds up" {
+  // The one cord that rises from `a` pulls it up by 0.499 N or 0.5 N.
+  top = each("3.499", "3.5")
+  net = Canopy(parse("""
+    wall a 0 0 3
+    wall b 4 0 3
+    wall c 0 4 {top}
+    cord 1 a b c a
+    tension 1
+    weight 0
+    limit lift 0 a
+    """))
+  expect net.first_shape().is_ready() == (top == "3.499")
+}
