@@ -780,3 +780,205 @@ test "a limit on two nodes that no cord joins exits with 2" with scenarios {
       == CommandResult { exit_code: 2, stderr: "canopy: line 11: no cord joins a and se\n" }
   })
 }
+
+const limits_report = """
+  READY: no hollows, enough headroom, and no runoff on the guests.
+  At the poles' first heights, a limit is exceeded.
+  The best of all 9 choices of heights changes 1 pole.
+
+  Limits (N)
+  limit  on  allowed  greatest  in
+  lift   sw        0      -101  usual
+  lift   se     1246      1246  usual
+  pull   nw     9000      7650  usual
+  pull   ne     9000      8326  usual
+
+  Anchors (m, N)
+  anchor  kind  height    was  pull   east  north    up
+  nw      wall   3.400         7650   5814  -4950  -455
+  ne      wall   3.400         8326  -6095  -5600  -905
+  sw      pole   3.100         7698   5676   5200  -101
+  se      pole   2.700  3.400  7700  -5395   5350  1246
+
+  Headroom (m)
+  under          lowest  needed  at
+  guests          2.700   2.400  se  covered
+  all the cloth   2.700   2.000  se
+
+  Drip points (m, m²)
+  at      x      y  height  nodes   area  lands
+  se  5.000  0.000   2.700      4  15.62  clear of the guests
+  ne  5.200  4.300   3.400      1   3.01  clear of the guests
+  sw  0.000  0.000   3.100      1   2.78  clear of the guests
+
+  Cords (m, N)
+  from   to  length  tension
+  nw     ne   5.204     5204
+  ne     se   4.361     4362
+  se     sw   5.016     5016
+  sw     nw   4.111     4111
+  nw     a    2.446     1224
+  a      b    2.585     1293
+  b      ne   2.626     1313
+  sw     a    2.348     1292
+  se     b    2.439     1220
+  total      31.136
+
+  Nodes (m)
+  node      x      y  height  drains to
+  nw    0.000  4.100   3.400  drip point se
+  ne    5.200  4.300   3.400  drip point ne
+  sw    0.000  0.000   3.100  drip point sw
+  se    5.000  0.000   2.700  drip point se
+  a     1.229  2.000   3.149  drip point se
+  b     3.810  2.100   3.050  drip point se
+
+  """
+
+test "the poles are changed to keep within the limits, and an equal figure passes" with scenarios {
+  with_tool(() => {
+    limits = "limit lift 0 sw\nlimit lift 1246 se\nlimit pull 9000 nw ne\n"
+    expect run_command("-", input: veranda() + limits) == CommandResult { stdout: limits_report }
+  })
+}
+
+const many_faults_report = """
+  NOT READY: water would pool; runoff lands on the guests; a limit is exceeded.
+  Only the poles' first heights were tried.
+  The tables are for gusty.
+
+  Conditions (m)
+  condition  spare  verdict
+  usual      0.700  ready
+  gusty      0.700  runoff lands on the guests
+  fresh      0.700  a limit is exceeded
+  downpour   0.692  water would pool
+
+  Limits (N)
+  limit  on     allowed  greatest  in
+  cord   se ne     6764      5597  fresh
+  cord   ne nw     6764      6765  fresh  OVER
+  lift   nw           0      -412  usual
+
+  Anchors (m, N)
+  anchor  kind  height  was  pull   east  north    up
+  nw      wall   3.400       7647   5814  -4950  -412
+  ne      wall   3.400       8277  -6095  -5600   -74
+  sw      pole   3.100       7725   5676   5200   646
+  se      pole   3.400       7607  -5395   5350  -373
+
+  Headroom (m)
+  under          lowest  needed  at
+  guests          3.100   2.400  sw  covered
+  all the cloth   3.100   2.000  sw
+
+  Drip points (m, m²)
+  at      x      y  height  nodes   area  lands
+  sw  0.000  0.000   3.100      6  21.41  ON guests
+
+  Cords (m, N)
+  from   to  length  tension
+  nw     ne   5.204     5204
+  ne     se   4.305     4305
+  se     sw   5.009     5009
+  sw     nw   4.111     4111
+  nw     a    2.439     1220
+  a      b    2.584     1292
+  b      ne   2.604     1303
+  sw     a    2.351     1294
+  se     b    2.416     1208
+  total      31.022
+
+  Nodes (m)
+  node      x      y  height  drains to
+  nw    0.000  4.100   3.400  drip point sw
+  ne    5.200  4.300   3.400  drip point sw
+  sw    0.000  0.000   3.100  drip point sw
+  se    5.000  0.000   3.400  drip point sw
+  a     1.229  2.000   3.233  drip point sw
+  b     3.810  2.100   3.311  drip point sw
+
+  """
+
+test "the verdict names the faults of all conditions, and the tables show the first"
+    with scenarios {
+  with_tool(() => {
+    lines = """
+      limit cord 6764 se ne nw
+      condition gusty splash 1.8
+      condition fresh tension 650
+      condition downpour weight 40
+      limit lift 0 nw
+      """
+    expect run_command("- --tries 1", input: veranda() + lines)
+      == CommandResult { exit_code: 1, stdout: many_faults_report }
+  })
+}
+
+const limits_throughout_report = """
+  READY: no hollows, enough headroom, and no runoff on the guests.
+  At the poles' first heights, water would pool.
+  The best of all 9 choices of heights changes 1 pole.
+  The tables are for usual.
+
+  Conditions (m)
+  condition  spare  verdict
+  usual      0.200  ready
+  downpour   0.200  ready
+  day-five   0.200  ready
+
+  Limits (N)
+  limit  on  allowed  greatest  in
+  pull   ne     8300      8282  downpour
+  lift   se      700      -671  day-five
+  lift   sw     1850      1811  usual
+
+  Anchors (m, N)
+  anchor  kind  height    was  pull   east  north     up
+  nw      wall   3.400         7703   5814  -4950  -1012
+  ne      wall   3.400         8278  -6095  -5600   -107
+  sw      pole   2.600  3.100  7908   5676   5200   1811
+  se      pole   3.400         7652  -5395   5350   -906
+
+  Headroom (m)
+  under          lowest  needed  at
+  guests          2.600   2.400  sw  covered
+  all the cloth   2.600   2.000  sw
+
+  Drip points (m, m²)
+  at      x      y  height  nodes   area  lands
+  sw  0.000  0.000   2.600      4  15.62  clear of the guests
+  nw  0.000  4.100   3.400      1   2.93  clear of the guests
+  se  5.000  0.000   3.400      1   2.87  clear of the guests
+
+  Cords (m, N)
+  from   to  length  tension
+  nw     ne   5.204     5204
+  ne     se   4.305     4305
+  se     sw   5.064     5064
+  sw     nw   4.177     4178
+  nw     a    2.460     1231
+  a      b    2.591     1296
+  b      ne   2.607     1304
+  sw     a    2.387     1314
+  se     b    2.419     1210
+  total      31.214
+
+  Nodes (m)
+  node      x      y  height  drains to
+  nw    0.000  4.100   3.400  drip point nw
+  ne    5.200  4.300   3.400  drip point sw
+  sw    0.000  0.000   2.600  drip point sw
+  se    5.000  0.000   3.400  drip point se
+  a     1.229  2.000   3.034  drip point sw
+  b     3.810  2.100   3.245  drip point sw
+
+  """
+
+test "limits hold in every condition" with scenarios {
+  with_tool(() => {
+    limits = "limit pull 8300 ne\nlimit lift 700 se\nlimit lift 1850 sw\n"
+    expect run_command("-", input: veranda() + five_days + limits)
+      == CommandResult { stdout: limits_throughout_report }
+  })
+}

@@ -3,6 +3,7 @@ import unicode
 import ./canopy { Canopy, Shape }
 import ./design { Height, metres }
 import ./forces { Forces }
+import ./gear
 import ./guests { Zone }
 import ./outlets { Outlet }
 import ./search { Outcome }
@@ -178,6 +179,29 @@ fn conditions(event: Wedding, shapes: [Shape], shown: Size) -> Text {
     + section("Conditions (m)", ["condition", ">spare", "verdict"], rows)
 }
 
+// `measured` has the forces in each condition.
+fn limits(event: Wedding, measured: [Forces]) -> Text {
+  rows: List<List<Text>> = event.given.limits.map(limit => {
+    figures = measured.map(found => found.figure(limit.kind, limit.at))
+    var worst = 0
+    for at, figure in figures {
+      if figure > figures[worst] { worst = at }
+    }
+
+    note: Text = if gear.is_exceeded(limit, measured[worst]) { "OVER" } else { "" }
+    [
+      limit.kind.name,
+      limit.on,
+      "{limit.allowed}",
+      fixed(figures[worst], 0),
+      event.conditions[worst].name,
+      note,
+    ]
+  })
+
+  section("Limits (N)", ["limit", "on", ">allowed", ">greatest", "in"], rows)
+}
+
 // The tables that describe one condition.
 fn tables(net: Canopy, shape: Shape, measured: Forces) -> Text {
   proved require canopy.is_sound(net, shape)
@@ -208,5 +232,6 @@ pub fn write(event: Wedding, outcome: Outcome, picked: Size? = none) -> Text {
   verdict(outcome.trial)
     + how_it_was_found(event, outcome)
     + conditions(event, shapes, shown)
+    + limits(event, measured)
     + tables(event.nets[shown], shapes[shown], measured[shown])
 }

@@ -125,3 +125,21 @@ test height_text {
   2_400_000 => "2.400"
   -1        => "-0.001"
 }
+
+test "a limit's row names the first condition that prints the greatest figure" {
+  // The lift on `a` is -0.27 N as usual, and 0 N when it's dry. Both print as 0.
+  printed = report_on("""
+    wall a 0 0 3
+    wall b 4 0 3
+    wall c 0 4 3
+    cord 1 a b c a
+    weight 0.1
+    condition dry weight 0
+    condition tight tension 600
+    condition tighter tension 600.001
+    limit lift 0 a
+    limit pull 3393 a
+    """)
+  expect rows_of(printed, "Limits").map(row => row.join(" "))
+    == ["lift a 0 0 usual", "pull a 3393 3394 tight OVER"]
+}
