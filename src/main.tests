@@ -165,8 +165,10 @@ table OddWord | text: Str {
 }
 
 test "a design with odd words in it gets a report or a complaint" (changes: List<(u8, OddWord)>) {
-  var words: List<Text> =
-    "{small}\ntension 500\nweight 10\nfall 1".replace("\n", " \n ").split(' ').map(word => word)
+  extra = each("", "condition c tension 300 weight 30\nlimit pull 4400 sw\nlimit cord 1500 sw k")
+  var words: List<Text> = "{small}\ntension 500\nweight 10\nfall 1\n{extra}".replace("\n", " \n ")
+    .split(' ')
+    .map(word => word)
   for (at, word) in changes.first_items(4) { words[Int(at) % words.size] = word.text }
   var given = design_file.parse(words.join(" ")) catch _ { return }
   given.settings.span = Int.max_value()  // Even the furthest corner then gets a report.

@@ -143,3 +143,191 @@ test "a limit's row names the first condition that prints the greatest figure" {
   expect rows_of(printed, "Limits").map(row => row.join(" "))
     == ["lift a 0 0 usual", "pull a 3393 3394 tight OVER"]
 }
+
+// What follows is a slow, plain account of conditions and limits. It prints a report for each
+// choice of heights in each condition, from a design that has neither kind of line, and reads the
+// tables.
+
+// Its nodes are those of a 3 by 3 grid, with a pole at each corner.
+data Brief {
+  poles: List<List<Text>>,
+  seating: Text,
+  conditions: List<(Text, Text)>,   // a name and its settings, which are "" for usual
+  limits: List<(Text, Text, Int)>,  // a kind, what it's on and the newtons
+}
+
+fn Brief.net(self, poles: [Text]) -> Text {
+  text = grid(3, (x, y) => if is_corner(3, x, y) { poles[y + x / 2] } else { "" })
+  "{text}{@seating}\nheadroom 0\nclearance 2.7\n"
+}
+
+fn Brief.text(self) -> Text {
+  @net(@poles.map(heights => heights.join(" ")))
+    + @conditions[1..].map(((name, settings)) => "condition {name} {settings}\n").join("")
+    + @limits.map(((kind, on, allowed)) => "limit {kind} {allowed} {on}\n").join("")
+}
+
+// One report for each condition.
+fn Brief.plain_reports(self, heights: [Text]) -> List<Text> {
+  @conditions.map(
+    ((_, settings)) => report_on(@net(heights) + settings.replace(" tension", "\ntension"))
+  )
+}
+
+fn figure_in(printed: Str, kind: Str, on: Str) -> F64 {
+  if kind == "cord" {
+    ends = on.words().map(word => Text(word)).sorted()
+    row = rows_of(printed, "Cords (m").first_where(cord => cord[..2].sorted() == ends)
+      else panic("it's a cord")
+    return number(row[3])
+  }
+
+  row = row_for(rows_of(printed, "Anchors"), on)
+  number(row[row.size - if kind == "pull" { 4 } else { 1 }])
+}
+
+fn Brief.count_over(self, printed: Str) -> Int {
+  @limits.count(((kind, on, allowed)) => figure_in(printed, kind, on) > F64(allowed))
+}
+
+fn Brief.count_faults(self, printed: Str) -> Int {
+  bad_ends =
+    rows_of(printed, "Hollows") + rows_of(printed, "Drip points").filter(row => row[6] == "ON")
+  bad_ends.sum(row => row[4].to_int() else panic("it's a count"))
+    + rows_of(printed, "Panels too").size
+    + rows_of(printed, "Cords too").size
+    + rows_of(printed, "Nodes").count(row => number(row[3]) < 2.7)
+    + @count_over(printed)
+}
+
+fn spare_in(printed: Str) -> F64 {
+  number(row_for(rows_of(printed, "Headroom"), "all")[3]) - 2.7
+}
+
+fn Brief.faults_in(self, reports: [Text]) -> Text {
+  old_faults: List<Text> = [
+    "water would pool",
+    "there's too little headroom",
+    "runoff lands on the guests",
+  ]
+  var found = old_faults.filter(words => reports.any(printed => printed.lines()[0].contains(words)))
+  if reports.any(printed => @count_over(printed) > 0) { found.push("a limit is exceeded") }
+  found.join("; ")
+}
+
+fn Brief.choices(self) -> List<List<Text>> {
+  var choices: List<List<Text>> = [[]]
+  for heights in @poles {
+    choices = choices.flat_map(start => heights.map(height => start + [height]))
+  }
+
+  choices
+}
+
+// Each limit is at, or a newton under, the greatest figure for some choice of heights.
+fn draw_brief(seed: Int) -> Brief {
+  var rng = random.new(seed), poles = List<List<Text>>()
+  heights: List<Text> = ["2.700", "2.750", "3.000", "3.100", "3.400"]
+  for _ in 0..4 { poles.push(rng.sample(heights, rng.between(1, 3))) }
+  harsher: List<(Text, Text)> = [
+    ("wet", "weight 90"),
+    ("fresh", "tension 800"),
+    ("gusty", "splash 0.8"),
+    ("slack", "weight 30 tension 70"),
+  ]
+  (x, y) = (rng.between(0, 1), rng.between(0, 1))
+  var brief = Brief {
+    poles,
+    seating: "seating s {x}.7 {y}.7 1.2 1.2",
+    conditions: [("usual", "")],
+    limits: [],
+  }
+
+  brief.conditions += rng.sample(harsher, rng.between(1, 3))
+  gear: List<(Text, Text)> = [
+    ("pull", "n0_0"),
+    ("lift", "n0_0"),
+    ("lift", "n2_2"),
+    ("cord", "n1_0 n0_0"),
+    ("cord", "n1_1 n1_2"),
+  ]
+  for (kind, on) in rng.sample(gear, rng.between(0, 3)) {
+    reports = brief.plain_reports(rng.sample(brief.choices(), 1)[0])
+    greatest = reports.map(printed => figure_in(printed, kind, on).to_int_clamped(1, 100_000)).max()
+      else panic("there are conditions")
+    brief.limits.push((kind, on, greatest - rng.below(2)))
+  }
+
+  brief
+}
+
+fn Brief.report(self, picked: Size? = none) -> Text {
+  event = Wedding(parse(@text()))
+  write(event, search.adjust(event, 81), picked)
+}
+
+fn heights_in(printed: Str) -> List<Text> { rows_of(printed, "Anchors").map(row => row[2]) }
+
+const briefs = 60
+
+test "the heights are the best of all choices, each judged in one condition at a time" {
+  brief = draw_brief(each(0..briefs))
+  printed = brief.report()
+  scores = Map.of(brief.choices(), heights => {
+    reports = brief.plain_reports(heights)
+    moved = [0, 1, 2, 3].count(at => heights[at] != brief.poles[at][0])
+    spare = reports.map(plain => spare_in(plain)).min() else panic("there are conditions")
+    (heights, (reports.sum(plain => brief.count_faults(plain)), moved, -spare))
+  })
+
+  chosen = scores.get(heights_in(printed)) else panic("the heights are available")
+  expect printed.starts_with("READY") == (chosen.0 == 0)
+  expect printed.contains("None of the available") == scores.all((_, score) => score.0 > 0)
+  expect scores.all((_, score) => if chosen.0 == 0 { chosen <= score } else { chosen.0 <= score.0 })
+}
+
+test "the opening lines and the new tables agree with the reports for each condition" {
+  brief = draw_brief(each(0..briefs))
+  printed = brief.report()
+  reports = brief.plain_reports(heights_in(printed))
+  found = brief.faults_in(reports)
+  at_first = brief.faults_in(brief.plain_reports(brief.choices()[0]))
+  if not found.is_empty() {
+    expect printed.lines()[0] == "NOT READY: {found}."
+  } else if not at_first.is_empty() {
+    expect printed.lines()[1] == "At the poles' first heights, {at_first}."
+  }
+
+  expect rows_of(printed, "Conditions").map(row => row.join(" "))
+    == List.filled_by(reports.size, at => {
+      own = brief.faults_in([reports[at]])
+      "{brief.conditions[at].0} {fixed(spare_in(reports[at]), 3)} {if own.is_empty() { "ready" } else { own }}"
+    })
+
+  expect rows_of(printed, "Limits").map(row => row.join(" "))
+    == brief.limits.map(((kind, on, allowed)) => {
+      figures = reports.map(plain => figure_in(plain, kind, on))
+      first = figures.find_where(figure => figures.all(other => other <= figure))
+        else panic("one is greatest")
+      over = if figures[first] > F64(allowed) { " OVER" } else { "" }
+      "{kind} {on} {allowed} {figures[first]} {brief.conditions[first].0}{over}"
+    })
+
+  expect printed == brief.report(reports.find_where(plain => brief.count_faults(plain) > 0) else 0)
+  for at, plain in reports {
+    shown = brief.report(at)
+    expect shown.cut_text("The tables are").0 == printed.cut_text("The tables are").0
+    expect shown.contains("The tables are for {brief.conditions[at].0}.\n")
+    expect heights_in(shown) == heights_in(printed)
+    expect shown.cut_text("\nHeadroom").1 == plain.cut_text("\nHeadroom").1
+  }
+}
+
+test "the drawn briefs get each verdict" {
+  reports = List.filled_by(briefs, seed => draw_brief(seed).report())
+  for words in [
+    "READY: no", "would pool", "too little", "runoff lands", "a limit", "The best of", "OVER",
+  ] {
+    expect reports.count(printed => printed.contains(words)) >= 3
+  }
+}
