@@ -151,3 +151,29 @@ test "a pole is changed to keep within a limit that only a condition exceeds" {
   tighter = adjust(Wedding(parse(text + "condition fresh tension 610")), 2)
   expect tighter.tried_all and not tighter.trial.is_ready()
 }
+
+// An awning that falls south. Its lowest node is se, unless it's wet, when k sags by 0.32 m.
+fn awning(sw: Str) -> Text {
+  """
+    pole sw 0 0 {sw}
+    wall se 4 0 3
+    wall ne 4 4 5
+    wall nw 0 4 5
+    knots k
+    cord 1 sw k se ne nw sw
+
+    """
+}
+
+const wet_then_dry = "condition wet weight 100\ncondition dry weight 0\n"
+
+test "of two ready choices, the one with more headroom in its worst condition wins" {
+  expect adjust(Wedding(parse(awning("1 3.2 3.4"))), 3).trial.choice == [1, 0, 0, 0]
+  trial = adjust(Wedding(parse(awning("1 3.2 3.4") + wet_then_dry)), 3).trial
+  expect trial.is_ready() and trial.choice == [2, 0, 0, 0]
+}
+
+test "of two misses with as many faults, the one that lacks less headroom in all is nearer" {
+  trial = adjust(Wedding(parse(awning("3.2 3.4") + wet_then_dry + "clearance 3")), 2).trial
+  expect not trial.is_ready() and trial.choice == [1, 0, 0, 0]
+}

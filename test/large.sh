@@ -20,3 +20,17 @@ awk -v last=120 'BEGIN {
 "$PROGRAM" net > report
 head -n 1 report | grep -q '^READY'
 test "$(grep -c ' drip point n' report)" = 14641
+
+# The same net has to get through two more conditions, with a limit on every cord and pole.
+cp net wedding
+cat >> wedding <<'END'
+condition downpour weight 20
+condition day-five weight 15 tension 400
+END
+awk '$1 == "cord" { print "limit cord 100000", $4, $3 } $1 == "pole" { print "limit pull 100000", $2 }' \
+  net >> wedding
+
+"$PROGRAM" wedding > report
+head -n 1 report | grep -q '^READY'
+test "$(grep -c '  ready$' report)" = 3
+test "$(grep -c '^cord .* 100000 ' report)" = 29040
