@@ -113,11 +113,24 @@ pub spec fn is_fit(net: Canopy, heights: [Height], ends: [Size]) -> Bool {
     and gear.keeps_limits(net, heights)
 }
 
+// The shape is said to have each fault just if it breaks that rule.
+spec fn has_true_faults(net: Canopy, shape: Shape) -> Bool {
+  shape.has_hollow != has_no_dip(net, shape.heights)
+    and shape.level_panels.is_empty()
+      == drainage.has_no_level_panel(net.plan, net.given.settings.fall, shape.heights)
+    and shape.level_cords.is_empty()
+      == troughs.has_no_level_valley(net.plan, net.seams, shape.heights, net.given.settings.fall)
+    and shape.is_too_low != guests.has_headroom(net.given, net.plan, shape.heights)
+    and shape.wets_guests
+      != guests.keeps_guests_dry(net.given, net.plan, net.junctions, shape.heights, shape.ends)
+    and (shape.limits_exceeded == 0) == gear.keeps_limits(net, shape.heights)
+}
+
 // What holds of every shape that's reported.
 pub spec fn is_sound(net: Canopy, shape: Shape) -> Bool {
   uses_available_heights(net.given.anchors, shape.heights)
     and drainage.is_traced(net.plan, net.junctions, shape.heights, shape.ends)
-    and shape.is_ready() == is_fit(net, shape.heights, shape.ends)
+    and has_true_faults(net, shape)
     and if shape.is_ready() {
       (every end in shape.ends { net.plan.rim.nodes.has(end) })
         and guests.cloth_drains_clear(net.given, net.plan, shape.ends)

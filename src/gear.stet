@@ -3,16 +3,23 @@ import ./canopy { Canopy }
 import ./design { Height, Limit }
 import ./forces { Forces }
 
-// A cord's tension is no more than its limit. A pull may be less than half a newton more, since it
-// then prints as the limit.
+// Pulls count to the nearest newton, and tensions are rounded up.
 spec fn is_within(limit: Limit, measured: Forces) -> Bool {
+  allowed = F64(limit.allowed)
   match limit.kind {
-    :pull => limit.at < measured.pulls.size
-      and measured.pulls[limit.at].length() < F64(limit.allowed) + 0.5
-    :lift =>
-      limit.at < measured.pulls.size and measured.pulls[limit.at].z < F64(limit.allowed) + 0.5
-    :cord =>
-      limit.at < measured.cords.size and measured.cords[limit.at].tension <= F64(limit.allowed)
+    :pull => limit.at < measured.pulls.size and measured.pulls[limit.at].length().round() <= allowed
+    :lift => limit.at < measured.pulls.size and measured.pulls[limit.at].z.round() <= allowed
+    :cord => limit.at < measured.cords.size and measured.cords[limit.at].tension.ceil() <= allowed
+  }
+}
+
+// Rounding hides no strain from a cord's limit, and little over half a newton from an anchor's.
+pub proof fn rounding_hides_little(limit: Limit, measured: Forces) {
+  require is_within(limit, measured)
+  claim match limit.kind {
+    :pull => measured.pulls[limit.at].length() <= F64(limit.allowed) + 0.51
+    :lift => measured.pulls[limit.at].z <= F64(limit.allowed) + 0.51
+    :cord => measured.cords[limit.at].tension <= F64(limit.allowed)
   }
 }
 

@@ -65,10 +65,21 @@ pub spec fn is_fit(wedding: Wedding, trial: Trial) -> Bool {
   }
 }
 
+// Taking one condition at a time keeps the search for `Wedding.trial`'s proof short.
+proof fn shape_is_sound(net: Canopy, choice: [Size], shape: Shape) {
+  require net.shape(choice) returns made and identical(made, shape)
+  claim canopy.is_sound(net, shape)
+}
+
 pub fn Wedding.trial(self, take choice: List<Size>) -> Trial {
   claim if succeeds { is_sound(self, result) and result.choice == old choice }
 
-  Trial { shapes: @nets.map(net => net.shape(choice)), choice }
+  shapes = @nets.map(net => net.shape(choice))
+  prove every at in 0..shapes.size { canopy.is_sound(@nets[at], shapes[at]) } by {
+    shape_is_sound(@nets[at], choice, shapes[at])
+  }
+
+  Trial { choice, shapes }
 }
 
 // The trial with every pole at its first height.
