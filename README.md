@@ -2,8 +2,9 @@
 
 Finds the shape of a cloth canopy on a net of tensioned cords, by the force density method. It
 traces the rain across the cloth, and chooses pole heights that leave no pools, enough headroom and
-no runoff on the guests. It prints the anchors' heights and pulls, the headroom, the hollows and drip
-points, the cords' lengths and tensions, and where each node drains.
+no runoff on the guests, in each condition that you list and within what your gear can take. It
+prints the anchors' heights and pulls, the headroom, the hollows and drip points, the cords' lengths
+and tensions, and where each node drains.
 
     stet build
     tmp/main examples/courtyard.canopy             # adjusts the poles
@@ -29,6 +30,10 @@ to the north, and heights from level ground. Numbers go up to 100000, with up to
 | `knots NAME...` | Free knots, whose places the program finds |
 | `cord TAUTNESS NODE NODE...` | A cord from each node to the next. Twice the tautness is twice the tension for each metre |
 | `seating NAME X Y X Y...` | A seating area: two opposite corners of a rectangle, or all the corners in order |
+| `condition NAME SETTING VALUE...` | A state to get through, with its own `weight`, `tension` or `splash` |
+| `limit pull NEWTONS ANCHOR...` | The most that each anchor's whole pull may be |
+| `limit lift NEWTONS ANCHOR...` | The most that its upward pull may be. A downward pull is negative, and passes |
+| `limit cord NEWTONS NODE NODE...` | The most tension in the cord from each node to the next, whichever way it was written |
 
 | Setting | Unless you set it | What it is |
 |-|-|-|
@@ -49,22 +54,48 @@ corners, to the nearest millimetre. A design can't be used if a panel is wider t
 knots, or raise `span`. **Cloth within `span` is taken not to sag between its cords, and raising it
 is at the tent maker's risk.** A guy cord, which has no cloth on either side, may have any length.
 
+## Conditions and limits
+The poles go up once, so heights are only ready if every rule and limit holds in every condition.
+
+    condition downpour weight 40
+    condition day-five weight 30 tension 300
+    limit lift 700 sw se
+
+The design's own settings are the condition `usual`, which comes first. Each other condition sets
+one or more of `weight`, `tension` and `splash`, and takes the rest from the design. **Only the
+listed conditions are judged.** They don't combine, and a state between two ready ones may not be
+ready.
+
+A limit is a whole number of newtons from 0 to 100000. It's compared with the figure that the Anchors
+or Cords table would print, and equal passes. An anchor or a cord can have one limit of each kind.
+**Limits don't allow for wind.**
+
+The verdict names the faults of all conditions. If you list any, a Conditions table gives each one's
+least headroom to spare and its faults. A Limits table gives each limit's greatest figure, the first
+condition that has it, and `OVER` if it's exceeded. The other tables show the first condition that
+isn't ready, or else `usual`. `--condition NAME` picks another, and changes nothing else. It exits
+with 2 if there's no such condition.
+
 ## Choosing the heights
-If the first heights aren't ready, the program looks for the ready shape that changes the fewest
-poles, and among those the one with the most headroom to spare. If it finds none, it shows the
-nearest miss. It tries every choice of heights if that fits in `--tries`, which by default is a few
-seconds' worth for a courtyard. Otherwise it searches, may miss a ready shape, and says so.
+If the first heights aren't ready, the program looks for the ready heights that change the fewest
+poles, and among those the ones with the most headroom to spare in the worst condition. If it finds
+none, it shows the nearest miss. It tries every choice of heights if that fits in `--tries`, which by
+default is a few seconds' worth for a courtyard, and so is fewer with more conditions. Otherwise it
+searches, may miss a ready shape, and says so.
 
 A net of 15,000 nodes takes about 4 seconds, and one of 200,000 about 90. A single panel of
-5,000 corners takes about 35, and that grows with the square of their number.
+5,000 corners takes about 35, and that grows with the square of their number. Each condition is laid
+out afresh, which adds about a quarter of a second and 20 MB for 15,000 nodes.
 
 ## What's proved, and what isn't
 The proofs start from the design as it was read, and from the net's layout in plan: where its nodes
 are, and its panels and rim. They say nothing about a run that panics.
 
-**Proved,** for every shape that's reported:
+**Proved,** for the shape in each condition, at the heights that are reported:
 - No panel is wider than `span`. The check of the widths refuses a design only if one is.
-- Every pole stands at one of its available heights.
+- Every pole stands at one of its available heights, which is the same in every condition.
+- The design's own settings are judged, and so is each condition, with the same net, seating and
+  limits. The heights are ready just if the shape is ready in all of them.
 - The water from each node has exactly one end, and only runs downhill. Each step is along one of
   the design's cords that falls by `fall`, or across a panel that's judged to fall away, to a lower
   corner of it. Inside the rim, it stops only where there's no such step.
@@ -80,14 +111,18 @@ are, and its panels and rim. They say nothing about a run that panics.
   nor is any edge of the cloth that's judged to spill. Every edge is judged, at both ends.
 - Water from a corner of a panel ends at a corner of a panel, and never at a guy's drip point. In a
   ready shape, that end isn't within `splash` of any seating. This rests on the last check below.
+- In a ready shape, no limit is exceeded by the forces as they're worked out and rounded. Before the
+  rounding, no cord is over its limit at all, and no anchor by more than 0.51 N.
 - A shape is only refused if it's judged to have one of those faults.
-- "None of the available pole heights work" is only written if no choice of heights gives a shape
-  that the program would call ready.
-- The report begins with READY, and the exit code is 0, just when the shape is ready.
+- "None of the available pole heights work" is only written if no choice of heights is one that the
+  program would call ready, with all conditions and limits together.
+- The report begins with READY, and the exit code is 0, just when the heights are ready, whichever
+  condition the tables show.
 
-**Checked on every run,** before anything is printed: every cord's tension is above zero; the forces
-on every knot balance; no panel is missing, and the rim is just the nodes that panels don't
-surround; and each cord that water may take from a corner of a panel leads to another such corner.
+**Checked on every run,** in each condition, before anything is printed: every cord's tension is
+above zero; the forces on every knot balance; no panel is missing, and the rim is just the nodes that
+panels don't surround; and each cord that water may take from a corner of a panel leads to another
+such corner.
 
 **Only tested:**
 - The geometry that the proofs share with the code: a panel's sides, lengths and distances, whether
@@ -101,8 +136,12 @@ surround; and each cord that water may take from a corner of a panel leads to an
 - That only real edges and cords between panels are judged, and that every place where water can
   cross a panel is found.
 - How the cloth's weight is shared among the knots, which the check of their balance takes as given.
+- The tensions and pulls that limits are compared with, and that the tables print the same figures.
 - That water takes the steepest cord, and doesn't follow a guy from one piece of cloth to another.
 - That hollows which don't touch stay apart, how deep they are, and which seating a drip point names.
-- That the search tries every choice when `--tries` allows, and then finds the best ready shape.
-- Reading the design, the messages and exit code for one that can't be used, and writing the
-  report's tables. Generated reports are read back, and their figures checked against the rules.
+- That the search tries every choice when `--tries` allows, and then finds the best ready heights or
+  the nearest miss.
+- Reading the design, which includes each condition's settings and what each limit is on; the
+  messages and exit code for one that can't be used; and writing the report's tables and the faults
+  that it names. Generated reports are read back, and their figures checked against the rules. Those
+  with conditions and limits are compared with plain reports, one for each condition and choice.
