@@ -15,6 +15,7 @@ None.
 9. A ready canopy, at one set of heights, has no pool, enough headroom and dry guests in every
    condition.
 10. No anchor or cord of a ready canopy exceeds its limit in any condition.
+11. No node with a drain is ever reported as a hollow.
 
 ## Other rules
 - Headroom counts over each seating area (`headroom`), and by a lower figure under all of the cloth
@@ -40,15 +41,20 @@ None.
   verdict or in the search. It's listed with its nodes, and `lands` reads `no cloth drains here`.
 - Runoff falls straight down from the cloth's drip points, and from the whole of each rim cord that
   the cloth slopes toward. Seating is wet if it's closer to any of that than `splash`.
-- A node inside the rim with no way down is a hollow, even if it's on a pole or tied down: the
-  cloth has no drain holes. Neighbouring ones are one hollow, named for the lowest.
-- A hollow's depth is how far its water would rise before it could get to the rim along cords.
+- A drain's water is runoff too. So a drain closer than `splash` to any seating wets it at any pole
+  heights, even if it's on a peak and only takes its own node's water.
+- A node inside the rim with no way down and no drain is a hollow, even if it's on a pole or tied
+  down. Neighbouring ones are one hollow, named for the lowest. A drain between two doesn't join
+  them.
+- A hollow's depth is how far its water would rise before it could get, along cords, to the rim or
+  to a drain. It's 0 if the way there never rises, but falls too gently to drain.
+- If several drains are on the rim, the message names the first that was written.
 - A panel holds water too if none of its cords falls, or if the cloth slopes by less than `fall`
   beside any one of them. With four corners, it has to be beside over 60% of their length. That
   slope is a mean over the corners, in which the near ones count most. The panel is listed apart
   from the hollows, since no node drains to it, and the shape isn't ready.
 - So does a cord between panels, if it doesn't fall and along some of it the cloth falls away on
-  neither side. That's so even if both of its ends drain. Such cords are listed too.
+  neither side. That's so even if both of its ends drain, or have drains. Such cords are listed too.
 - Headroom over seating is the lowest corner of any panel, or the lower end of any cord, that
   reaches over it. On a coarse net that can be less than the true headroom, and is never more than
   that of cloth that doesn't sag.
