@@ -59,6 +59,7 @@ pub data Design {
   settings: Settings,
   conditions: List<Condition>,  // besides the usual one
   limits: List<Limit>,
+  drains: List<Size>,  // the nodes where water falls through the cloth
 }
 
 pub fn Design.name_of(self, cord: Link) -> Text { "{@names[cord.from]}-{@names[cord.to]}" }

@@ -23,9 +23,10 @@ table Setting | usual: Number {
 // The settings that a design, or one of its conditions, has set.
 type Values = Map<Setting, Number>
 
-// The nodes of cords and limits are looked up last, so the lines of a file can come in any order.
+// The nodes of cords, limits and drains are looked up last, so lines can come in any order.
 data NamedCord { line: Int, from: Text, to: Text, tautness: Number }
 data NamedLimit { line: Int, kind: LimitKind, nodes: List<Text>, allowed: Newtons }
+data NamedDrain { line: Int, node: Text }
 
 type Draft {
   taken: Set<Text> = Set(),
@@ -36,6 +37,7 @@ type Draft {
   settings: Values = Map(),
   conditions: Map<Text, Values> = Map(),
   limits: List<NamedLimit> = [],
+  drains: List<NamedDrain> = [],
 }
 
 fn mistake(message: Str) -> Mistake { Mistake { message } }
@@ -176,6 +178,8 @@ fn Draft.add_line(edit self, line: Int, words: [Str]) {
     ["limit", "pull" | "lift", ..] => fail mistake("expected limit {words[1]} NEWTONS ANCHOR...")
     ["limit", "cord", ..] => fail mistake("expected limit cord NEWTONS NODE NODE...")
     ["limit", ..] => fail mistake("expected limit pull, limit lift or limit cord")
+    ["drain", _, ..] => for node in words[1..] { @drains.push(NamedDrain { line, node }) }
+    ["drain"] => fail mistake("expected drain NODE...")
     [keyword, ..] => {
       setting = Setting.from_name(keyword) else fail mistake("a line can't begin with '{keyword}'")
       [_, value] = words else fail mistake("expected {keyword} NUMBER")
@@ -252,6 +256,20 @@ fn Draft.place_limits(self, nodes: Map<Text, Size>, cords: [Cord]) -> List<Limit
   limits
 }
 
+fn Draft.place_drains(self, nodes: Map<Text, Size>) -> List<Size> {
+  var placed = Set<Size>()
+  for drain in @drains {
+    node = find_node(nodes, drain.line, drain.node)
+    if placed.has(node) {
+      fail on_line(drain.line, "there's already a drain at {drain.node}")
+    }
+
+    placed.add(node)
+  }
+
+  placed.keys()
+}
+
 pub fn parse(text: Str) -> Design {
   var draft = Draft {}
   for index, line in text.trim_prefix("\u{feff}").lines() {
@@ -264,6 +282,7 @@ pub fn parse(text: Str) -> Design {
   for node, name in names { nodes[name] = node }
   cords = draft.tie_cords(nodes)
   limits = draft.place_limits(nodes, cords)
+  drains = draft.place_drains(nodes)
   Design {
     names,
     anchors: draft.anchors.map(((_, anchor)) => anchor),
@@ -275,5 +294,6 @@ pub fn parse(text: Str) -> Design {
       settings: draft.settings_with(changes),
     }),
     limits,
+    drains,
   }
 }

@@ -169,3 +169,18 @@ test "a limit is a whole number from 0 to 100000" {
   expect complaint("limit {each("pull", "lift", "cord")} {word} w p\n{tied}")
     == "line 2: expected a whole number of newtons from 0 to 100000, not '{word}'"
 }
+
+test "drains may be on any kind of node, on several lines anywhere in the design" {
+  expect parse("drain b w\nknots a b\n{tied}\ndrain p  # by the tank").drains == [3, 0, 1]
+}
+
+test "each mistake in a drain is reported with its line" {
+  (lines, message) = each(
+    ("drain", "line 2: expected drain NODE..."),
+    ("drain  # a", "line 2: expected drain NODE..."),
+    ("drain a x", "line 2: there's no node called x"),
+    ("drain a b a", "line 2: there's already a drain at a"),
+    ("drain a b\ndrain b", "line 3: there's already a drain at b"),
+  )
+  expect complaint("{lines}\n{tied}") == message
+}
