@@ -984,3 +984,32 @@ test "limits hold in every condition" with scenarios {
       == CommandResult { stdout: limits_throughout_report }
   })
 }
+
+// The cloth is tied down over a tank. This has nine lines.
+const over_tank = """
+  wall nw 0 4.1 3.4
+  wall ne 5.2 4.3 3.5
+  wall sw 0 0 3.3
+  wall se 5 0 3.6
+  pole tank 1.3 2.1 2.6
+  cord 2 nw ne se sw nw
+  cord 1 nw tank ne
+  cord 1 sw tank se
+  seating guests 3 1.2 4.4 3
+
+  """
+
+test "a drain that can't be used exits with 2" with scenarios {
+  (input, message) = each(
+    (
+      over_tank.replace(" se", " gate") + "drain gate\n",
+      "gate is on the rim, so it can't have a drain",
+    ),
+    (over_tank + "drain well\n", "line 10: there's no node called well"),
+    (over_tank + "drain tank\ndrain tank\n", "line 11: there's already a drain at tank"),
+  )
+  with_tool(() => {
+    expect run_command("-", input: input)
+      == CommandResult { exit_code: 2, stderr: "canopy: {message}\n" }
+  })
+}

@@ -23,6 +23,7 @@ pub data Plan {
   panels: List<Loop>,  // Cloth covers every mesh.
   rim: Loop,           // This runs clockwise, and out and back along any guy cord.
   areas: List<F64>,    // Each node's share of the ground under the cloth, in square metres.
+  drains: List<Size>,  // These are all inside the rim.
 }
 
 // Whether the node is a corner of a panel. If it isn't, all of its cords are guys.
@@ -123,6 +124,13 @@ pub fn Plan.has_true_rim(self, cord_count: Size) -> Bool {
   @panels.size == cord_count - @points.size + 1
 }
 
+fn check_drains(given: Design, rim: Loop) {
+  on_rim = Set.of(rim.nodes)
+  if given.drains.first_where(node => on_rim.has(node)) is some(node) {
+    fail Mistake { message: "{given.names[node]} is on the rim, so it can't have a drain" }
+  }
+}
+
 pub fn Plan.new(given: Design, balance: Balance) -> Plan {
   claim if succeeds { result.has_true_rim(given.cords.size) }
   claim if succeeds {
@@ -141,6 +149,7 @@ pub fn Plan.new(given: Design, balance: Balance) -> Plan {
   outside = panels.find_min_by(panel => panel.outline(points).signed_area())
     else panic("there are at least two loops")
   rim = panels.remove(outside)
+  check_drains(given, rim)
 
   var areas = List.filled(points.size, 0.0)
   for panel in panels {
@@ -148,7 +157,7 @@ pub fn Plan.new(given: Design, balance: Balance) -> Plan {
     for node in panel.nodes { areas[node] += share }
   }
 
-  plan = Plan { points, neighbours, panels, rim, areas }
+  plan = Plan { points, neighbours, panels, rim, areas, drains: given.drains }
   if not plan.has_true_rim(given.cords.size) { panic("the panels don't fill the rim") }
   plan
 }

@@ -84,3 +84,17 @@ test "a net that cloth can't be laid on is refused" {
 expect plan_of("wall a 0 0 3\nwall b 1 0 3\ncord 1 a b") fails Mistake {
   message: "the cords don't enclose any cloth",
 }
+
+test "a drain on the rim is refused, and so is one anywhere along a guy" {
+  node = each("se", "sw", "m", "peg")
+  guyed = square("3", "3", "3", "3") + "wall peg -2 -2 0\nknots m\ncord 1 sw m peg\n"
+  expect complaint("{guyed}drain k {node} ne") == "{node} is on the rim, so it can't have a drain"
+}
+
+test "in an irregular net, a drain is refused just if it's on the rim" {
+  var rng = random.new(each(0..100))
+  model = Lattice(edit rng)
+  for node in 0..lattice.node_count {
+    expect (complaint("{model.text()}drain n{node}") != "none") == model.is_on_rim(node)
+  }
+}
