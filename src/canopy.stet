@@ -5,7 +5,7 @@ import ./drainage { Junction, Pan }
 import ./gear
 import ./geometry { Link }
 import ./guests { Exposure, Zone }
-import ./plan { Plan }
+import ./plan { Plan, can_drip }
 import ./troughs { Seam }
 import ./widths
 
@@ -97,7 +97,7 @@ spec fn can_drain(given: Design, laid_out: Plan, heights: [Height], from: Size) 
 pub spec fn has_no_dip(net: Canopy, heights: [Height]) -> Bool {
   net.plan.points.size == heights.size and every node: Size {
     node >= heights.size
-      or net.plan.rim.nodes.has(node)
+      or can_drip(net.plan, node)
       or can_drain(net.given, net.plan, heights, node)
       or drainage.can_cross(net.plan, net.junctions[node], heights, node)
   }
@@ -132,17 +132,17 @@ pub spec fn is_sound(net: Canopy, shape: Shape) -> Bool {
     and drainage.is_traced(net.plan, net.junctions, shape.heights, shape.ends)
     and has_true_faults(net, shape)
     and if shape.is_ready() {
-      (every end in shape.ends { net.plan.rim.nodes.has(end) })
+      (every end in shape.ends { can_drip(net.plan, end) })
         and guests.cloth_drains_clear(net.given, net.plan, shape.ends)
     }
 }
 
 proof fn dips_are_hollows(net: Canopy, heights: [Height], ends: [Size]) {
   require drainage.is_traced(net.plan, net.junctions, heights, ends)
-  claim has_no_dip(net, heights) == every end in ends { net.junctions[end].is_on_rim }
+  claim has_no_dip(net, heights) == every end in ends { net.junctions[end].can_drip() }
 
   prove every node: Size {
-    if node < heights.size and not net.plan.rim.nodes.has(node) {
+    if node < heights.size and not can_drip(net.plan, node) {
       (ends[node] == node)
         != (can_drain(net.given, net.plan, heights, node)
           or drainage.can_cross(net.plan, net.junctions[node], heights, node))
@@ -180,7 +180,7 @@ pub fn Canopy.shape(self, take choice: List<Size>) -> Shape {
   Shape {
     level_panels: drainage.find_level_panels(@plan, @given.settings.fall, @pans, heights),
     level_cords: troughs.find_level_cords(@plan, @seams, heights, @given.settings.fall),
-    has_hollow: ends.any(end => not @junctions[end].is_on_rim),
+    has_hollow: ends.any(end => not @junctions[end].can_drip()),
     is_too_low: @zones.any(zone => zone.nodes.any(node => heights[node] < zone.needed)),
     wets_guests: @exposures.any(exposure => exposure.is_wet(@plan, heights, ends)),
     limits_exceeded: gear.count_exceeded(self, heights),

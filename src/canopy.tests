@@ -200,3 +200,24 @@ test "a twisted panel drains, though it's gentle toward the corner where it's le
   shape = shape_of("wall a 0 0 3\nwall b 4 0 3\nwall c 4 4 3.06\nwall d 0 4 3\ncord 1 a b c d a")
   expect shape.is_ready()
 }
+
+test "a drain wets seats that are closer than `splash`, whether it's low or on a peak" {
+  middle = each("2.5", "4")
+  text = square("3", "3", "3", "3").replace("knots k", "pole k 2 2 {middle}") + "drain k\n"
+  expect shape_of(text + "seating s 2.5 1 3 3").is_ready()
+  expect faults(shape_of(text + "seating s 2.499 1 3 3")) == (false, false, true)
+  expect faults(shape_of(text + "seating s 1 1 3 3\nsplash 0")) == (false, false, true)
+}
+
+test "a level panel pools, though it has a drain at each corner" {
+  text = grid(4, (x, y) => if is_edge(4, x, y) { "4" } else { "3" })
+  shape = shape_of(text + "drain n1_1 n1_2 n2_1 n2_2")
+  expect shape.level_panels.size == 1 and not shape.has_hollow and not shape.is_ready()
+}
+
+test "cloth that sags too gently toward a drain still pools" {
+  // At 10 N for each square metre, the cords to k fall by 0.94%.
+  weight = each(10, 11)
+  shape = shape_of(square("3", "3", "3", "3") + "drain k\nweight {weight}")
+  expect not shape.has_hollow and shape.is_ready() == (weight == 11)
+}

@@ -1,6 +1,6 @@
 // Traces rain across the canopy. From each node, water takes the cord that falls most steeply, or
-// else crosses a panel that falls away. It stops at a drip point if it's on the rim and can spill
-// or go no lower, and otherwise in a hollow.
+// else crosses a panel that falls away. It stops at a drip point if it's at a drain, or on the rim
+// and can spill or go no lower, and otherwise in a hollow.
 import ./banks { Bank, Corner }
 import ./crossings { Crossing }
 import ./design { Height }
@@ -23,7 +23,11 @@ pub data Junction {
   eaves: List<Eave>,
   is_on_rim: Bool,
   is_in_cloth: Bool,
+  has_drain: Bool,
 }
+
+// Whether the node is a drip point, and not in a hollow, if water stops there.
+pub fn Junction.can_drip(self) -> Bool { @is_on_rim or @has_drain }
 
 // The sides of a panel. Cloth between level cords holds water, even if none of its corners does.
 pub data Pan { sides: List<(Link, Drop)> }
@@ -151,6 +155,7 @@ pub spec fn is_surveyed(plan: Plan, fall: F64, junctions: [Junction]) -> Bool {
   junctions.size == plan.points.size and every from, junction in junctions {
     junction.is_on_rim == plan.rim.nodes.has(from)
       and junction.is_in_cloth == is_in_cloth(plan, from)
+      and junction.has_drain == plan.drains.has(from)
       and (junction.is_on_rim or junction.eaves.is_empty())
       and has_ways(plan, fall, from, junction.ways)
       and keeps_to_cloth(plan, from, junction.ways)
@@ -255,6 +260,7 @@ pub fn survey(plan: Plan, fall: F64) -> List<Junction> {
   rim = Set.of(plan.rim.sides())
   rim_nodes = Set.of(plan.rim.nodes)
   corners = Set.of(plan.panels.flat_map(panel => panel.nodes))
+  drains = Set.of(plan.drains)
   eaves = find_eaves(plan, rim)
   across = crossings.find_crossings(plan, fall)
   var junctions = List<Junction>()
@@ -262,6 +268,7 @@ pub fn survey(plan: Plan, fall: F64) -> List<Junction> {
     invariant junctions.size == node and every from, junction in junctions {
       junction.is_on_rim == plan.rim.nodes.has(from)
         and junction.is_in_cloth == is_in_cloth(plan, from)
+        and junction.has_drain == plan.drains.has(from)
         and (junction.is_on_rim or junction.eaves.is_empty())
         and has_ways(plan, fall, from, junction.ways)
         and keeps_to_cloth(plan, from, junction.ways)
@@ -279,6 +286,7 @@ pub fn survey(plan: Plan, fall: F64) -> List<Junction> {
       eaves: eaves[node],
       is_on_rim: rim_nodes.has(node),
       is_in_cloth: corners.has(node),
+      has_drain: drains.has(node),
     })
   }
 
@@ -316,9 +324,10 @@ pub spec fn can_cross(plan: Plan, junction: Junction, heights: [Height], from: S
   any crossing in junction.crossings { crossing.leads_to(plan, heights, from) is not none }
 }
 
-// Water stops where the cloth spills it, or where it has no way down.
+// Water stops at a drain, where the cloth spills it, or where it has no way down.
 pub spec fn stops_at(plan: Plan, junction: Junction, heights: [Height], node: Size) -> Bool {
-  (any eave in junction.eaves { eave.spills(plan, heights) })
+  junction.has_drain
+    or (any eave in junction.eaves { eave.spills(plan, heights) })
     or (not can_cross(plan, junction, heights, node)
       and every way in junction.ways { not leads_down(junction, heights, node, way.to) })
 }
@@ -331,7 +340,7 @@ fn next_node(plan: Plan, junction: Junction, heights: [Height], node: Size) -> S
   claim result == node or (result < heights.size and heights[result] < heights[node])
   claim (result == node) == stops_at(plan, junction, heights, node)
 
-  if junction.eaves.any(eave => eave.spills(plan, heights)) { return node }
+  if junction.has_drain or junction.eaves.any(eave => eave.spills(plan, heights)) { return node }
   var next = node, steepest = 0.0
   for way in junction.ways {
     drop = heights[node] - heights[way.to]

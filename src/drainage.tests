@@ -76,3 +76,13 @@ test "the trace agrees with a drop that's moved by hand" (levels: [Level; 16]) {
   ends = trace_design(grid(4, (_, _) => "3"), levels.map(level => Height(level * 100_000)))
   for node, end in ends { expect possible_stops(levels, node % 4, node / 4).has(end) }
 }
+
+test "water ends at a drain, though a cord falls away from it" {
+  heights = [2000, 3000, 4000, 3000, 2500]
+  expect trace_square(heights) == [0, 0, 0, 0, 0]
+  expect trace_square(heights, "drain k") == [0, 0, 4, 0, 4]
+}
+
+test "a drain doesn't draw water from a steeper cord" {
+  expect trace_square([2000, 2000, 3000, 3000, 2500], "drain k")[2..] == [1, 0, 4]
+}

@@ -1,9 +1,9 @@
 // Which parts of the canopy matter to the people below: the nodes that have to clear their heads,
-// and the places on the rim whose runoff would reach their seats.
+// and the drains and places on the rim whose runoff would reach their seats.
 import ./design { Design, Height, Seating }
 import ./drainage { Eave, Junction }
 import ./geometry { Link, Polygon, Segment, rounding, touching }
-import ./plan { Loop, Plan, is_in_cloth }
+import ./plan { Loop, Plan, can_drip, is_in_cloth }
 
 // Cloth is never lower than the lowest corner of its panel, so only nodes have to be measured.
 pub data Zone { name: Text, needed: Height, nodes: List<Size> }
@@ -133,8 +133,8 @@ pub fn cover_of(area: Seating, plan: Plan, junctions: [Junction]) -> Cover {
   if plan.panels.any(panel => covers(plan, panel, area.outline)) { :whole } else { :open }
 }
 
-// A seating area that's within splashing distance of a panel's corner on the rim, or of an eave
-// beside it.
+// A seating area that's within splashing distance of a drain, of a panel's corner on the rim, or of
+// an eave beside that.
 pub data Exposure { seating: Size, node: Size, eave: Eave? }
 
 pub spec fn gets_water(plan: Plan, at: Exposure, heights: [Height], ends: [Size]) -> Bool {
@@ -157,10 +157,10 @@ fn splashes(plan: Plan, line: Link, area: Seating, splash: F64) -> Bool {
   area.outline.gap_to(line.segment(plan.points)) < max(splash - rounding, touching)
 }
 
-// Whether this is a corner on the rim, or an eave beside one, that's within splashing distance.
+// Whether this is a drain, a corner on the rim or an eave beside one, within splashing distance.
 spec fn is_exposed(given: Design, plan: Plan, junctions: [Junction], at: Exposure) -> Bool {
   at.node < junctions.size
-    and junctions[at.node].is_on_rim
+    and junctions[at.node].can_drip()
     and junctions[at.node].is_in_cloth
     and at.seating < given.seating.size
     and if at.eave is some(eave) {
@@ -199,7 +199,7 @@ pub fn find_exposures(given: Design, plan: Plan, junctions: [Junction]) -> List<
       lists(exposures, at) == (is_exposed(given, plan, junctions, at) and at.node < node)
     }
 
-    if not (junction.is_on_rim and junction.is_in_cloth) { continue }
+    if not (junction.can_drip() and junction.is_in_cloth) { continue }
     for seating, area in given.seating {
       invariant every at: Exposure {
         lists(exposures, at)
@@ -245,7 +245,7 @@ spec fn wets(
   seating: Size,
 ) -> Bool {
   node < junctions.size == ends.size
-    and junctions[node].is_on_rim
+    and can_drip(plan, node)
     and is_in_cloth(plan, node)
     and seating < given.seating.size
     and ((ends[node] == node
@@ -335,7 +335,7 @@ pub proof fn guys_hide_no_runoff(
   require drainage.is_surveyed(plan, given.settings.fall, junctions)
   require drainage.is_traced(plan, junctions, heights, ends)
   claim if keeps_guests_dry(given, plan, junctions, heights, ends)
-      and (every end in ends { plan.rim.nodes.has(end) }) {
+      and (every end in ends { can_drip(plan, end) }) {
     cloth_drains_clear(given, plan, ends)
   }
 

@@ -1013,3 +1013,260 @@ test "a drain that can't be used exits with 2" with scenarios {
       == CommandResult { exit_code: 2, stderr: "canopy: {message}\n" }
   })
 }
+
+const over_tank_report = """
+  READY: no hollows, enough headroom, and no runoff on the guests.
+  The poles work at their first heights.
+
+  Anchors (m, N)
+  anchor  kind  height  was  pull   east  north    up
+  nw      wall   3.400       7643   5850  -4900  -427
+  ne      wall   3.500       9254  -7350  -5600  -495
+  sw      wall   3.300       7645   5650   5150    24
+  se      wall   3.600       8587  -6650   5350  -945
+  tank    pole   2.600       2984   2500      0  1629
+
+  Headroom (m)
+  under          lowest  needed  at
+  guests          2.600   2.400  tank  covered
+  all the cloth   2.600   2.000  tank
+
+  Drip points (m, m²)
+  at        x      y  height  nodes   area  lands
+  tank  1.300  2.100   2.600      5  21.41  clear of the guests
+
+  Cords (m, N)
+  from   to    length  tension
+  nw     ne     5.205     5205
+  ne     se     4.306     4306
+  se     sw     5.009     5009
+  sw     nw     4.101     4102
+  nw     tank   2.516     1258
+  tank   ne     4.567     2284
+  sw     tank   2.567     1284
+  tank   se     4.370     2186
+  total        32.642
+
+  Nodes (m)
+  node      x      y  height  drains to
+  nw    0.000  4.100   3.400  drip point tank
+  ne    5.200  4.300   3.500  drip point tank
+  sw    0.000  0.000   3.300  drip point tank
+  se    5.000  0.000   3.600  drip point tank
+  tank  1.300  2.100   2.600  drip point tank
+
+  """
+
+test "a drain empties a low spot" with scenarios {
+  with_tool(() => {
+    expect run_command("-", input: over_tank + "drain tank\n")
+      == CommandResult { stdout: over_tank_report }
+  })
+}
+
+test "a drain over the seats wets the guests" with scenarios {
+  with_tool(() => {
+    expect_unready(
+      "-",
+      over_tank + "drain tank\nseating band 1 2 2 3",
+      "runoff lands on the guests.\nNone of the available pole heights work.",
+      "tank 1.300 2.100 2.600 5 21.41 ON band",
+    )
+  })
+}
+
+const drain_on_slope_report = """
+  READY: no hollows, enough headroom, and no runoff on the guests.
+  The poles work at their first heights.
+
+  Anchors (m, N)
+  anchor  kind  height  was  pull   east  north     up
+  nw      wall   3.900       7747   5814  -4950  -1307
+  ne      wall   4.300       8346  -6095  -5600  -1073
+  sw      wall   2.500       8351   5676   5200   3237
+  se      wall   3.900       7673  -5395   5350  -1071
+
+  Headroom (m)
+  under          lowest  needed  at
+  all the cloth   2.500   2.000  sw
+
+  Drip points (m, m²)
+  at      x      y  height  nodes   area  lands
+  a   1.229  2.000   3.344      3  12.83  clear of the guests
+  nw  0.000  4.100   3.900      1   2.93  clear of the guests
+  se  5.000  0.000   3.900      1   2.87  clear of the guests
+  sw  0.000  0.000   2.500      1   2.78  clear of the guests
+
+  Cords (m, N)
+  from   to  length  tension
+  nw     ne   5.219     5220
+  ne     se   4.323     4324
+  se     sw   5.192     5193
+  sw     nw   4.332     4333
+  nw     a    2.496     1248
+  a      b    2.625     1313
+  b      ne   2.647     1324
+  sw     a    2.495     1373
+  se     b    2.415     1208
+  total      31.745
+
+  Nodes (m)
+  node      x      y  height  drains to
+  nw    0.000  4.100   3.900  drip point nw
+  ne    5.200  4.300   4.300  drip point a
+  sw    0.000  0.000   2.500  drip point sw
+  se    5.000  0.000   3.900  drip point se
+  a     1.229  2.000   3.344  drip point a
+  b     3.810  2.100   3.815  drip point a
+
+  """
+
+test "a drain on a slope takes the water that gets to it, and no more" with scenarios {
+  with_tool(() => {
+    sloping = """
+      drain a
+      wall nw 0 4.1 3.9
+      wall ne 5.2 4.3 4.3
+      wall sw 0 0 2.5
+      wall se 5 0 3.9
+      knots a b
+      cord 2 nw ne se sw nw
+      cord 1 nw a b ne
+      cord 1.1 sw a
+      cord 1 se b
+
+      """
+    expect run_command("-", input: sloping) == CommandResult { stdout: drain_on_slope_report }
+  })
+}
+
+const drained_downpour_report = """
+  READY: no hollows, enough headroom, and no runoff on the guests.
+  The poles work at their first heights.
+  The tables are for downpour.
+
+  Conditions (m)
+  condition  spare  verdict
+  usual      1.100  ready
+  downpour   1.045  ready
+
+  Anchors (m, N)
+  anchor  kind  height  was  pull   east  north    up
+  nw      wall   3.400       7662   5814  -4950  -624
+  ne      wall   3.400       8282  -6095  -5600  -292
+  sw      pole   3.100       7710   5676   5200   431
+  se      pole   3.400       7621  -5395   5350  -585
+
+  Headroom (m)
+  under          lowest  needed  at
+  all the cloth   3.045   2.000  a
+
+  Drip points (m, m²)
+  at      x      y  height  nodes   area  lands
+  a   1.229  2.000   3.045      6  21.41  clear of the guests
+
+  Cords (m, N)
+  from   to  length  tension
+  nw     ne   5.204     5204
+  ne     se   4.305     4305
+  se     sw   5.009     5009
+  sw     nw   4.111     4111
+  nw     a    2.459     1230
+  a      b    2.584     1292
+  b      ne   2.618     1309
+  sw     a    2.348     1292
+  se     b    2.430     1216
+  total      31.067
+
+  Nodes (m)
+  node      x      y  height  drains to
+  nw    0.000  4.100   3.400  drip point a
+  ne    5.200  4.300   3.400  drip point a
+  sw    0.000  0.000   3.100  drip point a
+  se    5.000  0.000   3.400  drip point a
+  a     1.229  2.000   3.045  drip point a
+  b     3.810  2.100   3.116  drip point a
+
+  """
+
+test "a drain gets the first heights through a downpour" with scenarios {
+  with_tool(() => {
+    unseated = veranda().replace("seating guests 1.5 0.8 3.5 3\n", "")
+    expect run_command(
+      "- --condition downpour",
+      input: unseated + "condition downpour weight 50\ndrain a\n",
+    ) == CommandResult { stdout: drained_downpour_report }
+  })
+}
+
+// The cloth is tied down at a and b, which are nearly level.
+const gutter = """
+  wall nw 0 4.1 3.4
+  wall ne 5.2 4.3 3.5
+  wall sw 0 0 3.3
+  wall se 5 0 3.6
+  pole a 1.4 2.1 2.71
+  pole b 3.7 2.2 2.7
+  cord 2 nw ne se sw nw
+  cord 1 nw a b ne
+  cord 1 sw a
+  cord 1 se b
+
+  """
+
+const two_drains_report = """
+  NOT READY: water would pool.
+  None of the available pole heights work. This is the nearest miss, which changes 0 poles.
+
+  Anchors (m, N)
+  anchor  kind  height  was  pull   east  north    up
+  nw      wall   3.400       7679   5900  -4900  -374
+  ne      wall   3.500       8295  -6150  -5550  -429
+  sw      wall   3.300       7682   5700   5150    76
+  se      wall   3.600       7722  -5450   5400  -880
+  a       pole   2.710        638   -250      0   587
+  b       pole   2.700        850    250   -100   806
+
+  Headroom (m)
+  under          lowest  needed  at
+  all the cloth   2.700   2.000  b
+
+  Cords too level to drain
+  from  to
+  a     b
+
+  Drip points (m, m²)
+  at      x      y  height  nodes   area  lands
+  b   3.700  2.200   2.700      3  10.78  clear of the guests
+  a   1.400  2.100   2.710      3  10.63  clear of the guests
+
+  Cords (m, N)
+  from   to  length  tension
+  nw     ne   5.205     5205
+  ne     se   4.306     4306
+  se     sw   5.009     5009
+  sw     nw   4.101     4102
+  nw     a    2.537     1269
+  a      b    2.302     1152
+  b      ne   2.702     1351
+  sw     a    2.592     1296
+  se     b    2.709     1355
+  total      31.463
+
+  Nodes (m)
+  node      x      y  height  drains to
+  nw    0.000  4.100   3.400  drip point a
+  ne    5.200  4.300   3.500  drip point b
+  sw    0.000  0.000   3.300  drip point a
+  se    5.000  0.000   3.600  drip point b
+  a     1.400  2.100   2.710  drip point a
+  b     3.700  2.200   2.700  drip point b
+
+  """
+
+test "a level cord holds water, even between two drains" with scenarios {
+  with_tool(() => {
+    expect run_command("-", input: gutter + "drain a\ndrain b\n")
+      == CommandResult { exit_code: 1, stdout: two_drains_report }
+  })
+}

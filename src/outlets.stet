@@ -3,7 +3,7 @@ import graph
 import ./canopy { Canopy, Shape }
 import ./drainage
 import ./design { Cord, Height }
-import ./plan { is_in_cloth }
+import ./plan { can_drip, is_in_cloth }
 
 pub type Kind =
   | drip(wets: List<Size>)  // the seating areas that it splashes
@@ -82,8 +82,8 @@ fn find_bottoms(pool_of: [Size], heights: [Height]) -> List<Size> {
   pool_of.map(pool => lowest.get(pool) else panic("every pool has a lowest node"))
 }
 
-// Each node has one outlet, where water stops. If its water gets to the rim, that's the very node
-// that it gets to. Otherwise the outlet is inside the rim too, and no higher than where it stops.
+// Each node has one outlet, where water stops. If its water gets to the rim or a drain, that's the
+// very node that it gets to. Otherwise the outlet is neither, and no higher than where it stops.
 pub spec fn is_assigned(net: Canopy, shape: Shape, outlet_of: [Size]) -> Bool {
   outlet_of.size == shape.ends.size == shape.heights.size and every node, outlet in outlet_of {
     outlet < outlet_of.size
@@ -91,17 +91,16 @@ pub spec fn is_assigned(net: Canopy, shape: Shape, outlet_of: [Size]) -> Bool {
       and outlet_of[outlet] == outlet
       and shape.ends[outlet] == outlet
       and outlet_of[shape.ends[node]] == outlet
-      and if net.plan.rim.nodes.has(shape.ends[node]) {
+      and if can_drip(net.plan, shape.ends[node]) {
         outlet == shape.ends[node]
       } else {
-        not net.plan.rim.nodes.has(outlet)
-          and shape.heights[outlet] <= shape.heights[shape.ends[node]]
+        not can_drip(net.plan, outlet) and shape.heights[outlet] <= shape.heights[shape.ends[node]]
       }
   }
 }
 
 spec fn is_in_hollow(net: Canopy, shape: Shape, node: Size) -> Bool {
-  node < shape.ends.size and shape.ends[node] == node and not net.plan.rim.nodes.has(node)
+  node < shape.ends.size and shape.ends[node] == node and not can_drip(net.plan, node)
 }
 
 // Returns each node's outlet.
@@ -118,7 +117,7 @@ pub fn assign(net: Canopy, shape: Shape) -> List<Size> {
 
   holds_water = List.filled_by(
     shape.ends.size,
-    node => shape.ends[node] == node and not net.junctions[node].is_on_rim,
+    node => shape.ends[node] == node and not net.junctions[node].can_drip(),
   )
   bottoms = find_bottoms(find_pools(net.given.cords, holds_water), shape.heights)
   shape.ends.map(end => bottoms[end])
@@ -140,12 +139,12 @@ fn flood_levels(net: Canopy, heights: [Height]) -> List<Height> {
   levels
 }
 
-// An outlet on the rim is a drip point, which is a guy's just if it's a corner of no panel.
+// An outlet on the rim or at a drain is a drip point. It's a guy's just if it's no panel's corner.
 spec fn is_kind_of(net: Canopy, node: Size, kind: Kind) -> Bool {
   match kind {
-    :drip(_) => net.plan.rim.nodes.has(node) and is_in_cloth(net.plan, node)
-    :guy_drip => net.plan.rim.nodes.has(node) and not is_in_cloth(net.plan, node)
-    :hollow(_) => not net.plan.rim.nodes.has(node)
+    :drip(_) => can_drip(net.plan, node) and is_in_cloth(net.plan, node)
+    :guy_drip => can_drip(net.plan, node) and not is_in_cloth(net.plan, node)
+    :hollow(_) => not can_drip(net.plan, node)
   }
 }
 
@@ -171,7 +170,7 @@ pub fn describe(net: Canopy, shape: Shape, outlet_of: [Size]) -> List<Outlet> {
     }
 
     edit outlet = outlets.get_or_insert_by(node, () => {
-      kind: Kind = if not net.junctions[node].is_on_rim {
+      kind: Kind = if not net.junctions[node].can_drip() {
         :hollow(levels[node] - shape.heights[node])
       } else if net.junctions[node].is_in_cloth {
         :drip(Set.of(wet.filter(at => at.node == node).map(at => at.seating)).keys())

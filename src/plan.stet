@@ -31,6 +31,11 @@ pub spec fn is_in_cloth(plan: Plan, node: Size) -> Bool {
   any panel in plan.panels { panel.nodes.has(node) }
 }
 
+// Whether water that stops at the node leaves the canopy, and doesn't stand there.
+pub spec fn can_drip(plan: Plan, node: Size) -> Bool {
+  plan.rim.nodes.has(node) or plan.drains.has(node)
+}
+
 fn place_nodes(given: Design, balance: Balance) -> List<Point> {
   no_load = List.filled(given.names.size, 0.0)
   xs = balance.solve(given.anchors.map(anchor => anchor.at.x), no_load)

@@ -155,7 +155,7 @@ fn cords(net: Canopy, measured: Forces) -> Text {
 fn nodes(net: Canopy, shape: Shape, outlet_of: [Size]) -> Text {
   rows = List.filled_by(outlet_of.size, node => {
     outlet = outlet_of[node]
-    kind = if net.junctions[outlet].is_on_rim { "drip point" } else { "hollow" }
+    kind = if net.junctions[outlet].can_drip() { "drip point" } else { "hollow" }
     place(net, shape, node) + ["{kind} {net.given.names[outlet]}"]
   })
 

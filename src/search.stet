@@ -30,7 +30,7 @@ Rank is Ordered
 fn Rank.add_faults(edit self, net: Canopy, shape: Shape) {
   claim @is_unready == old @is_unready
 
-  var is_bad_end = net.junctions.map(junction => not junction.is_on_rim)
+  var is_bad_end = net.junctions.map(junction => not junction.can_drip())
   for exposure in net.exposures {
     if exposure.is_wet(net.plan, shape.heights, shape.ends) { is_bad_end[exposure.node] = true }
   }

@@ -177,3 +177,17 @@ test "of two misses with as many faults, the one that lacks less headroom in all
   trial = adjust(Wedding(parse(awning("3.2 3.4") + wet_then_dry + "clearance 3")), 2).trial
   expect not trial.is_ready() and trial.choice == [1, 0, 0, 0]
 }
+
+test "poles stay as they are if a drain empties the hollow" {
+  text = square("3 4", "3", "3", "3") + "weight 20\n"
+  expect adjust(Wedding(parse(text)), 2).trial.choice == [1, 0, 0, 0]
+  outcome = adjust(Wedding(parse(text + "drain k")), 2)
+  expect outcome.trial.is_ready() and outcome.trial.choice == [0, 0, 0, 0]
+}
+
+test "water that ends at a drain only counts against the nearest miss if it wets the guests" {
+  // The drain takes all of the water at first, and less once sw is raised.
+  text = square("3 3.5", "3", "3", "3") + "weight 20\ndrain k\nlimit pull 0 ne\n"
+  expect adjust(Wedding(parse(text)), 2).trial.choice == [0, 0, 0, 0]
+  expect adjust(Wedding(parse(text + "seating s 1 1 3 3")), 2).trial.choice == [1, 0, 0, 0]
+}

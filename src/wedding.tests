@@ -30,3 +30,11 @@ test "the design's own settings count too" {
     .first_trial()
   expect trial.shapes.map(shape => shape.is_ready()) == [false, true] and not trial.is_ready()
 }
+
+test "a drain is there in every condition, and each has its own `splash`" {
+  text = square("3", "3", "3", "3") + "weight 20\ndrain k\nseating s 2.6 1 3 3\n"
+  shapes = Wedding(parse(text + "condition wet weight 50\ncondition gusty splash 0.7"))
+    .first_trial().shapes
+  expect shapes.map(shape => (shape.would_pool(), shape.wets_guests))
+    == [(false, false), (false, false), (false, true)]
+}
