@@ -123,10 +123,11 @@ pub fn assign(net: Canopy, shape: Shape) -> List<Size> {
   shape.ends.map(end => bottoms[end])
 }
 
-// How high water would have to rise at each node to get to the rim.
+// How high water would have to rise at each node to get to the rim or a drain.
 fn flood_levels(net: Canopy, heights: [Height]) -> List<Height> {
-  var levels = copy heights, is_reached = net.junctions.map(junction => junction.is_on_rim)
-  var shore = Heap.of(net.plan.rim.nodes.map(node => (heights[node], node)), (a, b) => a < b)
+  var levels = copy heights, is_reached = net.junctions.map(junction => junction.can_drip())
+  ways_out = net.plan.rim.nodes + net.plan.drains
+  var shore = Heap.of(ways_out.map(node => (heights[node], node)), (a, b) => a < b)
   while shore.pop((a, b) => a < b) is some((level, node)) {
     for other in net.plan.neighbours[node] {
       if is_reached[other] { continue }

@@ -27,6 +27,26 @@ test "a pool is as deep as the lowest way out of it" {
     == [(11, :hollow(500_000)), (13, :hollow(150_000))]
 }
 
+// The hollows along the middle row of a 5 by 5 grid, whose other nodes are at 3 m.
+fn hollows_along(row: [Str], drains: Str) -> List<(Size, Kind)> {
+  outlets_of(grid(5, (x, y) => if y == 2 { row[x] } else { "3" }) + "drain {drains}")
+    .filter(outlet => outlet.kind is :hollow(_))
+    .map(outlet => (outlet.node, outlet.kind))
+    .sorted_by(((node, _)) => node)
+}
+
+test "a pool fills until it gets to a drain or the rim, whichever it does first" {
+  row = ["3", "2", "2.5", "2.25", "2.4"]
+  expect hollows_along(row, "n2_2") == [(11, :hollow(500_000)), (13, :hollow(150_000))]
+  expect hollows_along(["3", "2", "2.5", "2.25", "3"], "n3_2") == [(11, :hollow(500_000))]
+  expect hollows_along(["2.2", "2", "2.5", "2.25", "3"], "n3_2") == [(11, :hollow(200_000))]
+}
+
+test "hollows on either side of a drain stay apart, and the higher one has no depth" {
+  expect hollows_along(["3", "2.005", "2", "1.995", "3"], "n2_2")
+    == [(11, :hollow(0)), (13, :hollow(5000))]
+}
+
 // The whole of the edge from sw to se spills, and it belongs to both of them.
 test "a drip point names the seating that its edge wets" {
   found = outlets_of(square("3", "3", "4", "4") + "seating a 1 2 3 3\nseating b -1 -1 -0.1 -0.1")
@@ -75,26 +95,32 @@ fn spread(from: Int, is_allowed: fn(Int) -> Bool) -> List<Int> {
   reached
 }
 
-test "hollows are merged only where they touch, and fill until they reach the rim" {
+test "hollows are merged only where they touch, and fill until they reach the rim or a drain" {
   var rng = random.new(each(0..100)), levels = List<Text>()
   for _ in 0..36 {
     levels.push(["2", "2.004", "2.008", "2.5", "3", "3.5"][rng.below(6)])
   }
 
-  net = Canopy(parse(grid(6, (x, y) => levels[y * 6 + x])))
+  inside = List.filled_by(36, node => Int(node)).filter(node => not is_edge(6, node % 6, node / 6))
+  drains = rng.sample(inside, each(0, 1, 4))
+  lines = drains.map(node => "drain n{node % 6}_{node / 6}\n").join("")
+  net = Canopy(parse(grid(6, (x, y) => levels[y * 6 + x]) + lines))
   shape = net.first_shape()
   outlet_of = assign(net, shape)
   for outlet in describe(net, shape, outlet_of) {
     :hollow(depth) = outlet.kind else continue
-    pool =
-      spread(outlet.node, node => shape.ends[node] == node and not is_edge(6, node % 6, node / 6))
+    expect not drains.has(outlet.node)
+    pool = spread(
+      outlet.node,
+      node => shape.ends[node] == node and inside.has(node) and not drains.has(node),
+    )
     for node, end in shape.ends { expect (outlet_of[node] == outlet.node) == pool.has(end) }
 
     brim = shape.heights[outlet.node] + depth
     for level in [brim - 1, brim] {
       flooded = spread(outlet.node, node => shape.heights[node] <= level)
       if level < shape.heights[outlet.node] { continue }
-      expect flooded.any(node => is_edge(6, node % 6, node / 6)) == (level == brim)
+      expect flooded.any(node => not inside.has(node) or drains.has(node)) == (level == brim)
     }
   }
 }
