@@ -165,7 +165,11 @@ table OddWord | text: Str {
 }
 
 test "a design with odd words in it gets a report or a complaint" (changes: List<(u8, OddWord)>) {
-  extra = each("", "condition c tension 300 weight 30\nlimit pull 4400 sw\nlimit cord 1500 sw k")
+  extra = each(
+    "",
+    "condition c tension 300 weight 30\nlimit pull 4400 sw\nlimit cord 1500 sw k",
+    "drain k",
+  )
   var words: List<Text> = "{small}\ntension 500\nweight 10\nfall 1\n{extra}".replace("\n", " \n ")
     .split(' ')
     .map(word => word)

@@ -11,7 +11,11 @@ const least_slope: F64 = 0.02537
 const splash: F64 = 0.537
 
 // The heights are in millimetres.
-data Model { net: Lattice, heights: List<Int> }
+data Model { net: Lattice, heights: List<Int>, drains: List<Int> = [] }
+
+fn Model.text(self) -> Text {
+  @net.text(@heights) + settings + @drains.map(node => "drain n{node}\n").join("")
+}
 
 fn dot(from: Spot, a: Spot, b: Spot) -> Int {
   (a.x - from.x) * (b.x - from.x) + (a.y - from.y) * (b.y - from.y)
@@ -60,6 +64,7 @@ fn Model.crossing_ends(self, node: Int, around: [Int]) -> List<Int> {
 
 // Where a node's water may go next, since cords can be equally steep.
 fn Model.next_nodes(self, node: Int) -> List<Int> {
+  if @drains.has(node) { return [] }
   if @spilling_edges().any(((from, to)) => from == node or to == node) { return [] }
   around = @net.both_ways().filter(((from, _)) => from == node).map(((_, to)) => to)
   on_cloth = around.filter(to => @climb(node, to) is not none or @climb(to, node) is not none)
@@ -113,12 +118,13 @@ fn Model.splashes(self, from: Int, to: Int) -> Bool {
 
 fn Model.wets_guests(self) -> Bool {
   @spilling_edges().any(((from, to)) => @splashes(from, to))
+    or @drains.any(node => @splashes(node, node))
     or @stops()
       .any(node => @net.is_on_rim(node) and @net.is_in_cloth(node) and @splashes(node, node))
 }
 
 // Panels of any shape are flat if the canopy is one plane, and triangles are flat at any heights.
-fn draw(seed: Int) -> Model {
+fn draw(seed: Int, has_drains: Bool = false) -> Model {
   var rng = random.new(seed), heights = List<Int>()
   is_plane = seed % 2 == 0
   net = Lattice(edit rng, may_merge_panels: is_plane)
@@ -128,21 +134,25 @@ fn draw(seed: Int) -> Model {
     heights.push(3000 + east * spot.x + north * spot.y + rng.between(-2, 2) * roughness)
   }
 
-  Model { net, heights }
+  if not has_drains { return Model { net, heights } }
+  inside =
+    List.filled_by(lattice.node_count, node => Int(node)).filter(node => not net.is_on_rim(node))
+  Model { net, heights, drains: inside.filter(_ => rng.below(3) > 0) }
 }
 
 const seeds = 400
 
 test "each fault is found just when the plain model finds it" {
-  model = draw(each(0..seeds))
-  shape = Canopy(parse(model.net.text(model.heights) + settings)).first_shape()
+  model = draw(each(0..seeds), has_drains: each(false, true))
+  shape = Canopy(parse(model.text())).first_shape()
   for node, end in shape.ends {
     next = model.next_nodes(node)
     expect if next.is_empty() { end == node } else { next.any(to => shape.ends[to] == end) }
     if model.net.is_in_cloth(node) { expect model.net.is_in_cloth(end) }
   }
 
-  expect shape.has_hollow == model.stops().any(node => not model.net.is_on_rim(node))
+  expect shape.has_hollow
+    == model.stops().any(node => not model.net.is_on_rim(node) and not model.drains.has(node))
   expect shape.level_panels.size == model.level_panels().size
   expect shape.level_cords.map(cord => (Int(cord.from), Int(cord.to))) == model.level_valleys()
   expect shape.is_too_low == model.is_too_low()
@@ -153,7 +163,7 @@ test "the drawn canopies include ready ones, and ones that have only each fault"
   var faults = Set<[Bool; 3]>(), has_lone_valley = false
   for seed in 0..seeds {
     model = draw(seed)
-    shape = Canopy(parse(model.net.text(model.heights) + settings)).first_shape()
+    shape = Canopy(parse(model.text())).first_shape()
     faults.add([shape.would_pool(), shape.is_too_low, shape.wets_guests])
     if shape.would_pool() and not shape.has_hollow and shape.level_panels.is_empty() {
       has_lone_valley = true
@@ -163,10 +173,22 @@ test "the drawn canopies include ready ones, and ones that have only each fault"
   expect faults.size == 8 and has_lone_valley
 }
 
+test "the drawn drains include ones that empty a hollow, and ones that wet the guests" {
+  var emptied = 0, wetted = 0
+  for seed in 0..seeds {
+    bare = Canopy(parse(draw(seed).text())).first_shape()
+    drained = Canopy(parse(draw(seed, has_drains: true).text())).first_shape()
+    if bare.has_hollow and not drained.has_hollow { emptied += 1 }
+    if drained.wets_guests and not bare.wets_guests { wetted += 1 }
+  }
+
+  expect emptied >= 5 and wetted >= 5
+}
+
 // The cloth is the same with a pole under the middle of a cord, at the height that the cord had.
 test "a pole that only touches a cord changes no verdict" {
   model = draw(each(0..seeds))
-  text = model.net.text(model.heights) + settings
+  text = model.text()
   bare = Canopy(parse(text)).first_shape()
   for (from, to) in model.net.cords {
     (a, b) = (model.net.spots[from], model.net.spots[to])

@@ -43,9 +43,20 @@ fn draw(seed: Int) -> (Text, Map<Text, List<Text>>) {
   ("{text}seating s {x} {y} {x + 2} {y + 2}\ntension 100\nweight {seed % 3 * 5}", available)
 }
 
-fn report_on(text: Str) -> Text {
+fn report_on(text: Str, tries: search.Tries = 40) -> Text {
   event = Wedding(parse(text))
-  write(event, search.adjust(event, 40))
+  write(event, search.adjust(event, tries))
+}
+
+// Up to four of the nodes inside the rim.
+fn draw_drains(seed: Int) -> List<Text> {
+  var rng = random.new(seed)
+  rng.sample(List.filled_by(9, at => "n{at % 3 + 1}_{at / 3 + 1}"), rng.between(1, 4))
+}
+
+fn drawn_report(seed: Int, has_drains: Bool) -> Text {
+  drains: Text = if has_drains { "drain {draw_drains(seed).join(" ")}\n" } else { "" }
+  report_on(drains + draw(seed).0)
 }
 
 const seeds = 100
@@ -80,7 +91,7 @@ test "each pole is printed at one of its heights, and each cord is taut between 
 }
 
 test "each node is printed once, above one printed drip point or hollow that counts it" {
-  printed = report_on(draw(each(0..seeds)).0)
+  printed = drawn_report(each(0..seeds), has_drains: each(false, true))
   nodes = rows_of(printed, "Nodes")
   drips = rows_of(printed, "Drip points")
   hollows = rows_of(printed, "Hollows")
@@ -96,7 +107,7 @@ test "each node is printed once, above one printed drip point or hollow that cou
 }
 
 test "the first line names just the faults that the tables show" {
-  printed = report_on(draw(each(0..seeds)).0)
+  printed = drawn_report(each(0..seeds), has_drains: each(false, true))
   first = printed.lines()[0]
   pools =
     ["Hollows", "Panels too", "Cords too"].any(title => not rows_of(printed, title).is_empty())
@@ -110,6 +121,26 @@ test "the first line names just the faults that the tables show" {
   expect first.contains("too little headroom") == is_low and printed.contains("TOO LOW") == is_low
   expect first.contains("runoff lands") == is_wet
   expect first.starts_with("READY") == not (pools or is_low or is_wet)
+}
+
+test "each drain is printed as a drip point, and changes neither the shape nor the forces" {
+  seed = each(0..seeds)
+  text = draw(seed).0
+  drains = draw_drains(seed)
+  bare = report_on(text, tries: 1)
+  printed = report_on("{text}\ndrain {drains.join(" ")}", tries: 1)
+  for title in ["Anchors", "Headroom", "Panels too", "Cords too", "Cords (m"] {
+    expect rows_of(printed, title) == rows_of(bare, title)
+  }
+
+  nodes = rows_of(printed, "Nodes")
+  expect nodes.map(row => row[..4].join(" "))
+    == rows_of(bare, "Nodes").map(row => row[..4].join(" "))
+  for drain in drains {
+    expect row_for(nodes, drain)[4..].join(" ") == "drip point {drain}"
+    expect row_for(rows_of(printed, "Drip points"), drain)[6] is "ON" | "clear"
+    expect rows_of(printed, "Hollows").all(row => row[0] != drain)
+  }
 }
 
 test "the drawn designs get each verdict" {
