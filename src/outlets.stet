@@ -140,6 +140,18 @@ fn flood_levels(net: Canopy, heights: [Height]) -> List<Height> {
   levels
 }
 
+// The seating areas that each node's runoff lands on.
+fn find_splashed(net: Canopy, shape: Shape) -> List<List<Size>> {
+  var splashed = List.filled(shape.ends.size, List<Size>())
+  for exposure in net.exposures {
+    if exposure.is_wet(net.plan, shape.heights, shape.ends) {
+      splashed[exposure.node].push_unique(exposure.seating)
+    }
+  }
+
+  splashed
+}
+
 // An outlet on the rim or at a drain is a drip point. It's a guy's just if it's no panel's corner.
 spec fn is_kind_of(net: Canopy, node: Size, kind: Kind) -> Bool {
   match kind {
@@ -160,7 +172,7 @@ pub fn describe(net: Canopy, shape: Shape, outlet_of: [Size]) -> List<Outlet> {
   claim every outlet in result { is_kind_of(net, outlet.node, outlet.kind) }
 
   levels = flood_levels(net, shape.heights)
-  wet = net.exposures.filter(exposure => exposure.is_wet(net.plan, shape.heights, shape.ends))
+  splashed = find_splashed(net, shape)
   var outlets = Map<Size, Outlet>()
   for source, node in outlet_of {
     invariant every done in outlet_of[..source] { outlets.has(done) }
@@ -174,7 +186,7 @@ pub fn describe(net: Canopy, shape: Shape, outlet_of: [Size]) -> List<Outlet> {
       kind: Kind = if not net.junctions[node].can_drip() {
         :hollow(levels[node] - shape.heights[node])
       } else if net.junctions[node].is_in_cloth {
-        :drip(Set.of(wet.filter(at => at.node == node).map(at => at.seating)).keys())
+        :drip(splashed[node])
       } else {
         :guy_drip
       }

@@ -34,3 +34,15 @@ awk '$1 == "cord" { print "limit cord 100000", $4, $3 } $1 == "pole" { print "li
 head -n 1 report | grep -q '^READY'
 test "$(grep -c '  ready$' report)" = 3
 test "$(grep -c '^cord .* 100000 ' report)" = 29040
+
+# With a drain at every node inside the rim, each of them is a drip point, and some are over the seats.
+cp net sieve
+awk 'BEGIN { for (y = 1; y < 120; y++) for (x = 1; x < 120; x++) print "drain n" x "_" y }' >> sieve
+
+code=0
+"$PROGRAM" sieve --tries 100 > report || code=$?
+test "$code" = 1
+head -n 1 report | grep -q 'runoff lands on the guests'
+test "$(grep -c ' drip point n' report)" = 14641
+test "$(awk '$5 == "drip" && $1 == $7' report | wc -l)" -ge 14161
+grep -q '^n60_30 .* ON guests$' report
