@@ -22,6 +22,7 @@ pub type Canopy {
   pub readonly loads: List<F64>,  // the upward force of the cloth on each node, in newtons
 }
   claim plan.follows_cords(@given.cords, @plan.neighbours)
+  claim plan.has_drains(@given, @plan)
   claim widths.are_within(@plan, @given.settings.span)
   claim drainage.is_surveyed(@plan, @given.settings.fall, @junctions)
   claim drainage.has_every_eave(@plan, @junctions)
@@ -170,6 +171,18 @@ fn Canopy.heights_for(self, choice: [Size]) -> List<Height> {
 pub fn Canopy.shape(self, take choice: List<Size>) -> Shape {
   claim if succeeds { is_sound(self, result) and result.choice == old choice }
   claim if succeeds { stands_at(@given.anchors, result.choice, result.heights) }
+
+  // No water runs on from a drain, and none falls through one onto the guests of a ready canopy.
+  claim if succeeds {
+    every node, end in result.ends {
+      if @given.drains.has(node) {
+        end == node
+          and if result.is_ready() and plan.is_in_cloth(@plan, node) {
+            guests.drips_clear(@given, @plan, node)
+          }
+      }
+    }
+  }
 
   heights = @heights_for(choice)
   ends = drainage.trace(@plan, @junctions, heights)

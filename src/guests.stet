@@ -313,15 +313,18 @@ pub proof fn exposures_decide_wetness(
   }
 }
 
+// Whether water that falls from the node misses all of the seats.
+pub spec fn drips_clear(given: Design, plan: Plan, node: Size) -> Bool {
+  every area in given.seating {
+    not splashes(plan, Link { from: node, to: node }, area, given.settings.splash)
+  }
+}
+
 // The water from each corner of each panel stops clear of the seats, wherever that is. This makes
 // no exception for a guy's drip point.
 pub spec fn cloth_drains_clear(given: Design, plan: Plan, ends: [Size]) -> Bool {
   every node, end in ends {
-    if is_in_cloth(plan, node) {
-      every area in given.seating {
-        not splashes(plan, Link { from: end, to: end }, area, given.settings.splash)
-      }
-    }
+    if is_in_cloth(plan, node) { drips_clear(given, plan, end) }
   }
 }
 

@@ -115,6 +115,12 @@ pub fn assign(net: Canopy, shape: Shape) -> List<Size> {
     }
   }
 
+  // A drain is its own outlet, and takes just the water that gets to it.
+  claim every node, end in shape.ends {
+    (if net.given.drains.has(node) { result[node] == node })
+      and if net.given.drains.has(end) or net.given.drains.has(result[node]) { result[node] == end }
+  }
+
   holds_water = List.filled_by(
     shape.ends.size,
     node => shape.ends[node] == node and not net.junctions[node].can_drip(),
@@ -170,6 +176,11 @@ pub fn describe(net: Canopy, shape: Shape, outlet_of: [Size]) -> List<Outlet> {
   }
 
   claim every outlet in result { is_kind_of(net, outlet.node, outlet.kind) }
+
+  // No node with a drain is ever reported as a hollow.
+  claim every outlet in result {
+    if outlet.kind is :hollow(_) { not net.given.drains.has(outlet.node) }
+  }
 
   levels = flood_levels(net, shape.heights)
   splashed = find_splashed(net, shape)

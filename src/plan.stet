@@ -129,7 +129,14 @@ pub fn Plan.has_true_rim(self, cord_count: Size) -> Bool {
   @panels.size == cord_count - @points.size + 1
 }
 
+// The drains are just the design's, and none is on the rim.
+pub spec fn has_drains(given: Design, plan: Plan) -> Bool {
+  plan.drains == given.drains and every node in plan.drains { not plan.rim.nodes.has(node) }
+}
+
 fn check_drains(given: Design, rim: Loop) {
+  claim succeeds == every node in given.drains { not rim.nodes.has(node) }
+
   on_rim = Set.of(rim.nodes)
   if given.drains.first_where(node => on_rim.has(node)) is some(node) {
     fail Mistake { message: "{given.names[node]} is on the rim, so it can't have a drain" }
@@ -141,6 +148,8 @@ pub fn Plan.new(given: Design, balance: Balance) -> Plan {
   claim if succeeds {
     result.neighbours.size == result.points.size and follows_cords(given.cords, result.neighbours)
   }
+
+  claim if succeeds { has_drains(given, result) }
 
   points = place_nodes(given, balance)
   check_lies_flat(given, points)
