@@ -30,6 +30,7 @@ to the north, and heights from level ground. Numbers go up to 100000, with up to
 | `knots NAME...` | Free knots, whose places the program finds |
 | `cord TAUTNESS NODE NODE...` | A cord from each node to the next. Twice the tautness is twice the tension for each metre |
 | `seating NAME X Y X Y...` | A seating area: two opposite corners of a rectangle, or all the corners in order |
+| `drain NODE...` | A drain at each node, where water falls through the cloth |
 | `condition NAME SETTING VALUE...` | A state to get through, with its own `weight`, `tension` or `splash` |
 | `limit pull NEWTONS ANCHOR...` | The most that each anchor's whole pull may be |
 | `limit lift NEWTONS ANCHOR...` | The most that its upward pull may be. A downward pull is negative, and passes |
@@ -53,6 +54,17 @@ The cloth in one mesh is a panel, and its width is the greatest distance in plan
 corners, to the nearest millimetre. A design can't be used if a panel is wider than `span`: add
 knots, or raise `span`. **Cloth within `span` is taken not to sag between its cords, and raising it
 is at the tent maker's risk.** A guy cord, which has no cloth on either side, may have any length.
+
+## Drains
+A low spot can empty through an eyelet. `drain NODE...` puts one at each knot, pole or wall anchor
+that it names, in every condition. A node can only have one, and it can't be on the rim, which
+includes both ends of a guy cord. Drains change neither the shape nor the forces.
+
+All of the water that gets to a drain ends there, even if a cord falls away from it, but a drain
+doesn't draw water from other ways down. It's always a drip point, so it has to be `splash` from the
+seating like any other. A hollow's depth is how far its water would rise before it could get, along
+cords, to the rim or to a drain. Panels and cords that are too level still hold water, even between
+two drains. **A drain is taken never to clog or overflow.**
 
 ## Conditions and limits
 The poles go up once, so heights are only ready if every rule and limit holds in every condition.
@@ -94,21 +106,24 @@ are, and its panels and rim. They say nothing about a run that panics.
 **Proved,** for the shape in each condition, at the heights that are reported:
 - No panel is wider than `span`. The check of the widths refuses a design only if one is.
 - Every pole stands at one of its available heights, which is the same in every condition.
-- The design's own settings are judged, and so is each condition, with the same net, seating and
-  limits. The heights are ready just if the shape is ready in all of them.
+- The design's own settings are judged, and so is each condition, with the same net, drains, seating
+  and limits. The heights are ready just if the shape is ready in all of them.
 - The water from each node has exactly one end, and only runs downhill. Each step is along one of
   the design's cords that falls by `fall`, or across a panel that's judged to fall away, to a lower
-  corner of it. Inside the rim, it stops only where there's no such step.
+  corner of it. Inside the rim, it stops only at a drain or where there's no such step.
 - Each node is given one drip point or hollow, which is listed once, with the right count of nodes.
-  If its water gets to the rim, that's the node that it gets to. Neighbouring nodes where water
-  stands are one hollow.
-- In a ready shape, there's such a step from every node inside the rim. Every panel has a side that
-  falls by `fall`, and if they don't all, its cloth was judged not to be too level. Every cord
-  between panels falls by that too, or the cloth beside it was judged to fall away.
+  If its water gets to the rim or a drain, that's the node that it gets to. Neighbouring nodes where
+  water stands are one hollow.
+- No drain is on the rim, and no water runs on from one. Each is listed as a drip point, and is never
+  a hollow or part of one.
+- In a ready shape, there's such a step from every node inside the rim that has no drain. Every panel
+  has a side that falls by `fall`, and if they don't all, its cloth was judged not to be too level.
+  Every cord between panels falls by that too, or the cloth beside it was judged to fall away.
 - In a ready shape, every corner of every panel has the `clearance`. Every panel and rim cord is set
   against every seating area, and if it's judged to reach over it, its nodes have the `headroom`.
 - In a ready shape, no drip point that's a corner of a panel is within `splash` of any seating, and
-  nor is any edge of the cloth that's judged to spill. Every edge is judged, at both ends.
+  nor is any edge of the cloth that's judged to spill. Every edge is judged, at both ends. Every
+  drain is such a corner, which rests on the check of the rim below.
 - Water from a corner of a panel ends at a corner of a panel, and never at a guy's drip point. In a
   ready shape, that end isn't within `splash` of any seating. This rests on the last check below.
 - In a ready shape, no limit is exceeded by the forces as they're worked out and rounded. Before the
@@ -137,11 +152,14 @@ such corner.
   cross a panel is found.
 - How the cloth's weight is shared among the knots, which the check of their balance takes as given.
 - The tensions and pulls that limits are compared with, and that the tables print the same figures.
-- That water takes the steepest cord, and doesn't follow a guy from one piece of cloth to another.
+- That water takes the steepest cord, whether or not another leads to a drain, and doesn't follow a
+  guy from one piece of cloth to another.
+- That drains change neither the shape nor the forces.
 - That hollows which don't touch stay apart, how deep they are, and which seating a drip point names.
 - That the search tries every choice when `--tries` allows, and then finds the best ready heights or
   the nearest miss.
-- Reading the design, which includes each condition's settings and what each limit is on; the
-  messages and exit code for one that can't be used; and writing the report's tables and the faults
-  that it names. Generated reports are read back, and their figures checked against the rules. Those
-  with conditions and limits are compared with plain reports, one for each condition and choice.
+- Reading the design, which includes each condition's settings, what each limit is on and where the
+  drains are; the messages and exit code for one that can't be used; and writing the report's tables
+  and the faults that it names. Generated reports are read back, and their figures checked against
+  the rules. Those with conditions and limits are compared with plain reports, one for each condition
+  and choice.

@@ -35,7 +35,7 @@ head -n 1 report | grep -q '^READY'
 test "$(grep -c '  ready$' report)" = 3
 test "$(grep -c '^cord .* 100000 ' report)" = 29040
 
-# With a drain at every node inside the rim, each of them is a drip point, and some are over the seats.
+# Every node inside the rim has a drain, so it's a drip point. Some of them are over the seats.
 cp net sieve
 awk 'BEGIN { for (y = 1; y < 120; y++) for (x = 1; x < 120; x++) print "drain n" x "_" y }' >> sieve
 
