@@ -100,44 +100,49 @@ A net of 15,000 nodes takes about 4 seconds, and one of 200,000 about 90. A sing
 out afresh, which adds about a quarter of a second and 20 MB for 15,000 nodes.
 
 ## What's proved, and what isn't
-The proofs start from the design as it was read, and from the net's layout in plan: where its nodes
-are, and its panels and rim. They say nothing about a run that panics.
+The proofs start from the design as it was read, and from the shape as it was worked out: where its
+nodes are, and its panels and rim. They say nothing about a run that panics or exits with 2.
+
+Where a rule below says *judged*, it's proved that the verdict follows the program's judgement of the
+cloth. That the judgement is right is only tested. So **it isn't proved that no water stands on a ready
+canopy's cloth,** or that a canopy that isn't ready has a real fault. REVIEWS.md has cases of both.
 
 **Proved,** for the shape in each condition, at the heights that are reported:
-- No panel is wider than `span`. The check of the widths refuses a design only if one is.
+- No panel is wider than `span`, and a design is only refused for its widths if one is.
 - Every pole stands at one of its available heights, which is the same in every condition.
-- The design's own settings are judged, and so is each condition, with the same net, drains, seating
-  and limits. The heights are ready just if the shape is ready in all of them.
-- The water from each node has exactly one end, and only runs downhill. Each step is along one of
-  the design's cords that falls by `fall`, or across a panel that's judged to fall away, to a lower
-  corner of it. Inside the rim, it stops only at a drain or where there's no such step.
+- Every condition, including `usual`, has the same net, drains, seating and limits. The heights are
+  ready if the shape is ready in all of them, and not otherwise.
+- The water from each node has exactly one end, and only runs downhill. It runs along a cord that
+  falls by `fall`, or to a lower corner of a panel that's judged to fall away. Inside the rim, it only
+  stops at a drain or where it has no such way down.
 - Each node is given one drip point or hollow, which is listed once, with the right count of nodes.
-  If its water gets to the rim or a drain, that's the node that it gets to. Neighbouring nodes where
-  water stands are one hollow.
+  If its water stops on the rim or at a drain, that's its drip point. Neighbouring nodes where water
+  stands are one hollow.
 - No drain is on the rim, and no water runs on from one. Each is listed as a drip point, and is never
   a hollow or part of one.
-- In a ready shape, there's such a step from every node inside the rim that has no drain. Every panel
-  has a side that falls by `fall`, and if they don't all, its cloth was judged not to be too level.
-  Every cord between panels falls by that too, or the cloth beside it was judged to fall away.
-- In a ready shape, every corner of every panel has the `clearance`. Every panel and rim cord is set
-  against every seating area, and if it's judged to reach over it, its nodes have the `headroom`.
-- In a ready shape, no drip point that's a corner of a panel is within `splash` of any seating, and
-  nor is any edge of the cloth that's judged to spill. Every edge is judged, at both ends. Every
-  drain is such a corner, which rests on the check of the rim below.
-- Water from a corner of a panel ends at a corner of a panel, and never at a guy's drip point. In a
-  ready shape, that end isn't within `splash` of any seating. This rests on the last check below.
-- In a ready shape, no limit is exceeded by the forces as they're worked out and rounded. Before the
-  rounding, no cord is over its limit at all, and no anchor by more than 0.51 N.
-- A shape is only refused if it's judged to have one of those faults.
-- "None of the available pole heights work" is only written if no choice of heights is one that the
-  program would call ready, with all conditions and limits together.
-- The report begins with READY, and the exit code is 0, just when the heights are ready, whichever
-  condition the tables show.
+- A shape is ready if it keeps these rules, and not otherwise:
+  - Every node inside the rim has a way down or a drain.
+  - Every panel has a side that falls by `fall`. If another side doesn't, the cloth is judged not to
+    be too level. If all of its sides fall, the panel passes, however level its middle is.
+  - Every cord between panels falls by `fall`, or the cloth beside it is judged to fall away.
+  - Every corner of every panel has the `clearance`. If a panel or a rim cord is judged to reach over
+    any seating, all of its nodes have the `headroom`.
+  - No drip point on the cloth is within `splash` of any seating, and nor is any edge of the cloth
+    that's judged to spill. No edge is left out. That every drain is on the cloth rests on the check
+    of the rim below.
+  - No limit is exceeded by the forces as they're worked out and rounded. So before the rounding, no
+    cord is over its limit at all, and no anchor by more than 0.51 N.
+- Water from the cloth ends on the cloth, and never at the far end of a guy, so a guy can't hide
+  runoff on the guests. This rests on the check of the guys below.
+- "None of the available pole heights work" is only written if the program would call no choice of
+  heights ready, with all conditions and limits together.
+- The report begins with READY, and the exit code is 0, if the heights are ready and not otherwise,
+  whichever condition the tables show.
 
-**Checked on every run,** in each condition, before anything is printed: every cord's tension is
-above zero; the forces on every knot balance; no panel is missing, and the rim is just the nodes that
-panels don't surround; and each cord that water may take from a corner of a panel leads to another
-such corner.
+**Checked on every run,** in each condition, before anything is printed:
+- Every cord's tension is above zero, and the forces on every knot balance.
+- No panel is missing, and the rim is just the nodes that panels don't surround.
+- No water can leave the cloth along a guy for a node that isn't on the cloth.
 
 **Only tested:**
 - The geometry that the proofs share with the code: a panel's sides, lengths and distances, whether
