@@ -83,3 +83,96 @@ README.md or NOTES.md allows each of these, but they could hurt a user.
   seating areas, each 0.4 m square, every 0.7 m from (1, 1). The report is NOT READY, with a nearest
   miss that changes 12 poles, and it suggests a higher `--tries`. Lowering just `n0_30` and `n0_60` to
   2.5 is READY.
+
+## 2027-01-09, a second look at the same code
+
+### What I tried
+I left drains and extreme numbers to the review above. The code hasn't changed since then.
+
+- 12,000 irregular nets with a second condition and limits. About 6,700 got a report, and 690 of
+  those had a cord or an island of cloth inside a panel. A separate model checked places, lengths,
+  tensions, pulls, limits, areas, headroom over concave seating, and refusals. It found no fault.
+- 8,000 nets on one tilted plane, and panels with a corner in line with a side or behind it. I set the
+  latter against a taut sheet, solved on a grid of 1 to 3 cm.
+- The same cloth with more anchors along its edges, or another cord across it.
+- CRLF, a byte order mark, tabs, UTF-16, control characters in seating names, the example cut short
+  at every byte, a full disk, and the edges of `--tries`. These gave no fault.
+- Searches of millions of tries with up to 261 chairs, and 300 conditions. The slowest took 5 seconds.
+
+### Bugs, worst first
+Each of these is READY by the letter of one of NOTES.md's other rules. I count them as bugs, since
+they break rule 4 or 6 of those that must always hold.
+
+**1. More hooks along a wall take the weight off the knots, and so hide a pool.**
+
+    wall a 0 0 3
+    wall a1 2 0 3
+    wall b 4 0 3
+    wall b1 4 2 3.17
+    wall c 4 4 3.34
+    wall c1 2 4 3.34
+    wall d 0 4 3.34
+    wall d1 0 2 3.17
+    knots m
+    cord 1 a a1 b b1 c c1 d d1 a
+    cord 1 a m c
+    cord 1 b m d
+    weight 40
+    tension 300
+
+- Right: NOT READY, with a hollow at `m`, at 2.992 m. That's what the program says without `a1`, `b1`,
+  `c1` and `d1`. They lie on straight edges that were already taken not to sag, so the cloth is the
+  same four flat triangles, and `m` still carries a third of each.
+- The program: READY, and exit 0, with `m` at 3.036 m.
+- It grows with the number of hooks. With `c` and `d` at 3.2 m and only the corners, `m` is a hollow
+  78 mm deep. With a hook every half metre along the same edges, `m` is 124 mm higher, and it's READY.
+  The headroom under such a knot is overstated by as much.
+- NOTES.md says that a panel's weight is shared equally among its corners, and each hook counts as one.
+
+**2. A hollow 10 cm deep is READY if a concave panel has a low corner somewhere else.**
+
+    wall a 0 0 3.5
+    wall n 2 0 3
+    wall q 4 -0.5 3.1
+    wall p 0 1 3.1
+    wall l -1 2 2.4
+    wall s 2 -2 3.5
+    cord 1 a n q p l a s q
+    cord 1 n s
+
+- Right: NOT READY, with a hollow at `n`. All three of its cords rise, and the only lower node, `l`, is
+  round the corner behind `p`. In a taut sheet, water rises 10 cm at `n` before it can get away. Flat
+  triangles hold it too: with `cord 1 n p` and `cord 1 a p`, the program finds a hollow 0.100 deep.
+- The program: READY, and exit 0. It says that `n` drains to `drip point l`.
+- A level valley is missed too. Take the design of bug 3 without its seating, and add `wall s 3 -2 3.9`,
+  `cord 1 a s q` and `cord 1 n s`. The sheet rises on both sides of the last 1.3 m of the level cord
+  `a n`, but it's READY.
+- NOTES.md lets a corner that's in line with a side, or behind it, stand above the plane that falls
+  away. Yet it also says that a slope that's in doubt counts as spilling, or as pooling.
+
+**3. A narrow panel with an anchor partway along one edge is READY, though it spills on the guests.**
+
+    wall a 0 0 3
+    wall n 3 0 3
+    wall q 5.5 0 3.9
+    wall p 0 0.5 2.6
+    cord 1 a n q p a
+    seating guests 1.9 -1 2.4 -0.25
+
+- Right: NOT READY, since runoff lands on the guests. A taut sheet slopes toward the edge `a n` from
+  x = 1.7 to 3, and by 15% to 60% beside the seats. They're 0.25 m from that edge, and `splash` is 0.5.
+  README.md takes such a sheet as its measure, "in which no spill or valley may be missed".
+- The program: READY, and exit 0, with every drip point `clear of the guests`.
+- The same rule in NOTES.md allows it as allows bug 2. Little cloth drains there, and I found no such
+  spill in 328 ready panels that were 0.7 to 3 m deep.
+
+### For the owner to decide
+NOTES.md allows both of these, but they refuse a canopy that would work.
+
+- **Should a prop under a flat, sloping roof count as a hollow?** Take a 4 m square that rises from 3 m
+  at y = 0 to 3.4 m at y = 4. Put `pole m 2 2 3.2` in its plane, with one cord, to an anchor at
+  (2, 4, 3.4) on the top edge. The cloth slopes by 10% everywhere, but `m` is a hollow 0.200 deep.
+  Of about 7,300 nets on a plane that slopes by 10% or more, 37 were said to pool.
+- **Should a guy's headroom be measured at its peg?** A guy from (4, 4, 4) to a peg at (4, 10, 0) is
+  over 3.6 m up where it crosses `seating guests 3 3 5 4.5`. The report gives that seating a headroom
+  of 0.000, at the peg, and no pole height can mend it.
