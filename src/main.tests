@@ -1334,3 +1334,177 @@ test "a hollow is as deep as the way to a drain" with scenarios {
       == CommandResult { exit_code: 1, stdout: one_drain_report }
   })
 }
+
+const hooked = """
+  wall a 0 0 3
+  wall a1 2 0 3
+  wall b 4 0 3
+  wall b1 4 2 3.17
+  wall c 4 4 3.34
+  wall c1 2 4 3.34
+  wall d 0 4 3.34
+  wall d1 0 2 3.17
+  knots m
+  cord 1 a a1 b b1 c c1 d d1 a
+  cord 1 a m c
+  cord 1 b m d
+  weight 40
+  tension 300
+  """
+
+const hooked_report = """
+  NOT READY: water would pool.
+  None of the available pole heights work. This is the nearest miss, which changes 0 poles.
+
+  Anchors (m, N)
+  anchor  kind  height  was  pull   east  north    up
+  a       wall   3.000       1697   1200   1200   -22
+  a1      wall   3.000         36      0      0   -36
+  b       wall   3.000       1697  -1200   1200   -22
+  b1      wall   3.170         36      0      0   -36
+  c       wall   3.340       1712  -1200  -1200  -226
+  c1      wall   3.340         36      0      0   -36
+  d       wall   3.340       1712   1200  -1200  -226
+  d1      wall   3.170         36      0      0   -36
+
+  Headroom (m)
+  under          lowest  needed  at
+  all the cloth   2.992   2.000  m
+
+  Panels too level to drain (m²)
+  corners   area
+  m a a1 b  4.00
+
+  Cords too level to drain
+  from  to
+  a     m
+  b     m
+
+  Hollows (m, m²)
+  at      x      y  height  nodes  area  depth
+  m   2.000  2.000   2.992      4  9.78  0.008
+
+  Drip points (m, m²)
+  at      x      y  height  nodes  area  lands
+  a   0.000  0.000   3.000      2  2.67  clear of the guests
+  b   4.000  0.000   3.000      2  2.67  clear of the guests
+  a1  2.000  0.000   3.000      1  0.89  clear of the guests
+
+  Cords (m, N)
+  from   to  length  tension
+  a      a1   2.000      600
+  a1     b    2.000      600
+  b      b1   2.007      603
+  b1     c    2.007      603
+  c      c1   2.000      600
+  c1     d    2.000      600
+  d      d1   2.007      603
+  d1     a    2.007      603
+  a      m    2.828      849
+  m      c    2.850      855
+  b      m    2.828      849
+  m      d    2.850      855
+  total      27.385
+
+  Nodes (m)
+  node      x      y  height  drains to
+  a     0.000  0.000   3.000  drip point a
+  a1    2.000  0.000   3.000  drip point a1
+  b     4.000  0.000   3.000  drip point b
+  b1    4.000  2.000   3.170  drip point b
+  c     4.000  4.000   3.340  hollow m
+  c1    2.000  4.000   3.340  hollow m
+  d     0.000  4.000   3.340  hollow m
+  d1    0.000  2.000   3.170  drip point a
+  m     2.000  2.000   2.992  hollow m
+
+  """
+
+test "hooks along the walls don't hide a hollow" with scenarios {
+  with_tool(() => {
+    expect run_command("-", input: hooked) == CommandResult { exit_code: 1, stdout: hooked_report }
+  })
+}
+
+const bowed = """
+  wall a 0 0 3
+  wall a1 1.9 -0.41 3.02
+  wall b 4 0 3.13
+  wall b1 4.63 2.1 3.5
+  wall c 4 4 4
+  wall c1 2.7 3.98 3.97
+  wall c2 1.2 4.01 3.93
+  wall d 0 4 3.9
+  knots m
+  cord 1 a a1 b b1 c c1 c2 d a
+  cord 1 a m c
+  cord 1 b m d
+  weight 40
+  tension 300
+  """
+
+const bowed_report = """
+  READY: no hollows, enough headroom, and no runoff on the guests.
+  The poles work at their first heights.
+
+  Anchors (m, N)
+  anchor  kind  height  was  pull   east  north    up
+  a       wall   3.000       2063   1170   1677   276
+  a1      wall   3.020        254     60    246   -16
+  b       wall   3.130       1520  -1041   1107    40
+  b1      wall   3.500        383   -378    -60   -14
+  c       wall   4.000       1490   -801  -1176  -442
+  c1      wall   3.970         69    -60     15   -30
+  c2      wall   3.930         94     90    -12   -24
+  d       wall   3.900       2101    960  -1797  -514
+
+  Headroom (m)
+  under          lowest  needed  at
+  all the cloth   3.000   2.000  a
+
+  Drip points (m, m²)
+  at      x       y  height  nodes  area  lands
+  a   0.000   0.000   3.000      2  7.99  clear of the guests
+  b1  4.630   2.100   3.500      2  3.29  clear of the guests
+  b   4.000   0.000   3.130      1  2.39  clear of the guests
+  d   0.000   4.000   3.900      1  2.00  clear of the guests
+  a1  1.900  -0.410   3.020      1  1.07  clear of the guests
+  c1  2.700   3.980   3.970      1  0.66  clear of the guests
+  c2  1.200   4.010   3.930      1  0.66  clear of the guests
+
+  Cords (m, N)
+  from   to  length  tension
+  a      a1   1.944      584
+  a1     b    2.142      643
+  b      b1   2.223      668
+  b1     c    2.063      619
+  c      c1   1.300      391
+  c1     c2   1.501      451
+  c2     d    1.200      361
+  d      a    4.100     1230
+  a      m    2.847      854
+  m      c    2.909      873
+  b      m    2.835      851
+  m      d    2.887      867
+  total      27.952
+
+  Nodes (m)
+  node      x       y  height  drains to
+  a     0.000   0.000   3.000  drip point a
+  a1    1.900  -0.410   3.020  drip point a1
+  b     4.000   0.000   3.130  drip point b
+  b1    4.630   2.100   3.500  drip point b1
+  c     4.000   4.000   4.000  drip point b1
+  c1    2.700   3.980   3.970  drip point c1
+  c2    1.200   4.010   3.930  drip point c2
+  d     0.000   4.000   3.900  drip point d
+  m     2.000   2.000   3.321  drip point a
+
+  """
+
+test "anchors where a wall bends a little are hooks, and one where it bends more isn't"
+    with scenarios {
+  with_tool(() => {
+    expect run_command("-", input: bowed) == CommandResult { stdout: bowed_report }
+  })
+}
