@@ -1,4 +1,6 @@
+import random
 import ./design_file { parse }
+import ./lattice { Lattice }
 import ./samples { grid, is_edge, square }
 
 fn shape_of(text: Str) -> Shape { Canopy(parse(text)).first_shape() }
@@ -220,4 +222,46 @@ test "cloth that sags too gently toward a drain still pools" {
   weight = each(10, 11)
   shape = shape_of(square("3", "3", "3", "3") + "drain k\nweight {weight}")
   expect not shape.has_hollow and shape.is_ready() == (weight == 11)
+}
+
+// Where each knot hangs: x and y in metres, and its height in micrometres.
+fn knots_of(net: Canopy) -> List<(F64, F64, Height)> {
+  heights = net.first_shape().heights
+  places =
+    List.filled_by(heights.size, at => (net.plan.points[at].x, net.plan.points[at].y, heights[at]))
+  places[net.given.anchors.size..]
+}
+
+test "anchors along a straight cord between two anchors move no knot" {
+  var compared = 0
+  for seed in 0..300 {
+    var rng = random.new(seed), heights = List<Int>()
+    net = Lattice(edit rng)
+    for _ in net.spots { heights.push(rng.between(300, 400) * 10) }
+    knots = net.draw_knots(edit rng)
+    var text = net.text(heights, knots) + "span 8\nweight 40\n"
+
+    // A knot may be pulled onto a cord, and then there's no canopy.
+    bare = Canopy(parse(text)) catch _ { continue }
+    for (from, to) in net.cords {
+      if knots.has(from) or knots.has(to) { continue }
+      (a, b) = (net.spots[from], net.spots[to])
+      var through = ""
+      for tenths in rng.sample([1, 2, 3, 5, 8, 9], rng.below(4)).sorted() {
+        place = [(a.x * 200, b.x * 200), (a.y * 200, b.y * 200), (heights[from], heights[to])].map(
+          ((start, end)) => (F64(start + (end - start) * tenths / 10) / 1000.0).to_fixed(3)
+        )
+        name = "h{from}_{to}_{tenths}"
+        text.add("{["wall", "pole"][rng.below(2)]} {name} {place.join(" ")}\n")
+        through.add(" {name}")
+      }
+
+      text = text.replace("cord 1 n{from} n{to}\n", "cord 1 n{from}{through} n{to}\n")
+    }
+
+    expect knots_of(Canopy(parse(text))) == knots_of(bare)
+    compared += knots.size
+  }
+
+  expect compared >= 300
 }

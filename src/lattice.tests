@@ -156,11 +156,22 @@ fn place(spot: Spot) -> Text {
   "{(F64(spot.x) / 5.0).to_fixed(1)} {(F64(spot.y) / 5.0).to_fixed(1)}"
 }
 
-// The design's text, with each node's height in millimetres.
-pub fn Lattice.text(self, heights: [Int] = [3000; 16]) -> Text {
+// A few of the nodes that have three cords or more.
+pub fn Lattice.draw_knots(self, edit rng: random.Rng) -> List<Int> {
+  nodes = List.filled_by(node_count, node => Int(node))
+  tied = nodes.filter(node => @both_ways().count(((from, _)) => from == node) >= 3)
+  rng.sample(tied, min(rng.between(1, 4), tied.size))
+}
+
+// The design's text, with each node's height in millimetres. Any `knots` are left free, and so
+// don't stay at their spots.
+pub fn Lattice.text(self, heights: [Int] = [3000; 16], knots: [Int] = []) -> Text {
   var text = "seating s {@seats.map(spot => place(spot)).join(" ")}\n"
   for node, spot in @spots {
-    text.add("pole n{node} {place(spot)} {(F64(heights[node]) / 1000.0).to_fixed(3)}\n")
+    height = (F64(heights[node]) / 1000.0).to_fixed(3)
+    text.add(
+      if knots.has(node) { "knots n{node}\n" } else { "pole n{node} {place(spot)} {height}\n" }
+    )
   }
 
   for (from, to) in @cords { text.add("cord 1 n{from} n{to}\n") }
