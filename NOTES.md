@@ -16,6 +16,8 @@ None.
    condition.
 10. No anchor or cord of a ready canopy exceeds its limit in any condition.
 11. No node with a drain is ever reported as a hollow.
+12. Adding anchors along a straight cord between two anchors, in line and at its height, never moves
+    a knot.
 
 ## Other rules
 - Headroom counts over each seating area (`headroom`), and by a lower figure under all of the cloth
@@ -62,7 +64,8 @@ None.
   needs the `headroom`.
 - A design with panels that are too wide is refused before any heights are tried. The message counts
   them, and names the widest one's two furthest corners, or one such pair on a tie.
-- A panel's weight, and the rain on it, is shared equally among its corners.
+- A node that a panel's outline passes twice, as along a cord that ends inside it, counts as two of
+  its corners, and takes two shares of its weight.
 - Cords that come within a millimetre in plan count as touching. A cord that's shorter than that in
   plan, such as a vertical tie, is refused.
 - Heights, and headroom to spare, print rounded down to a millimetre. Tensions are rounded up to a

@@ -55,6 +55,12 @@ corners, to the nearest millimetre. A design can't be used if a panel is wider t
 knots, or raise `span`. **Cloth within `span` is taken not to sag between its cords, and raising it
 is at the tent maker's risk.** A guy cord, which has no cloth on either side, may have any length.
 
+A panel's weight, and the rain on it, is shared among its corners. A *hook* is a wall anchor or pole
+whose two neighbours round the panel are both anchors, and where the outline turns by less than 30°
+in plan, either way. Each knot's share is 1 over the number of corners that aren't hooks, and the
+panel's anchors, hooks included, share the rest equally. The pulls and the `area` columns follow
+those shares.
+
 ## Drains
 A low spot can empty through an eyelet. `drain NODE...` puts one at each knot, pole or wall anchor
 that it names, in every condition. A node can only have one, and it can't be on the rim, which
@@ -155,7 +161,8 @@ canopy's cloth,** or that a canopy that isn't ready has a real fault. REVIEWS.md
   refusal names.
 - That only real edges and cords between panels are judged, and that every place where water can
   cross a panel is found.
-- How the cloth's weight is shared among the knots, which the check of their balance takes as given.
+- How the cloth's weight is shared among the knots, which the check of their balance takes as given,
+  and that anchors along a straight cord move no knot.
 - The tensions and pulls that limits are compared with, and that the tables print the same figures.
 - That water takes the steepest cord, whether or not another leads to a drain, and doesn't follow a
   guy from one piece of cloth to another.

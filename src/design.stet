@@ -62,6 +62,8 @@ pub data Design {
   drains: List<Size>,  // the nodes where water falls through the cloth
 }
 
+pub fn Design.is_anchor(self, node: Size) -> Bool { node < @anchors.size }
+
 pub fn Design.name_of(self, cord: Link) -> Text { "{@names[cord.from]}-{@names[cord.to]}" }
 
 pub fn Design.density_of(self, cord: Cord) -> ForceDensity {

@@ -64,6 +64,13 @@ pub fn Polygon.turns_left_after(self, side: Size) -> Bool {
   @side(side).offset_of(@corners[(side + 2) % @corners.size]) >= touching
 }
 
+// How far the outline turns at the end of a side, to the left or the right, in radians.
+pub fn Polygon.bend_after(self, side: Size) -> F64 {
+  (one, next) = (@side(side), @side((side + 1) % @corners.size))
+  (before, after) = (one.to - one.from, next.to - next.from)
+  before.cross(after).abs().atan2(before.dot(after))
+}
+
 // Whether the outline turns left at every corner.
 pub fn Polygon.is_convex(self) -> Bool {
   for side in 0..@corners.size {

@@ -143,6 +143,46 @@ fn check_drains(given: Design, rim: Loop) {
   }
 }
 
+const hook_degrees: F64 = 30.0
+
+// A hook is an anchor between two others, where the panel's outline runs nearly straight on.
+fn count_hooks(given: Design, panel: Loop, outline: Polygon) -> Size {
+  size = panel.nodes.size
+  List
+    .filled_by(size, side => side)
+    .count(
+      side => [0, 1, 2].all(step => given.is_anchor(panel.nodes[(side + step) % size]))
+        and outline.bend_after(side) < hook_degrees.to_radians()
+    )
+}
+
+// Each node's share of the ground under the cloth. Hooks only divide an edge that's held already,
+// so a knot takes what it would without them, and the panel's anchors share the rest.
+fn share_areas(given: Design, points: [Point], panels: [Loop]) -> List<F64> {
+  var areas = List.filled(points.size, 0.0)
+  for panel in panels {
+    outline = panel.outline(points)
+    area = outline.signed_area()
+    anchors = panel.nodes.count(node => given.is_anchor(node))
+    knots = panel.nodes.size - anchors
+    corners = panel.nodes.size - count_hooks(given, panel, outline)
+    for node in panel.nodes {
+      // The node takes one part in this many. A panel with no knots may have nothing but hooks.
+      parts = if not given.is_anchor(node) {
+        F64(corners)
+      } else if knots == 0 {
+        F64(anchors)
+      } else {
+        F64(anchors * corners) / F64(corners - knots)
+      }
+
+      areas[node] += area / parts
+    }
+  }
+
+  areas
+}
+
 pub fn Plan.new(given: Design, balance: Balance) -> Plan {
   claim if succeeds { result.has_true_rim(given.cords.size) }
   claim if succeeds {
@@ -165,12 +205,7 @@ pub fn Plan.new(given: Design, balance: Balance) -> Plan {
   rim = panels.remove(outside)
   check_drains(given, rim)
 
-  var areas = List.filled(points.size, 0.0)
-  for panel in panels {
-    share = panel.outline(points).signed_area() / F64(panel.nodes.size)
-    for node in panel.nodes { areas[node] += share }
-  }
-
+  areas = share_areas(given, points, panels)
   plan = Plan { points, neighbours, panels, rim, areas, drains: given.drains }
   if not plan.has_true_rim(given.cords.size) { panic("the panels don't fill the rim") }
   plan
