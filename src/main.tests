@@ -1508,3 +1508,127 @@ test "anchors where a wall bends a little are hooks, and one where it bends more
     expect run_command("-", input: bowed) == CommandResult { stdout: bowed_report }
   })
 }
+
+const round_the_corner = """
+  wall a 0 0 3.5
+  wall n 2 0 3
+  wall q 4 -0.5 3.1
+  wall p 0 1 3.1
+  wall l -1 2 2.4
+  wall s 2 -2 3.5
+  cord 1 a n q p l a s q
+  cord 1 n s
+  """
+
+const round_the_corner_report = """
+  NOT READY: water would pool.
+  None of the available pole heights work. This is the nearest miss, which changes 0 poles.
+
+  Anchors (m, N)
+  anchor  kind  height  was  pull   east  north    up
+  a       wall   3.500       1705   1500      0  -811
+  n       wall   3.000       1359      0  -1250   533
+  q       wall   3.100       4010  -4000    250   139
+  p       wall   3.100       1561   1500   -250  -354
+  l       wall   2.400       2013   1000  -1500   896
+  s       wall   3.500       2789      0   2750  -463
+
+  Headroom (m)
+  under          lowest  needed  at
+  all the cloth   2.400   2.000  l
+
+  Hollows (m, m²)
+  at      x      y  height  nodes  area  depth
+  n   2.000  0.000   3.000      2  3.07  0.100
+
+  Drip points (m, m²)
+  at       x       y  height  nodes  area  lands
+  a    0.000   0.000   3.500      1  1.07  clear of the guests
+  q    4.000  -0.500   3.100      1  1.07  clear of the guests
+  p    0.000   1.000   3.100      1  0.40  clear of the guests
+  l   -1.000   2.000   2.400      1  0.40  clear of the guests
+
+  Cords (m, N)
+  from   to  length  tension
+  a      n    2.062     1031
+  n      q    2.064     1032
+  q      p    4.272     2137
+  p      l    1.578      789
+  l      a    2.492     1246
+  a      s    2.828     1415
+  s      q    2.532     1266
+  n      s    2.062     1031
+  total      19.889
+
+  Nodes (m)
+  node       x       y  height  drains to
+  a      0.000   0.000   3.500  drip point a
+  n      2.000   0.000   3.000  hollow n
+  q      4.000  -0.500   3.100  drip point q
+  p      0.000   1.000   3.100  drip point p
+  l     -1.000   2.000   2.400  drip point l
+  s      2.000  -2.000   3.500  hollow n
+
+  """
+
+test "a low corner that's out of sight doesn't drain a hollow" with scenarios {
+  with_tool(() => {
+    expect run_command("-", input: round_the_corner)
+      == CommandResult { exit_code: 1, stdout: round_the_corner_report }
+  })
+}
+
+const narrow = """
+  wall a 0 0 3
+  wall n 3 0 3
+  wall q 5.5 0 3.9
+  wall p 0 0.5 2.6
+  cord 1 a n q p a
+  seating guests 1.9 -1 2.4 -0.25
+  """
+
+const narrow_report = """
+  NOT READY: runoff lands on the guests.
+  None of the available pole heights work. This is the nearest miss, which changes 0 poles.
+
+  Anchors (m, N)
+  anchor  kind  height  was  pull   east  north     up
+  a       wall   3.000       1534   1500    250   -203
+  n       wall   3.000        512   -250      0    447
+  q       wall   3.900       4157  -4000    250  -1103
+  p       wall   2.600       2920   2750   -500    847
+
+  Headroom (m)
+  under          lowest  needed  at
+  guests              -   2.400  -   uncovered
+  all the cloth   2.600   2.000  p
+
+  Drip points (m, m²)
+  at      x      y  height  nodes  area  lands
+  a   0.000  0.000   3.000      1  0.34  ON guests
+  n   3.000  0.000   3.000      1  0.34  ON guests
+  q   5.500  0.000   3.900      1  0.34  clear of the guests
+  p   0.000  0.500   2.600      1  0.34  clear of the guests
+
+  Cords (m, N)
+  from   to  length  tension
+  a      n    3.000     1500
+  n      q    2.657     1329
+  q      p    5.674     2837
+  p      a    0.640      321
+  total      11.971
+
+  Nodes (m)
+  node      x      y  height  drains to
+  a     0.000  0.000   3.000  drip point a
+  n     3.000  0.000   3.000  drip point n
+  q     5.500  0.000   3.900  drip point q
+  p     0.000  0.500   2.600  drip point p
+
+  """
+
+test "a narrow panel spills beside a high anchor that's in line with its edge" with scenarios {
+  with_tool(() => {
+    expect run_command("-", input: narrow) == CommandResult { exit_code: 1, stdout: narrow_report }
+  })
+}

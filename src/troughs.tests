@@ -98,3 +98,16 @@ test "a level cord pools below a tall pole at the far end of its panel" {
     """))
   expect net.first_shape().level_cords == [Link { from: 0, to: 1 }]
 }
+
+test "a level cord pools beside a high anchor that's in line with it" {
+  net = Canopy(parse("""
+    wall a 0 0 3
+    wall n 3 0 3
+    wall q 5.5 0 3.9
+    wall p 0 0.5 2.6
+    wall s 3 -2 3.9
+    cord 1 a n q p a s q
+    cord 1 n s
+    """))
+  expect net.first_shape().level_cords == [Link { from: 0, to: 1 }]
+}
