@@ -22,7 +22,11 @@ const steps_in_metre = 8
 const grid_size = 4 * steps_in_metre + 1
 
 data Pole { x: Int, y: Int, millimetres: Int }
-data Panel { poles: List<Pole> }
+
+// From south to north, the panel is `squeeze` times narrower than its poles and its grid say.
+data Panel { poles: List<Pole>, squeeze: F64 = 1.0 }
+
+fn Panel.place(self, x: F64, y: F64) -> Text { "{x.to_fixed(3)} {(y / @squeeze).to_fixed(3)}" }
 
 // A point of the grid on one of the panel's sides, and the step from it into the panel.
 data Stitch { side: Int, x: Int, y: Int, inward: (Int, Int), height: F64, is_corner: Bool }
@@ -49,7 +53,7 @@ fn Panel.stitches(self) -> List<Stitch> {
 }
 
 // The height of each point of the grid that's on the panel, and which of them aren't on its sides.
-data Sheet { heights: List<F64>, inside: List<Int> }
+data Sheet { heights: List<F64>, inside: List<Int>, squeeze: F64 }
 
 fn Sheet.new(panel: Panel) -> Sheet {
   var heights = List.filled(grid_size * grid_size, 3.0), seen = Set<Int>()
@@ -73,22 +77,25 @@ fn Sheet.new(panel: Panel) -> Sheet {
     }
   }
 
-  // Overshooting the mean makes it settle sooner.
+  // Nearer neighbours count for more, and overshooting the mean makes it settle sooner.
+  near = panel.squeeze.powi(2)
   for _ in 0..150 {
     for at in inside {
-      sum = heights[at - 1] + heights[at + 1] + heights[at - grid_size] + heights[at + grid_size]
-      heights[at] += 1.8 * (sum / 4.0 - heights[at])
+      sum = heights[at - 1]
+        + heights[at + 1]
+        + near * (heights[at - grid_size] + heights[at + grid_size])
+      heights[at] += 1.8 * (sum / (2.0 + 2.0 * near) - heights[at])
     }
   }
 
-  Sheet { heights, inside }
+  Sheet { heights, inside, squeeze: panel.squeeze }
 }
 
 // How steeply the sheet climbs away from the side.
 fn Sheet.climb(self, stitch: Stitch) -> F64 {
   (east, north) = stitch.inward
   rise = @heights[(stitch.y + north) * grid_size + stitch.x + east] - stitch.height
-  rise * F64(steps_in_metre) / F64(east).hypot(F64(north))
+  rise * F64(steps_in_metre) / F64(east).hypot(F64(north) / @squeeze)
 }
 
 // How steep the sheet is at each point inside it.
@@ -96,7 +103,7 @@ fn Sheet.slopes(self) -> List<F64> {
   @inside.map(at => {
     east = @heights[at + 1] - @heights[at - 1]
     north = @heights[at + grid_size] - @heights[at - grid_size]
-    east.hypot(north) * F64(steps_in_metre) / 2.0
+    east.hypot(north * @squeeze) * F64(steps_in_metre) / 2.0
   })
 }
 
@@ -123,7 +130,9 @@ fn draw(edit rng: random.Rng, is_gentle: Bool = false) -> Panel {
 fn Panel.shape(self, extra: Str = "") -> Shape {
   var text = ""
   for at, pole in @poles {
-    text.add("pole p{at} {pole.x} {pole.y} {(F64(pole.millimetres) / 1000.0).to_fixed(3)}\n")
+    text.add(
+      "pole p{at} {@place(F64(pole.x), F64(pole.y))} {(F64(pole.millimetres) / 1000.0).to_fixed(3)}\n"
+    )
     text.add("cord 1 p{at} p{(at + 1) % @poles.size}\n")
   }
 
@@ -131,15 +140,15 @@ fn Panel.shape(self, extra: Str = "") -> Shape {
 }
 
 // The place that's this many hundredths of a metre outside a stitch.
-fn Stitch.beyond(self, hundredths: Int) -> Text {
-  x = F64(@x) / F64(steps_in_metre) - F64(@inward.0 * hundredths) / 100.0
-  y = F64(@y) / F64(steps_in_metre) - F64(@inward.1 * hundredths) / 100.0
-  "{x.to_fixed(3)} {y.to_fixed(3)}"
+fn Panel.beyond(self, stitch: Stitch, hundredths: Int) -> Text {
+  x = F64(stitch.x) / F64(steps_in_metre) - F64(stitch.inward.0 * hundredths) / 100.0
+  y = F64(stitch.y) / F64(steps_in_metre) - F64(stitch.inward.1 * hundredths) / 100.0
+  @place(x, y)
 }
 
 fn Panel.wets_seat_under(self, stitch: Stitch) -> Bool {
   (x, y) = (F64(stitch.x) / F64(steps_in_metre), F64(stitch.y) / F64(steps_in_metre))
-  corners = [x - 0.01, y - 0.01, x + 0.01, y + 0.01].map(metres => metres.to_fixed(3))
+  corners = [@place(x - 0.01, y - 0.01 * @squeeze), @place(x + 0.01, y + 0.01 * @squeeze)]
   @shape("splash 0\nseating s {corners.join(" ")}").wets_guests
 }
 
@@ -175,7 +184,8 @@ test "a level cord pools if the sheet doesn't fall from all of it, and its other
     if sheet.climb(sheet.worst_stitch(panel, side)) < -0.01 + error { continue }
 
     along = panel.stitches().filter(stitch => stitch.side == side)
-    shape = panel.shape("wall w {along[along.size / 2].beyond(10)} 9\ncord 1 p{side} w p{next}")
+    shape =
+      panel.shape("wall w {panel.beyond(along[along.size / 2], 10)} 9\ncord 1 p{side} w p{next}")
     expect shape.level_cords == [Link { from: side, to: next }]
   }
 }
@@ -228,4 +238,46 @@ test "water only leaves a pole if the sheet is lower somewhere beside it" {
   }
 
   expect crossed >= 50
+}
+
+// Each of these has corners that are in line with its first side, or behind it.
+const awkward_outlines: List<List<(Int, Int)>> = [
+  [(0, 0), (2, 0), (4, 0), (0, 4)],
+  [(0, 0), (3, 0), (4, 0), (0, 4)],
+  [(1, 0), (3, 0), (4, 0), (2, 2), (0, 0)],
+  [(0, 1), (2, 1), (3, 0), (4, 0), (0, 4)],
+  [(0, 1), (2, 1), (3, 0), (3, 1), (0, 4)],
+  [(2, 1), (4, 1), (4, 4), (0, 0), (1, 0)],
+]
+
+test "however narrow a panel is, a side is only dry, or drained, if the sheet falls from it" {
+  var dry = 0, drained = 0
+  for seed in 0..seeds * 2 {
+    var rng = random.new(seed), poles = List<Pole>()
+    outline = awkward_outlines[rng.below(awkward_outlines.size)]
+
+    // The first side is level. The cloth falls to the north of it, and the other corners stand
+    // above that plane by up to a metre.
+    for at, (x, y) in outline {
+      north = y - outline[0].1
+      lift = if at < 2 or north > 0 { 0 } else { rng.between(0, [1, 100, 1000][rng.below(3)]) }
+      poles.push(Pole { x, y, millimetres: 4000 - 100 * north + lift })
+    }
+
+    panel = Panel { poles, squeeze: [1.0, 4.0, 10.0][rng.below(3)] }
+    sheet = Sheet(panel)
+    stitch = sheet.worst_stitch(panel, 0)
+    if not panel.wets_seat_under(stitch) {
+      dry += 1
+      expect sheet.climb(stitch) <= error
+    }
+
+    wall = panel.beyond(panel.stitches()[steps_in_metre], 10)
+    if panel.shape("wall w {wall} 9\ncord 1 p0 w p1").level_cords.is_empty() {
+      drained += 1
+      expect sheet.climb(stitch) <= -0.01 + error
+    }
+  }
+
+  expect dry >= 100 and drained >= 100
 }
