@@ -35,10 +35,12 @@ None.
 - A triangle is flat, and a convex panel of four corners twists evenly along each side. In any
   other panel, the cloth only counts as falling away from a side if all of the corners are under a
   plane that does. A corner that's in line with the side, or behind it, may be above that plane by
-  as much as the plane falls in half of the corner's distance from the side.
+  as much as the plane falls in half of the corner's distance from the side, but never by more than
+  a millimetre. That holds for crossing a panel, for level cords and for spills.
 - Where a panel's corners leave its slope in doubt, it counts as spilling, or as pooling. So a panel
   that's concave or has over four corners may be refused though it would work, and so may a node
-  where a level edge bends just a little. More cords across the panel settle it.
+  where a level edge bends just a little, or a gentle ridge that dips. More cords across the panel
+  settle it.
 - Runoff is water from the cloth. A drip point that's a corner of no panel wets nobody, in the
   verdict or in the search. It's listed with its nodes, and `lands` reads `no cloth drains here`.
 - Runoff falls straight down from the cloth's drip points, and from the whole of each rim cord that

@@ -100,6 +100,9 @@ pub fn Bank.new(plan: Plan, panel: Size, at: Size) -> Bank {
   Bank { panel, start: inward[inward.size - 1], end: inward[0], is_ruled }
 }
 
+// The furthest that any corner may stand above a plane that falls away, in micrometres.
+const greatest_allowance: F64 = 1000.0
+
 // Whether the cloth beside all of the cord is sure to slope down as `is_low` asks of a corner. Taut
 // cloth stays under any plane that all of its corners are under, so this looks for such a plane.
 pub fn Bank.stays_low(
@@ -120,13 +123,14 @@ pub fn Bank.stays_low(
     slope = max(slope, corner.least_rise(cord, heights) / corner.depth)
   }
 
-  // A corner that gives no plane can only lift the cloth round the cord's end. That's slight if
-  // it's above the plane by less than the plane falls in half of its distance from the cord.
+  // A corner that gives no plane may stand a little above this one: by what the plane falls in half
+  // of the corner's distance from the cord. In a narrow panel it lifts the cloth beside the cord by
+  // nearly as much, so that's capped.
   nodes.all(node => {
     corner = Corner(line, plan.points, node)
-    corner.depth >= touching
-      or corner.least_rise(cord, heights)
-        <= slope * (corner.depth - line.distance_to(plan.points[node]) / 2.0)
+    if corner.depth >= touching { return true }
+    allowance = min(-slope * line.distance_to(plan.points[node]) / 2.0, greatest_allowance)
+    corner.least_rise(cord, heights) <= slope * corner.depth + allowance
   })
 }
 

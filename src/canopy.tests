@@ -167,13 +167,19 @@ test "nor does a millimetre's fall along its one short side" {
   expect shape.level_panels == [0]
 }
 
-test "the middle pole of a gable's ridge isn't a hollow" {
-  middle = each("pole m 4 5 5", "pole m 4 5 5.01", "knots m")
-  expect shape_of("""
+test "the middle of a gable's ridge drains if the ends are at most a millimetre above its line" {
+  (middle, end, drains) = each(
+    ("pole m 4 5 5.01", "5.02", true),
+    ("pole m 4 5 5", "5.001", true),
+    ("pole m 4 5 5", "5.002", false),
+    ("pole m 4 5 5", "5.02", false),
+    ("knots m", "5.02", false),
+  )
+  shape = shape_of("""
     pole a 0 0 3
     pole b 0 10 3
     pole c 4 0 5
-    pole d 4 10 5.02
+    pole d 4 10 {end}
     pole e 8 0 3
     pole f 8 10 3
     {middle}
@@ -181,7 +187,7 @@ test "the middle pole of a gable's ridge isn't a hollow" {
     cord 6 c m d
     span 11
     """)
-    .is_ready()
+  expect shape.is_ready() == drains and shape.has_hollow != drains
 }
 
 test "the middle hook on an awning's high edge doesn't drip on the seats" {
