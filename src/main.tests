@@ -1632,3 +1632,136 @@ test "a narrow panel spills beside a high anchor that's in line with its edge" w
     expect run_command("-", input: narrow) == CommandResult { exit_code: 1, stdout: narrow_report }
   })
 }
+
+const zigzag = """
+  wall a 0 2 3
+  wall b 0 3.5 3.03
+  wall c 2 5.5 3
+  wall d 3.5 5.5 3.03
+  wall e 5.5 3.5 3
+  wall f 5.5 2 3.03
+  wall g 3.5 0 3
+  wall h 2 0 3.03
+  cord 1 a b c d e f g h a
+  """
+
+const zigzag_report = """
+  NOT READY: water would pool.
+  None of the available pole heights work. This is the nearest miss, which changes 0 poles.
+
+  Anchors (m, N)
+  anchor  kind  height  was  pull   east  north   up
+  a       wall   3.000       1031   1000   -250    2
+  b       wall   3.030       1032   1000    250  -58
+  c       wall   3.000       1031   -250  -1000    2
+  d       wall   3.030       1032    250  -1000  -58
+  e       wall   3.000       1031  -1000    250    2
+  f       wall   3.030       1032  -1000   -250  -58
+  g       wall   3.000       1031    250   1000    2
+  h       wall   3.030       1032   -250   1000  -58
+
+  Headroom (m)
+  under          lowest  needed  at
+  all the cloth   3.000   2.000  a
+
+  Panels too level to drain (m²)
+  corners           area
+  b a h g f e d c  22.25
+
+  Drip points (m, m²)
+  at      x      y  height  nodes  area  lands
+  a   0.000  2.000   3.000      1  2.78  clear of the guests
+  b   0.000  3.500   3.030      1  2.78  clear of the guests
+  c   2.000  5.500   3.000      1  2.78  clear of the guests
+  d   3.500  5.500   3.030      1  2.78  clear of the guests
+  e   5.500  3.500   3.000      1  2.78  clear of the guests
+  f   5.500  2.000   3.030      1  2.78  clear of the guests
+  g   3.500  0.000   3.000      1  2.78  clear of the guests
+  h   2.000  0.000   3.030      1  2.78  clear of the guests
+
+  Cords (m, N)
+  from   to  length  tension
+  a      b    1.500      751
+  b      c    2.829     1415
+  c      d    1.500      751
+  d      e    2.829     1415
+  e      f    1.500      751
+  f      g    2.829     1415
+  g      h    1.500      751
+  h      a    2.829     1415
+  total      17.316
+
+  Nodes (m)
+  node      x      y  height  drains to
+  a     0.000  2.000   3.000  drip point a
+  b     0.000  3.500   3.030  drip point b
+  c     2.000  5.500   3.000  drip point c
+  d     3.500  5.500   3.030  drip point d
+  e     5.500  3.500   3.000  drip point e
+  f     5.500  2.000   3.030  drip point f
+  g     3.500  0.000   3.000  drip point g
+  h     2.000  0.000   3.030  drip point h
+
+  """
+
+test "a nearly level panel isn't ready, though its edge zigzags" with scenarios {
+  with_tool(() => {
+    expect run_command("-", input: zigzag) == CommandResult { exit_code: 1, stdout: zigzag_report }
+  })
+}
+
+const just_enough_rise = """
+  wall a 0.3 0 3
+  wall b 4.3 0 3
+  wall c 4.3 3 3.03
+  wall e 2.3 3 3.03
+  wall d 0.3 3 3.03
+  cord 1 a b c e d a
+  """
+
+const just_enough_rise_report = """
+  READY: no hollows, enough headroom, and no runoff on the guests.
+  The poles work at their first heights.
+
+  Anchors (m, N)
+  anchor  kind  height  was  pull   east  north   up
+  a       wall   3.000       2500   2000   1500   -9
+  b       wall   3.000       2500  -2000   1500   -9
+  c       wall   3.030       1803  -1000  -1500  -39
+  e       wall   3.030         24      0      0  -24
+  d       wall   3.030       1803   1000  -1500  -39
+
+  Headroom (m)
+  under          lowest  needed  at
+  all the cloth   3.000   2.000  a
+
+  Drip points (m, m²)
+  at      x      y  height  nodes  area  lands
+  a   0.300  0.000   3.000      3  7.20  clear of the guests
+  b   4.300  0.000   3.000      2  4.80  clear of the guests
+
+  Cords (m, N)
+  from   to  length  tension
+  a      b    4.000     2000
+  b      c    3.000     1501
+  c      e    2.000     1000
+  e      d    2.000     1000
+  d      a    3.000     1501
+  total      14.000
+
+  Nodes (m)
+  node      x      y  height  drains to
+  a     0.300  0.000   3.000  drip point a
+  b     4.300  0.000   3.000  drip point b
+  c     4.300  3.000   3.030  drip point b
+  e     2.300  3.000   3.030  drip point a
+  d     0.300  3.000   3.030  drip point a
+
+  """
+
+test "a panel that rises by exactly `fall` of its breadth is ready" with scenarios {
+  with_tool(() => {
+    expect run_command("-", input: just_enough_rise)
+      == CommandResult { stdout: just_enough_rise_report }
+  })
+}
