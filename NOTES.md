@@ -55,8 +55,9 @@ None.
 - If several drains are on the rim, the message names the first that was written.
 - A panel holds water too if none of its cords falls, or if the cloth slopes by less than `fall`
   beside any one of them. With four corners, it has to be beside over 60% of their length. That
-  slope is a mean over the corners, in which the near ones count most. The panel is listed apart
-  from the hollows, since no node drains to it, and the shape isn't ready.
+  slope is a mean over the corners, in which the near ones count most. A panel that's too level, by
+  these rules or for its breadth, is listed apart from the hollows, since no node drains to it, and
+  the shape isn't ready.
 - So does a cord between panels, if it doesn't fall and along some of it the cloth falls away on
   neither side. That's so even if both of its ends drain, or have drains. Such cords are listed too.
 - Headroom over seating is the lowest corner of any panel, or the lower end of any cord, that

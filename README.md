@@ -55,6 +55,10 @@ corners, to the nearest millimetre. A design can't be used if a panel is wider t
 knots, or raise `span`. **Cloth within `span` is taken not to sag between its cords, and raising it
 is at the tent maker's risk.** A guy cord, which has no cloth on either side, may have any length.
 
+A panel's *breadth* is the least gap between two parallel lines that hold it between them in plan.
+However its sides slope, a panel is too level if its highest corner is above its lowest by less than
+`fall` of its breadth. Equal passes.
+
 A panel's weight, and the rain on it, is shared among its corners. A *hook* is a wall anchor or pole
 whose two neighbours round the panel are both anchors, and where the outline turns by less than 30°
 in plan, either way. Each knot's share is 1 over the number of corners that aren't hooks, and the
@@ -128,8 +132,8 @@ canopy's cloth,** or that a canopy that isn't ready has a real fault. REVIEWS.md
   a hollow or part of one.
 - A shape is ready if it keeps these rules, and not otherwise:
   - Every node inside the rim has a way down or a drain.
-  - Every panel has a side that falls by `fall`. If another side doesn't, the cloth is judged not to
-    be too level. If all of its sides fall, the panel passes, however level its middle is.
+  - Every panel has a corner that's above another by `fall` of its breadth, and a side that falls by
+    `fall`. If another side doesn't, the cloth is judged not to be too level.
   - Every cord between panels falls by `fall`, or the cloth beside it is judged to fall away.
   - Every corner of every panel has the `clearance`. If a panel or a rim cord is judged to reach over
     any seating, all of its nodes have the `headroom`.
@@ -151,6 +155,7 @@ canopy's cloth,** or that a canopy that isn't ready has a real fault. REVIEWS.md
 - No water can leave the cloth along a guy for a node that isn't on the cloth.
 
 **Only tested:**
+- A panel's breadth, which is compared with that along every pair of its corners.
 - The geometry that the proofs share with the code: a panel's sides, lengths and distances, whether
   a panel or a cord reaches over the seating, and how the cloth slopes beside a cord, which decides
   spills, level panels, level valleys and where water crosses a panel. These, the rim and the panels

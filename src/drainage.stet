@@ -29,8 +29,9 @@ pub data Junction {
 // Whether the node is a drip point, and not in a hollow, if water stops there.
 pub fn Junction.can_drip(self) -> Bool { @is_on_rim or @has_drain }
 
-// The sides of a panel. Cloth between level cords holds water, even if none of its corners does.
-pub data Pan { sides: List<(Link, Drop)> }
+// The sides of a panel, and how far its highest corner has to be above its lowest. Level cloth
+// holds water, even if none of its corners does.
+pub data Pan { sides: List<(Link, Drop)>, least_relief: Drop }
 
 // How far a cord has to fall for water to run along it, to the nearest micrometre.
 fn drop_over(run: F64, fall: F64) -> Drop {
@@ -53,32 +54,55 @@ pub spec fn has_fall(plan: Plan, fall: F64, heights: [Height], cord: Link) -> Bo
     and (heights[cord.from] - heights[cord.to]).abs() >= least_drop(plan, cord, fall)
 }
 
-spec fn is_pan_of(plan: Plan, fall: F64, sides: [Link], pan: Pan) -> Bool {
-  pan.sides.size == sides.size and every at, side in sides {
-    pan.sides[at].0 == side and pan.sides[at].1 == least_drop(plan, side, fall)
+fn least_relief(plan: Plan, panel: Loop, fall: F64) -> Drop {
+  drop_over(panel.outline(plan.points).breadth(), fall)
+}
+
+// Whether one of the panel's corners is above another by `fall` of its breadth.
+spec fn has_relief(plan: Plan, fall: F64, heights: [Height], panel: Loop) -> Bool {
+  any high in panel.nodes {
+    any low in panel.nodes {
+      high < heights.size
+        and low < heights.size
+        and heights[high] - heights[low] >= least_relief(plan, panel, fall)
+    }
   }
+}
+
+spec fn is_pan_of(plan: Plan, fall: F64, panel: Loop, pan: Pan) -> Bool {
+  sides = panel.sides()
+  pan.least_relief == least_relief(plan, panel, fall)
+    and pan.sides.size == sides.size
+    and every at, side in sides {
+      pan.sides[at].0 == side and pan.sides[at].1 == least_drop(plan, side, fall)
+    }
 }
 
 pub spec fn are_pans(plan: Plan, fall: F64, pans: [Pan]) -> Bool {
   pans.size == plan.panels.size
-    and every at, panel in plan.panels { is_pan_of(plan, fall, panel.sides(), pans[at]) }
+    and every at, panel in plan.panels { is_pan_of(plan, fall, panel, pans[at]) }
 }
 
-fn make_pan(plan: Plan, fall: F64, sides: [Link]) -> Pan {
-  claim is_pan_of(plan, fall, sides, result)
+fn make_pan(plan: Plan, fall: F64, panel: Loop) -> Pan {
+  claim is_pan_of(plan, fall, panel, result)
 
-  Pan { sides: sides.map(side => (side, least_drop(plan, side, fall))) }
+  Pan {
+    sides: panel.sides().map(side => (side, least_drop(plan, side, fall))),
+    least_relief: least_relief(plan, panel, fall),
+  }
 }
 
 pub fn find_pans(plan: Plan, fall: F64) -> List<Pan> {
   claim are_pans(plan, fall, result)
 
-  plan.panels.map(panel => make_pan(plan, fall, panel.sides()))
+  plan.panels.map(panel => make_pan(plan, fall, panel))
 }
 
-// All of the panel's sides fall, or else one does and the cloth isn't too gentle beside the rest.
+// The panel isn't level as a whole. And all of its sides fall, or else one does and the cloth isn't
+// too gentle beside the rest.
 spec fn can_shed(plan: Plan, fall: F64, heights: [Height], panel: Loop) -> Bool {
-  (any side in panel.sides() { has_fall(plan, fall, heights, side) })
+  has_relief(plan, fall, heights, panel)
+    and (any side in panel.sides() { has_fall(plan, fall, heights, side) })
     and ((every side in panel.sides() { has_fall(plan, fall, heights, side) })
       or not banks.is_too_gentle(plan, panel, heights, fall))
 }
@@ -88,10 +112,22 @@ pub spec fn has_no_level_panel(plan: Plan, fall: F64, heights: [Height]) -> Bool
   every panel in plan.panels { can_shed(plan, fall, heights, panel) }
 }
 
+// How far the panel's highest corner is above its lowest.
+fn relief(panel: Loop, heights: [Height]) -> Int {
+  var highest = heights[panel.nodes[0]], lowest = highest
+  for node in panel.nodes {
+    highest = max(highest, heights[node])
+    lowest = min(lowest, heights[node])
+  }
+
+  highest - lowest
+}
+
 fn Pan.sheds(self, plan: Plan, fall: F64, heights: [Height], panel: Loop) -> Bool {
-  proved require is_pan_of(plan, fall, panel.sides(), self)
+  proved require is_pan_of(plan, fall, panel, self)
   claim result == can_shed(plan, fall, heights, panel)
 
+  if relief(panel, heights) < @least_relief { return false }
   var any_falls = false, all_fall = true
   for at, (side, least) in @sides {
     invariant any_falls == any done in 0..at { has_fall(plan, fall, heights, panel.sides()[done]) }

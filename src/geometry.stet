@@ -80,6 +80,37 @@ pub fn Polygon.is_convex(self) -> Bool {
   true
 }
 
+// The lower half of the convex hull of points that are sorted from west to east, or the upper half
+// if they're sorted the other way.
+fn half_hull(sorted: [Point]) -> List<Point> {
+  var chain = List<Point>()
+  for next in sorted {
+    while chain is [.., before, last] and (last - before).cross(next - last) <= 0.0 {
+      _ = chain.pop()
+    }
+
+    chain.push(next)
+  }
+
+  chain
+}
+
+// The least gap between two parallel lines that hold the polygon between them. One of those lines
+// runs along a side of its convex hull.
+pub fn Polygon.breadth(self) -> F64 {
+  sorted = @corners.sorted_by(corner => (corner.x, corner.y))
+  hull = Polygon { corners: half_hull(sorted)[1..] + half_hull(sorted.reversed())[1..] }
+  var least = F64.infinity()
+  for index in 0..hull.corners.size {
+    side = hull.side(index)
+    var gap = 0.0
+    for corner in hull.corners { gap = max(gap, side.offset_of(corner)) }
+    least = min(least, gap)
+  }
+
+  least
+}
+
 // A point on the outline itself may count as inside or outside.
 pub fn Polygon.surrounds(self, at: Point) -> Bool {
   var is_inside = false

@@ -79,6 +79,7 @@ fn Model.stops(self) -> List<Int> {
   List.filled_by(lattice.node_count, node => node).filter(node => @next_nodes(node).is_empty())
 }
 
+// A flat panel with a side that falls also rises by `fall` of its breadth, so that needs no test.
 fn Model.level_panels(self) -> List<Int> {
   @net.panels().filter(
     region => @net.both_ways().all(((a, b)) => @net.region(a, b) != region or @is_level(a, b))
