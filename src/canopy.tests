@@ -271,3 +271,33 @@ test "anchors along a straight cord between two anchors move no knot" {
 
   expect compared >= 300
 }
+
+test "a square that slopes by exactly `fall` is ready wherever it is, and not if it's a millimetre short" {
+  (west, east) = each(("0", "2"), ("0.3", "2.3"))
+  top = each("3.02", "3.019")
+  shape = shape_of("""
+    wall a {west} 0 3
+    wall b {east} 0 3
+    wall c {east} 2 {top}
+    wall d {west} 2 {top}
+    cord 1 a b c d a c
+    """)
+  expect shape.is_ready() == (top == "3.02") and shape.would_pool() == (top == "3.019")
+}
+
+test "weightless knots on a roof that slopes by exactly `fall` drain" {
+  // Each cord down the slope falls by 6,666.7 micrometres, and the knots' heights are rounded.
+  expect shape_of("""
+    wall a 0 0 3
+    wall b 2 0 3
+    wall c 2 2 3.02
+    wall d 0 2 3.02
+    wall foot 1 0 3
+    wall head 1 2 3.02
+    knots low high
+    cord 1 a foot b c head d a
+    cord 1 foot low high head
+    weight 0
+    """)
+    .is_ready()
+}
