@@ -1,0 +1,76 @@
+// Designs that are exactly at a limit, at any slant and origin. Their figures are whole
+// millimetres, so what's right is known without floats.
+import random
+import ./canopy { Canopy }
+import ./design_file { parse }
+import ./lattice { Lattice }
+
+fn written(millimetres: Int) -> Text { (F64(millimetres) / 1000.0).to_fixed(3) }
+
+// Where a design is laid out. A step of 25 mm along its first axis goes `east` and `north`.
+data Frame { x: Int, y: Int, east: Int, north: Int }
+
+fn Frame.new(edit rng: random.Rng) -> Frame {
+  reach = [0, 10_000, 99_000_000][rng.below(3)]
+  (east, north) = [(25, 0), (0, -25), (15, 20), (-7, 24)][rng.below(4)]
+  Frame { x: rng.between(-reach, reach), y: rng.between(-reach, reach), east, north }
+}
+
+// The place that's this many steps along each axis.
+fn Frame.place(self, along: Int, across: Int) -> Text {
+  "{written(@x + along * @east - across * @north)} {written(@y + along * @north + across * @east)}"
+}
+
+// A cord with up to three knots along it. Nothing pulls them out of line.
+fn knotted(edit rng: random.Rng, from: Str, to: Str) -> Text {
+  var text = "", last = Text(from)
+  for at in 0..rng.below(4) {
+    knot = "{from}_{to}_{at}"
+    text.add("knots {knot}\ncord {rng.between(1, 7)} {last} {knot}\n")
+    last = knot
+  }
+
+  text + "cord 1 {last} {to}\n"
+}
+
+// A weightless roof in one plane, whose top edge is `short` millimetres too low for its `fall`.
+// Cords run straight down it, and each bay between two of those has another at a slant.
+fn draw_roof(seed: Int, short: Int) -> Text {
+  var rng = random.new(seed)
+  frame = Frame(edit rng)
+  (decimetres, percent) = (rng.between(5, 50), [1, 1, 2, 7][rng.below(4)])
+  (foot, head) = (written(3000), written(3000 + decimetres * percent - short))
+  var text = "weight 0\nspan 9\nfall {percent}\n", along = 0
+  for bay in 0..=rng.between(1, 3) {
+    if bay > 0 {
+      along += rng.between(2, [8, 200][rng.below(2)])
+      text.add(
+        knotted(edit rng, "f{bay - 1}", "f{bay}") + knotted(edit rng, "h{bay - 1}", "h{bay}")
+      )
+      (low, high) = if rng.below(2) == 0 { (bay - 1, bay) } else { (bay, bay - 1) }
+      text.add(knotted(edit rng, "f{low}", "h{high}"))
+    }
+
+    text.add("wall f{bay} {frame.place(along, 0)} {foot}\n")
+    text.add("wall h{bay} {frame.place(along, decimetres * 4)} {head}\n")
+    text.add(knotted(edit rng, "f{bay}", "h{bay}"))
+  }
+
+  text
+}
+
+test "a flat roof drains if it slopes by exactly `fall`, and pools if it's a millimetre short" {
+  seed = each(0..600)
+  expect Canopy(parse(draw_roof(seed, short: 0))).first_shape().is_ready()
+  expect Canopy(parse(draw_roof(seed, short: 1))).first_shape().would_pool()
+}
+
+test "no cord of an irregular net holds water, if it's one plane that slopes by exactly `fall`" {
+  var rng = random.new(each(0..300))
+  net = Lattice(edit rng)
+
+  // Each of these is 10 mm in 0.2 m, which is 5%.
+  (east, north) = [(10, 0), (0, -10), (6, 8), (-8, 6)][rng.below(4)]
+  heights = net.spots.map(spot => 3000 + east * spot.x + north * spot.y)
+  expect Canopy(parse(net.text(heights) + "fall 5\nspan 8")).first_shape().level_cords.is_empty()
+}
