@@ -18,6 +18,7 @@ None.
 11. No node with a drain is ever reported as a hollow.
 12. Adding anchors along a straight cord between two anchors, in line and at its height, never moves
     a knot.
+13. A slope of exactly `fall` drains, wherever the origin is.
 
 ## Other rules
 - Headroom counts over each seating area (`headroom`), and by a lower figure under all of the cloth
@@ -25,7 +26,9 @@ None.
 - Seating that the canopy doesn't cover isn't a fault, but the report says that it's uncovered.
 - The cloth has weight, which makes its knots sag. The weight of pooled water isn't added, and nor
   is wind.
-- Water stands unless a cord or the cloth falls by `fall`.
+- Water stands unless a cord or the cloth falls by `fall`. Knots' heights are rounded to a micrometre,
+  so a slope passes if moving its nodes by a micrometre or two would give it that. Even with `fall 0`,
+  level cloth and cords hold water.
 - Water runs from node to node along the cord that falls most steeply. It isn't split on a tie.
 - If no cord falls, but a panel runs straight past the node or bends round it, and falls away from
   one of its two cords there, water runs to that panel's lowest corner.

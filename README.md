@@ -165,6 +165,8 @@ canopy's cloth,** or that a canopy that isn't ready has a real fault. REVIEWS.md
   reported.
 - That a width is rounded to the nearest millimetre, and which corners and how many panels a
   refusal names.
+- That a slope of exactly `fall` drains, and a roof that's a millimetre short of it doesn't. Flat
+  roofs are drawn at several slants, near the origin and far from it.
 - That only real edges and cords between panels are judged, and that every place where water can
   cross a panel is found.
 - How the cloth's weight is shared among the knots, which the check of their balance takes as given,

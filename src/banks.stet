@@ -1,6 +1,6 @@
 // How the cloth slopes beside a cord. A panel needn't be flat, so it's judged by planes, each of
 // which passes through the cord and one other corner of the panel.
-import ./design { Height }
+import ./design { Height, drop_doubt }
 import ./geometry { Link, Point, Segment, touching }
 import ./plan { Loop, Plan }
 
@@ -25,16 +25,26 @@ pub fn Corner.least_rise(self, cord: Link, heights: [Height]) -> F64 {
   @rise(cord, heights) - @doubt()
 }
 
+// The steepest that the cord may be before its heights are rounded, in micrometres for each metre.
+fn steepest_along(plan: Plan, cord: Link, heights: [Height]) -> F64 {
+  F64((heights[cord.from] - heights[cord.to]).abs() + drop_doubt)
+    / cord.segment(plan.points).length()
+}
+
 // How steeply cloth has to fall away from a cord, in micrometres for each metre. What slope the
 // cord has counts toward the cloth's, so less is needed across it.
 pub fn needed_across(plan: Plan, cord: Link, heights: [Height], fall: F64) -> F64 {
-  along = F64(heights[cord.from] - heights[cord.to]) / cord.segment(plan.points).length()
-  max((fall * 1e6).powi(2) - along.powi(2), 0.0).sqrt()
+  max((fall * 1e6).powi(2) - steepest_along(plan, cord, heights).powi(2), 0.0).sqrt()
 }
 
-// How much further the cloth falls to the corner than it has to, in micrometres.
+// How much further the cloth falls to the corner than it has to, in micrometres. Rounding gets the
+// benefit of the doubt. If no slope is needed, the cloth still can't be level.
 pub fn Corner.spare_fall(self, cord: Link, heights: [Height], needed: F64) -> F64 {
-  -@rise(cord, heights) - max((needed * @depth).round(), 1.0)
+  if needed > 0.0 {
+    -@least_rise(cord, heights) - needed * @depth
+  } else {
+    -@rise(cord, heights) - 1.0
+  }
 }
 
 // About how steep the panel is beside the middle of a side, along it and across it together. The
@@ -55,7 +65,7 @@ fn steepness(plan: Plan, panel: Loop, side: Link, heights: [Height]) -> F64 {
     depth += weight * corner.depth.abs()
   }
 
-  (rise / depth).hypot(F64(heights[side.from] - heights[side.to]) / line.length()) / 1e6
+  (rise / depth).hypot(steepest_along(plan, side, heights)) / 1e6
 }
 
 // Whether too much of a panel slopes by less than `fall`. With four corners, it may do so toward
@@ -68,7 +78,7 @@ pub fn is_too_gentle(plan: Plan, panel: Loop, heights: [Height], fall: F64) -> B
     whole += length
 
     // A side that falls is steep enough, and that's quicker to see.
-    if F64((heights[side.from] - heights[side.to]).abs()) >= fall * length * 1e6 { continue }
+    if steepest_along(plan, side, heights) >= fall * 1e6 { continue }
     if steepness(plan, panel, side, heights) >= fall { continue }
     if panel.nodes.size > 4 { return true }
     gentle += length

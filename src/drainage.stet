@@ -3,7 +3,7 @@
 // and can spill or go no lower, and otherwise in a hollow.
 import ./banks { Bank, Corner }
 import ./crossings { Crossing }
-import ./design { Height }
+import ./design { Height, drop_doubt }
 import ./geometry { Link }
 import ./plan { Loop, Plan, is_in_cloth }
 
@@ -33,14 +33,14 @@ pub fn Junction.can_drip(self) -> Bool { @is_on_rim or @has_drain }
 // holds water, even if none of its corners does.
 pub data Pan { sides: List<(Link, Drop)>, least_relief: Drop }
 
-// How far a cord has to fall for water to run along it, to the nearest micrometre.
+// How far a cord has to fall for water to run along it, once its heights are rounded.
 fn drop_over(run: F64, fall: F64) -> Drop {
   claim if 0.0 <= run <= 300_000.0 and 0.0 <= fall <= 1000.0 {
-    (F64(result) - max(run * fall * 1e6, 1.0)).abs() <= 0.75
+    (F64(result) - max(run * fall * 1e6 - 1.0, 1.0)).abs() <= 0.75
   }
 
   drop = (run * fall * 1e6).round().to_int() else panic("lengths and slopes have a range")
-  max(drop, 1)
+  max(drop - drop_doubt, 1)
 }
 
 pub fn least_drop(plan: Plan, cord: Link, fall: F64) -> Drop {
