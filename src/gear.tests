@@ -41,3 +41,48 @@ test "half a newton of lift rounds up" {
     """))
   expect net.first_shape().is_ready() == (top == "3.499")
 }
+
+test "a taut cord that's exactly at its limit passes, far from the origin" {
+  net = Canopy(parse("""
+    wall a 99000.2 0 3
+    wall b 99000.6 0 3
+    wall c 99000.2 3 4
+    cord 500 a b
+    cord 1 b c a
+    limit cord 100000 a b
+    """))
+  expect net.first_shape().limits_exceeded == 0
+}
+
+test "a cord between knots that's exactly at its limit passes" {
+  // The guy is 5 m long, in three equal parts, and its knots' heights aren't whole micrometres.
+  expect exceeded("wall peg -4 0 6\nknots p q\ncord 3 sw p q peg\nlimit cord 500 sw p q peg") == 0
+  expect exceeded("wall peg -3 0 7\nknots p q\ncord 3 sw p q peg\nlimit cord 500 sw p q peg") == 0
+}
+
+test "an excess of a millionth of a newton counts, and a smaller one doesn't" {
+  // The cord has 1000.000001 N for each metre, so 1 m has a millionth too much, and 0.999 m less.
+  (length, limit, over) = each(("1", 1000, 1), ("0.999", 999, 0))
+  net = Canopy(parse("""
+    wall a 0 0 3
+    wall b {length} 0 3
+    wall c 0 3 4
+    cord 1.001 a b c a
+    tension 999.001
+    limit cord {limit} a b
+    """))
+  expect net.first_shape().limits_exceeded == over
+}
+
+test "the slightest tension is a newton, and so is over a limit of 0" {
+  net = Canopy(parse("""
+    wall a 0 0 3
+    wall b 0.5 0 3
+    wall c 0 3 4
+    cord 0.001 a b c a
+    tension 0.001
+    limit cord 0 a b
+    """))
+  shape = net.first_shape()
+  expect forces.measure(net, shape.heights).figure(:cord, 0) == 1.0 and shape.limits_exceeded == 1
+}
