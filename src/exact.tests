@@ -3,6 +3,7 @@
 import random
 import ./canopy { Canopy }
 import ./design_file { parse }
+import ./forces
 import ./lattice { Lattice }
 
 fn written(millimetres: Int) -> Text { (F64(millimetres) / 1000.0).to_fixed(3) }
@@ -73,4 +74,36 @@ test "no cord of an irregular net holds water, if it's one plane that slopes by 
   (east, north) = [(10, 0), (0, -10), (6, 8), (-8, 6)][rng.below(4)]
   heights = net.spots.map(spot => 3000 + east * spot.x + north * spot.y)
   expect Canopy(parse(net.text(heights) + "fall 5\nspan 8")).first_shape().level_cords.is_empty()
+}
+
+test "a tension of whole newtons is given as just that, and passes an equal limit but no lower" {
+  var rng = random.new(each(0..600))
+  frame = Frame(edit rng)
+
+  // The guy is `eighths` of a metre long, and is level or rises 3 in 4. Knots cut it into equal
+  // parts.
+  (eighths, parts) = (rng.between(1, 40), rng.between(1, 7))
+  (run, rise) = [(5 * eighths, 0), (4 * eighths, 75 * eighths)][rng.below(2)]
+  tension = rng.between(1, [100, 100_000 / eighths][rng.below(2)])
+  knots = List.filled_by(parts - 1, at => "k{at}")
+  guy = "a {knots.join(" ")} hook"
+  text = """
+    wall a {frame.place(0, 0)} 3
+    wall b {frame.place(80, 0)} 3
+    wall c {frame.place(0, 80)} 4
+    wall hook {frame.place(-run, 0)} {written(3000 + rise)}
+    {knots.map(knot => "knots {knot}\n").join("")}
+    cord 1 a b c a
+    cord {8 * parts} {guy}
+    tension {tension}
+
+    """
+  newtons = tension * eighths
+  for (allowed, over) in [(newtons, 0), (newtons - 1, parts)] {
+    net = Canopy(parse("{text}limit cord {allowed} {guy}"))
+    shape = net.first_shape()
+    expect shape.limits_exceeded == over
+    measured = forces.measure(net, shape.heights)
+    for at in 3..3 + parts { expect measured.figure(:cord, at) == F64(newtons) }
+  }
 }
