@@ -14,11 +14,13 @@ None.
 8. A canopy with a panel wider than `span` is never called ready.
 9. A ready canopy, at one set of heights, has no pool, enough headroom and dry guests in every
    condition.
-10. No anchor or cord of a ready canopy exceeds its limit in any condition.
+10. No anchor or cord of a ready canopy exceeds its limit in any condition. A tension's excess of less
+    than a millionth of a newton doesn't count.
 11. No node with a drain is ever reported as a hollow.
 12. Adding anchors along a straight cord between two anchors, in line and at its height, never moves
     a knot.
-13. A slope of exactly `fall` drains, wherever the origin is.
+13. A slope of exactly `fall` drains, and a tension exactly at its limit passes, wherever the origin
+    is.
 
 ## Other rules
 - Headroom counts over each seating area (`headroom`), and by a lower figure under all of the cloth
@@ -75,7 +77,9 @@ None.
 - Cords that come within a millimetre in plan count as touching. A cord that's shorter than that in
   plan, such as a vertical tie, is refused.
 - Heights, and headroom to spare, print rounded down to a millimetre. Tensions are rounded up to a
-  newton, and pulls to the nearest. A limit is compared with that rounded figure.
+  newton, and pulls to the nearest. A limit is compared with that rounded figure. No tension prints
+  as 0, so every cord is over a limit of 0.
+- A tension is that of the balanced net, before its knots' heights are rounded.
 - A condition is judged just as the design would be with its settings written in. So if the cords
   are far too slack to carry the cloth in any condition, the design is refused.
 - A condition's name, like a node's, can't have a control character.

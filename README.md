@@ -89,8 +89,9 @@ listed conditions are judged.** They don't combine, and a state between two read
 ready.
 
 A limit is a whole number of newtons from 0 to 100000. It's compared with the figure that the Anchors
-or Cords table would print, and equal passes. An anchor or a cord can have one limit of each kind.
-**Limits don't allow for wind.**
+or Cords table would print, and equal passes. Tensions are rounded up, but an excess of less than a
+millionth of a newton is ignored, and none prints as 0. An anchor or a cord can have one limit of
+each kind. **Limits don't allow for wind.**
 
 The verdict names the faults of all conditions. If you list any, a Conditions table gives each one's
 least headroom to spare and its faults. A Limits table gives each limit's greatest figure, the first
@@ -141,7 +142,7 @@ canopy's cloth,** or that a canopy that isn't ready has a real fault. REVIEWS.md
     that's judged to spill. No edge is left out. That every drain is on the cloth rests on the check
     of the rim below.
   - No limit is exceeded by the forces as they're worked out and rounded. So before the rounding, no
-    cord is over its limit at all, and no anchor by more than 0.51 N.
+    cord is over its limit by as much as a millionth of a newton, and no anchor by more than 0.51 N.
 - Water from the cloth ends on the cloth, and never at the far end of a guy, so a guy can't hide
   runoff on the guests. This rests on the check of the guys below.
 - "None of the available pole heights work" is only written if the program would call no choice of
@@ -172,6 +173,7 @@ canopy's cloth,** or that a canopy that isn't ready has a real fault. REVIEWS.md
 - How the cloth's weight is shared among the knots, which the check of their balance takes as given,
   and that anchors along a straight cord move no knot.
 - The tensions and pulls that limits are compared with, and that the tables print the same figures.
+  That includes a tension exactly at its limit passing, wherever the origin is.
 - That water takes the steepest cord, whether or not another leads to a drain, and doesn't follow a
   guy from one piece of cloth to another.
 - That drains change neither the shape nor the forces.

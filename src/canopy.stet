@@ -159,13 +159,20 @@ fn to_height(in_metres: F64) -> Height {
   fail Mistake { message: "the cords are far too slack to carry the cloth" }
 }
 
-fn Canopy.heights_for(self, choice: [Size]) -> List<Height> {
-  claim if succeeds { uses_available_heights(@given.anchors, result) }
-  claim if succeeds { stands_at(@given.anchors, choice, result) }
+// Each node's height in metres, before it's rounded. This only reads the anchors' `heights`.
+pub fn Canopy.unrounded(self, heights: [Height]) -> List<F64> {
+  @balance.solve(heights[..@given.anchors.size].map(height => metres(height)), @loads)
+}
+
+// The nodes' heights, and the same before they were rounded.
+fn Canopy.heights_for(self, choice: [Size]) -> (List<Height>, List<F64>) {
+  claim if succeeds { uses_available_heights(@given.anchors, result.0) }
+  claim if succeeds { stands_at(@given.anchors, choice, result.0) }
+  claim if succeeds { identical(result.1, @unrounded(result.0)) }
 
   fixed = List.filled_by(@given.anchors.size, at => @given.anchors[at].heights[choice[at]])
-  solved = @balance.solve(fixed.map(height => metres(height)), @loads)
-  fixed + solved[fixed.size..].map(height => to_height(height))
+  solved = @unrounded(fixed)
+  (fixed + solved[fixed.size..].map(height => to_height(height)), solved)
 }
 
 pub fn Canopy.shape(self, take choice: List<Size>) -> Shape {
@@ -184,7 +191,7 @@ pub fn Canopy.shape(self, take choice: List<Size>) -> Shape {
     }
   }
 
-  heights = @heights_for(choice)
+  (heights, unrounded) = @heights_for(choice)
   ends = drainage.trace(@plan, @junctions, heights)
   proof dips_are_hollows(self, heights, ends)
   proof guests.zones_decide_headroom(@given, @plan, @zones, heights)
@@ -196,7 +203,7 @@ pub fn Canopy.shape(self, take choice: List<Size>) -> Shape {
     has_hollow: ends.any(end => not @junctions[end].can_drip()),
     is_too_low: @zones.any(zone => zone.nodes.any(node => heights[node] < zone.needed)),
     wets_guests: @exposures.any(exposure => exposure.is_wet(@plan, heights, ends)),
-    limits_exceeded: gear.count_exceeded(self, heights),
+    limits_exceeded: gear.count_exceeded(self, heights, unrounded),
     choice,
     heights,
     ends,

@@ -14,6 +14,10 @@ pub data Forces {
   pulls: List<Vector>,  // of the cords and the cloth on each anchor
 }
 
+// An excess of less than a millionth of a newton is ignored. Just a millionth may come out a little
+// below that.
+pub const ignored_excess: F64 = 0.9995e-6
+
 // The whole newtons that are printed for an anchor or a cord, and that its limit is compared with.
 pub fn Forces.figure(self, kind: LimitKind, at: Size) -> F64 {
   match kind {
@@ -21,19 +25,28 @@ pub fn Forces.figure(self, kind: LimitKind, at: Size) -> F64 {
     :lift => @pulls[at].z.round()
 
     // Tension is rounded up, so a light one doesn't print as slack.
-    :cord => @cords[at].tension.ceil()
+    :cord => max((@cords[at].tension - ignored_excess).ceil(), 1.0)
   }
 }
 
 // Heights are rounded to a micrometre, so a knot may be about that far from its balance.
 const balance_tolerance: F64 = 2e-6
 
-// This adds the forces up again from the finished shape, and so checks the solver's answer.
 pub fn measure(net: Canopy, heights: [Height]) -> Forces {
+  add_up(net, heights, net.unrounded(heights))
+}
+
+// This adds the forces up again from the finished shape, and so checks the solver's answer. The
+// search has the `unrounded` heights already, and saves solving for them again.
+pub fn add_up(net: Canopy, heights: [Height], unrounded: [F64]) -> Forces {
   places = List.filled_by(
     heights.size,
     node => vectors.Vec3.of(net.plan.points[node], metres(heights[node])),
   )
+
+  // Tension counts to a millionth of a newton, so it needs finer places than those.
+  fine =
+    List.filled_by(heights.size, node => vectors.Vec3.of(net.plan.offsets[node], unrounded[node]))
   var pulls = net.loads.map(load => vectors.vec3(0.0, 0.0, load))
   var stiffness = List.filled(places.size, 0.0), cords = List<Stretch>()
   for cord in net.given.cords {
@@ -43,7 +56,8 @@ pub fn measure(net: Canopy, heights: [Height]) -> Forces {
     pulls[cord.ends.to] -= span * density
     stiffness[cord.ends.from] += density
     stiffness[cord.ends.to] += density
-    tension = Tension.of(density * span.length()) else panic("a cord has a length in plan")
+    tension = Tension.of(density * (fine[cord.ends.to] - fine[cord.ends.from]).length())
+      else panic("a cord has a length in plan")
     cords.push(Stretch { length: span.length(), tension })
   }
 
