@@ -114,8 +114,23 @@ pub spec fn has_no_level_panel(plan: Plan, fall: F64, heights: [Height]) -> Bool
 
 // How far the panel's highest corner is above its lowest.
 fn relief(panel: Loop, heights: [Height]) -> Int {
+  claim every node in panel.nodes { node < heights.size }
+  claim any high in panel.nodes {
+    any low in panel.nodes { result == heights[high] - heights[low] }
+  }
+
+  claim every high in panel.nodes {
+    every low in panel.nodes { heights[high] - heights[low] <= result }
+  }
+
   var highest = heights[panel.nodes[0]], lowest = highest
-  for node in panel.nodes {
+  for at, node in panel.nodes {
+    invariant any high in panel.nodes { high < heights.size and heights[high] == highest }
+    invariant any low in panel.nodes { low < heights.size and heights[low] == lowest }
+    invariant every done in panel.nodes[..at] {
+      done < heights.size and lowest <= heights[done] <= highest
+    }
+
     highest = max(highest, heights[node])
     lowest = min(lowest, heights[node])
   }
