@@ -1,21 +1,23 @@
 # Notes
 
 ## Open questions
-None.
+- Should a flat panel that slopes by exactly `fall` drain if none of its sides runs straight
+  downhill, as on a diamond? Rule 13 says so, but a panel between gentle cords is to stay as it is.
+  For now it's said to pool, and README.md gives that as a limit.
 
 ## What must always hold
 1. Every cord is in tension, and every knot is balanced.
 2. Every pole stands at one of the heights that I have for it.
 3. The water from each node ends at exactly one drip point or hollow, and only runs downhill.
-4. A canopy that would hold a pool is never called ready.
+4. A canopy that would hold a pool is never called ready, within the limits that README.md gives.
 5. A canopy with too little headroom is never called ready.
 6. Water from the cloth never lands on the guests under a ready canopy, whatever guys it has.
 7. I'm only told that no pole heights work when none serve all conditions and limits together.
 8. A canopy with a panel wider than `span` is never called ready.
 9. A ready canopy, at one set of heights, has no pool, enough headroom and dry guests in every
    condition.
-10. No anchor or cord of a ready canopy exceeds its limit in any condition. A tension's excess of less
-    than a millionth of a newton doesn't count.
+10. No anchor or cord of a ready canopy exceeds its limit in any condition. A tension's excess of
+    less than a millionth of a newton doesn't count.
 11. No node with a drain is ever reported as a hollow.
 12. Adding anchors along a straight cord between two anchors, in line and at its height, never moves
     a knot.
@@ -28,9 +30,9 @@ None.
 - Seating that the canopy doesn't cover isn't a fault, but the report says that it's uncovered.
 - The cloth has weight, which makes its knots sag. The weight of pooled water isn't added, and nor
   is wind.
-- Water stands unless a cord or the cloth falls by `fall`. Knots' heights are rounded to a micrometre,
-  so a slope passes if moving its nodes by a micrometre or two would give it that. Even with `fall 0`,
-  level cloth and cords hold water.
+- Water stands unless a cord or the cloth falls by `fall`. Knots' heights are rounded to a
+  micrometre, so a slope passes if moving its nodes by a micrometre or two would give it that. Even
+  with `fall 0`, level cloth and cords hold water.
 - Water runs from node to node along the cord that falls most steeply. It isn't split on a tie.
 - If no cord falls, but a panel runs straight past the node or bends round it, and falls away from
   one of its two cords there, water runs to that panel's lowest corner.
@@ -40,8 +42,8 @@ None.
 - A triangle is flat, and a convex panel of four corners twists evenly along each side. In any
   other panel, the cloth only counts as falling away from a side if all of the corners are under a
   plane that does. A corner that's in line with the side, or behind it, may be above that plane by
-  as much as the plane falls in half of the corner's distance from the side, but never by more than
-  a millimetre. That holds for crossing a panel, for level cords and for spills.
+  as much as the plane falls in half of the corner's distance from the side, up to a millimetre.
+  That holds for crossing a panel, for level cords and for spills.
 - Where a panel's corners leave its slope in doubt, it counts as spilling, or as pooling. So a panel
   that's concave or has over four corners may be refused though it would work, and so may a node
   where a level edge bends just a little, or a gentle ridge that dips. More cords across the panel
@@ -50,8 +52,7 @@ None.
   verdict or in the search. It's listed with its nodes, and `lands` reads `no cloth drains here`.
 - Runoff falls straight down from the cloth's drip points, and from the whole of each rim cord that
   the cloth slopes toward. Seating is wet if it's closer to any of that than `splash`.
-- A drain's water is runoff too. So a drain closer than `splash` to any seating wets it at any pole
-  heights, even if it's on a peak and only takes its own node's water.
+- A drain's water is runoff too, even if it's on a peak and only takes its own node's water.
 - A node inside the rim with no way down and no drain is a hollow, even if it's on a pole or tied
   down. Neighbouring ones are one hollow, named for the lowest. A drain between two doesn't join
   them.

@@ -110,13 +110,29 @@ A net of 15,000 nodes takes about 4 seconds, and one of 200,000 about 90. A sing
 5,000 corners takes about 35, and that grows with the square of their number. Each condition is laid
 out afresh, which adds about a quarter of a second and 20 MB for 15,000 nodes.
 
+## Limits of the verdict
+The cloth is judged by its cords and corners, and is taken not to sag within `span`. So:
+
+- **A twisted panel that passes may still be gentler than `fall` over much of its cloth.**
+- A corner that's in line with a side, or behind it, may stand up to a millimetre above the plane
+  that falls away from that side, so water about that deep may be missed. If it's any higher, the
+  side may be said to pool or spill though it wouldn't. More cords settle it.
+- A steep panel between gentle cords, or a prop on one cord, may be said to pool. More cords settle
+  it. That includes a flat panel that slopes by just `fall`, with no side that runs straight
+  downhill.
+- A guy over seating is measured at its lower end.
+- No heights can mend a drain that's within `splash` of seating.
+
 ## What's proved, and what isn't
 The proofs start from the design as it was read, and from the shape as it was worked out: where its
-nodes are, and its panels and rim. They say nothing about a run that panics or exits with 2.
+nodes are, and its panels and rim. They say nothing about a run that panics or exits with 2. In
+them, a drop counts as falling by `fall` though it may be up to two micrometres short, since
+heights are rounded.
 
 Where a rule below says *judged*, it's proved that the verdict follows the program's judgement of the
 cloth. That the judgement is right is only tested. So **it isn't proved that no water stands on a ready
-canopy's cloth,** or that a canopy that isn't ready has a real fault. REVIEWS.md has cases of both.
+canopy's cloth,** or that a canopy that isn't ready has a real fault. The limits above give cases of
+both.
 
 **Proved,** for the shape in each condition, at the heights that are reported:
 - No panel is wider than `span`, and a design is only refused for its widths if one is.
@@ -156,7 +172,6 @@ canopy's cloth,** or that a canopy that isn't ready has a real fault. REVIEWS.md
 - No water can leave the cloth along a guy for a node that isn't on the cloth.
 
 **Only tested:**
-- A panel's breadth, which is compared with that along every pair of its corners.
 - The geometry that the proofs share with the code: a panel's sides, lengths and distances, whether
   a panel or a cord reaches over the seating, and how the cloth slopes beside a cord, which decides
   spills, level panels, level valleys and where water crosses a panel. These, the rim and the panels
@@ -166,8 +181,9 @@ canopy's cloth,** or that a canopy that isn't ready has a real fault. REVIEWS.md
   reported.
 - That a width is rounded to the nearest millimetre, and which corners and how many panels a
   refusal names.
-- That a slope of exactly `fall` drains, and a roof that's a millimetre short of it doesn't. Flat
-  roofs are drawn at several slants, near the origin and far from it.
+- A panel's breadth, which is compared with the narrowest strip along any two of its corners.
+- That cloth that slopes by exactly `fall` drains, and a roof that's a millimetre short doesn't.
+  Flat roofs are drawn at several slants, near the origin and far from it.
 - That only real edges and cords between panels are judged, and that every place where water can
   cross a panel is found.
 - How the cloth's weight is shared among the knots, which the check of their balance takes as given,

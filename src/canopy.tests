@@ -301,3 +301,28 @@ test "weightless knots on a roof that slopes by exactly `fall` drain" {
     """)
     .is_ready()
 }
+
+// README.md gives this and the next as limits.
+test "a steep panel between gentle cords is said to pool, until a cord crosses it" {
+  text = """
+    wall a 0 0 3.025
+    wall b 2.9 -0.5 3
+    wall c 5.8 0 3.025
+    wall d 2.9 0.5 3.05
+    cord 1 a b c d a
+    """
+  expect shape_of(text).level_panels == [0] and shape_of("{text}\ncord 1 b d").is_ready()
+}
+
+test "a prop on one cord that runs straight uphill is said to be a hollow, until it has another" {
+  text = """
+    wall a 0 0 3
+    wall b 4 0 3
+    wall c 4 4 3.4
+    wall top 2 4 3.4
+    wall d 0 4 3.4
+    pole m 2 2 3.2
+    cord 1 m top d a b c top
+    """
+  expect shape_of(text).has_hollow and shape_of("{text}\ncord 1 a m").is_ready()
+}
