@@ -1,16 +1,16 @@
 import random
-import ./canopy { Canopy }
-import ./design_file { parse }
+import ./helpers { shape_of }
+import ./samples { written }
 
 // Whether a panel is too level. Each corner is its x, y and height, in millimetres.
 fn is_level(corners: [[Int; 3]], settings: Str = "") -> Bool {
   var text = "span 50\n{settings}\n"
   for at, corner in corners {
-    place = corner.map(millimetres => (F64(millimetres) / 1000.0).to_fixed(3))
+    place = corner.map(millimetres => written(millimetres))
     text.add("wall p{at} {place.join(" ")}\ncord 1 p{at} p{(at + 1) % corners.size}\n")
   }
 
-  not Canopy(parse(text)).first_shape().level_panels.is_empty()
+  not shape_of(text).level_panels.is_empty()
 }
 
 test "a panel of four corners is level once it's gentle beside over 60% of its edge" {

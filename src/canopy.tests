@@ -1,9 +1,7 @@
 import random
-import ./design_file { parse }
+import ./helpers { canopy_of, shape_of }
 import ./lattice { Lattice }
-import ./samples { grid, is_edge, square }
-
-fn shape_of(text: Str) -> Shape { Canopy(parse(text)).first_shape() }
+import ./samples { grid, is_edge, square, written }
 
 fn faults(shape: Shape) -> (Bool, Bool, Bool) {
   (shape.has_hollow, shape.is_too_low, shape.wets_guests)
@@ -96,7 +94,7 @@ test "a pole in the middle makes a peak or a hollow" {
 
 test "a weightless net between the edges of a saddle is that saddle" {
   net = grid(7, (x, y) => if is_edge(7, x, y) { "{3 + x * y}" } else { "" })
-  canopy = Canopy(parse(net + "weight 0"))
+  canopy = canopy_of(net + "weight 0")
   for node, height in canopy.first_shape().heights {
     at = canopy.plan.points[node]
     expect metres(height).is_near(3.0 + at.x * at.y, 1e-9)
@@ -248,14 +246,14 @@ test "anchors along a straight cord between two anchors move no knot" {
     var text = net.text(heights, knots) + "span 8\nweight 40\n"
 
     // A knot may be pulled onto a cord, and then there's no canopy.
-    bare = Canopy(parse(text)) catch _ { continue }
+    bare = canopy_of(text) catch _ { continue }
     for (from, to) in net.cords {
       if knots.has(from) or knots.has(to) { continue }
       (a, b) = (net.spots[from], net.spots[to])
       var through = ""
       for tenths in rng.sample([1, 2, 3, 5, 8, 9], rng.below(4)).sorted() {
         place = [(a.x * 200, b.x * 200), (a.y * 200, b.y * 200), (heights[from], heights[to])].map(
-          ((start, end)) => (F64(start + (end - start) * tenths / 10) / 1000.0).to_fixed(3)
+          ((start, end)) => written(start + (end - start) * tenths / 10)
         )
         name = "h{from}_{to}_{tenths}"
         text.add("{["wall", "pole"][rng.below(2)]} {name} {place.join(" ")}\n")
@@ -265,7 +263,7 @@ test "anchors along a straight cord between two anchors move no knot" {
       text = text.replace("cord 1 n{from} n{to}\n", "cord 1 n{from}{through} n{to}\n")
     }
 
-    expect knots_of(Canopy(parse(text))) == knots_of(bare)
+    expect knots_of(canopy_of(text)) == knots_of(bare)
     compared += knots.size
   }
 

@@ -1,3 +1,5 @@
+import ./helpers { complaint }
+
 test "a design's lines can come in any order, and its anchors are numbered first" {
   read = parse("""
     cord 2 मंडप k gate  # two cords
@@ -35,10 +37,8 @@ test "a file from Windows is read" {
   expect parse("\u{feff}knots a\r\nknots b\r\n").names == ["a", "b"]
 }
 
-fn complaint(line: Str) -> Text {
-  _ = parse("knots a b\n{line}") catch e { return e.message }
-  "none"
-}
+// This is line 1 of each design that has a mistake.
+const two_knots = "knots a b\n"
 
 test "each mistake is reported with its line" {
   (line, message) = each(
@@ -76,14 +76,14 @@ test "each mistake is reported with its line" {
     ("condition wet splash -1", "splash can't be negative"),
     ("condition wet tension 0", "tension has to be above 0"),
   )
-  expect complaint(line) == "line 2: {message}"
+  expect complaint("{two_knots}{line}") == "line 2: {message}"
 }
 
 test "nothing is given twice" {
-  expect complaint("fall 1\nfall 1") == "line 3: fall is set twice"
-  expect complaint("seating s 0 0 1 1\nseating s 2 2 3 3")
+  expect complaint("{two_knots}fall 1\nfall 1") == "line 3: fall is set twice"
+  expect complaint("{two_knots}seating s 0 0 1 1\nseating s 2 2 3 3")
     == "line 3: there's already seating called s"
-  expect complaint("condition wet weight 30\ncondition wet splash 1")
+  expect complaint("{two_knots}condition wet weight 30\ncondition wet splash 1")
     == "line 3: there's already a condition called wet"
 }
 
@@ -107,14 +107,14 @@ test "a condition takes what it doesn't set from the design, and not from anothe
 
 test "a condition sets nothing but weight, tension and splash" {
   word = each("headroom", "clearance", "fall", "span", "wind")
-  expect complaint("condition wet weight 30 {word} 3")
+  expect complaint("{two_knots}condition wet weight 30 {word} 3")
     == "line 2: a condition can set weight, tension or splash, not '{word}'"
 }
 
 test "a number is never rounded or cut to fit" {
   word = each("nan", "inf", "2.4m", "2.4001", "100000.001", "99999999999999999999999")
   start = each("headroom", "condition wet weight")
-  expect complaint("{start} {word}")
+  expect complaint("{two_knots}{start} {word}")
     == "line 2: expected a number from -100000 to 100000 with up to 3 decimals, not '{word}'"
 }
 
@@ -154,19 +154,19 @@ test "each mistake in a limit is reported with its line" {
     ("limit pull 5 w p w", "there's already a pull limit on w"),
     ("limit cord 5 w a w", "there's already a cord limit on a w"),
   )
-  expect complaint("{line}\n{tied}") == "line 2: {message}"
+  expect complaint("{two_knots}{line}\n{tied}") == "line 2: {message}"
 }
 
 test "of two limits of one kind on the same thing, the later is refused" {
-  expect complaint("limit lift 5 p\nlimit lift 5 p\n{tied}")
+  expect complaint("{two_knots}limit lift 5 p\nlimit lift 5 p\n{tied}")
     == "line 3: there's already a lift limit on p"
-  expect complaint("limit cord 5 a b\nlimit cord 6 b a\n{tied}")
+  expect complaint("{two_knots}limit cord 5 a b\nlimit cord 6 b a\n{tied}")
     == "line 3: there's already a cord limit on b a"
 }
 
 test "a limit is a whole number from 0 to 100000" {
   word = each("-1", "100001", "0.5", "-0.5", "700.001", "5N", "nan", "99999999999999999999999")
-  expect complaint("limit {each("pull", "lift", "cord")} {word} w p\n{tied}")
+  expect complaint("{two_knots}limit {each("pull", "lift", "cord")} {word} w p\n{tied}")
     == "line 2: expected a whole number of newtons from 0 to 100000, not '{word}'"
 }
 
@@ -182,5 +182,5 @@ test "each mistake in a drain is reported with its line" {
     ("drain a b a", "line 2: there's already a drain at a"),
     ("drain a b\ndrain b", "line 3: there's already a drain at b"),
   )
-  expect complaint("{lines}\n{tied}") == message
+  expect complaint("{two_knots}{lines}\n{tied}") == message
 }

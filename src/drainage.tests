@@ -1,16 +1,9 @@
-import ./balance { Balance }
-import ./design_file { parse }
+import ./helpers { canopy_of }
 import ./samples { grid, square }
 
-fn surveyed(text: Str) -> (Plan, List<Junction>) {
-  given = parse(text)
-  plan = Plan(given, Balance(given))
-  (plan, survey(plan, given.settings.fall))
-}
-
 fn trace_design(text: Str, heights: [Height]) -> List<Size> {
-  (plan, junctions) = surveyed(text)
-  trace(plan, junctions, heights)
+  canopy = canopy_of(text)
+  trace(canopy.plan, canopy.junctions, heights)
 }
 
 // The heights are those of sw, se, ne, nw and the middle, in millimetres.
@@ -42,16 +35,16 @@ test "water needs the least fall" {
 }
 
 test "the slope across an edge is found past a knot that's in line with it" {
-  (plan, junctions) = surveyed("""
+  canopy = canopy_of("""
     wall a 0 0 3
     wall b 4 0 3
     wall c 2 4 3
     knots k
     cord 1 a k b c a
     """)
-  expect junctions[3].eaves.map(eave => eave.spills(plan, [3000, 3000, 4000, 3000])) == [true, true]
-  expect junctions[3].eaves.map(eave => eave.spills(plan, [3000, 3000, 2000, 3000]))
-    == [false, false]
+  eaves = canopy.junctions[3].eaves
+  expect eaves.map(eave => eave.spills(canopy.plan, [3000, 3000, 4000, 3000])) == [true, true]
+  expect eaves.map(eave => eave.spills(canopy.plan, [3000, 3000, 2000, 3000])) == [false, false]
 }
 
 type Level = Int where 0 <= it <= 4

@@ -1,12 +1,10 @@
 // Designs that are exactly at a limit, at any slant and origin. Their figures are whole
 // millimetres, so what's right is known without floats.
 import random
-import ./canopy { Canopy }
-import ./design_file { parse }
 import ./forces
+import ./helpers { canopy_of, shape_of }
 import ./lattice { Lattice }
-
-fn written(millimetres: Int) -> Text { (F64(millimetres) / 1000.0).to_fixed(3) }
+import ./samples { written }
 
 // Where a design is laid out. A step of 25 mm along its first axis goes `east` and `north`.
 data Frame { x: Int, y: Int, east: Int, north: Int }
@@ -62,8 +60,8 @@ fn draw_roof(seed: Int, short: Int) -> Text {
 
 test "a flat roof drains if it slopes by exactly `fall`, and pools if it's a millimetre short" {
   seed = each(0..600)
-  expect Canopy(parse(draw_roof(seed, short: 0))).first_shape().is_ready()
-  expect Canopy(parse(draw_roof(seed, short: 1))).first_shape().would_pool()
+  expect shape_of(draw_roof(seed, short: 0)).is_ready()
+  expect shape_of(draw_roof(seed, short: 1)).would_pool()
 }
 
 test "no cord of an irregular net holds water, if it's one plane that slopes by exactly `fall`" {
@@ -73,7 +71,7 @@ test "no cord of an irregular net holds water, if it's one plane that slopes by 
   // Each of these is 10 mm in 0.2 m, which is 5%.
   (east, north) = [(10, 0), (0, -10), (6, 8), (-8, 6)][rng.below(4)]
   heights = net.spots.map(spot => 3000 + east * spot.x + north * spot.y)
-  expect Canopy(parse(net.text(heights) + "fall 5\nspan 8")).first_shape().level_cords.is_empty()
+  expect shape_of(net.text(heights) + "fall 5\nspan 8").level_cords.is_empty()
 }
 
 test "a tension of whole newtons is given as just that, and passes an equal limit but no lower" {
@@ -100,7 +98,7 @@ test "a tension of whole newtons is given as just that, and passes an equal limi
     """
   newtons = tension * eighths
   for (allowed, over) in [(newtons, 0), (newtons - 1, parts)] {
-    net = Canopy(parse("{text}limit cord {allowed} {guy}"))
+    net = canopy_of("{text}limit cord {allowed} {guy}")
     shape = net.first_shape()
     expect shape.limits_exceeded == over
     measured = forces.measure(net, shape.heights)

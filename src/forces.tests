@@ -1,10 +1,10 @@
 import sim
 import tasks
-import ./design_file { parse }
+import ./helpers { canopy_of }
 import ./samples { grid, is_corner, square }
 
 fn forces_of(text: Str) -> Forces {
-  net = Canopy(parse(text))
+  net = canopy_of(text)
   measure(net, net.first_shape().heights)
 }
 
@@ -18,7 +18,7 @@ test "the forces in a sloping square, worked by hand" {
 
 test "between them, the anchors carry just the cloth's weight" (heights: [u8; 25], weight: u8) {
   text = grid(5, (x, y) => if is_corner(5, x, y) { "{heights[y * 5 + x]}" } else { "" })
-  net = Canopy(parse(text + "weight {weight}"))
+  net = canopy_of(text + "weight {weight}")
   found = measure(net, net.first_shape().heights)
   expect found.cords.size == 40 and found.cords.all(cord => cord.tension > 0.0)
   expect found.pulls.sum(pull => pull.x).abs() < 0.01
@@ -27,8 +27,8 @@ test "between them, the anchors carry just the cloth's weight" (heights: [u8; 25
 }
 
 test "a shape whose knot is a tenth of a millimetre out of balance is never measured" {
-  net = Canopy(parse(square("3", "3", "4", "4")))
-  other = Canopy(parse(square("3", "3", "4", "4") + "weight 10.04"))
+  net = canopy_of(square("3", "3", "4", "4"))
+  other = canopy_of(square("3", "3", "4", "4") + "weight 10.04")
   sim.allow_panics(1)
   (own, wrong) = (net.first_shape().heights, other.first_shape().heights)
   expect tasks.isolated(() => measure(net, own)) succeeds

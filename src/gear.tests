@@ -1,11 +1,11 @@
-import ./design_file { parse }
+import ./helpers { canopy_of, shape_of }
 import ./samples { square }
 
 // The pull on sw is (600, 600, 450), which is 960.47 N, and the pull on ne is the opposite. The
 // cord from se to ne has just 500 N, and the one from sw to k has 320.16 N.
 fn exceeded(lines: Str) -> Size {
   text = square("3", "3", "6", "6") + "weight 0\ntension 100\n"
-  Canopy(parse(text + lines)).first_shape().limits_exceeded
+  shape_of(text + lines).limits_exceeded
 }
 
 test "a limit that equals the printed figure passes, and a newton less doesn't" {
@@ -30,7 +30,7 @@ test "each anchor and cord counts once for each limit that it's over" {
 test "half a newton of lift rounds up" {
   // The one cord that rises from `a` pulls it up by 0.499 N or 0.5 N.
   top = each("3.499", "3.5")
-  net = Canopy(parse("""
+  shape = shape_of("""
     wall a 0 0 3
     wall b 4 0 3
     wall c 0 4 {top}
@@ -38,20 +38,20 @@ test "half a newton of lift rounds up" {
     tension 1
     weight 0
     limit lift 0 a
-    """))
-  expect net.first_shape().is_ready() == (top == "3.499")
+    """)
+  expect shape.is_ready() == (top == "3.499")
 }
 
 test "a taut cord that's exactly at its limit passes, far from the origin" {
-  net = Canopy(parse("""
+  shape = shape_of("""
     wall a 99000.2 0 3
     wall b 99000.6 0 3
     wall c 99000.2 3 4
     cord 500 a b
     cord 1 b c a
     limit cord 100000 a b
-    """))
-  expect net.first_shape().limits_exceeded == 0
+    """)
+  expect shape.limits_exceeded == 0
 }
 
 test "a cord between knots that's exactly at its limit passes" {
@@ -63,26 +63,26 @@ test "a cord between knots that's exactly at its limit passes" {
 test "an excess of a millionth of a newton counts, and a smaller one doesn't" {
   // The cord has 1000.000001 N for each metre, so 1 m has a millionth too much, and 0.999 m less.
   (length, limit, over) = each(("1", 1000, 1), ("0.999", 999, 0))
-  net = Canopy(parse("""
+  shape = shape_of("""
     wall a 0 0 3
     wall b {length} 0 3
     wall c 0 3 4
     cord 1.001 a b c a
     tension 999.001
     limit cord {limit} a b
-    """))
-  expect net.first_shape().limits_exceeded == over
+    """)
+  expect shape.limits_exceeded == over
 }
 
 test "the slightest tension is a newton, and so is over a limit of 0" {
-  net = Canopy(parse("""
+  net = canopy_of("""
     wall a 0 0 3
     wall b 0.5 0 3
     wall c 0 3 4
     cord 0.001 a b c a
     tension 0.001
     limit cord 0 a b
-    """))
+    """)
   shape = net.first_shape()
   expect forces.measure(net, shape.heights).figure(:cord, 0) == 1.0 and shape.limits_exceeded == 1
 }

@@ -1,16 +1,11 @@
 import random
-import ./balance { Balance }
 import ./canopy { Canopy }
-import ./design_file { parse }
+import ./helpers { canopy_of, shape_of }
 import ./lattice { Lattice, in_order }
-import ./samples { square }
+import ./samples { square, written }
 
 // The square's nodes are sw, se, ne and nw, then any other anchors, and then the middle.
-fn square_with(extra: Str) -> (Design, Plan, List<Junction>) {
-  given = parse(square("3", "3", "3", "3") + extra)
-  laid_out = Plan(given, Balance(given))
-  (given, laid_out, drainage.survey(laid_out, given.settings.fall))
-}
+fn square_with(extra: Str) -> Canopy { canopy_of(square("3", "3", "3", "3") + extra) }
 
 test "seating is measured at the corners of each panel over it" {
   (corners, nodes, cover) = each(
@@ -20,24 +15,22 @@ test "seating is measured at the corners of each panel over it" {
     ("-1 -1 5 5", "[0, 1, 2, 3, 4]", Cover.edge),
     ("6 6 7 7", "[]", Cover.open),
   )
-  (given, laid_out, junctions) = square_with("seating s {corners}")
-  expect "{find_zones(given, laid_out)[0].nodes.sorted()}" == nodes
-  expect cover_of(given.seating[0], laid_out, junctions) == cover
+  canopy = square_with("seating s {corners}")
+  expect "{canopy.zones[0].nodes.sorted()}" == nodes
+  expect cover_of(canopy.given.seating[0], canopy.plan, canopy.junctions) == cover
 }
 
 test "a guy cord counts over seating, but isn't cloth" {
-  (given, laid_out, junctions) =
-    square_with("wall peg -4 -4 0\ncord 1 sw peg\nseating s -3 -3 -2 -2")
-  expect find_zones(given, laid_out).map(zone => (zone.needed, zone.nodes.sorted()))
+  canopy = square_with("wall peg -4 -4 0\ncord 1 sw peg\nseating s -3 -3 -2 -2")
+  expect canopy.zones.map(zone => (zone.needed, zone.nodes.sorted()))
     == [(2_400_000, [0, 4]), (2_000_000, [0, 1, 2, 3, 5])]
-  expect cover_of(given.seating[0], laid_out, junctions) == :open
+  expect cover_of(canopy.given.seating[0], canopy.plan, canopy.junctions) == :open
 }
 
 test "under an irregular net, seating of any shape is measured at just the nodes over it" {
   var rng = random.new(each(0..300))
   model = Lattice(edit rng)
-  given = parse(model.text())
-  zones = find_zones(given, Plan(given, Balance(given)))
+  zones = canopy_of(model.text() + "span 8").zones
   expect zones.map(zone => in_order(zone.nodes.map(node => Int(node)))) == [
     model.nodes_over_seats(),
     in_order(model.panels().flat_map(region => model.corners(region))),
@@ -45,10 +38,9 @@ test "under an irregular net, seating of any shape is measured at just the nodes
 }
 
 fn gets_wet(seating: Str, heights: [Height]) -> Bool {
-  (given, laid_out, junctions) = square_with("seating s {seating}")
-  ends = drainage.trace(laid_out, junctions, heights)
-  find_exposures(given, laid_out, junctions)
-    .any(exposure => exposure.is_wet(laid_out, heights, ends))
+  canopy = square_with("seating s {seating}")
+  ends = drainage.trace(canopy.plan, canopy.junctions, heights)
+  canopy.exposures.any(exposure => exposure.is_wet(canopy.plan, heights, ends))
 }
 
 const falls_south: List<Height> = [3_000_000, 3_000_000, 4_000_000, 4_000_000, 3_500_000]
@@ -60,9 +52,6 @@ test "runoff between two knots wets the seats below, and those within splashing 
 }
 
 test "seats under a high edge stay dry" { expect not gets_wet("-1 3 5 5", falls_south) }
-
-// Millimetres, as a design writes them.
-fn written(millimetres: Int) -> Text { (F64(millimetres) / 1000.0).to_fixed(3) }
 
 test "to the millimetre, seats are wet just when they're closer than `splash`, wherever they are" {
   var rng = random.new(each(0..200))
@@ -80,7 +69,7 @@ test "to the millimetre, seats are wet just when they're closer than `splash`, w
       (x, y),
       (x - 900, y - 900),
     ].map(((i, j)) => "{written(east + i)} {written(north + j)}") else panic("there are six")
-    shape = Canopy(parse("""
+    shape = shape_of("""
       pole sw {sw} 3
       pole se {se} 3
       pole ne {ne} 4
@@ -88,8 +77,7 @@ test "to the millimetre, seats are wet just when they're closer than `splash`, w
       cord 1 sw se ne nw sw
       seating s {near} {far}
       splash {written(splash - spare)}
-      """))
-      .first_shape()
+      """)
     expect shape.wets_guests == (spare < 0)
   }
 }

@@ -5,6 +5,7 @@
 // panels and cords that end inside a panel. Places are whole numbers of 0.2 m, so all of the sums
 // are exact.
 import random
+import ./samples { written }
 
 pub data Spot { x: Int, y: Int }
 
@@ -168,7 +169,7 @@ pub fn Lattice.draw_knots(self, edit rng: random.Rng) -> List<Int> {
 pub fn Lattice.text(self, heights: [Int] = [3000; 16], knots: [Int] = []) -> Text {
   var text = "seating s {@seats.map(spot => place(spot)).join(" ")}\n"
   for node, spot in @spots {
-    height = (F64(heights[node]) / 1000.0).to_fixed(3)
+    height = written(heights[node])
     text.add(
       if knots.has(node) { "knots n{node}\n" } else { "pole n{node} {place(spot)} {height}\n" }
     )

@@ -1,6 +1,7 @@
 // These tests run the real main on a simulated machine.
 import server/scenarios { CommandResult }
 import ./command { expect_unready, not_ready, ready, refused, run_canopy }
+import ./helpers { wedding_of }
 import ./samples { square, valley }
 
 const courtyard: [u8] = embed "../examples/courtyard.canopy"
@@ -72,14 +73,14 @@ test "a design that can't be used exits with 2" with scenarios {
 }
 
 test "the courtyard is ready once its mast and south pole are raised" {
-  event = Wedding(design_file.parse(courtyard.utf8_lossy()))
+  event = wedding_of(courtyard.utf8_lossy())
   expect event.first_trial().shapes[0].has_hollow
   trial = search.adjust(event, search.usual_tries(event)).trial
   expect trial.is_ready() and trial.choice == [0, 0, 0, 0, 0, 0, 1, 0, 2, 0]
 }
 
 test "the courtyard needs other heights if its cords get very slack" {
-  event = Wedding(design_file.parse(courtyard.utf8_lossy() + "condition slack tension 100"))
+  event = wedding_of(courtyard.utf8_lossy() + "condition slack tension 100")
   for_usual = event.trial([0, 0, 0, 0, 0, 0, 1, 0, 2, 0])
   expect for_usual.shapes.map(shape => shape.would_pool()) == [false, true]
   expect search.adjust(event, search.usual_tries(event)).trial.is_ready()

@@ -2,9 +2,10 @@
 // grid, each point of which settles at the mean of its four neighbours. It shares no code with the
 // program, and knows nothing of corners.
 import random
-import ./canopy { Canopy, Shape }
-import ./design_file { parse }
+import ./canopy { Shape }
 import ./geometry { Link }
+import ./helpers { shape_of }
+import ./samples { written }
 
 // In metres, and counterclockwise. Each side runs along the grid or its diagonals.
 const outlines: List<List<(Int, Int)>> = [
@@ -130,13 +131,11 @@ fn draw(edit rng: random.Rng, is_gentle: Bool = false) -> Panel {
 fn Panel.shape(self, extra: Str = "") -> Shape {
   var text = ""
   for at, pole in @poles {
-    text.add(
-      "pole p{at} {@place(F64(pole.x), F64(pole.y))} {(F64(pole.millimetres) / 1000.0).to_fixed(3)}\n"
-    )
+    text.add("pole p{at} {@place(F64(pole.x), F64(pole.y))} {written(pole.millimetres)}\n")
     text.add("cord 1 p{at} p{(at + 1) % @poles.size}\n")
   }
 
-  Canopy(parse(text + extra)).first_shape()
+  shape_of(text + extra)
 }
 
 // The place that's this many hundredths of a metre outside a stitch.

@@ -1,8 +1,7 @@
 // A slow, plain account of NOTES.md's rules, for lattices whose panels are flat. It shares no code
 // with the program, and works out each slope from a triangle of the lattice.
 import random
-import ./canopy { Canopy }
-import ./design_file { parse }
+import ./helpers { shape_of }
 import ./lattice { Lattice, Spot, outside, turn }
 
 // These are odd figures, so that no slope or distance ties with them.
@@ -145,7 +144,7 @@ const seeds = 400
 
 test "each fault is found just when the plain model finds it" {
   model = draw(each(0..seeds), has_drains: each(false, true))
-  shape = Canopy(parse(model.text())).first_shape()
+  shape = shape_of(model.text())
   for node, end in shape.ends {
     next = model.next_nodes(node)
     expect if next.is_empty() { end == node } else { next.any(to => shape.ends[to] == end) }
@@ -164,7 +163,7 @@ test "the drawn canopies include ready ones, and ones that have only each fault"
   var faults = Set<[Bool; 3]>(), has_lone_valley = false
   for seed in 0..seeds {
     model = draw(seed)
-    shape = Canopy(parse(model.text())).first_shape()
+    shape = shape_of(model.text())
     faults.add([shape.would_pool(), shape.is_too_low, shape.wets_guests])
     if shape.would_pool() and not shape.has_hollow and shape.level_panels.is_empty() {
       has_lone_valley = true
@@ -177,8 +176,8 @@ test "the drawn canopies include ready ones, and ones that have only each fault"
 test "the drawn drains include ones that empty a hollow, and ones that wet the guests" {
   var emptied = 0, wetted = 0
   for seed in 0..seeds {
-    bare = Canopy(parse(draw(seed).text())).first_shape()
-    drained = Canopy(parse(draw(seed, has_drains: true).text())).first_shape()
+    bare = shape_of(draw(seed).text())
+    drained = shape_of(draw(seed, has_drains: true).text())
     if bare.has_hollow and not drained.has_hollow { emptied += 1 }
     if drained.wets_guests and not bare.wets_guests { wetted += 1 }
   }
@@ -190,13 +189,13 @@ test "the drawn drains include ones that empty a hollow, and ones that wet the g
 test "a pole that only touches a cord changes no verdict" {
   model = draw(each(0..seeds))
   text = model.text()
-  bare = Canopy(parse(text)).first_shape()
+  bare = shape_of(text)
   for (from, to) in model.net.cords {
     (a, b) = (model.net.spots[from], model.net.spots[to])
     height = F64(model.heights[from] + model.heights[to]) / 2000.0
     place = [F64(a.x + b.x) / 10.0, F64(a.y + b.y) / 10.0, height].map(metres => metres.to_fixed(3))
     with_pole = "pole m {place.join(" ")}\ncord 1 n{from} m n{to}\n"
-    propped = Canopy(parse(text.replace("cord 1 n{from} n{to}\n", with_pole))).first_shape()
+    propped = shape_of(text.replace("cord 1 n{from} n{to}\n", with_pole))
     expect propped.would_pool() == bare.would_pool()
     if not bare.would_pool() { expect propped.wets_guests == bare.wets_guests }
   }

@@ -1,9 +1,9 @@
 import random
-import ./design_file { parse }
+import ./helpers { canopy_of }
 import ./samples { grid, is_edge, square }
 
 fn outlets_of(text: Str) -> List<Outlet> {
-  net = Canopy(parse(text))
+  net = canopy_of(text)
   shape = net.first_shape()
   describe(net, shape, assign(net, shape))
 }
@@ -64,7 +64,7 @@ type Metres = Int where 1 <= it <= 4
 test "every node drains to one outlet, and the outlets agree with the verdict" (
   heights: [Metres; 25],
 ) {
-  net = Canopy(parse(grid(5, (x, y) => "{heights[y * 5 + x]}") + "seating s 1 0 3 2"))
+  net = canopy_of(grid(5, (x, y) => "{heights[y * 5 + x]}") + "seating s 1 0 3 2")
   shape = net.first_shape()
   outlet_of = assign(net, shape)
   found = describe(net, shape, outlet_of)
@@ -104,7 +104,7 @@ test "hollows are merged only where they touch, and fill until they reach the ri
   inside = List.filled_by(36, node => Int(node)).filter(node => not is_edge(6, node % 6, node / 6))
   drains = rng.sample(inside, each(0, 1, 4))
   lines = drains.map(node => "drain n{node % 6}_{node / 6}\n").join("")
-  net = Canopy(parse(grid(6, (x, y) => levels[y * 6 + x]) + lines))
+  net = canopy_of(grid(6, (x, y) => levels[y * 6 + x]) + lines)
   shape = net.first_shape()
   outlet_of = assign(net, shape)
   for outlet in describe(net, shape, outlet_of) {

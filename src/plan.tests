@@ -1,12 +1,7 @@
 import random
-import ./design_file { parse }
+import ./helpers { complaint, plan_of }
 import ./lattice { Lattice, in_order }
 import ./samples { grid, is_corner, square }
-
-fn plan_of(text: Str) -> Plan {
-  given = parse(text)
-  Plan(given, Balance(given))
-}
 
 test "a square has four panels round its knot" {
   plan = plan_of(square("3", "3", "3", "3"))
@@ -114,11 +109,6 @@ test "the check refuses a wrong rim" {
   }.has_true_rim(8)
 }
 
-fn complaint(text: Str) -> Text {
-  _ = plan_of(text) catch e { return e.message }
-  "none"
-}
-
 test "a net that cloth can't be laid on is refused" {
   (extra, message) = each(
     ("knots loose\ncord 1 sw loose", "the cord sw-loose has no length: pull its ends apart"),
@@ -143,6 +133,6 @@ test "in an irregular net, a drain is refused just if it's on the rim" {
   var rng = random.new(each(0..100))
   model = Lattice(edit rng)
   for node in 0..lattice.node_count {
-    expect (complaint("{model.text()}drain n{node}") != "none") == model.is_on_rim(node)
+    expect (complaint("{model.text()}span 8\ndrain n{node}") is not none) == model.is_on_rim(node)
   }
 }

@@ -1,7 +1,7 @@
 // Reads printed reports back, and checks the rules on the figures that the tent maker sees.
 import random
 import vectors
-import ./design_file { parse }
+import ./helpers { wedding_of }
 import ./samples { grid, is_corner, is_edge }
 
 // The words of each row of a table, without its headings. It's empty if the table isn't printed.
@@ -44,7 +44,7 @@ fn draw(seed: Int) -> (Text, Map<Text, List<Text>>) {
 }
 
 fn report_on(text: Str, tries: search.Tries = 40) -> Text {
-  event = Wedding(parse(text))
+  event = wedding_of(text)
   write(event, search.adjust(event, tries))
 }
 
@@ -74,11 +74,11 @@ test "each pole is printed at one of its heights, and each cord is taut between 
   expect cords.size == 2 * size * (size - 1)
   var pulls = Map<Text, forces.Vector>()
   for cord in cords {
-    span = place_of(nodes, cord[1]) - place_of(nodes, cord[0])
-    expect (number(cord[2]) - span.length()).abs() < 0.003
+    along = place_of(nodes, cord[1]) - place_of(nodes, cord[0])
+    expect (number(cord[2]) - along.length()).abs() < 0.003
     expect number(cord[3]) > 0.0 and -0.1 < number(cord[3]) - 100.0 * number(cord[2]) < 1.1
-    pulls.get_or_insert(cord[0], vectors.vec3(0.0, 0.0, 0.0)) += span * 100.0
-    pulls.get_or_insert(cord[1], vectors.vec3(0.0, 0.0, 0.0)) -= span * 100.0
+    pulls.get_or_insert(cord[0], vectors.vec3(0.0, 0.0, 0.0)) += along * 100.0
+    pulls.get_or_insert(cord[1], vectors.vec3(0.0, 0.0, 0.0)) -= along * 100.0
   }
 
   // The cloth only pulls downward, so sideways the cords alone make up each pull.
@@ -236,12 +236,13 @@ fn spare_in(printed: Str) -> F64 {
 }
 
 fn Brief.faults_in(self, reports: [Text]) -> Text {
-  old_faults: List<Text> = [
+  plain_faults: List<Text> = [
     "water would pool",
     "there's too little headroom",
     "runoff lands on the guests",
   ]
-  var found = old_faults.filter(words => reports.any(printed => printed.lines()[0].contains(words)))
+  var found =
+    plain_faults.filter(words => reports.any(printed => printed.lines()[0].contains(words)))
   if reports.any(printed => @count_over(printed) > 0) { found.push("a limit is exceeded") }
   found.join("; ")
 }
@@ -293,7 +294,7 @@ fn draw_brief(seed: Int) -> Brief {
 }
 
 fn Brief.report(self, picked: Size? = none) -> Text {
-  event = Wedding(parse(@text()))
+  event = wedding_of(@text())
   write(event, search.adjust(event, 81), picked)
 }
 
@@ -317,7 +318,7 @@ test "the heights are the best of all choices, each judged in one condition at a
   expect scores.all((_, score) => if chosen.0 == 0 { chosen <= score } else { chosen.0 <= score.0 })
 }
 
-test "the opening lines and the new tables agree with the reports for each condition" {
+test "the opening lines, Conditions and Limits agree with the plain reports for each condition" {
   brief = draw_brief(each(0..briefs))
   printed = brief.report()
   reports = brief.plain_reports(heights_in(printed))

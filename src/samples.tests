@@ -1,4 +1,7 @@
-// Designs that several modules' tests share.
+// The text of designs that several test files share. None of this calls the program.
+
+// Millimetres, as a design writes them.
+pub fn written(millimetres: Int) -> Text { (F64(millimetres) / 1000.0).to_fixed(3) }
 
 // A 4 m square with one knot, k, in the middle. Each corner is given a list of heights.
 pub fn square(sw: Str, se: Str, ne: Str, nw: Str) -> Text {

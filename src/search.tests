@@ -1,35 +1,35 @@
 import random
-import ./design_file { parse }
+import ./helpers { wedding_of }
 import ./samples { grid, is_edge, square, valley }
 
 test "poles that already work are left alone" {
-  outcome = adjust(Wedding(parse(square("3 5", "3 5", "4 6", "4 6"))), 100)
+  outcome = adjust(wedding_of(square("3 5", "3 5", "4 6", "4 6")), 100)
   expect outcome.trial.choice == [0, 0, 0, 0] and outcome.tried == 1
 }
 
 test "the poles tip the rain away from the seats" {
-  outcome = adjust(Wedding(parse(square("3 4", "3 4", "3 4", "3 4") + "seating s -1 -1 5 3")), 16)
+  outcome = adjust(wedding_of(square("3 4", "3 4", "3 4", "3 4") + "seating s -1 -1 5 3"), 16)
   expect outcome.trial.is_ready() and outcome.trial.choice == [1, 1, 0, 0]
 }
 
 test "the poles give a level valley a fall" {
-  outcome = adjust(Wedding(parse(valley(["4", "4", "3 3.05 3.2", "3", "4", "4"]))), 100)
+  outcome = adjust(wedding_of(valley(["4", "4", "3 3.05 3.2", "3", "4", "4"])), 100)
   expect outcome.trial.is_ready() and outcome.trial.choice == [0, 0, 2, 0, 0, 0]
 }
 
 test "a level valley counts against the nearest miss" {
-  outcome = adjust(Wedding(parse(valley(["4", "4", "3 2.8", "3", "4", "4"]) + "clearance 5")), 9)
+  outcome = adjust(wedding_of(valley(["4", "4", "3 2.8", "3", "4", "4"]) + "clearance 5"), 9)
   expect not outcome.trial.is_ready() and outcome.trial.choice == [0, 0, 1, 0, 0, 0]
 }
 
 test "of two ways that move as many poles, the one with more headroom wins" {
-  outcome = adjust(Wedding(parse(square("3 2.5 3.5", "3", "3", "3") + "fall 0")), 100)
+  outcome = adjust(wedding_of(square("3 2.5 3.5", "3", "3", "3") + "fall 0"), 100)
   expect outcome.trial.is_ready() and outcome.trial.choice == [2, 0, 0, 0]
 }
 
 test "it never takes more tries than it's given, or says that it tried all when it didn't" {
   tries = each(1..20)
-  hopeless = Wedding(parse(square("1 2", "1 2", "1 2", "1 2") + "clearance 3"))
+  hopeless = wedding_of(square("1 2", "1 2", "1 2", "1 2") + "clearance 3")
   outcome = adjust(hopeless, tries)
   expect outcome.tried == min(tries, 16) and outcome.tried_all == (tries >= 16)
   expect not outcome.trial.is_ready()
@@ -37,7 +37,7 @@ test "it never takes more tries than it's given, or says that it tried all when 
 
 test "it finds a ready shape among more choices than can be counted" {
   text = grid(9, (x, y) => if is_edge(9, x, y) { "3 2 2.5 3.5 4" } else { "" })
-  outcome = adjust(Wedding(parse(text + "seating s 1 -1 7 6")), 3000)
+  outcome = adjust(wedding_of(text + "seating s 1 -1 7 6"), 3000)
   expect outcome.trial.is_ready() and not outcome.tried_all
 }
 
@@ -51,7 +51,7 @@ test "it finds a ready shape if there's any, and moves no more poles than it has
 ) {
   lists = starts.map(start => "{start} {start % 5 + 1} {(start + 2) % 5 + 1}")
   seating = "seating s {x} {y} {x + 2} {y + 2}"
-  event = Wedding(parse(square(lists[0], lists[1], lists[2], lists[3]) + seating))
+  event = wedding_of(square(lists[0], lists[1], lists[2], lists[3]) + seating)
   choices = List.filled_by(81, n => [27, 9, 3, 1].map(unit => Size(n / unit % 3)))
   ready = choices.filter(choice => event.trial(choice).is_ready())
 
@@ -87,7 +87,7 @@ test "with from one to four heights for each pole, it finds the best ready shape
   (x, y) = (rng.between(-2, 1), rng.between(-2, 1))
   anchors = [0, 1, 2, 5, 6, 8]
   text = grid(3, (i, j) => anchors.find(j * 3 + i).map(at => lists[at]) else "")
-  event = Wedding(parse(text + "seating s {x} {y} {x + 3} {y + 3}"))
+  event = wedding_of(text + "seating s {x} {y} {x + 3} {y + 3}")
   choices = all_choices(event.given.anchors.map(anchor => anchor.heights.size))
   ready = choices.map(choice => event.trial(choice)).filter(trial => trial.is_ready())
 
@@ -103,7 +103,7 @@ test "with from one to four heights for each pole, it finds the best ready shape
 test "the one choice that works is found, wherever it comes" {
   // Only a pole's one tall height has the clearance, and the tall ones make a slope.
   (a, b, c) = (each(0..2), each(0..4), each(0..3))
-  event = Wedding(parse(square(list(2, a, "3"), list(4, b, "3"), "4", list(3, c, "4"))))
+  event = wedding_of(square(list(2, a, "3"), list(4, b, "3"), "4", list(3, c, "4")))
   outcome = adjust(event, 24)
   expect outcome.trial.is_ready() and outcome.trial.choice == [a, b, 0, c]
 }
@@ -121,8 +121,8 @@ test "a guy beside the seats changes neither the verdict nor the poles that are 
   text = square(lists[0], lists[1], lists[2], lists[3])
     + "seating s {x} {y} {x + 2} {y + 2}\nseating band 6 4.3 12 6\n"
   guy = each("cord 1 ne peg", "knots m\ncord 1 ne m peg", "pole m 7 4 0 1\ncord 1 ne m peg")
-  bare = adjust(Wedding(parse(text)), 200).trial
-  guyed = adjust(Wedding(parse("{text}wall peg 10 4 0\n{guy}")), 200).trial
+  bare = adjust(wedding_of(text), 200).trial
+  guyed = adjust(wedding_of("{text}wall peg 10 4 0\n{guy}"), 200).trial
   expect guyed.is_ready() == bare.is_ready()
   expect guyed.shapes[0].wets_guests == bare.shapes[0].wets_guests
   expect guyed.choice[..4] == bare.choice and guyed.choice[4..].all(index => index == 0)
@@ -130,25 +130,25 @@ test "a guy beside the seats changes neither the verdict nor the poles that are 
 
 test "the poles are changed for a condition, though they work as usual" {
   text = square("3", "3", "3.2 3.3 4", "3.2") + "seating s 1 1 3 3\n"
-  expect adjust(Wedding(parse(text)), 3).trial.choice == [0, 0, 0, 0]
-  outcome = adjust(Wedding(parse(text + "condition slack tension 100")), 3)
+  expect adjust(wedding_of(text), 3).trial.choice == [0, 0, 0, 0]
+  outcome = adjust(wedding_of(text + "condition slack tension 100"), 3)
   expect outcome.trial.is_ready() and outcome.trial.choice == [0, 0, 2, 0] and outcome.tried == 3
 }
 
 test "the usual tries are shared among the conditions" {
   text = square("3", "3", "4", "4")
-  alone = usual_tries(Wedding(parse(text)))
+  alone = usual_tries(wedding_of(text))
   expect alone == 100_000_000 / 13
-  expect usual_tries(Wedding(parse(text + "condition wet weight 30"))) == alone.ceil_div(2)
+  expect usual_tries(wedding_of(text + "condition wet weight 30")) == alone.ceil_div(2)
 }
 
 test "a pole is changed to keep within a limit that only a condition exceeds" {
   // As usual, the cord from se to ne has 2,500 N if ne is at 6 m, and 2,062 N if it's at 4 m.
   text = square("3", "3", "6 4", "4") + "limit cord 2500 se ne\n"
-  expect adjust(Wedding(parse(text)), 2).trial.choice == [0, 0, 0, 0]
-  tight = adjust(Wedding(parse(text + "condition fresh tension 600")), 2).trial
+  expect adjust(wedding_of(text), 2).trial.choice == [0, 0, 0, 0]
+  tight = adjust(wedding_of(text + "condition fresh tension 600"), 2).trial
   expect tight.is_ready() and tight.choice == [0, 0, 1, 0]
-  tighter = adjust(Wedding(parse(text + "condition fresh tension 610")), 2)
+  tighter = adjust(wedding_of(text + "condition fresh tension 610"), 2)
   expect tighter.tried_all and not tighter.trial.is_ready()
 }
 
@@ -168,26 +168,26 @@ fn awning(sw: Str) -> Text {
 const wet_then_dry = "condition wet weight 100\ncondition dry weight 0\n"
 
 test "of two ready choices, the one with more headroom in its worst condition wins" {
-  expect adjust(Wedding(parse(awning("1 3.2 3.4"))), 3).trial.choice == [1, 0, 0, 0]
-  trial = adjust(Wedding(parse(awning("1 3.2 3.4") + wet_then_dry)), 3).trial
+  expect adjust(wedding_of(awning("1 3.2 3.4")), 3).trial.choice == [1, 0, 0, 0]
+  trial = adjust(wedding_of(awning("1 3.2 3.4") + wet_then_dry), 3).trial
   expect trial.is_ready() and trial.choice == [2, 0, 0, 0]
 }
 
 test "of two misses with as many faults, the one that lacks less headroom in all is nearer" {
-  trial = adjust(Wedding(parse(awning("3.2 3.4") + wet_then_dry + "clearance 3")), 2).trial
+  trial = adjust(wedding_of(awning("3.2 3.4") + wet_then_dry + "clearance 3"), 2).trial
   expect not trial.is_ready() and trial.choice == [1, 0, 0, 0]
 }
 
 test "poles stay as they are if a drain empties the hollow" {
   text = square("3 4", "3", "3", "3") + "weight 20\n"
-  expect adjust(Wedding(parse(text)), 2).trial.choice == [1, 0, 0, 0]
-  outcome = adjust(Wedding(parse(text + "drain k")), 2)
+  expect adjust(wedding_of(text), 2).trial.choice == [1, 0, 0, 0]
+  outcome = adjust(wedding_of(text + "drain k"), 2)
   expect outcome.trial.is_ready() and outcome.trial.choice == [0, 0, 0, 0]
 }
 
 test "water that ends at a drain only counts against the nearest miss if it wets the guests" {
   // The drain takes all of the water at first, and less once sw is raised.
   text = square("3 3.5", "3", "3", "3") + "weight 20\ndrain k\nlimit pull 0 ne\n"
-  expect adjust(Wedding(parse(text)), 2).trial.choice == [0, 0, 0, 0]
-  expect adjust(Wedding(parse(text + "seating s 1 1 3 3")), 2).trial.choice == [1, 0, 0, 0]
+  expect adjust(wedding_of(text), 2).trial.choice == [0, 0, 0, 0]
+  expect adjust(wedding_of(text + "seating s 1 1 3 3"), 2).trial.choice == [1, 0, 0, 0]
 }

@@ -1,10 +1,9 @@
-import ./canopy { Canopy }
-import ./design_file { parse }
-import ./samples { valley }
+import ./helpers { shape_of }
+import ./samples { valley, written }
 
 // The heights are as `valley` takes them.
 fn pools(heights: [Str], extra: Str = "") -> Bool {
-  not Canopy(parse(valley(heights) + extra)).first_shape().level_cords.is_empty()
+  not shape_of(valley(heights) + extra).level_cords.is_empty()
 }
 
 test "a level valley holds water, and a level ridge or shelf doesn't" {
@@ -40,7 +39,7 @@ test "a way out at each end doesn't drain the middle" {
 test "a valley's level middle pools, though both its ends fall and bend a little" {
   (south, north) = (each("3.99", "4", "4.01"), each("3.99", "4", "4.01"))
   low = each("2.5", "0.5")
-  net = Canopy(parse("""
+  shape = shape_of("""
     pole c 4 2 3
     pole d 4 8 3
     pole south {south} 0 {low}
@@ -52,13 +51,13 @@ test "a valley's level middle pools, though both its ends fall and bend a little
     cord 1 a b north f e south a
     cord 1 south c d north
     span 11
-    """))
-  expect net.first_shape().level_cords == [Link { from: 0, to: 1 }]
+    """)
+  expect shape.level_cords == [Link { from: 0, to: 1 }]
 }
 
 test "a panel of five corners drains a level cord only if it falls to all the other three" {
   (e, f, g) = (each(2, 4), each(2, 4), each(2, 4))
-  net = Canopy(parse("""
+  shape = shape_of("""
     wall a 0 0 4
     wall b 0 10 4
     pole c 4 0 3
@@ -69,8 +68,8 @@ test "a panel of five corners drains a level cord only if it falls to all the ot
     cord 1 a b d f g e c a
     cord 1 c d
     span 11
-    """))
-  expect net.first_shape().level_cords.is_empty() == (e == 2 and f == 2 and g == 2)
+    """)
+  expect shape.level_cords.is_empty() == (e == 2 and f == 2 and g == 2)
 }
 
 type Step = Int where -3 <= it <= 3
@@ -82,12 +81,12 @@ test "a level cord pools just when both sides fail to drain at some point on it"
   [a, b, e, f] = steps.map(step => Int(step) * 40) else panic("there are four")
   points = List.filled_by(5041, at => at)
   stands = points.any(at => min(a * (5040 - at) + b * at, e * (5040 - at) + f * at) > -40 * 5040)
-  heights: List<Text> = [a, b, 0, 0, e, f].map(mm => (F64(3000 + mm) / 1000.0).to_fixed(3))
+  heights: List<Text> = [a, b, 0, 0, e, f].map(mm => written(3000 + mm))
   expect pools(heights.map(height => height[..])) == stands
 }
 
 test "a level cord pools below a tall pole at the far end of its panel" {
-  net = Canopy(parse("""
+  shape = shape_of("""
     pole a 0 0 3
     pole b 4 0 3
     pole c 4 2 2.9
@@ -95,12 +94,12 @@ test "a level cord pools below a tall pole at the far end of its panel" {
     pole e 0 2 2.9
     wall f 2 -3 4
     cord 1 a b c d e a f b
-    """))
-  expect net.first_shape().level_cords == [Link { from: 0, to: 1 }]
+    """)
+  expect shape.level_cords == [Link { from: 0, to: 1 }]
 }
 
 test "a level cord pools beside a high anchor that's in line with it" {
-  net = Canopy(parse("""
+  shape = shape_of("""
     wall a 0 0 3
     wall n 3 0 3
     wall q 5.5 0 3.9
@@ -108,6 +107,6 @@ test "a level cord pools beside a high anchor that's in line with it" {
     wall s 3 -2 3.9
     cord 1 a n q p a s q
     cord 1 n s
-    """))
-  expect net.first_shape().level_cords == [Link { from: 0, to: 1 }]
+    """)
+  expect shape.level_cords == [Link { from: 0, to: 1 }]
 }

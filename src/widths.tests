@@ -1,15 +1,9 @@
 import random
-import ./canopy { Canopy }
-import ./design_file { parse }
+import ./helpers { complaint }
 import ./lattice { Lattice }
+import ./samples { written }
 
-// Why the design can't be used with this many millimetres of `span`, if it can't.
-fn complaint(text: Str, span: Int) -> Text? {
-  _ = Canopy(parse("{text}\nspan {written(span)}")) catch e { return e.message }
-  none
-}
-
-fn written(millimetres: Int) -> Text { (F64(millimetres) / 1000.0).to_fixed(3) }
+fn with_span(text: Str, millimetres: Int) -> Text { "{text}\nspan {written(millimetres)}" }
 
 // The length of a step, to the nearest whole number, with no floats.
 fn length_of(east: Int, north: Int) -> Int { ((4 * (east * east + north * north)).isqrt() + 1) / 2 }
@@ -30,7 +24,7 @@ test "an irregular net is refused just when a panel is wider than `span`, and th
   widest = widths.max() else panic("there's some cloth")
   furthest = pairs.flat_map(of_panel => of_panel.filter(((a, b)) => apart(net, a, b) == widest))
   for span in widths + widths.map(width => width - 1) {
-    found = complaint(net.text(), span)
+    found = complaint(with_span(net.text(), span))
     expect (found is none) == (widest <= span)
     message = found else continue
     count = widths.count(width => width > span)
@@ -53,14 +47,15 @@ test "a width is taken to the nearest millimetre, wherever the panel is" {
       wall c {written(x + east)} {written(y + north)} 9
       cord 1 a b c a
       """
-    expect complaint(text, length_of(east, north)) is none
-    expect complaint(text, length_of(east, north) - 1) is not none
+    expect complaint(with_span(text, length_of(east, north))) is none
+    expect complaint(with_span(text, length_of(east, north) - 1)) is not none
   }
 }
 
 test "a knot is a corner where it's pulled to, and the guy that pulls it may have any length" {
   // The knot settles 30 m north of the middle of a-b.
   text = "wall a 0 0 3\nwall b 2 0 3\nwall hook 1 90 9\nknots k\ncord 1 k a b k hook"
-  expect complaint(text, 30_017) is none
-  expect complaint(text, 30_016) is some(message) and message.contains("30.017 m from a to k")
+  expect complaint(with_span(text, 30_017)) is none
+  expect complaint(with_span(text, 30_016)) is some(message)
+    and message.contains("30.017 m from a to k")
 }
