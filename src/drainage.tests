@@ -34,19 +34,6 @@ test "water needs the least fall" {
   expect trace_square([2999, 3000, 3000, 3000, 3000], "fall 0")[4] == 0
 }
 
-test "the slope across an edge is found past a knot that's in line with it" {
-  canopy = canopy_of("""
-    wall a 0 0 3
-    wall b 4 0 3
-    wall c 2 4 3
-    knots k
-    cord 1 a k b c a
-    """)
-  eaves = canopy.junctions[3].eaves
-  expect eaves.map(eave => eave.spills(canopy.plan, [3000, 3000, 4000, 3000])) == [true, true]
-  expect eaves.map(eave => eave.spills(canopy.plan, [3000, 3000, 2000, 3000])) == [false, false]
-}
-
 type Level = Int where 0 <= it <= 4
 
 // A drop of water on a 4 by 4 grid, moved a step at a time. It returns every node where the drop

@@ -1,10 +1,67 @@
 // Designs that are exactly at a limit, at any slant and origin. Their figures are whole
 // millimetres, so what's right is known without floats.
 import random
+import server/scenarios
+import ./command { ready, run_canopy }
 import ./forces
 import ./helpers { canopy_of, shape_of }
 import ./lattice { Lattice }
 import ./samples { written }
+
+test "a square that slopes by exactly `fall` is ready wherever it is, and not if it's a millimetre short" {
+  (west, east) = each(("0", "2"), ("0.3", "2.3"))
+  top = each("3.02", "3.019")
+  shape = shape_of("""
+    wall a {west} 0 3
+    wall b {east} 0 3
+    wall c {east} 2 {top}
+    wall d {west} 2 {top}
+    cord 1 a b c d a c
+    """)
+  expect shape.is_ready() == (top == "3.02") and shape.would_pool() == (top == "3.019")
+}
+
+test "weightless knots on a roof that slopes by exactly `fall` drain" {
+  // Each cord down the slope falls by 6,666.7 micrometres, and the knots' heights are rounded.
+  expect shape_of("""
+    wall a 0 0 3
+    wall b 2 0 3
+    wall c 2 2 3.02
+    wall d 0 2 3.02
+    wall foot 1 0 3
+    wall head 1 2 3.02
+    knots low high
+    cord 1 a foot b c head d a
+    cord 1 foot low high head
+    weight 0
+    """)
+    .is_ready()
+}
+
+test "a panel that rises by exactly `fall` of its breadth is ready" with scenarios {
+  text = """
+    wall a 0.3 0 3
+    wall b 4.3 0 3
+    wall c 4.3 3 3.03
+    wall e 2.3 3 3.03
+    wall d 0.3 3 3.03
+    cord 1 a b c e d a
+    """
+  expect run_canopy("-", text) == ready("panel_rises_by_exactly_fall")
+}
+
+test "a roof that slopes by exactly `fall` is ready, with a cord across it at a slant"
+    with scenarios {
+  text = """
+    wall a 0 0 3
+    wall b 2 0 3
+    wall c 2 3 3.03
+    wall d 0 3 3.03
+    cord 1 a b c d a
+    cord 1 a c
+    """
+  expect run_canopy("-", text) == ready("slanted_cord_on_roof_at_exactly_fall")
+}
 
 // Where a design is laid out. A step of 25 mm along its first axis goes `east` and `north`.
 data Frame { x: Int, y: Int, east: Int, north: Int }

@@ -1,6 +1,6 @@
 import random
 import ./canopy { Canopy }
-import ./helpers { canopy_of, shape_of }
+import ./helpers { canopy_of, faults, shape_of }
 import ./lattice { Lattice, in_order }
 import ./samples { square, written }
 
@@ -37,6 +37,14 @@ test "under an irregular net, seating of any shape is measured at just the nodes
   ]
 }
 
+test "a millimetre too little headroom isn't ready" {
+  sloping = square("3", "3", "4", "4") + "seating s 1 1 3 3\n"
+  setting = each("headroom", "clearance")
+  expect shape_of("{sloping}{setting} 3").is_ready()
+  low = shape_of("{sloping}{setting} 3.001")
+  expect faults(low) == (false, true, false) and not low.is_ready()
+}
+
 fn gets_wet(seating: Str, heights: [Height]) -> Bool {
   canopy = square_with("seating s {seating}")
   ends = drainage.trace(canopy.plan, canopy.junctions, heights)
@@ -52,6 +60,25 @@ test "runoff between two knots wets the seats below, and those within splashing 
 }
 
 test "seats under a high edge stay dry" { expect not gets_wet("-1 3 5 5", falls_south) }
+
+test "a sloping canopy is ready unless it drips on the seats" {
+  sloping = square("3", "3", "4", "4")
+  expect shape_of(sloping + "seating s 1 1 3 5").is_ready()
+  wet = shape_of(sloping + "seating s 1 -1 3 3")
+  expect faults(wet) == (false, false, true) and not wet.is_ready()
+}
+
+test "seats that are just `splash` from the low edge stay dry" {
+  expect shape_of("""
+    wall a 0 0 3
+    wall b 4 0 3
+    pole c 4 4.1 2.5
+    pole d 0 4.1 2.5
+    cord 1 a b c d a
+    seating s 1 1 3 3.6
+    """)
+    .is_ready()
+}
 
 test "to the millimetre, seats are wet just when they're closer than `splash`, wherever they are" {
   var rng = random.new(each(0..200))

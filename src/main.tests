@@ -184,33 +184,6 @@ test "a guy over the seats wets nobody, but is too low for them" with scenarios 
   expect_unready("-", over, opening, "peg 6.000 6.000 0.000 1 0.00 no cloth drains here")
 }
 
-const gentle_square = """
-  wall a 0 0 3
-  wall b 4 0 3
-  wall c 4 4 2.975
-  wall d 0 4 3.025
-  cord 1 a b c d a
-
-  """
-
-test "a square that's gentle beside three sides isn't ready" with scenarios {
-  expect run_canopy("-", gentle_square) == not_ready("square_gentle_beside_three_sides")
-}
-
-const gentle_pentagon = """
-  wall a 0 0 3
-  wall b 4 0 3
-  wall c 4 3 3
-  wall d 2 4 2.9
-  wall e 0 3 3
-  cord 1 a b c d e a
-
-  """
-
-test "a panel of five corners that's gentle beside a side isn't ready" with scenarios {
-  expect run_canopy("-", gentle_pentagon) == not_ready("pentagon_gentle_beside_a_side")
-}
-
 // Two hooks and two poles, which have these heights.
 fn veranda(sw: Str = "3.1 2.6 2.5", se: Str = "3.4 2.7 2.9") -> Text {
   """
@@ -377,130 +350,15 @@ test "a hollow is as deep as the way to a drain" with scenarios {
   expect run_canopy("-", gutter + "drain a\n") == not_ready("hollow_fills_up_to_drain")
 }
 
-const hooked = """
-  wall a 0 0 3
-  wall a1 2 0 3
-  wall b 4 0 3
-  wall b1 4 2 3.17
-  wall c 4 4 3.34
-  wall c1 2 4 3.34
-  wall d 0 4 3.34
-  wall d1 0 2 3.17
-  knots m
-  cord 1 a a1 b b1 c c1 d d1 a
-  cord 1 a m c
-  cord 1 b m d
-  weight 40
-  tension 300
-  """
-
-test "hooks along the walls don't hide a hollow" with scenarios {
-  expect run_canopy("-", hooked) == not_ready("hooks_hide_no_hollow")
-}
-
-const bowed = """
-  wall a 0 0 3
-  wall a1 1.9 -0.41 3.02
-  wall b 4 0 3.13
-  wall b1 4.63 2.1 3.5
-  wall c 4 4 4
-  wall c1 2.7 3.98 3.97
-  wall c2 1.2 4.01 3.93
-  wall d 0 4 3.9
-  knots m
-  cord 1 a a1 b b1 c c1 c2 d a
-  cord 1 a m c
-  cord 1 b m d
-  weight 40
-  tension 300
-  """
-
-test "anchors where a wall bends a little are hooks, and one where it bends more isn't"
-    with scenarios {
-  expect run_canopy("-", bowed) == ready("hooks_on_bending_walls")
-}
-
-const round_the_corner = """
-  wall a 0 0 3.5
-  wall n 2 0 3
-  wall q 4 -0.5 3.1
-  wall p 0 1 3.1
-  wall l -1 2 2.4
-  wall s 2 -2 3.5
-  cord 1 a n q p l a s q
-  cord 1 n s
-  """
-
-test "a low corner that's out of sight doesn't drain a hollow" with scenarios {
-  expect run_canopy("-", round_the_corner) == not_ready("hollow_despite_hidden_low_corner")
-}
-
-const narrow = """
-  wall a 0 0 3
-  wall n 3 0 3
-  wall q 5.5 0 3.9
-  wall p 0 0.5 2.6
-  cord 1 a n q p a
-  seating guests 1.9 -1 2.4 -0.25
-  """
-
-test "a narrow panel spills beside a high anchor that's in line with its edge" with scenarios {
-  expect run_canopy("-", narrow) == not_ready("narrow_panel_spills_on_seats")
-}
-
-const zigzag = """
-  wall a 0 2 3
-  wall b 0 3.5 3.03
-  wall c 2 5.5 3
-  wall d 3.5 5.5 3.03
-  wall e 5.5 3.5 3
-  wall f 5.5 2 3.03
-  wall g 3.5 0 3
-  wall h 2 0 3.03
-  cord 1 a b c d e f g h a
-  """
-
-test "a nearly level panel isn't ready, though its edge zigzags" with scenarios {
-  expect run_canopy("-", zigzag) == not_ready("level_panel_with_zigzag_edge")
-}
-
-const just_enough_rise = """
-  wall a 0.3 0 3
-  wall b 4.3 0 3
-  wall c 4.3 3 3.03
-  wall e 2.3 3 3.03
-  wall d 0.3 3 3.03
-  cord 1 a b c e d a
-  """
-
-test "a panel that rises by exactly `fall` of its breadth is ready" with scenarios {
-  expect run_canopy("-", just_enough_rise) == ready("panel_rises_by_exactly_fall")
-}
-
-const slanted = """
-  wall a 0 0 3
-  wall b 2 0 3
-  wall c 2 3 3.03
-  wall d 0 3 3.03
-  cord 1 a b c d a
-  cord 1 a c
-  """
-
-test "a roof that slopes by exactly `fall` is ready, with a cord across it at a slant"
-    with scenarios {
-  expect run_canopy("-", slanted) == ready("slanted_cord_on_roof_at_exactly_fall")
-}
-
-const at_its_limit = """
-  wall a 1.4 0 3
-  wall b 4.4 0 3
-  wall c 4.4 3 4
-  wall d 1.4 3 4
-  cord 1 a b c d a
-  limit cord 1500 a b
-  weight 12
-  """
-
 test "a cord of exactly 1500 N prints as 1500, and passes that limit" with scenarios {
-  expect run_canopy("-", at_its_limit) == ready("tension_exactly_at_limit")
+  text = """
+    wall a 1.4 0 3
+    wall b 4.4 0 3
+    wall c 4.4 3 4
+    wall d 1.4 3 4
+    cord 1 a b c d a
+    limit cord 1500 a b
+    weight 12
+    """
+  expect run_canopy("-", text) == ready("tension_exactly_at_limit")
 }

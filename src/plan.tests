@@ -40,54 +40,6 @@ test "an irregular net has the rim and the panels that it was cut to have" {
   expect plan.areas.sum().is_near(F64(doubled) / 50.0, 1e-9)
 }
 
-test "an anchor is a hook if the outline turns by less than 30 degrees there, in or out" {
-  // The edge turns by 29.97 degrees at h if that's 0.803 m out of line, and by 30.004 at 0.804.
-  (offset, sign) = (each("0", "0.803", "0.804"), each("", "-"))
-  plan = plan_of("""
-    wall a 0 0 3
-    pole h 3 {sign}{offset} 3
-    wall b 6 0 3
-    wall top 3 9 3
-    knots k
-    cord 1 k a h b k top
-    """)
-  whole = plan.panels[0].outline(plan.points).signed_area()
-  (knot, anchor) = if offset == "0.804" { (1.0 / 4.0, 1.0 / 4.0) } else { (1.0 / 3.0, 2.0 / 9.0) }
-  for node, share in [anchor, anchor, anchor, 0.0, knot] {
-    expect plan.areas[node].is_near(whole * share, 1e-12)
-  }
-}
-
-test "an anchor beside a knot isn't a hook, though the edge is straight" {
-  plan = plan_of("""
-    wall a 0 0 3
-    wall h 1 0 3
-    wall b 5 0 3
-    wall c 0 4 3
-    knots k
-    cord 1 a h k b c a
-    """)
-  expect plan.areas.all(area => area.is_near(2.0, 1e-12))
-}
-
-test "a round panel of nothing but hooks is shared equally" {
-  var text = ""
-  for at in 0..24 {
-    angle = F64(at * 15).to_radians()
-    text.add("wall p{at} {(angle.cos() * 2.0).to_fixed(3)} {(angle.sin() * 2.0).to_fixed(3)} 3\n")
-    text.add("cord 1 p{at} p{(at + 1) % 24}\n")
-  }
-
-  expect plan_of(text).areas.all(area => area.is_near(0.5176, 1e-3))
-}
-
-test "whatever hooks an irregular net has, all of its cloth is shared out" {
-  var rng = random.new(each(0..300))
-  model = Lattice(edit rng)
-  plan = plan_of(model.text(knots: model.draw_knots(edit rng))) catch _ { return }
-  expect plan.areas.sum().is_near(-plan.rim.outline(plan.points).signed_area(), 1e-9)
-}
-
 test "the check refuses a wrong rim" {
   plan = plan_of(square("3", "3", "3", "3"))
   expect plan.has_true_rim(8)

@@ -1,6 +1,104 @@
+// Panels that are too level to drain. exact.tests has whole roofs that slope by just `fall`.
 import random
+import server/scenarios
+import ./command { not_ready, run_canopy }
 import ./helpers { shape_of }
-import ./samples { written }
+import ./samples { grid, is_edge, written }
+
+test "a level panel pools, though it has no knot to sag" {
+  north = each("3", "3.039", "3.04")
+  shape =
+    shape_of("wall a 0 0 3\nwall b 4 0 3\nwall c 4 4 {north}\nwall d 0 4 {north}\ncord 1 a b c d a")
+  expect not shape.has_hollow and shape.is_ready() == (north == "3.04")
+}
+
+test "a level panel between four masts pools, though water runs away from each mast" {
+  shape = shape_of(grid(4, (x, y) => if is_edge(4, x, y) { "3" } else { "4" }))
+  expect shape.level_panels.size == 1 and not shape.has_hollow and not shape.is_ready()
+}
+
+test "a slightly lower pole at the door doesn't drain a large level panel" {
+  shape = shape_of("""
+    pole a 0 0 3
+    pole p 4.5 0 3
+    pole door 5 0 2.9
+    pole q 5.5 0 3
+    pole b 10 0 3
+    pole c 10 10 3
+    pole d 0 10 3
+    cord 1 a p door q b c d a
+    span 15
+    """)
+  expect shape.level_panels == [0]
+}
+
+test "nor does a millimetre's fall along its one short side" {
+  shape = shape_of("""
+    pole a 0 0 3
+    pole b 10 0 3
+    pole c 5.05 10 3.001
+    pole d 4.95 10 3
+    cord 1 a b c d a
+    span 12
+    """)
+  expect shape.level_panels == [0]
+}
+
+test "a twisted panel drains, though it's gentle toward the corner where it's level" {
+  // Its slope is under 1% in 35% of it, and 2.1% at the raised corner.
+  shape = shape_of("wall a 0 0 3\nwall b 4 0 3\nwall c 4 4 3.06\nwall d 0 4 3\ncord 1 a b c d a")
+  expect shape.is_ready()
+}
+
+// README.md gives this as a limit.
+test "a steep panel between gentle cords is said to pool, until a cord crosses it" {
+  text = """
+    wall a 0 0 3.025
+    wall b 2.9 -0.5 3
+    wall c 5.8 0 3.025
+    wall d 2.9 0.5 3.05
+    cord 1 a b c d a
+    """
+  expect shape_of(text).level_panels == [0] and shape_of("{text}\ncord 1 b d").is_ready()
+}
+
+test "a square that's gentle beside three sides isn't ready" with scenarios {
+  text = """
+    wall a 0 0 3
+    wall b 4 0 3
+    wall c 4 4 2.975
+    wall d 0 4 3.025
+    cord 1 a b c d a
+    """
+  expect run_canopy("-", text) == not_ready("square_gentle_beside_three_sides")
+}
+
+test "a panel of five corners that's gentle beside a side isn't ready" with scenarios {
+  text = """
+    wall a 0 0 3
+    wall b 4 0 3
+    wall c 4 3 3
+    wall d 2 4 2.9
+    wall e 0 3 3
+    cord 1 a b c d e a
+    """
+  expect run_canopy("-", text) == not_ready("pentagon_gentle_beside_a_side")
+}
+
+test "a nearly level panel isn't ready, though its edge zigzags" with scenarios {
+  text = """
+    wall a 0 2 3
+    wall b 0 3.5 3.03
+    wall c 2 5.5 3
+    wall d 3.5 5.5 3.03
+    wall e 5.5 3.5 3
+    wall f 5.5 2 3.03
+    wall g 3.5 0 3
+    wall h 2 0 3.03
+    cord 1 a b c d e f g h a
+    """
+  expect run_canopy("-", text) == not_ready("level_panel_with_zigzag_edge")
+}
 
 // Whether a panel is too level. Each corner is its x, y and height, in millimetres.
 fn is_level(corners: [[Int; 3]], settings: Str = "") -> Bool {
