@@ -1,5 +1,8 @@
+// Limits on anchors and cords. exact.tests draws tensions that are just at theirs.
+import server/scenarios
+import ./command { ready, refused, run_canopy }
 import ./helpers { canopy_of, shape_of }
-import ./samples { square }
+import ./samples { five_days, square, veranda }
 
 // The pull on sw is (600, 600, 450), which is 960.47 N, and the pull on ne is the opposite. The
 // cord from se to ne has just 500 N, and the one from sw to k has 320.16 N.
@@ -40,6 +43,19 @@ test "half a newton of lift rounds up" {
     limit lift 0 a
     """)
   expect shape.is_ready() == (top == "3.499")
+}
+
+test "a cord of exactly 1500 N prints as 1500, and passes that limit" with scenarios {
+  text = """
+    wall a 1.4 0 3
+    wall b 4.4 0 3
+    wall c 4.4 3 4
+    wall d 1.4 3 4
+    cord 1 a b c d a
+    limit cord 1500 a b
+    weight 12
+    """
+  expect run_canopy("-", text) == ready("tension_exactly_at_limit")
 }
 
 test "a taut cord that's exactly at its limit passes, far from the origin" {
@@ -85,4 +101,19 @@ test "the slightest tension is a newton, and so is over a limit of 0" {
     """)
   shape = net.first_shape()
   expect forces.measure(net, shape.heights).figure(:cord, 0) == 1.0 and shape.limits_exceeded == 1
+}
+
+test "the poles are changed to keep within the limits, and an equal figure passes" with scenarios {
+  limits = "limit lift 0 sw\nlimit lift 1246 se\nlimit pull 9000 nw ne\n"
+  expect run_canopy("-", veranda() + limits) == ready("pole_changed_for_limits")
+}
+
+test "limits hold in every condition" with scenarios {
+  limits = "limit pull 8300 ne\nlimit lift 700 se\nlimit lift 1850 sw\n"
+  expect run_canopy("-", veranda() + five_days + limits) == ready("limits_hold_in_every_condition")
+}
+
+test "a limit on two nodes that no cord joins exits with 2" with scenarios {
+  expect run_canopy("-", veranda() + "limit cord 5000 nw a se\n")
+    == refused("line 11: no cord joins a and se")
 }

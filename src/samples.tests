@@ -58,3 +58,23 @@ pub fn grid(size: Int, heights_at: fn(Int, Int) -> Text) -> Text {
 pub fn is_corner(size: Int, x: Int, y: Int) -> Bool { x % (size - 1) == 0 and y % (size - 1) == 0 }
 
 pub fn is_edge(size: Int, x: Int, y: Int) -> Bool { x % (size - 1) == 0 or y % (size - 1) == 0 }
+
+// Two wall anchors and two poles, which have these heights. This has ten lines.
+pub fn veranda(sw: Str = "3.1 2.6 2.5", se: Str = "3.4 2.7 2.9") -> Text {
+  """
+    wall nw 0 4.1 3.4
+    wall ne 5.2 4.3 3.4
+    pole sw 0 0 {sw}
+    pole se 5 0 {se}
+    knots a b
+    cord 2 nw ne se sw nw
+    cord 1 nw a b ne
+    cord 1.1 sw a
+    cord 1 se b
+    seating guests 1.5 0.8 3.5 3
+
+    """
+}
+
+// Two conditions for the veranda.
+pub const five_days = "condition downpour weight 40\ncondition day-five weight 30 tension 300\n"

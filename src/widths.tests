@@ -1,4 +1,6 @@
 import random
+import server/scenarios { CommandResult }
+import ./command { ready, refused, run_canopy }
 import ./helpers { complaint }
 import ./lattice { Lattice }
 import ./samples { written }
@@ -58,4 +60,43 @@ test "a knot is a corner where it's pulled to, and the guy that pulls it may hav
   expect complaint(with_span(text, 30_017)) is none
   expect complaint(with_span(text, 30_016)) is some(message)
     and message.contains("30.017 m from a to k")
+}
+
+// With one knot in its middle, this would sag to 2.29 m and pool over the guests.
+const one_wide_panel = """
+  wall a 0 0 2.4
+  wall b 12 0 2.4
+  wall c 12 8 2.5
+  wall d 0 8 2.5
+  cord 1 a b c d a
+  seating guests 2 2 10 6
+
+  """
+
+fn too_wide(message: Str) -> CommandResult { refused("{message}: add knots or raise span") }
+
+test "a panel that's too wide to judge is refused, unless `span` is raised" with scenarios {
+  expect run_canopy("-", one_wide_panel)
+    == too_wide("1 panel is too wide for a span of 6.000 m, and the widest is 14.422 m from b to d")
+  expect run_canopy("-", one_wide_panel + "span 15") == ready("wide_panel_within_raised_span")
+}
+
+// A panel that's 3.6 m from west to east, with a guy of 9 m.
+fn guyed(north: Str) -> Text {
+  """
+    wall a 0 0 3
+    wall b 3.6 0 3
+    wall c 3.6 {north} 3.5
+    wall d 0 {north} 3.5
+    wall peg -6 -6 0
+    cord 1 a b c d a
+    cord 1 a peg
+
+    """
+}
+
+test "exactly `span` is allowed, and so is a longer guy" with scenarios {
+  expect run_canopy("-", guyed("4.8")) == ready("panel_at_span_with_longer_guy")
+  expect run_canopy("-", guyed("4.802"))
+    == too_wide("1 panel is too wide for a span of 6.000 m, and the widest is 6.002 m from b to d")
 }
