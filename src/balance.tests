@@ -1,3 +1,5 @@
+import server/scenarios
+import ./command { refused, run_canopy }
 import ./design_file { parse }
 
 const two_walls = "wall a 0 0 0\nwall b 0 0 0\ntension 1\n"
@@ -24,6 +26,17 @@ test "a net has to be anchored, and in one piece" {
   expect Balance(parse("{two_walls}knots p q\ncord 1 a b\ncord 1 p q")) fails Mistake {
     message: "no cords lead from a to p",
   }
+}
+
+test "a pole that no cord reaches is named, and exits with 2" with scenarios {
+  text = """
+    wall a 0 0 3
+    wall b 4 0 3
+    wall c 0 4 3.5
+    pole spare 9 9 3
+    cord 1 a b c a
+    """
+  expect run_canopy("-", text) == refused("no cords lead from a to spare")
 }
 
 type Node = Int where 0 <= it < 9

@@ -1,7 +1,22 @@
 // Whether water leaves a node across the cloth, where none of its cords falls.
 import server/scenarios
-import ./command { not_ready, run_canopy }
+import ./command { not_ready, ready, run_canopy }
 import ./helpers { shape_of }
+
+test "water crosses a panel from a node on a level cord, to its lowest corner" with scenarios {
+  text = """
+    pole a 0 0 3
+    pole b 0 4 3.1
+    pole c 3 0 4
+    pole d 3 4 4.001
+    pole e 6 0 4.5
+    pole f 6 4 4.6
+    pole m 3 2 4
+    cord 1 a b d f e c a
+    cord 2 c m d
+    """
+  expect run_canopy("-", text) == ready("water_crosses_to_lowest_corner")
+}
 
 test "the middle of a gable's ridge drains if the ends are at most a millimetre above its line" {
   (middle, end, drains) = each(

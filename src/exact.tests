@@ -2,7 +2,7 @@
 // millimetres, so what's right is known without floats.
 import random
 import server/scenarios
-import ./command { ready, run_canopy }
+import ./command { not_ready, ready, run_canopy }
 import ./forces
 import ./helpers { canopy_of, shape_of }
 import ./lattice { Lattice }
@@ -61,6 +61,19 @@ test "a roof that slopes by exactly `fall` is ready, with a cord across it at a 
     cord 1 a c
     """
   expect run_canopy("-", text) == ready("slanted_cord_on_roof_at_exactly_fall")
+}
+
+// README.md gives this as a limit.
+test "a flat panel at exactly `fall` is said to pool if no side runs straight downhill"
+    with scenarios {
+  text = """
+    wall a 0 0 3.02
+    wall b 2 -2 3
+    wall c 4 0 3.02
+    wall d 2 2 3.04
+    cord 1 a b c d a
+    """
+  expect run_canopy("-", text) == not_ready("diamond_at_exactly_fall_pools")
 }
 
 // Where a design is laid out. A step of 25 mm along its first axis goes `east` and `north`.

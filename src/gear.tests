@@ -1,6 +1,6 @@
 // Limits on anchors and cords. exact.tests draws tensions that are just at theirs.
 import server/scenarios
-import ./command { ready, refused, run_canopy }
+import ./command { not_ready, ready, refused, run_canopy }
 import ./helpers { canopy_of, shape_of }
 import ./samples { five_days, square, veranda }
 
@@ -101,6 +101,21 @@ test "the slightest tension is a newton, and so is over a limit of 0" {
     """)
   shape = net.first_shape()
   expect forces.measure(net, shape.heights).figure(:cord, 0) == 1.0 and shape.limits_exceeded == 1
+}
+
+test "the slightest tension prints as 1, and a downward lift as negative" with scenarios {
+  text = """
+    wall a 0 0 3
+    wall b 0.5 0 3
+    wall c 0 3 3.001
+    cord 0.001 a b
+    cord 1 b c a
+    tension 0.001
+    fall 0
+    limit cord 0 b a
+    limit lift 0 c
+    """
+  expect run_canopy("-", text) == not_ready("slightest_tension_over_limit_of_0")
 }
 
 test "the poles are changed to keep within the limits, and an equal figure passes" with scenarios {

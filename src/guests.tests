@@ -1,5 +1,7 @@
 import random
+import server/scenarios
 import ./canopy { Canopy }
+import ./command { not_ready, ready, run_canopy }
 import ./helpers { canopy_of, faults, shape_of }
 import ./lattice { Lattice, in_order }
 import ./samples { square, written }
@@ -45,6 +47,20 @@ test "a millimetre too little headroom isn't ready" {
   expect faults(low) == (false, true, false) and not low.is_ready()
 }
 
+test "only the row that lacks headroom is marked, and an equal height passes" with scenarios {
+  text = """
+    wall a 0 0 2.6
+    wall b 4 0 2.7
+    wall c 4 3 3.2
+    wall d 0 3 3.1
+    cord 1 a b c d a
+    seating guests 1 1 3 2
+    headroom 2.601
+    clearance 2.6
+    """
+  expect run_canopy("-", text) == not_ready("headroom_short_by_a_millimetre")
+}
+
 fn gets_wet(seating: Str, heights: [Height]) -> Bool {
   canopy = square_with("seating s {seating}")
   ends = drainage.trace(canopy.plan, canopy.junctions, heights)
@@ -60,6 +76,23 @@ test "runoff between two knots wets the seats below, and those within splashing 
 }
 
 test "seats under a high edge stay dry" { expect not gets_wet("-1 3 5 5", falls_south) }
+
+test "seats that run right up to a high edge stay dry, and are said to reach it" with scenarios {
+  text = """
+    # An awning along the north wall. The seats make an L, and run right up to that wall.
+    seating family 1 1 3 1 3 2.5 2 2.5 2 4 1 4
+    cord 1 sw k ne   # one diagonal
+    cord 1.5 se k nw
+    cord 3 sw se ne nw sw
+
+    knots k
+    pole sw 0 0 2.7
+    pole se 4 0 2.6
+    wall ne 4 4 3.6
+    wall nw 0 4 3.6
+    """
+  expect run_canopy("design", text) == ready("seats_reach_high_edge")
+}
 
 test "a sloping canopy is ready unless it drips on the seats" {
   sloping = square("3", "3", "4", "4")

@@ -1,7 +1,7 @@
 // The command as a whole: its options, its verdicts and its exit codes. Whole reports on any one
 // subject are compared in that subject's test file.
 import server/scenarios
-import ./command { expect_unready, ready, refused, run_canopy }
+import ./command { expect_unready, not_ready, ready, refused, run_canopy }
 import ./helpers { wedding_of }
 import ./samples { square, valley }
 
@@ -67,6 +67,18 @@ test "it only says that no heights work once it has tried them all" with scenari
   for tries in 1..4 {
     expect not run_canopy("- --tries {tries}", hopeless).stdout.contains("None of")
   }
+}
+
+test "a search that runs out of tries shows its nearest miss, and says so" with scenarios {
+  text = """
+    pole a 0 0 2.3 2.2 2.1
+    pole b 4 0 2.35 2.25
+    wall c 4 3 3.2
+    wall d 0 3 3.15
+    cord 1 a b c d a
+    seating guests 1 1 3 2
+    """
+  expect run_canopy("- --tries 3", text) == not_ready("nearest_miss_when_tries_run_out")
 }
 
 test "a design that can't be used exits with 2" with scenarios {

@@ -1,4 +1,6 @@
 import random
+import server/scenarios
+import ./command { refused, run_canopy }
 import ./helpers { complaint, plan_of }
 import ./lattice { Lattice, in_order }
 import ./samples { grid, is_corner, square }
@@ -69,6 +71,20 @@ test "a net that cloth can't be laid on is refused" {
     ("wall w 2 0 3\ncord 1 sw w", "the cords sw-se and sw-w cross or touch without a knot"),
   )
   expect complaint(square("3", "3", "3", "3") + extra) == "seen from above, {message}"
+}
+
+test "cords that cross without a knot are named, and exit with 2" with scenarios {
+  text = """
+    wall a 0 0 3
+    wall b 4 0 3
+    wall c 4 4 3.5
+    wall d 0 4 3.5
+    cord 1 a b c d a
+    cord 1 a c
+    cord 1 b d
+    """
+  expect run_canopy("-", text)
+    == refused("seen from above, the cords a-c and b-d cross or touch without a knot")
 }
 
 expect plan_of("wall a 0 0 3\nwall b 1 0 3\ncord 1 a b") fails Mistake {
