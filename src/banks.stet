@@ -1,51 +1,9 @@
 // How the cloth slopes beside a cord. A panel needn't be flat, so it's judged by planes, each of
 // which passes through the cord and one other corner of the panel.
-import ./design { Height, drop_doubt }
-import ./geometry { Link, Point, Segment, touching }
+import ./design { Height }
+import ./geometry { Link, touching }
 import ./plan { Loop, Plan }
-
-// A panel's corner, as seen from one of its sides. Its foot is at `fraction` of that cord's length,
-// and it's `depth` metres to the left.
-pub data Corner { node: Size, fraction: F64, depth: F64 }
-
-fn Corner.new(line: Segment, points: [Point], node: Size) -> Corner {
-  Corner { node, fraction: line.fraction_at(points[node]), depth: line.offset_of(points[node]) }
-}
-
-// How far the corner is above its foot, in micrometres.
-pub fn Corner.rise(self, cord: Link, heights: [Height]) -> F64 {
-  start = heights[cord.from]
-  F64(heights[@node] - start) - @fraction * F64(heights[cord.to] - start)
-}
-
-// The most that the rounding of the heights can change the rise.
-fn Corner.doubt(self) -> F64 { 2.0 * (1.0 + @fraction.abs()) }
-
-pub fn Corner.least_rise(self, cord: Link, heights: [Height]) -> F64 {
-  @rise(cord, heights) - @doubt()
-}
-
-// The steepest that the cord may be before its heights are rounded, in micrometres for each metre.
-fn steepest_along(plan: Plan, cord: Link, heights: [Height]) -> F64 {
-  F64((heights[cord.from] - heights[cord.to]).abs() + drop_doubt)
-    / cord.segment(plan.points).length()
-}
-
-// How steeply cloth has to fall away from a cord, in micrometres for each metre. What slope the
-// cord has counts toward the cloth's, so less is needed across it.
-pub fn needed_across(plan: Plan, cord: Link, heights: [Height], fall: F64) -> F64 {
-  max((fall * 1e6).powi(2) - steepest_along(plan, cord, heights).powi(2), 0.0).sqrt()
-}
-
-// How much further the cloth falls to the corner than it has to, in micrometres. Rounding gets the
-// benefit of the doubt. If no slope is needed, the cloth still can't be level.
-pub fn Corner.spare_fall(self, cord: Link, heights: [Height], needed: F64) -> F64 {
-  if needed > 0.0 {
-    -@least_rise(cord, heights) - needed * @depth
-  } else {
-    -@rise(cord, heights) - 1.0
-  }
-}
+import ./slopes { Corner }
 
 // About how steep the panel is beside the middle of a side, along it and across it together. The
 // slope across is a mean over the corners, up or down, in which the near ones count most.
@@ -61,11 +19,11 @@ fn steepness(plan: Plan, panel: Loop, side: Link, heights: [Height]) -> F64 {
     last_length = length
     if node == side.from or node == side.to { continue }
     corner = Corner(line, plan.points, node)
-    rise += weight * (corner.rise(side, heights).abs() + corner.doubt())
+    rise += weight * corner.greatest_rise_or_fall(side, heights)
     depth += weight * corner.depth.abs()
   }
 
-  (rise / depth).hypot(steepest_along(plan, side, heights)) / 1e6
+  (rise / depth).hypot(slopes.steepest_along(plan, side, heights)) / 1e6
 }
 
 // Whether too much of a panel slopes by less than `fall`. With four corners, it may do so toward
@@ -78,7 +36,7 @@ pub fn is_too_gentle(plan: Plan, panel: Loop, heights: [Height], fall: F64) -> B
     whole += length
 
     // A side that falls is steep enough, and that's quicker to see.
-    if steepest_along(plan, side, heights) >= fall * 1e6 { continue }
+    if slopes.steepest_along(plan, side, heights) >= fall * 1e6 { continue }
     if steepness(plan, panel, side, heights) >= fall { continue }
     if panel.nodes.size > 4 { return true }
     gentle += length

@@ -8,6 +8,7 @@ import ./guests { Exposure, Zone }
 import ./plan { Plan, can_drip }
 import ./troughs { Seam }
 import ./widths
+import ./slopes
 
 // All that stays the same whichever heights the poles have.
 pub type Canopy {
@@ -90,7 +91,7 @@ spec fn can_drain(given: Design, laid_out: Plan, heights: [Height], from: Size) 
     to < heights.size
       and plan.are_joined(given.cords, from, to)
       and heights[from] - heights[to]
-        >= drainage.least_drop(laid_out, Link { from, to }, given.settings.fall)
+        >= slopes.least_drop(laid_out, Link { from, to }, given.settings.fall)
   }
 }
 

@@ -5,6 +5,7 @@ import ./banks { Bank }
 import ./design { Height }
 import ./geometry { Link }
 import ./plan { Plan }
+import ./slopes
 
 // One of the two sides at such a corner, and the least slope that drains it.
 pub data Crossing { cord: Link, bank: Bank, fall: F64 }
@@ -45,7 +46,7 @@ pub fn Crossing.leads_to(self, plan: Plan, heights: [Height], from: Size) -> Siz
     plan.panels[@bank.panel].nodes.has(to) and to < heights.size and heights[to] < heights[from]
   }
 
-  needed = banks.needed_across(plan, @cord, heights, @fall)
+  needed = slopes.needed_across(plan, @cord, heights, @fall)
   if not @bank.falls_away(plan, @cord, heights, needed) { return none }
   lowest =
     plan.panels[@bank.panel].nodes.min_by(node => heights[node]) else panic("a panel has corners")

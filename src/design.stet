@@ -4,10 +4,6 @@ import ./geometry { Link, Point, Polygon }
 // A height above the ground in whole micrometres, so that heights compare exactly.
 pub type Height = Int where -1_000_000_000_000_000 <= it <= 1_000_000_000_000_000
 
-// Knots' heights are rounded, so a drop from one node to another may be out by this many
-// micrometres.
-pub const drop_doubt = 1
-
 pub fn metres(micrometres: Int) -> F64 { F64(micrometres) / 1e6 }
 
 pub table AnchorKind {

@@ -1,14 +1,12 @@
 // Traces rain across the canopy. From each node, water takes the cord that falls most steeply, or
 // else crosses a panel that falls away. It stops at a drip point if it's at a drain, or on the rim
 // and can spill or go no lower, and otherwise in a hollow.
-import ./banks { Bank, Corner }
+import ./banks { Bank }
 import ./crossings { Crossing }
-import ./design { Height, drop_doubt }
+import ./design { Height }
 import ./geometry { Link }
 import ./plan { Loop, Plan, is_in_cloth }
-
-// In micrometres. Water never runs along a level cord, even if the design's `fall` is 0.
-pub type Drop = Int where it >= 1
+import ./slopes { Corner, Drop, has_fall, least_drop }
 
 // A cord that leaves a node. `run` is its length in plan.
 pub data Way { to: Size, run: F64, least_drop: Drop }
@@ -33,29 +31,8 @@ pub fn Junction.can_drip(self) -> Bool { @is_on_rim or @has_drain }
 // holds water, even if none of its corners does.
 pub data Pan { sides: List<(Link, Drop)>, least_relief: Drop }
 
-// How far a cord has to fall for water to run along it, once its heights are rounded.
-fn drop_over(run: F64, fall: F64) -> Drop {
-  claim if 0.0 <= run <= 300_000.0 and 0.0 <= fall <= 1000.0 {
-    (F64(result) - max(run * fall * 1e6 - 1.0, 1.0)).abs() <= 0.75
-  }
-
-  drop = (run * fall * 1e6).round().to_int() else panic("lengths and slopes have a range")
-  max(drop - drop_doubt, 1)
-}
-
-pub fn least_drop(plan: Plan, cord: Link, fall: F64) -> Drop {
-  drop_over(cord.segment(plan.points).length(), fall)
-}
-
-// Whether the cord falls by `fall`, in either direction.
-pub spec fn has_fall(plan: Plan, fall: F64, heights: [Height], cord: Link) -> Bool {
-  cord.from < heights.size
-    and cord.to < heights.size
-    and (heights[cord.from] - heights[cord.to]).abs() >= least_drop(plan, cord, fall)
-}
-
 fn least_relief(plan: Plan, panel: Loop, fall: F64) -> Drop {
-  drop_over(panel.outline(plan.points).breadth(), fall)
+  slopes.drop_over(panel.outline(plan.points).breadth(), fall)
 }
 
 // Whether one of the panel's corners is above another by `fall` of its breadth.

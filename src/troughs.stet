@@ -2,9 +2,9 @@
 // if it drains from both of the cord's ends.
 import ./banks { Bank }
 import ./design { Cord, Design, Height }
-import ./drainage { Drop }
 import ./geometry { Link }
 import ./plan { Loop, Plan }
+import ./slopes { Drop }
 
 // A cord with cloth on both sides. `right` is the bank of the reversed cord.
 pub data Seam { cord: Link, least_drop: Drop, left: Bank, right: Bank }
@@ -44,7 +44,7 @@ pub spec fn has_every_seam(cords: [Cord], plan: Plan, fall: F64, seams: [Seam]) 
     if has_cloth_on_left(plan.panels, cord.ends)
         and has_cloth_on_left(plan.panels, cord.ends.reversed()) {
       any seam in seams {
-        seam.cord == cord.ends and seam.least_drop == drainage.least_drop(plan, cord.ends, fall)
+        seam.cord == cord.ends and seam.least_drop == slopes.least_drop(plan, cord.ends, fall)
       }
     }
   }
@@ -60,7 +60,7 @@ pub fn find_seams(given: Design, plan: Plan) -> List<Seam> {
     (right, right_at) = places.get(cord.ends.reversed()) else continue
     seams.push(Seam {
       cord: cord.ends,
-      least_drop: drainage.least_drop(plan, cord.ends, given.settings.fall),
+      least_drop: slopes.least_drop(plan, cord.ends, given.settings.fall),
       left: Bank(plan, left, left_at),
       right: Bank(plan, right, right_at),
     })
@@ -89,7 +89,7 @@ fn drains_all_along(one: (F64, F64), other: (F64, F64)) -> Bool {
 
 // Whether the cloth falls away from all of the cord, on one side or the other.
 fn Seam.sheds_sideways(self, plan: Plan, heights: [Height], fall: F64) -> Bool {
-  needed = banks.needed_across(plan, @cord, heights, fall)
+  needed = slopes.needed_across(plan, @cord, heights, fall)
   left = spare_falls(plan, @left, @cord, heights, needed)
   (right_at_end, right_at_start) = spare_falls(plan, @right, @cord.reversed(), heights, needed)
   right = (right_at_start, right_at_end)
