@@ -5,46 +5,6 @@ import ./geometry { Link, touching }
 import ./plan { Loop, Plan }
 import ./slopes { Corner }
 
-// About how steep the panel is beside the middle of a side, along it and across it together. The
-// slope across is a mean over the corners, up or down, in which the near ones count most.
-fn steepness(plan: Plan, panel: Loop, side: Link, heights: [Height]) -> F64 {
-  line = side.segment(plan.points)
-  middle = line.from.mix(line.to, 0.5)
-  var rise = 0.0
-  var depth = 0.0
-  var last_length = panel.side(panel.nodes.size - 1).segment(plan.points).length()
-  for at, node in panel.nodes {
-    length = panel.side(at).segment(plan.points).length()
-    weight = (last_length + length) / (plan.points[node] - middle).length_squared()
-    last_length = length
-    if node == side.from or node == side.to { continue }
-    corner = Corner(line, plan.points, node)
-    rise += weight * corner.greatest_rise_or_fall(side, heights)
-    depth += weight * corner.depth.abs()
-  }
-
-  (rise / depth).hypot(slopes.steepest_along(plan, side, heights)) / 1e6
-}
-
-// Whether too much of a panel slopes by less than `fall`. With four corners, it may do so toward
-// one of them, beside two of its sides. With more, one such side can stand for most of the cloth.
-pub fn is_too_gentle(plan: Plan, panel: Loop, heights: [Height], fall: F64) -> Bool {
-  var whole = 0.0, gentle = 0.0
-  for at in 0..panel.nodes.size {
-    side = panel.side(at)
-    length = side.segment(plan.points).length()
-    whole += length
-
-    // A side that falls is steep enough, and that's quicker to see.
-    if slopes.steepest_along(plan, side, heights) >= fall * 1e6 { continue }
-    if steepness(plan, panel, side, heights) >= fall { continue }
-    if panel.nodes.size > 4 { return true }
-    gentle += length
-  }
-
-  gentle > 0.6 * whole
-}
-
 // The cloth to the left of a cord. A triangle or a convex panel of four corners is ruled: its slope
 // changes evenly along the cord, from that to the `start` corner to that to the `end` corner. In
 // any other panel, every corner has a say.

@@ -1,10 +1,11 @@
 // Works out the canopy's shape for one choice of pole heights, and judges it.
 import ./balance { Balance }
 import ./design { Anchor, Design, Height, Mistake, metres }
-import ./drainage { Junction, Pan }
+import ./drainage { Junction }
 import ./gear
 import ./geometry { Link }
 import ./guests { Exposure, Zone }
+import ./level_panels { Pan }
 import ./plan { Plan, can_drip }
 import ./troughs { Seam }
 import ./widths
@@ -27,7 +28,7 @@ pub type Canopy {
   claim widths.are_within(@plan, @given.settings.span)
   claim drainage.is_surveyed(@plan, @given.settings.fall, @junctions)
   claim drainage.has_every_eave(@plan, @junctions)
-  claim drainage.are_pans(@plan, @given.settings.fall, @pans)
+  claim level_panels.are_pans(@plan, @given.settings.fall, @pans)
   claim troughs.has_every_seam(@given.cords, @plan, @given.settings.fall, @seams)
   claim guests.are_zones(@given, @plan, @zones)
   claim guests.are_exposures(@given, @plan, @junctions, @exposures)
@@ -42,7 +43,7 @@ pub fn Canopy.new(take given: Design) -> Canopy {
   Canopy {
     zones: guests.find_zones(given, laid_out),
     exposures: guests.find_exposures(given, laid_out, junctions),
-    pans: drainage.find_pans(laid_out, given.settings.fall),
+    pans: level_panels.find_pans(laid_out, given.settings.fall),
     seams: troughs.find_seams(given, laid_out),
     loads: laid_out.areas.map(area => -area * given.settings.weight),
     given,
@@ -108,7 +109,7 @@ pub spec fn has_no_dip(net: Canopy, heights: [Height]) -> Bool {
 // Whether a shape breaks none of the rules on pools, headroom, runoff and limits.
 pub spec fn is_fit(net: Canopy, heights: [Height], ends: [Size]) -> Bool {
   has_no_dip(net, heights)
-    and drainage.has_no_level_panel(net.plan, net.given.settings.fall, heights)
+    and level_panels.has_no_level_panel(net.plan, net.given.settings.fall, heights)
     and troughs.has_no_level_valley(net.plan, net.seams, heights, net.given.settings.fall)
     and guests.has_headroom(net.given, net.plan, heights)
     and guests.keeps_guests_dry(net.given, net.plan, net.junctions, heights, ends)
@@ -119,7 +120,7 @@ pub spec fn is_fit(net: Canopy, heights: [Height], ends: [Size]) -> Bool {
 spec fn has_true_faults(net: Canopy, shape: Shape) -> Bool {
   shape.has_hollow != has_no_dip(net, shape.heights)
     and shape.level_panels.is_empty()
-      == drainage.has_no_level_panel(net.plan, net.given.settings.fall, shape.heights)
+      == level_panels.has_no_level_panel(net.plan, net.given.settings.fall, shape.heights)
     and shape.level_cords.is_empty()
       == troughs.has_no_level_valley(net.plan, net.seams, shape.heights, net.given.settings.fall)
     and shape.is_too_low != guests.has_headroom(net.given, net.plan, shape.heights)
@@ -199,7 +200,7 @@ pub fn Canopy.shape(self, take choice: List<Size>) -> Shape {
   proof guests.exposures_decide_wetness(@given, @plan, @junctions, @exposures, heights, ends)
   proof guests.guys_hide_no_runoff(@given, @plan, @junctions, heights, ends)
   Shape {
-    level_panels: drainage.find_level_panels(@plan, @given.settings.fall, @pans, heights),
+    level_panels: level_panels.find(@plan, @given.settings.fall, @pans, heights),
     level_cords: troughs.find_level_cords(@plan, @seams, heights, @given.settings.fall),
     has_hollow: ends.any(end => not @junctions[end].can_drip()),
     is_too_low: @zones.any(zone => zone.nodes.any(node => heights[node] < zone.needed)),

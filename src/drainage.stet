@@ -6,7 +6,7 @@ import ./crossings { Crossing }
 import ./design { Height }
 import ./geometry { Link }
 import ./plan { Loop, Plan, is_in_cloth }
-import ./slopes { Corner, Drop, has_fall, least_drop }
+import ./slopes { Corner, Drop, least_drop }
 
 // A cord that leaves a node. `run` is its length in plan.
 pub data Way { to: Size, run: F64, least_drop: Drop }
@@ -26,126 +26,6 @@ pub data Junction {
 
 // Whether the node is a drip point, and not in a hollow, if water stops there.
 pub fn Junction.can_drip(self) -> Bool { @is_on_rim or @has_drain }
-
-// The sides of a panel, and how far its highest corner has to be above its lowest. Level cloth
-// holds water, even if none of its corners does.
-pub data Pan { sides: List<(Link, Drop)>, least_relief: Drop }
-
-fn least_relief(plan: Plan, panel: Loop, fall: F64) -> Drop {
-  slopes.drop_over(panel.outline(plan.points).breadth(), fall)
-}
-
-// Whether one of the panel's corners is above another by `fall` of its breadth.
-spec fn has_relief(plan: Plan, fall: F64, heights: [Height], panel: Loop) -> Bool {
-  any high in panel.nodes {
-    any low in panel.nodes {
-      high < heights.size
-        and low < heights.size
-        and heights[high] - heights[low] >= least_relief(plan, panel, fall)
-    }
-  }
-}
-
-spec fn is_pan_of(plan: Plan, fall: F64, panel: Loop, pan: Pan) -> Bool {
-  sides = panel.sides()
-  pan.least_relief == least_relief(plan, panel, fall)
-    and pan.sides.size == sides.size
-    and every at, side in sides {
-      pan.sides[at].0 == side and pan.sides[at].1 == least_drop(plan, side, fall)
-    }
-}
-
-pub spec fn are_pans(plan: Plan, fall: F64, pans: [Pan]) -> Bool {
-  pans.size == plan.panels.size
-    and every at, panel in plan.panels { is_pan_of(plan, fall, panel, pans[at]) }
-}
-
-fn make_pan(plan: Plan, fall: F64, panel: Loop) -> Pan {
-  claim is_pan_of(plan, fall, panel, result)
-
-  Pan {
-    sides: panel.sides().map(side => (side, least_drop(plan, side, fall))),
-    least_relief: least_relief(plan, panel, fall),
-  }
-}
-
-pub fn find_pans(plan: Plan, fall: F64) -> List<Pan> {
-  claim are_pans(plan, fall, result)
-
-  plan.panels.map(panel => make_pan(plan, fall, panel))
-}
-
-// The panel isn't level as a whole. And all of its sides fall, or else one does and the cloth isn't
-// too gentle beside the rest.
-spec fn can_shed(plan: Plan, fall: F64, heights: [Height], panel: Loop) -> Bool {
-  has_relief(plan, fall, heights, panel)
-    and (any side in panel.sides() { has_fall(plan, fall, heights, side) })
-    and ((every side in panel.sides() { has_fall(plan, fall, heights, side) })
-      or not banks.is_too_gentle(plan, panel, heights, fall))
-}
-
-// This doesn't rest on the pans.
-pub spec fn has_no_level_panel(plan: Plan, fall: F64, heights: [Height]) -> Bool {
-  every panel in plan.panels { can_shed(plan, fall, heights, panel) }
-}
-
-// How far the panel's highest corner is above its lowest.
-fn relief(panel: Loop, heights: [Height]) -> Int {
-  claim every node in panel.nodes { node < heights.size }
-  claim any high in panel.nodes {
-    any low in panel.nodes { result == heights[high] - heights[low] }
-  }
-
-  claim every high in panel.nodes {
-    every low in panel.nodes { heights[high] - heights[low] <= result }
-  }
-
-  var highest = heights[panel.nodes[0]], lowest = highest
-  for at, node in panel.nodes {
-    invariant any high in panel.nodes { high < heights.size and heights[high] == highest }
-    invariant any low in panel.nodes { low < heights.size and heights[low] == lowest }
-    invariant every done in panel.nodes[..at] {
-      done < heights.size and lowest <= heights[done] <= highest
-    }
-
-    highest = max(highest, heights[node])
-    lowest = min(lowest, heights[node])
-  }
-
-  highest - lowest
-}
-
-fn Pan.sheds(self, plan: Plan, fall: F64, heights: [Height], panel: Loop) -> Bool {
-  proved require is_pan_of(plan, fall, panel, self)
-  claim result == can_shed(plan, fall, heights, panel)
-
-  if relief(panel, heights) < @least_relief { return false }
-  var any_falls = false, all_fall = true
-  for at, (side, least) in @sides {
-    invariant any_falls == any done in 0..at { has_fall(plan, fall, heights, panel.sides()[done]) }
-    invariant all_fall == every done in 0..at { has_fall(plan, fall, heights, panel.sides()[done]) }
-
-    if (heights[side.from] - heights[side.to]).abs() >= least {
-      any_falls = true
-    } else {
-      all_fall = false
-    }
-  }
-
-  any_falls and (all_fall or not banks.is_too_gentle(plan, panel, heights, fall))
-}
-
-pub fn find_level_panels(plan: Plan, fall: F64, pans: [Pan], heights: [Height]) -> List<Size> {
-  proved require are_pans(plan, fall, pans)
-  claim result.is_empty() == has_no_level_panel(plan, fall, heights)
-
-  var level = List<Size>()
-  for at, panel in plan.panels {
-    if not pans[at].sheds(plan, fall, heights, panel) { level.push(at) }
-  }
-
-  level
-}
 
 // The neighbours that water can run to. It pours off the cloth's edge sooner than follow a guy
 // cord, which has the outside on both of its sides.
