@@ -174,10 +174,10 @@ both.
 **Only tested:**
 - The geometry that the proofs share with the code: a panel's sides, lengths and distances, whether
   a panel or a cord reaches over the seating, and how the cloth slopes beside a cord, which decides
-  spills, level panels, level valleys and where water crosses a panel. These, the rim and the panels
+  spills, level panels, level cords and where water crosses a panel. These, the rim and the panels
   are compared with a plain model, on hundreds of irregular nets of flat panels. Twisted panels are
   compared with a fine sheet of taut cloth, and so are narrow ones with a corner in line with a side
-  or behind it. No spill or valley may be missed, though some that the sheet doesn't have are
+  or behind it. No spill or level cord may be missed, though some that the sheet doesn't have are
   reported.
 - That a width is rounded to the nearest millimetre, and which corners and how many panels a
   refusal names.

@@ -7,7 +7,7 @@ import ./geometry { Link }
 import ./guests { Exposure, Zone }
 import ./level_panels { Pan }
 import ./plan { Plan, can_drip }
-import ./troughs { Seam }
+import ./level_cords { Seam }
 import ./widths
 import ./slopes
 
@@ -29,7 +29,7 @@ pub type Canopy {
   claim drainage.is_surveyed(@plan, @given.settings.fall, @junctions)
   claim drainage.has_every_eave(@plan, @junctions)
   claim level_panels.are_pans(@plan, @given.settings.fall, @pans)
-  claim troughs.has_every_seam(@given.cords, @plan, @given.settings.fall, @seams)
+  claim level_cords.has_every_seam(@given.cords, @plan, @given.settings.fall, @seams)
   claim guests.are_zones(@given, @plan, @zones)
   claim guests.are_exposures(@given, @plan, @junctions, @exposures)
 
@@ -44,7 +44,7 @@ pub fn Canopy.new(take given: Design) -> Canopy {
     zones: guests.find_zones(given, laid_out),
     exposures: guests.find_exposures(given, laid_out, junctions),
     pans: level_panels.find_pans(laid_out, given.settings.fall),
-    seams: troughs.find_seams(given, laid_out),
+    seams: level_cords.find_seams(given, laid_out),
     loads: laid_out.areas.map(area => -area * given.settings.weight),
     given,
     plan: laid_out,
@@ -110,7 +110,7 @@ pub spec fn has_no_dip(net: Canopy, heights: [Height]) -> Bool {
 pub spec fn is_fit(net: Canopy, heights: [Height], ends: [Size]) -> Bool {
   has_no_dip(net, heights)
     and level_panels.has_no_level_panel(net.plan, net.given.settings.fall, heights)
-    and troughs.has_no_level_valley(net.plan, net.seams, heights, net.given.settings.fall)
+    and level_cords.has_no_level_cord(net.plan, net.seams, heights, net.given.settings.fall)
     and guests.has_headroom(net.given, net.plan, heights)
     and guests.keeps_guests_dry(net.given, net.plan, net.junctions, heights, ends)
     and gear.keeps_limits(net, heights)
@@ -122,7 +122,7 @@ spec fn has_true_faults(net: Canopy, shape: Shape) -> Bool {
     and shape.level_panels.is_empty()
       == level_panels.has_no_level_panel(net.plan, net.given.settings.fall, shape.heights)
     and shape.level_cords.is_empty()
-      == troughs.has_no_level_valley(net.plan, net.seams, shape.heights, net.given.settings.fall)
+      == level_cords.has_no_level_cord(net.plan, net.seams, shape.heights, net.given.settings.fall)
     and shape.is_too_low != guests.has_headroom(net.given, net.plan, shape.heights)
     and shape.wets_guests
       != guests.keeps_guests_dry(net.given, net.plan, net.junctions, shape.heights, shape.ends)
@@ -201,7 +201,7 @@ pub fn Canopy.shape(self, take choice: List<Size>) -> Shape {
   proof guests.guys_hide_no_runoff(@given, @plan, @junctions, heights, ends)
   Shape {
     level_panels: level_panels.find(@plan, @given.settings.fall, @pans, heights),
-    level_cords: troughs.find_level_cords(@plan, @seams, heights, @given.settings.fall),
+    level_cords: level_cords.find(@plan, @seams, heights, @given.settings.fall),
     has_hollow: ends.any(end => not @junctions[end].can_drip()),
     is_too_low: @zones.any(zone => zone.nodes.any(node => heights[node] < zone.needed)),
     wets_guests: @exposures.any(exposure => exposure.is_wet(@plan, heights, ends)),

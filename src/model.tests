@@ -85,7 +85,7 @@ fn Model.level_panels(self) -> List<Int> {
   )
 }
 
-fn Model.level_valleys(self) -> List<(Int, Int)> {
+fn Model.level_cords(self) -> List<(Int, Int)> {
   @net.cords.filter(
     ((from, to)) => @is_level(from, to)
       and [@climb(from, to), @climb(to, from)].all(
@@ -154,23 +154,23 @@ test "each fault is found just when the plain model finds it" {
   expect shape.has_hollow
     == model.stops().any(node => not model.net.is_on_rim(node) and not model.drains.has(node))
   expect shape.level_panels.size == model.level_panels().size
-  expect shape.level_cords.map(cord => (Int(cord.from), Int(cord.to))) == model.level_valleys()
+  expect shape.level_cords.map(cord => (Int(cord.from), Int(cord.to))) == model.level_cords()
   expect shape.is_too_low == model.is_too_low()
   expect shape.wets_guests == model.wets_guests()
 }
 
 test "the drawn canopies include ready ones, and ones that have only each fault" {
-  var faults = Set<[Bool; 3]>(), has_lone_valley = false
+  var faults = Set<[Bool; 3]>(), has_lone_level_cord = false
   for seed in 0..seeds {
     model = draw(seed)
     shape = shape_of(model.text())
     faults.add([shape.would_pool(), shape.is_too_low, shape.wets_guests])
     if shape.would_pool() and not shape.has_hollow and shape.level_panels.is_empty() {
-      has_lone_valley = true
+      has_lone_level_cord = true
     }
   }
 
-  expect faults.size == 8 and has_lone_valley
+  expect faults.size == 8 and has_lone_level_cord
 }
 
 test "the drawn drains include ones that empty a hollow, and ones that wet the guests" {

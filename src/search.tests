@@ -12,12 +12,12 @@ test "the poles tip the rain away from the seats" {
   expect outcome.trial.is_ready() and outcome.trial.choice == [1, 1, 0, 0]
 }
 
-test "the poles give a level valley a fall" {
+test "the poles give a level cord a fall" {
   outcome = adjust(wedding_of(valley(["4", "4", "3 3.05 3.2", "3", "4", "4"])), 100)
   expect outcome.trial.is_ready() and outcome.trial.choice == [0, 0, 2, 0, 0, 0]
 }
 
-test "a level valley counts against the nearest miss" {
+test "a level cord counts against the nearest miss" {
   outcome = adjust(wedding_of(valley(["4", "4", "3 2.8", "3", "4", "4"]) + "clearance 5"), 9)
   expect not outcome.trial.is_ready() and outcome.trial.choice == [0, 0, 1, 0, 0, 0]
 }

@@ -1,5 +1,5 @@
-// Finds level valleys. Water stands along a level cord unless the cloth beside it falls away, even
-// if it drains from both of the cord's ends.
+// Finds the cords that are too level to drain. Water stands along a cord that doesn't fall, even if
+// both of its ends drain, unless the cloth beside it falls away.
 import ./banks { Bank }
 import ./design { Cord, Design, Height }
 import ./geometry { Link }
@@ -82,7 +82,8 @@ fn spare_falls(plan: Plan, bank: Bank, cord: Link, heights: [Height], needed: F6
 }
 
 // Each pair is one side's spare fall at the cord's start and at its end, and changes evenly between
-// them. In a twisted valley, one side may drain the first part of the cord and the other the rest.
+// them. Where the cloth twists, one side may drain the first part of the cord and the other the
+// rest.
 fn drains_all_along(one: (F64, F64), other: (F64, F64)) -> Bool {
   one.0 >= 0.0 and (one.1 >= 0.0 or (other.1 >= 0.0 and one.0 * other.1 >= one.1 * other.0))
 }
@@ -96,7 +97,7 @@ fn Seam.sheds_sideways(self, plan: Plan, heights: [Height], fall: F64) -> Bool {
   drains_all_along(left, right) or drains_all_along(right, left)
 }
 
-pub spec fn has_no_level_valley(plan: Plan, seams: [Seam], heights: [Height], fall: F64) -> Bool {
+pub spec fn has_no_level_cord(plan: Plan, seams: [Seam], heights: [Height], fall: F64) -> Bool {
   every seam in seams {
     seam.cord.from < heights.size
       and seam.cord.to < heights.size
@@ -106,8 +107,8 @@ pub spec fn has_no_level_valley(plan: Plan, seams: [Seam], heights: [Height], fa
 }
 
 // The cords that water stands along.
-pub fn find_level_cords(plan: Plan, seams: [Seam], heights: [Height], fall: F64) -> List<Link> {
-  claim result.is_empty() == has_no_level_valley(plan, seams, heights, fall)
+pub fn find(plan: Plan, seams: [Seam], heights: [Height], fall: F64) -> List<Link> {
+  claim result.is_empty() == has_no_level_cord(plan, seams, heights, fall)
 
   var level = List<Link>()
   for seam in seams {

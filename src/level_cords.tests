@@ -1,3 +1,4 @@
+// Cords that are too level to drain.
 import ./helpers { shape_of }
 import ./samples { valley, written }
 
@@ -6,13 +7,13 @@ fn pools(heights: [Str], extra: Str = "") -> Bool {
   not shape_of(valley(heights) + extra).level_cords.is_empty()
 }
 
-test "a level valley holds water, and a level ridge or shelf doesn't" {
+test "a level cord holds water if the cloth rises on both sides, and not if it falls on either" {
   expect pools(["4", "4", "3", "3", "4", "4"])
   expect not pools(["2", "2", "3", "3", "2", "2"])
   expect not pools(["4", "4", "3", "3", "2", "2"]) and not pools(["2", "2", "3", "3", "4", "4"])
 }
 
-test "a valley needs the least fall along it" {
+test "a cord needs the least fall along it" {
   expect pools(["4", "4", "3", "3.099", "4", "4"]) and pools(["4", "4", "3.099", "3", "4", "4"])
   expect not pools(["4", "4", "3", "3.1", "4", "4"]) and not pools(["4", "4", "3.1", "3", "4", "4"])
   expect pools(["4", "4", "3", "3", "4", "4"], "fall 0")
@@ -36,7 +37,7 @@ test "a way out at each end doesn't drain the middle" {
   expect not pools(["2", "3.1", "3", "3", "3.1", "2"])
 }
 
-test "a valley's level middle pools, though both its ends fall and bend a little" {
+test "a level cord pools, though the cords beyond both its ends fall and bend a little" {
   (south, north) = (each("3.99", "4", "4.01"), each("3.99", "4", "4.01"))
   low = each("2.5", "0.5")
   shape = shape_of("""
