@@ -1,15 +1,16 @@
 // Works out the canopy's shape for one choice of pole heights, and judges it.
 import ./balance { Balance }
 import ./design { Anchor, Design, Height, Mistake, metres }
-import ./drainage { Junction }
+import ./drainage
 import ./gear
 import ./geometry { Link }
 import ./guests { Exposure, Zone }
+import ./junctions { Junction, has_every_eave, is_surveyed, survey }
+import ./level_cords { Seam }
 import ./level_panels { Pan }
 import ./plan { Plan, can_drip }
-import ./level_cords { Seam }
-import ./widths
 import ./slopes
+import ./widths
 
 // All that stays the same whichever heights the poles have.
 pub type Canopy {
@@ -26,8 +27,8 @@ pub type Canopy {
   claim plan.follows_cords(@given.cords, @plan.neighbours)
   claim plan.has_drains(@given, @plan)
   claim widths.are_within(@plan, @given.settings.span)
-  claim drainage.is_surveyed(@plan, @given.settings.fall, @junctions)
-  claim drainage.has_every_eave(@plan, @junctions)
+  claim is_surveyed(@plan, @given.settings.fall, @junctions)
+  claim has_every_eave(@plan, @junctions)
   claim level_panels.are_pans(@plan, @given.settings.fall, @pans)
   claim level_cords.has_every_seam(@given.cords, @plan, @given.settings.fall, @seams)
   claim guests.are_zones(@given, @plan, @zones)
@@ -39,7 +40,7 @@ pub fn Canopy.new(take given: Design) -> Canopy {
   equations = Balance(given)
   laid_out = Plan(given, equations)
   widths.check(given, laid_out)
-  junctions = drainage.survey(laid_out, given.settings.fall)
+  junctions = survey(laid_out, given.settings.fall)
   Canopy {
     zones: guests.find_zones(given, laid_out),
     exposures: guests.find_exposures(given, laid_out, junctions),

@@ -1,9 +1,11 @@
 // Which parts of the canopy matter to the people below: the nodes that have to clear their heads,
 // and the drains and places on the rim whose runoff would reach their seats.
 import ./design { Design, Height, Seating }
-import ./drainage { Eave, Junction }
+import ./drainage
 import ./geometry { Link, Polygon, Segment, rounding, touching }
+import ./junctions { Junction, is_surveyed }
 import ./plan { Loop, Plan, can_drip, is_in_cloth }
+import ./spills { Eave }
 
 // Cloth is never lower than the lowest corner of its panel, so only nodes have to be measured.
 pub data Zone { name: Text, needed: Height, nodes: List<Size> }
@@ -285,7 +287,7 @@ pub proof fn exposures_decide_wetness(
   ends: [Size],
 ) {
   require are_exposures(given, plan, junctions, exposures), junctions.size == ends.size
-  require drainage.is_surveyed(plan, given.settings.fall, junctions)
+  require is_surveyed(plan, given.settings.fall, junctions)
   claim keeps_guests_dry(given, plan, junctions, heights, ends)
     == every at in exposures { not gets_water(plan, at, heights, ends) }
 
@@ -335,7 +337,7 @@ pub proof fn guys_hide_no_runoff(
   heights: [Height],
   ends: [Size],
 ) {
-  require drainage.is_surveyed(plan, given.settings.fall, junctions)
+  require is_surveyed(plan, given.settings.fall, junctions)
   require drainage.is_traced(plan, junctions, heights, ends)
   claim if keeps_guests_dry(given, plan, junctions, heights, ends)
       and (every end in ends { can_drip(plan, end) }) {

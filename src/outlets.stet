@@ -1,8 +1,8 @@
 // Gathers the places where water stops into drip points and hollows.
 import graph
 import ./canopy { Canopy, Shape }
-import ./drainage
 import ./design { Cord, Height }
+import ./drainage
 import ./plan { can_drip, is_in_cloth }
 
 pub type Kind =
