@@ -98,58 +98,62 @@ spec fn can_drain(given: Design, laid_out: Plan, heights: [Height], from: Size) 
 }
 
 // This doesn't rest on the trace, and only its crossings rest on the junctions.
-pub spec fn has_no_dip(net: Canopy, heights: [Height]) -> Bool {
-  net.plan.points.size == heights.size and every node: Size {
+pub spec fn has_no_dip(canopy: Canopy, heights: [Height]) -> Bool {
+  canopy.plan.points.size == heights.size and every node: Size {
     node >= heights.size
-      or can_drip(net.plan, node)
-      or can_drain(net.given, net.plan, heights, node)
-      or drainage.can_cross(net.plan, net.junctions[node], heights, node)
+      or can_drip(canopy.plan, node)
+      or can_drain(canopy.given, canopy.plan, heights, node)
+      or drainage.can_cross(canopy.plan, canopy.junctions[node], heights, node)
   }
 }
 
 // Whether a shape breaks none of the rules on pools, headroom, runoff and limits.
-pub spec fn is_fit(net: Canopy, heights: [Height], ends: [Size]) -> Bool {
-  has_no_dip(net, heights)
-    and level_panels.has_no_level_panel(net.plan, net.given.settings.fall, heights)
-    and level_cords.has_no_level_cord(net.plan, net.seams, heights, net.given.settings.fall)
-    and guests.has_headroom(net.given, net.plan, heights)
-    and guests.keeps_guests_dry(net.given, net.plan, net.junctions, heights, ends)
-    and gear.keeps_limits(net, heights)
+pub spec fn is_fit(canopy: Canopy, heights: [Height], ends: [Size]) -> Bool {
+  has_no_dip(canopy, heights)
+    and level_panels.has_no_level_panel(canopy.plan, canopy.given.settings.fall, heights)
+    and level_cords.has_no_level_cord(
+      canopy.plan, canopy.seams, heights, canopy.given.settings.fall,
+    )
+    and guests.has_headroom(canopy.given, canopy.plan, heights)
+    and guests.keeps_guests_dry(canopy.given, canopy.plan, canopy.junctions, heights, ends)
+    and gear.keeps_limits(canopy, heights)
 }
 
 // The shape is said to have each fault just if it breaks that rule.
-spec fn has_true_faults(net: Canopy, shape: Shape) -> Bool {
-  shape.has_hollow != has_no_dip(net, shape.heights)
+spec fn has_true_faults(canopy: Canopy, shape: Shape) -> Bool {
+  shape.has_hollow != has_no_dip(canopy, shape.heights)
     and shape.level_panels.is_empty()
-      == level_panels.has_no_level_panel(net.plan, net.given.settings.fall, shape.heights)
-    and shape.level_cords.is_empty()
-      == level_cords.has_no_level_cord(net.plan, net.seams, shape.heights, net.given.settings.fall)
-    and shape.is_too_low != guests.has_headroom(net.given, net.plan, shape.heights)
-    and shape.wets_guests
-      != guests.keeps_guests_dry(net.given, net.plan, net.junctions, shape.heights, shape.ends)
-    and (shape.limits_exceeded == 0) == gear.keeps_limits(net, shape.heights)
+      == level_panels.has_no_level_panel(canopy.plan, canopy.given.settings.fall, shape.heights)
+    and shape.level_cords.is_empty() == level_cords.has_no_level_cord(
+      canopy.plan, canopy.seams, shape.heights, canopy.given.settings.fall,
+    )
+    and shape.is_too_low != guests.has_headroom(canopy.given, canopy.plan, shape.heights)
+    and shape.wets_guests != guests.keeps_guests_dry(
+      canopy.given, canopy.plan, canopy.junctions, shape.heights, shape.ends,
+    )
+    and (shape.limits_exceeded == 0) == gear.keeps_limits(canopy, shape.heights)
 }
 
 // What holds of every shape that's reported.
-pub spec fn is_sound(net: Canopy, shape: Shape) -> Bool {
-  uses_available_heights(net.given.anchors, shape.heights)
-    and drainage.is_traced(net.plan, net.junctions, shape.heights, shape.ends)
-    and has_true_faults(net, shape)
-    and if shape.is_ready() {
-      (every end in shape.ends { can_drip(net.plan, end) })
-        and guests.cloth_drains_clear(net.given, net.plan, shape.ends)
+pub spec fn Shape.is_sound(self, canopy: Canopy) -> Bool {
+  uses_available_heights(canopy.given.anchors, @heights)
+    and drainage.is_traced(canopy.plan, canopy.junctions, @heights, @ends)
+    and has_true_faults(canopy, self)
+    and if @is_ready() {
+      (every end in @ends { can_drip(canopy.plan, end) })
+        and guests.cloth_drains_clear(canopy.given, canopy.plan, @ends)
     }
 }
 
-proof fn dips_are_hollows(net: Canopy, heights: [Height], ends: [Size]) {
-  require drainage.is_traced(net.plan, net.junctions, heights, ends)
-  claim has_no_dip(net, heights) == every end in ends { net.junctions[end].can_drip() }
+proof fn dips_are_hollows(canopy: Canopy, heights: [Height], ends: [Size]) {
+  require drainage.is_traced(canopy.plan, canopy.junctions, heights, ends)
+  claim has_no_dip(canopy, heights) == every end in ends { canopy.junctions[end].can_drip() }
 
   prove every node: Size {
-    if node < heights.size and not can_drip(net.plan, node) {
+    if node < heights.size and not can_drip(canopy.plan, node) {
       (ends[node] == node)
-        != (can_drain(net.given, net.plan, heights, node)
-          or drainage.can_cross(net.plan, net.junctions[node], heights, node))
+        != (can_drain(canopy.given, canopy.plan, heights, node)
+          or drainage.can_cross(canopy.plan, canopy.junctions[node], heights, node))
     }
   }
 }
@@ -179,7 +183,7 @@ fn Canopy.heights_for(self, choice: [Size]) -> (List<Height>, List<F64>) {
 }
 
 pub fn Canopy.shape(self, take choice: List<Size>) -> Shape {
-  claim if succeeds { is_sound(self, result) and result.choice == old choice }
+  claim if succeeds { result.is_sound(self) and result.choice == old choice }
   claim if succeeds { stands_at(@given.anchors, result.choice, result.heights) }
 
   // No water runs on from a drain, and none falls through one onto the guests of a ready canopy.

@@ -168,10 +168,10 @@ test "a tension of whole newtons is given as just that, and passes an equal limi
     """
   newtons = tension * eighths
   for (allowed, over) in [(newtons, 0), (newtons - 1, parts)] {
-    net = canopy_of("{text}limit cord {allowed} {guy}")
-    shape = net.first_shape()
+    canopy = canopy_of("{text}limit cord {allowed} {guy}")
+    shape = canopy.first_shape()
     expect shape.limits_exceeded == over
-    measured = forces.measure(net, shape.heights)
+    measured = forces.measure(canopy, shape.heights)
     for at in 3..3 + parts { expect measured.figure(:cord, at) == F64(newtons) }
   }
 }

@@ -32,26 +32,28 @@ pub fn Forces.figure(self, kind: LimitKind, at: Size) -> F64 {
 // Heights are rounded to a micrometre, so a knot may be about that far from its balance.
 const balance_tolerance: F64 = 2e-6
 
-pub fn measure(net: Canopy, heights: [Height]) -> Forces {
-  add_up(net, heights, net.unrounded(heights))
+pub fn measure(canopy: Canopy, heights: [Height]) -> Forces {
+  add_up(canopy, heights, canopy.unrounded(heights))
 }
 
 // This adds the forces up again from the finished shape, and so checks the solver's answer. The
 // search has the `unrounded` heights already, and saves solving for them again.
-pub fn add_up(net: Canopy, heights: [Height], unrounded: [F64]) -> Forces {
+pub fn add_up(canopy: Canopy, heights: [Height], unrounded: [F64]) -> Forces {
   places = List.filled_by(
     heights.size,
-    node => vectors.Vec3.of(net.plan.points[node], metres(heights[node])),
+    node => vectors.Vec3.of(canopy.plan.points[node], metres(heights[node])),
   )
 
   // Tension counts to a millionth of a newton, so it needs finer places than those.
-  fine =
-    List.filled_by(heights.size, node => vectors.Vec3.of(net.plan.offsets[node], unrounded[node]))
-  var pulls = net.loads.map(load => vectors.vec3(0.0, 0.0, load))
+  fine = List.filled_by(
+    heights.size,
+    node => vectors.Vec3.of(canopy.plan.offsets[node], unrounded[node]),
+  )
+  var pulls = canopy.loads.map(load => vectors.vec3(0.0, 0.0, load))
   var stiffness = List.filled(places.size, 0.0), cords = List<Stretch>()
-  for cord in net.given.cords {
+  for cord in canopy.given.cords {
     span = places[cord.ends.to] - places[cord.ends.from]
-    density = net.given.density_of(cord)
+    density = canopy.given.density_of(cord)
     pulls[cord.ends.from] += span * density
     pulls[cord.ends.to] -= span * density
     stiffness[cord.ends.from] += density
@@ -61,11 +63,11 @@ pub fn add_up(net: Canopy, heights: [Height], unrounded: [F64]) -> Forces {
     cords.push(Stretch { length: span.length(), tension })
   }
 
-  for knot in net.given.anchors.size..places.size {
+  for knot in canopy.given.anchors.size..places.size {
     is_balanced = pulls[knot].length() <= balance_tolerance * stiffness[knot]
     if not is_balanced { panic("the solver left a knot out of balance") }
   }
 
-  pulls.truncate(net.given.anchors.size)
+  pulls.truncate(canopy.given.anchors.size)
   Forces { cords, pulls }
 }

@@ -4,8 +4,8 @@ import ./helpers { canopy_of }
 import ./samples { grid, is_corner, square }
 
 fn forces_of(text: Str) -> Forces {
-  net = canopy_of(text)
-  measure(net, net.first_shape().heights)
+  canopy = canopy_of(text)
+  measure(canopy, canopy.first_shape().heights)
 }
 
 test "the forces in a sloping square, worked by hand" {
@@ -18,19 +18,19 @@ test "the forces in a sloping square, worked by hand" {
 
 test "between them, the anchors carry just the cloth's weight" (heights: [u8; 25], weight: u8) {
   text = grid(5, (x, y) => if is_corner(5, x, y) { "{heights[y * 5 + x]}" } else { "" })
-  net = canopy_of(text + "weight {weight}")
-  found = measure(net, net.first_shape().heights)
+  canopy = canopy_of(text + "weight {weight}")
+  found = measure(canopy, canopy.first_shape().heights)
   expect found.cords.size == 40 and found.cords.all(cord => cord.tension > 0.0)
   expect found.pulls.sum(pull => pull.x).abs() < 0.01
     and found.pulls.sum(pull => pull.y).abs() < 0.01
-  expect found.pulls.sum(pull => pull.z).is_near(-F64(weight) * net.plan.areas.sum(), 0.01)
+  expect found.pulls.sum(pull => pull.z).is_near(-F64(weight) * canopy.plan.areas.sum(), 0.01)
 }
 
 test "a shape whose knot is a tenth of a millimetre out of balance is never measured" {
-  net = canopy_of(square("3", "3", "4", "4"))
+  canopy = canopy_of(square("3", "3", "4", "4"))
   other = canopy_of(square("3", "3", "4", "4") + "weight 10.04")
   sim.allow_panics(1)
-  (own, wrong) = (net.first_shape().heights, other.first_shape().heights)
-  expect tasks.isolated(() => measure(net, own)) succeeds
-  expect tasks.isolated(() => measure(net, wrong)) fails _
+  (own, wrong) = (canopy.first_shape().heights, other.first_shape().heights)
+  expect tasks.isolated(() => measure(canopy, own)) succeeds
+  expect tasks.isolated(() => measure(canopy, wrong)) fails _
 }

@@ -26,9 +26,9 @@ pub proof fn rounding_hides_little(limit: Limit, measured: Forces) {
   }
 }
 
-pub spec fn keeps_limits(net: Canopy, heights: [Height]) -> Bool {
-  every limit in net.given.limits {
-    is_within(limit, forces.add_up(net, heights, net.unrounded(heights)))
+pub spec fn keeps_limits(canopy: Canopy, heights: [Height]) -> Bool {
+  every limit in canopy.given.limits {
+    is_within(limit, forces.add_up(canopy, heights, canopy.unrounded(heights)))
   }
 }
 
@@ -38,12 +38,12 @@ pub fn is_exceeded(limit: Limit, measured: Forces) -> Bool {
   not (measured.figure(limit.kind, limit.at) <= F64(limit.allowed))
 }
 
-pub fn count_exceeded(net: Canopy, heights: [Height], unrounded: [F64]) -> Size {
-  proved require identical(unrounded, net.unrounded(heights))
-  claim (result == 0) == keeps_limits(net, heights)
+pub fn count_exceeded(canopy: Canopy, heights: [Height], unrounded: [F64]) -> Size {
+  proved require identical(unrounded, canopy.unrounded(heights))
+  claim (result == 0) == keeps_limits(canopy, heights)
 
   // The search only pays for the forces if it needs them.
-  if net.given.limits.is_empty() { return 0 }
-  measured = forces.add_up(net, heights, unrounded)
-  net.given.limits.count(limit => is_exceeded(limit, measured))
+  if canopy.given.limits.is_empty() { return 0 }
+  measured = forces.add_up(canopy, heights, unrounded)
+  canopy.given.limits.count(limit => is_exceeded(limit, measured))
 }

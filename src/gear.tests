@@ -91,7 +91,7 @@ test "an excess of a millionth of a newton counts, and a smaller one doesn't" {
 }
 
 test "the slightest tension is a newton, and so is over a limit of 0" {
-  net = canopy_of("""
+  canopy = canopy_of("""
     wall a 0 0 3
     wall b 0.5 0 3
     wall c 0 3 4
@@ -99,8 +99,9 @@ test "the slightest tension is a newton, and so is over a limit of 0" {
     tension 0.001
     limit cord 0 a b
     """)
-  shape = net.first_shape()
-  expect forces.measure(net, shape.heights).figure(:cord, 0) == 1.0 and shape.limits_exceeded == 1
+  shape = canopy.first_shape()
+  expect forces.measure(canopy, shape.heights).figure(:cord, 0) == 1.0
+    and shape.limits_exceeded == 1
 }
 
 test "the slightest tension prints as 1, and a downward lift as negative" with scenarios {

@@ -57,11 +57,13 @@ test "whatever hooks an irregular net has, all of its cloth is shared out" {
 }
 
 // Where each knot hangs: x and y in metres, and its height in micrometres.
-fn knots_of(net: Canopy) -> List<(F64, F64, Height)> {
-  heights = net.first_shape().heights
-  places =
-    List.filled_by(heights.size, at => (net.plan.points[at].x, net.plan.points[at].y, heights[at]))
-  places[net.given.anchors.size..]
+fn knots_of(canopy: Canopy) -> List<(F64, F64, Height)> {
+  heights = canopy.first_shape().heights
+  places = List.filled_by(
+    heights.size,
+    at => (canopy.plan.points[at].x, canopy.plan.points[at].y, heights[at]),
+  )
+  places[canopy.given.anchors.size..]
 }
 
 test "anchors along a straight cord between two anchors move no knot" {

@@ -31,10 +31,10 @@ fn run(options: Options) -> u8 {
 
   bytes = io.reader_or_stdin(options.file.path()).read_all()
   text = bytes.utf8() else fail Mistake { message: "the design isn't UTF-8 text" }
-  event = Wedding(design_file.parse(text))
-  picked = options.condition.map(name => event.find_condition(name))
-  outcome = search.adjust(event, options.tries else search.usual_tries(event))
-  io.write_stdout(report.write(event, outcome, picked))
+  wedding = Wedding(design_file.parse(text))
+  picked = options.condition.map(name => wedding.find_condition(name))
+  outcome = search.adjust(wedding, options.tries else search.usual_tries(wedding))
+  io.write_stdout(report.write(wedding, outcome, picked))
   if outcome.trial.is_ready() { 0 } else { 1 }
 }
 

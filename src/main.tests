@@ -90,17 +90,17 @@ test "a design that can't be used exits with 2" with scenarios {
 }
 
 test "the courtyard is ready once its mast and south pole are raised" {
-  event = wedding_of(courtyard.utf8_lossy())
-  expect event.first_trial().shapes[0].has_hollow
-  trial = search.adjust(event, search.usual_tries(event)).trial
+  wedding = wedding_of(courtyard.utf8_lossy())
+  expect wedding.first_trial().shapes[0].has_hollow
+  trial = search.adjust(wedding, search.usual_tries(wedding)).trial
   expect trial.is_ready() and trial.choice == [0, 0, 0, 0, 0, 0, 1, 0, 2, 0]
 }
 
 test "the courtyard needs other heights if its cords get very slack" {
-  event = wedding_of(courtyard.utf8_lossy() + "condition slack tension 100")
-  for_usual = event.trial([0, 0, 0, 0, 0, 0, 1, 0, 2, 0])
+  wedding = wedding_of(courtyard.utf8_lossy() + "condition slack tension 100")
+  for_usual = wedding.trial([0, 0, 0, 0, 0, 0, 1, 0, 2, 0])
   expect for_usual.shapes.map(shape => shape.would_pool()) == [false, true]
-  expect search.adjust(event, search.usual_tries(event)).trial.is_ready()
+  expect search.adjust(wedding, search.usual_tries(wedding)).trial.is_ready()
 }
 
 table OddWord | text: Str {
@@ -125,7 +125,7 @@ test "a design with odd words in it gets a report or a complaint" (changes: List
   for (at, word) in changes.first_items(4) { words[Int(at) % words.size] = word.text }
   var given = design_file.parse(words.join(" ")) catch _ { return }
   given.settings.span = Int.max_value()  // Even the furthest corner then gets a report.
-  event = Wedding(given) catch _ { return }
-  outcome = search.adjust(event, 10) catch _ { return }
-  expect report.write(event, outcome).starts_with("READY") == outcome.trial.is_ready()
+  wedding = Wedding(given) catch _ { return }
+  outcome = search.adjust(wedding, 10) catch _ { return }
+  expect report.write(wedding, outcome).starts_with("READY") == outcome.trial.is_ready()
 }

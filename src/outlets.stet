@@ -84,58 +84,61 @@ fn find_bottoms(pool_of: [Size], heights: [Height]) -> List<Size> {
 
 // Each node has one outlet, where water stops. If its water gets to the rim or a drain, that's the
 // very node that it gets to. Otherwise the outlet is neither, and no higher than where it stops.
-pub spec fn is_assigned(net: Canopy, shape: Shape, outlet_of: [Size]) -> Bool {
+pub spec fn is_assigned(canopy: Canopy, shape: Shape, outlet_of: [Size]) -> Bool {
   outlet_of.size == shape.ends.size == shape.heights.size and every node, outlet in outlet_of {
     outlet < outlet_of.size
       and shape.ends[node] < outlet_of.size
       and outlet_of[outlet] == outlet
       and shape.ends[outlet] == outlet
       and outlet_of[shape.ends[node]] == outlet
-      and if can_drip(net.plan, shape.ends[node]) {
+      and if can_drip(canopy.plan, shape.ends[node]) {
         outlet == shape.ends[node]
       } else {
-        not can_drip(net.plan, outlet) and shape.heights[outlet] <= shape.heights[shape.ends[node]]
+        not can_drip(canopy.plan, outlet)
+          and shape.heights[outlet] <= shape.heights[shape.ends[node]]
       }
   }
 }
 
-spec fn is_in_hollow(net: Canopy, shape: Shape, node: Size) -> Bool {
-  node < shape.ends.size and shape.ends[node] == node and not can_drip(net.plan, node)
+spec fn is_in_hollow(canopy: Canopy, shape: Shape, node: Size) -> Bool {
+  node < shape.ends.size and shape.ends[node] == node and not can_drip(canopy.plan, node)
 }
 
 // Returns each node's outlet.
-pub fn assign(net: Canopy, shape: Shape) -> List<Size> {
-  proved require drainage.is_traced(net.plan, net.junctions, shape.heights, shape.ends)
-  claim is_assigned(net, shape, result)
+pub fn assign(canopy: Canopy, shape: Shape) -> List<Size> {
+  proved require drainage.is_traced(canopy.plan, canopy.junctions, shape.heights, shape.ends)
+  claim is_assigned(canopy, shape, result)
 
   // Neighbouring nodes where water stands are one hollow.
-  claim every cord in net.given.cords {
-    if is_in_hollow(net, shape, cord.ends.from) and is_in_hollow(net, shape, cord.ends.to) {
+  claim every cord in canopy.given.cords {
+    if is_in_hollow(canopy, shape, cord.ends.from) and is_in_hollow(canopy, shape, cord.ends.to) {
       result[cord.ends.from] == result[cord.ends.to]
     }
   }
 
   // A drain is its own outlet, and takes just the water that gets to it.
   claim every node, end in shape.ends {
-    (if net.given.drains.has(node) { result[node] == node })
-      and if net.given.drains.has(end) or net.given.drains.has(result[node]) { result[node] == end }
+    (if canopy.given.drains.has(node) { result[node] == node })
+      and if canopy.given.drains.has(end) or canopy.given.drains.has(result[node]) {
+        result[node] == end
+      }
   }
 
   holds_water = List.filled_by(
     shape.ends.size,
-    node => shape.ends[node] == node and not net.junctions[node].can_drip(),
+    node => shape.ends[node] == node and not canopy.junctions[node].can_drip(),
   )
-  bottoms = find_bottoms(find_pools(net.given.cords, holds_water), shape.heights)
+  bottoms = find_bottoms(find_pools(canopy.given.cords, holds_water), shape.heights)
   shape.ends.map(end => bottoms[end])
 }
 
 // How high water would have to rise at each node to get to the rim or a drain.
-fn flood_levels(net: Canopy, heights: [Height]) -> List<Height> {
-  var levels = copy heights, is_reached = net.junctions.map(junction => junction.can_drip())
-  ways_out = net.plan.rim.nodes + net.plan.drains
+fn flood_levels(canopy: Canopy, heights: [Height]) -> List<Height> {
+  var levels = copy heights, is_reached = canopy.junctions.map(junction => junction.can_drip())
+  ways_out = canopy.plan.rim.nodes + canopy.plan.drains
   var shore = Heap.of(ways_out.map(node => (heights[node], node)), (a, b) => a < b)
   while shore.pop((a, b) => a < b) is some((level, node)) {
-    for other in net.plan.neighbours[node] {
+    for other in canopy.plan.neighbours[node] {
       if is_reached[other] { continue }
       is_reached[other] = true
       levels[other] = max(level, heights[other])
@@ -147,10 +150,10 @@ fn flood_levels(net: Canopy, heights: [Height]) -> List<Height> {
 }
 
 // The seating areas that each node's runoff lands on.
-fn find_splashed(net: Canopy, shape: Shape) -> List<List<Size>> {
+fn find_splashed(canopy: Canopy, shape: Shape) -> List<List<Size>> {
   var splashed = List.filled(shape.ends.size, List<Size>())
-  for exposure in net.exposures {
-    if exposure.is_wet(net.plan, shape.heights, shape.ends) {
+  for exposure in canopy.exposures {
+    if exposure.is_wet(canopy.plan, shape.heights, shape.ends) {
       splashed[exposure.node].push_unique(exposure.seating)
     }
   }
@@ -159,44 +162,44 @@ fn find_splashed(net: Canopy, shape: Shape) -> List<List<Size>> {
 }
 
 // An outlet on the rim or at a drain is a drip point. It's a guy's just if it's no panel's corner.
-spec fn is_kind_of(net: Canopy, node: Size, kind: Kind) -> Bool {
+spec fn is_kind_of(canopy: Canopy, node: Size, kind: Kind) -> Bool {
   match kind {
-    :drip(_) => can_drip(net.plan, node) and is_in_cloth(net.plan, node)
-    :guy_drip => can_drip(net.plan, node) and not is_in_cloth(net.plan, node)
-    :hollow(_) => not can_drip(net.plan, node)
+    :drip(_) => can_drip(canopy.plan, node) and is_in_cloth(canopy.plan, node)
+    :guy_drip => can_drip(canopy.plan, node) and not is_in_cloth(canopy.plan, node)
+    :hollow(_) => not can_drip(canopy.plan, node)
   }
 }
 
 // Lists the outlets, with those that take the most water first.
-pub fn describe(net: Canopy, shape: Shape, outlet_of: [Size]) -> List<Outlet> {
+pub fn describe(canopy: Canopy, shape: Shape, outlet_of: [Size]) -> List<Outlet> {
   // Each node's outlet is listed once, and nothing else is.
   claim every node in outlet_of { result.count(outlet => outlet.node == node) == 1 }
   claim every outlet in result {
     outlet.node_count == outlet_of.count(node => node == outlet.node) > 0
   }
 
-  claim every outlet in result { is_kind_of(net, outlet.node, outlet.kind) }
+  claim every outlet in result { is_kind_of(canopy, outlet.node, outlet.kind) }
 
   // No node with a drain is ever reported as a hollow.
   claim every outlet in result {
-    if outlet.kind is :hollow(_) { not net.given.drains.has(outlet.node) }
+    if outlet.kind is :hollow(_) { not canopy.given.drains.has(outlet.node) }
   }
 
-  levels = flood_levels(net, shape.heights)
-  splashed = find_splashed(net, shape)
+  levels = flood_levels(canopy, shape.heights)
+  splashed = find_splashed(canopy, shape)
   var outlets = Map<Size, Outlet>()
   for source, node in outlet_of {
     invariant every done in outlet_of[..source] { outlets.has(done) }
     invariant every key, found in outlets {
       found.node == key
         and found.node_count == outlet_of[..source].count(done => done == key) > 0
-        and is_kind_of(net, key, found.kind)
+        and is_kind_of(canopy, key, found.kind)
     }
 
     edit outlet = outlets.get_or_insert_by(node, () => {
-      kind: Kind = if not net.junctions[node].can_drip() {
+      kind: Kind = if not canopy.junctions[node].can_drip() {
         :hollow(levels[node] - shape.heights[node])
-      } else if net.junctions[node].is_in_cloth {
+      } else if canopy.junctions[node].is_in_cloth {
         :drip(splashed[node])
       } else {
         :guy_drip
@@ -206,7 +209,7 @@ pub fn describe(net: Canopy, shape: Shape, outlet_of: [Size]) -> List<Outlet> {
     })
 
     outlet.node_count += 1
-    outlet.area += net.plan.areas[source]
+    outlet.area += canopy.plan.areas[source]
   }
 
   outlets.values().sorted_by(outlet => (-outlet.area.round_to(2), outlet.node))

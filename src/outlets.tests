@@ -3,9 +3,9 @@ import ./helpers { canopy_of }
 import ./samples { grid, is_edge, square }
 
 fn outlets_of(text: Str) -> List<Outlet> {
-  net = canopy_of(text)
-  shape = net.first_shape()
-  describe(net, shape, assign(net, shape))
+  canopy = canopy_of(text)
+  shape = canopy.first_shape()
+  describe(canopy, shape, assign(canopy, shape))
 }
 
 test "a sheet of level cloth is one hollow" {
@@ -64,10 +64,10 @@ type Metres = Int where 1 <= it <= 4
 test "every node drains to one outlet, and the outlets agree with the verdict" (
   heights: [Metres; 25],
 ) {
-  net = canopy_of(grid(5, (x, y) => "{heights[y * 5 + x]}") + "seating s 1 0 3 2")
-  shape = net.first_shape()
-  outlet_of = assign(net, shape)
-  found = describe(net, shape, outlet_of)
+  canopy = canopy_of(grid(5, (x, y) => "{heights[y * 5 + x]}") + "seating s 1 0 3 2")
+  shape = canopy.first_shape()
+  outlet_of = assign(canopy, shape)
+  found = describe(canopy, shape, outlet_of)
   for node in 0..25 {
     expect found.count(outlet => outlet.node == outlet_of[node]) == 1
     expect heights[outlet_of[node]] <= heights[node]
@@ -104,10 +104,10 @@ test "hollows are merged only where they touch, and fill until they reach the ri
   inside = List.filled_by(36, node => Int(node)).filter(node => not is_edge(6, node % 6, node / 6))
   drains = rng.sample(inside, each(0, 1, 4))
   lines = drains.map(node => "drain n{node % 6}_{node / 6}\n").join("")
-  net = canopy_of(grid(6, (x, y) => levels[y * 6 + x]) + lines)
-  shape = net.first_shape()
-  outlet_of = assign(net, shape)
-  for outlet in describe(net, shape, outlet_of) {
+  canopy = canopy_of(grid(6, (x, y) => levels[y * 6 + x]) + lines)
+  shape = canopy.first_shape()
+  outlet_of = assign(canopy, shape)
+  for outlet in describe(canopy, shape, outlet_of) {
     :hollow(depth) = outlet.kind else continue
     expect not drains.has(outlet.node)
     pool = spread(

@@ -43,16 +43,16 @@ fn verdict(trial: Trial) -> Text {
   }
 }
 
-fn how_it_was_found(event: Wedding, outcome: Outcome) -> Text {
-  proved require search.is_honest(event, outcome)
-  claim if succeeds and result.starts_with("None") { search.none_work(event) }
+fn how_it_was_found(wedding: Wedding, outcome: Outcome) -> Text {
+  proved require search.is_honest(wedding, outcome)
+  claim if succeeds and result.starts_with("None") { search.none_work(wedding) }
 
   moved = outcome.trial.choice.count(index => index != 0).with_noun("pole", "poles")
   count = outcome.tried.with_commas()
   if outcome.trial.is_ready() {
     if outcome.tried == 1 { return "The poles work at their first heights.\n" }
     extent = if outcome.tried_all { "all {count} choices of heights" } else { "{count} tries" }
-    "At the poles' first heights, {faults(event.first_trial().shapes)}.\nThe best of {extent} changes {moved}.\n"
+    "At the poles' first heights, {faults(wedding.first_trial().shapes)}.\nThe best of {extent} changes {moved}.\n"
   } else if outcome.tried_all {
     "None of the available pole heights work. This is the nearest miss, which changes {moved}.\n"
   } else if outcome.tried == 1 {
@@ -62,18 +62,18 @@ fn how_it_was_found(event: Wedding, outcome: Outcome) -> Text {
   }
 }
 
-fn place(net: Canopy, shape: Shape, node: Size) -> List<Text> {
-  at = net.plan.points[node]
-  [net.given.names[node], fixed(at.x, 3), fixed(at.y, 3), height_text(shape.heights[node])]
+fn place(canopy: Canopy, shape: Shape, node: Size) -> List<Text> {
+  at = canopy.plan.points[node]
+  [canopy.given.names[node], fixed(at.x, 3), fixed(at.y, 3), height_text(shape.heights[node])]
 }
 
-fn anchors(net: Canopy, shape: Shape, measured: Forces) -> Text {
-  rows = List.filled_by(net.given.anchors.size, node => {
-    anchor = net.given.anchors[node]
+fn anchors(canopy: Canopy, shape: Shape, measured: Forces) -> Text {
+  rows = List.filled_by(canopy.given.anchors.size, node => {
+    anchor = canopy.given.anchors[node]
     pull = measured.pulls[node]
     was: Text = if shape.choice[node] == 0 { "" } else { height_text(anchor.heights[0]) }
     start: List<Text> = [
-      net.given.names[node],
+      canopy.given.names[node],
       anchor.kind.name,
       height_text(shape.heights[node]),
       was,
@@ -86,33 +86,34 @@ fn anchors(net: Canopy, shape: Shape, measured: Forces) -> Text {
   section("Anchors (m, N)", headings, rows)
 }
 
-fn headroom_row(net: Canopy, shape: Shape, zone: Zone, cover: Str) -> List<Text> {
+fn headroom_row(canopy: Canopy, shape: Shape, zone: Zone, cover: Str) -> List<Text> {
   needed = height_text(zone.needed)
   node =
     zone.nodes.min_by(node => shape.heights[node]) else return [zone.name, "-", needed, "-", cover]
   note: Text = if shape.heights[node] < zone.needed { "TOO LOW" } else { cover }
-  [zone.name, height_text(shape.heights[node]), needed, net.given.names[node], note]
+  [zone.name, height_text(shape.heights[node]), needed, canopy.given.names[node], note]
 }
 
-fn headroom(net: Canopy, shape: Shape) -> Text {
-  rows = List.filled_by(net.zones.size, at => {
-    cover = net.given.seating.get(at).map(area => guests.cover_of(area, net.plan, net.junctions))
-    headroom_row(net, shape, net.zones[at], cover?.words else "")
+fn headroom(canopy: Canopy, shape: Shape) -> Text {
+  rows = List.filled_by(canopy.zones.size, at => {
+    cover =
+      canopy.given.seating.get(at).map(area => guests.cover_of(area, canopy.plan, canopy.junctions))
+    headroom_row(canopy, shape, canopy.zones[at], cover?.words else "")
   })
 
   section("Headroom (m)", ["under", ">lowest", ">needed", "at"], rows)
 }
 
-fn runoff(net: Canopy, shape: Shape, found: [Outlet]) -> Text {
+fn runoff(canopy: Canopy, shape: Shape, found: [Outlet]) -> Text {
   var hollows = List<List<Text>>(), drips = List<List<Text>>()
   for outlet in found {
-    row = place(net, shape, outlet.node) + ["{outlet.node_count}", fixed(outlet.area, 2)]
+    row = place(canopy, shape, outlet.node) + ["{outlet.node_count}", fixed(outlet.area, 2)]
     match outlet.kind {
       :hollow(depth) => hollows.push(row + [fixed(metres(depth), 3)])
       :guy_drip => drips.push(row + ["no cloth drains here"])
       :drip([]) => drips.push(row + ["clear of the guests"])
       :drip(wets) =>
-        drips.push(row + ["ON {wets.map(at => net.given.seating[at].name).join(", ")}"])
+        drips.push(row + ["ON {wets.map(at => canopy.given.seating[at].name).join(", ")}"])
     }
   }
 
@@ -121,28 +122,28 @@ fn runoff(net: Canopy, shape: Shape, found: [Outlet]) -> Text {
     + section("Drip points (m, m²)", columns + ["lands"], drips)
 }
 
-fn level_panels(net: Canopy, shape: Shape) -> Text {
+fn level_panels(canopy: Canopy, shape: Shape) -> Text {
   rows: List<List<Text>> = shape.level_panels.map(at => {
-    panel = net.plan.panels[at]
-    corners = panel.nodes.map(node => net.given.names[node]).join(" ")
-    [corners, fixed(panel.outline(net.plan.points).signed_area(), 2)]
+    panel = canopy.plan.panels[at]
+    corners = panel.nodes.map(node => canopy.given.names[node]).join(" ")
+    [corners, fixed(panel.outline(canopy.plan.points).signed_area(), 2)]
   })
 
   section("Panels too level to drain (m²)", ["corners", ">area"], rows)
 }
 
-fn level_cords(net: Canopy, shape: Shape) -> Text {
+fn level_cords(canopy: Canopy, shape: Shape) -> Text {
   rows: List<List<Text>> =
-    shape.level_cords.map(cord => [net.given.names[cord.from], net.given.names[cord.to]])
+    shape.level_cords.map(cord => [canopy.given.names[cord.from], canopy.given.names[cord.to]])
   section("Cords too level to drain", ["from", "to"], rows)
 }
 
-fn cords(net: Canopy, measured: Forces) -> Text {
+fn cords(canopy: Canopy, measured: Forces) -> Text {
   var rows: List<List<Text>> = List.filled_by(measured.cords.size, at => {
-    ends = net.given.cords[at].ends
+    ends = canopy.given.cords[at].ends
     [
-      net.given.names[ends.from],
-      net.given.names[ends.to],
+      canopy.given.names[ends.from],
+      canopy.given.names[ends.to],
       fixed(measured.cords[at].length, 3),
       fixed(measured.figure(:cord, at), 0),
     ]
@@ -152,36 +153,36 @@ fn cords(net: Canopy, measured: Forces) -> Text {
   section("Cords (m, N)", ["from", "to", ">length", ">tension"], rows)
 }
 
-fn nodes(net: Canopy, shape: Shape, outlet_of: [Size]) -> Text {
+fn nodes(canopy: Canopy, shape: Shape, outlet_of: [Size]) -> Text {
   rows = List.filled_by(outlet_of.size, node => {
     outlet = outlet_of[node]
-    kind = if net.junctions[outlet].can_drip() { "drip point" } else { "hollow" }
-    place(net, shape, node) + ["{kind} {net.given.names[outlet]}"]
+    kind = if canopy.junctions[outlet].can_drip() { "drip point" } else { "hollow" }
+    place(canopy, shape, node) + ["{kind} {canopy.given.names[outlet]}"]
   })
 
   section("Nodes (m)", ["node", ">x", ">y", ">height", "drains to"], rows)
 }
 
 // This is negative if headroom is lacking.
-fn least_spare(net: Canopy, shape: Shape) -> Int {
-  spares = net.zones.flat_map(zone => zone.nodes.map(node => shape.heights[node] - zone.needed))
+fn least_spare(canopy: Canopy, shape: Shape) -> Int {
+  spares = canopy.zones.flat_map(zone => zone.nodes.map(node => shape.heights[node] - zone.needed))
   spares.min() else panic("there's some cloth")
 }
 
-fn conditions(event: Wedding, shapes: [Shape], shown: Size) -> Text {
-  if event.given.conditions.is_empty() { return "" }
+fn conditions(wedding: Wedding, shapes: [Shape], shown: Size) -> Text {
+  if wedding.given.conditions.is_empty() { return "" }
   rows: List<List<Text>> = List.filled_by(shapes.size, at => {
     found: Text = if shapes[at].is_ready() { "ready" } else { faults(shapes[at..at + 1]) }
-    [event.conditions[at].name, height_text(least_spare(event.nets[at], shapes[at])), found]
+    [wedding.conditions[at].name, height_text(least_spare(wedding.canopies[at], shapes[at])), found]
   })
 
-  "The tables are for {event.conditions[shown].name}.\n"
+  "The tables are for {wedding.conditions[shown].name}.\n"
     + section("Conditions (m)", ["condition", ">spare", "verdict"], rows)
 }
 
 // `measured` has the forces in each condition.
-fn limits(event: Wedding, measured: [Forces]) -> Text {
-  rows: List<List<Text>> = event.given.limits.map(limit => {
+fn limits(wedding: Wedding, measured: [Forces]) -> Text {
+  rows: List<List<Text>> = wedding.given.limits.map(limit => {
     figures = measured.map(found => found.figure(limit.kind, limit.at))
     var worst = 0
     for at, figure in figures {
@@ -194,7 +195,7 @@ fn limits(event: Wedding, measured: [Forces]) -> Text {
       limit.on,
       "{limit.allowed}",
       fixed(figures[worst], 0),
-      event.conditions[worst].name,
+      wedding.conditions[worst].name,
       note,
     ]
   })
@@ -203,35 +204,34 @@ fn limits(event: Wedding, measured: [Forces]) -> Text {
 }
 
 // The tables that describe one condition.
-fn tables(net: Canopy, shape: Shape, measured: Forces) -> Text {
-  proved require canopy.is_sound(net, shape)
+fn tables(canopy: Canopy, shape: Shape, measured: Forces) -> Text {
+  proved require shape.is_sound(canopy)
 
-  outlet_of = outlets.assign(net, shape)
-  anchors(net, shape, measured)
-    + headroom(net, shape)
-    + level_panels(net, shape)
-    + level_cords(net, shape)
-    + runoff(net, shape, outlets.describe(net, shape, outlet_of))
-    + cords(net, measured)
-    + nodes(net, shape, outlet_of)
+  outlet_of = outlets.assign(canopy, shape)
+  anchors(canopy, shape, measured)
+    + headroom(canopy, shape)
+    + level_panels(canopy, shape)
+    + level_cords(canopy, shape)
+    + runoff(canopy, shape, outlets.describe(canopy, shape, outlet_of))
+    + cords(canopy, measured)
+    + nodes(canopy, shape, outlet_of)
 }
 
 // `picked` is the condition that the tent maker wants the tables for, if he named one.
-pub fn write(event: Wedding, outcome: Outcome, picked: Size? = none) -> Text {
-  proved require search.is_honest(event, outcome)
+pub fn write(wedding: Wedding, outcome: Outcome, picked: Size? = none) -> Text {
+  proved require search.is_honest(wedding, outcome)
   claim if succeeds { result.starts_with("READY") == outcome.trial.is_ready() }
-  claim if succeeds {
-    result.starts_with("READY") == wedding.is_fit(event, outcome.trial)
-  }
+  claim if succeeds { result.starts_with("READY") == outcome.trial.is_fit(wedding) }
 
   shapes = outcome.trial.shapes
 
   // This checks the balance of every condition, and not only of the one that's shown.
-  measured = List.filled_by(shapes.size, at => forces.measure(event.nets[at], shapes[at].heights))
+  measured =
+    List.filled_by(shapes.size, at => forces.measure(wedding.canopies[at], shapes[at].heights))
   shown = picked else shapes.find_where(shape => not shape.is_ready()) else 0
   verdict(outcome.trial)
-    + how_it_was_found(event, outcome)
-    + conditions(event, shapes, shown)
-    + limits(event, measured)
-    + tables(event.nets[shown], shapes[shown], measured[shown])
+    + how_it_was_found(wedding, outcome)
+    + conditions(wedding, shapes, shown)
+    + limits(wedding, measured)
+    + tables(wedding.canopies[shown], shapes[shown], measured[shown])
 }

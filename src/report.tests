@@ -44,8 +44,8 @@ fn draw(seed: Int) -> (Text, Map<Text, List<Text>>) {
 }
 
 fn report_on(text: Str, tries: search.Tries = 40) -> Text {
-  event = wedding_of(text)
-  write(event, search.adjust(event, tries))
+  wedding = wedding_of(text)
+  write(wedding, search.adjust(wedding, tries))
 }
 
 // Up to four of the nodes inside the rim.
@@ -294,8 +294,8 @@ fn draw_brief(seed: Int) -> Brief {
 }
 
 fn Brief.report(self, picked: Size? = none) -> Text {
-  event = wedding_of(@text())
-  write(event, search.adjust(event, 81), picked)
+  wedding = wedding_of(@text())
+  write(wedding, search.adjust(wedding, 81), picked)
 }
 
 fn heights_in(printed: Str) -> List<Text> { rows_of(printed, "Anchors").map(row => row[2]) }

@@ -7,13 +7,13 @@ import ./wedding { Trial, Wedding }
 pub type Tries = Int where it >= 1
 
 // A few seconds' worth, whatever the size of the net and the number of conditions.
-pub fn usual_tries(event: Wedding) -> Tries {
-  net = event.nets[0]
+pub fn usual_tries(wedding: Wedding) -> Tries {
+  canopy = wedding.canopies[0]
 
   // Each side of a large panel is judged by all of its corners.
-  pairs = net.plan.panels.sum(panel => panel.nodes.size * max(panel.nodes.size - 4, 0))
-  shapes = max(100_000_000 / (net.given.names.size + net.given.cords.size + pairs), 100)
-  shapes.ceil_div(event.nets.size)
+  pairs = canopy.plan.panels.sum(panel => panel.nodes.size * max(panel.nodes.size - 4, 0))
+  shapes = max(100_000_000 / (canopy.given.names.size + canopy.given.cords.size + pairs), 100)
+  shapes.ceil_div(wedding.canopies.size)
 }
 
 // Lower is better, and earlier fields come first.
@@ -27,17 +27,17 @@ data Rank {
 
 Rank is Ordered
 
-fn Rank.add_faults(edit self, net: Canopy, shape: Shape) {
+fn Rank.add_faults(edit self, canopy: Canopy, shape: Shape) {
   claim @is_unready == old @is_unready
 
-  var is_bad_end = net.junctions.map(junction => not junction.can_drip())
-  for exposure in net.exposures {
-    if exposure.is_wet(net.plan, shape.heights, shape.ends) { is_bad_end[exposure.node] = true }
+  var is_bad_end = canopy.junctions.map(junction => not junction.can_drip())
+  for exposure in canopy.exposures {
+    if exposure.is_wet(canopy.plan, shape.heights, shape.ends) { is_bad_end[exposure.node] = true }
   }
 
   @faults += shape.ends.count(end => is_bad_end[end])
   @faults += shape.level_panels.size + shape.level_cords.size + shape.limits_exceeded
-  for zone in net.zones {
+  for zone in canopy.zones {
     for node in zone.nodes {
       lacking = zone.needed - shape.heights[node]
       @worst_lack = max(@worst_lack, lacking)
@@ -48,7 +48,7 @@ fn Rank.add_faults(edit self, net: Canopy, shape: Shape) {
   }
 }
 
-fn rank(event: Wedding, trial: Trial) -> Rank {
+fn rank(wedding: Wedding, trial: Trial) -> Rank {
   claim result.is_unready != trial.is_ready()
 
   var total = Rank {
@@ -59,7 +59,7 @@ fn rank(event: Wedding, trial: Trial) -> Rank {
     worst_lack: Int.min_value(),
   }
 
-  for at, shape in trial.shapes { total.add_faults(event.nets[at], shape) }
+  for at, shape in trial.shapes { total.add_faults(wedding.canopies[at], shape) }
   total
 }
 
@@ -69,30 +69,30 @@ pub spec fn is_choice(anchors: [Anchor], choice: [Size]) -> Bool {
 }
 
 // This is none if a shape can't be worked out.
-fn works(event: Wedding, choice: [Size]) -> Bool? {
-  trial = event.trial(choice) catch _ { return none }
+fn works(wedding: Wedding, choice: [Size]) -> Bool? {
+  trial = wedding.trial(choice) catch _ { return none }
   trial.is_ready()
 }
 
-pub spec fn none_work(event: Wedding) -> Bool {
+pub spec fn none_work(wedding: Wedding) -> Bool {
   every choice: List<Size> {
-    if is_choice(event.given.anchors, choice) { works(event, choice) == false }
+    if is_choice(wedding.given.anchors, choice) { works(wedding, choice) == false }
   }
 }
 
 type Search { best: List<Size>, best_rank: Rank, tried: Int }
 
-spec fn knows_best(search: Search, event: Wedding) -> Bool {
-  works(event, search.best) == not search.best_rank.is_unready
+spec fn knows_best(search: Search, wedding: Wedding) -> Bool {
+  works(wedding, search.best) == not search.best_rank.is_unready
 }
 
-fn Search.try_choice(edit self, event: Wedding, choice: [Size]) -> Rank {
-  claim if succeeds and knows_best(old self, event) { knows_best(self, event) }
+fn Search.try_choice(edit self, wedding: Wedding, choice: [Size]) -> Rank {
+  claim if succeeds and knows_best(old self, wedding) { knows_best(self, wedding) }
   claim if succeeds and @best_rank.is_unready {
-    old @best_rank.is_unready and works(event, choice) == false
+    old @best_rank.is_unready and works(wedding, choice) == false
   }
 
-  found = rank(event, event.trial(choice))
+  found = rank(wedding, wedding.trial(choice))
   @tried += 1
   if found < @best_rank {
     @best = choice
@@ -135,37 +135,37 @@ fn advance(edit choice: List<Size>, anchors: [Anchor]) -> Bool {
 }
 
 // Tries every choice after the first.
-fn Search.try_all(edit self, event: Wedding) {
-  proved require knows_best(self, event), @best_rank.is_unready
-  proved require @best.size == event.given.anchors.size, every index in @best { index == 0 }
+fn Search.try_all(edit self, wedding: Wedding) {
+  proved require knows_best(self, wedding), @best_rank.is_unready
+  proved require @best.size == wedding.given.anchors.size, every index in @best { index == 0 }
   claim if succeeds {
-    knows_best(self, event) and if @best_rank.is_unready { none_work(event) }
+    knows_best(self, wedding) and if @best_rank.is_unready { none_work(wedding) }
   }
 
   var choice = copy @best
   loop {
     invariant if @best_rank.is_unready {
       every other: List<Size> {
-        if is_choice(event.given.anchors, other) and is_no_later(other, choice) {
-          works(event, other) == false
+        if is_choice(wedding.given.anchors, other) and is_no_later(other, choice) {
+          works(wedding, other) == false
         }
       }
     }
 
-    if not advance(edit choice, event.given.anchors) { return }
-    _ = @try_choice(event, choice)
+    if not advance(edit choice, wedding.given.anchors) { return }
+    _ = @try_choice(wedding, choice)
   }
 }
 
 // Changes one pole at a time for as long as that helps.
 fn Search.descend(
   edit self,
-  event: Wedding,
+  wedding: Wedding,
   counts: [Size],
   take choice: List<Size>,
   tries: Tries,
 ) {
-  var current = @try_choice(event, choice)
+  var current = @try_choice(wedding, choice)
   loop {
     before = current
     for pole, count in counts {
@@ -174,7 +174,7 @@ fn Search.descend(
         kept = choice[pole]
         if index == kept { continue }
         choice[pole] = index
-        found = @try_choice(event, choice)
+        found = @try_choice(wedding, choice)
         if found < current { current = found } else { choice[pole] = kept }
       }
     }
@@ -185,11 +185,11 @@ fn Search.descend(
 
 // Descends again and again, each time from the best choice with some of its poles shaken up. The
 // seed is fixed, so a design always gets the same answer.
-fn Search.explore(edit self, event: Wedding, counts: [Size], tries: Tries) {
+fn Search.explore(edit self, wedding: Wedding, counts: [Size], tries: Tries) {
   poles = List.filled_by(counts.size, anchor => anchor).filter(anchor => counts[anchor] > 1)
   var rng = random.new(1), start = @best
   while @tried < tries {
-    @descend(event, counts, start, tries)
+    @descend(wedding, counts, start, tries)
     start = @best
     for pole in rng.sample(poles, rng.between(1, poles.size)) {
       start[pole] = rng.below(counts[pole])
@@ -200,9 +200,9 @@ fn Search.explore(edit self, event: Wedding, counts: [Size], tries: Tries) {
 pub data Outcome { trial: Trial, tried: Int, tried_all: Bool }
 
 // The shapes keep the rules, and the search only gives up for good if no choice of heights works.
-pub spec fn is_honest(event: Wedding, outcome: Outcome) -> Bool {
-  wedding.is_sound(event, outcome.trial)
-    and if outcome.tried_all and not outcome.trial.is_ready() { none_work(event) }
+pub spec fn is_honest(wedding: Wedding, outcome: Outcome) -> Bool {
+  outcome.trial.is_sound(wedding)
+    and if outcome.tried_all and not outcome.trial.is_ready() { none_work(wedding) }
 }
 
 fn has_at_most(counts: [Size], limit: Int) -> Bool {
@@ -212,17 +212,17 @@ fn has_at_most(counts: [Size], limit: Int) -> Bool {
 }
 
 // Returns the ready choice that moves the fewest poles, or else the nearest miss, of those tried.
-pub fn adjust(event: Wedding, tries: Tries) -> Outcome {
-  claim if succeeds { is_honest(event, result) }
+pub fn adjust(wedding: Wedding, tries: Tries) -> Outcome {
+  claim if succeeds { is_honest(wedding, result) }
 
-  first = event.first_trial()
-  counts: List<Size> = event.given.anchors.map(anchor => anchor.heights.size)
+  first = wedding.first_trial()
+  counts: List<Size> = wedding.given.anchors.map(anchor => anchor.heights.size)
   if first.is_ready() {
     return Outcome { trial: first, tried: 1, tried_all: has_at_most(counts, 1) }
   }
 
-  var search = Search { best: first.choice, best_rank: rank(event, first), tried: 1 }
+  var search = Search { best: first.choice, best_rank: rank(wedding, first), tried: 1 }
   tried_all = has_at_most(counts, tries)
-  if tried_all { search.try_all(event) } else { search.explore(event, counts, tries) }
-  Outcome { trial: event.trial(search.best), tried: search.tried, tried_all }
+  if tried_all { search.try_all(wedding) } else { search.explore(wedding, counts, tries) }
+  Outcome { trial: wedding.trial(search.best), tried: search.tried, tried_all }
 }

@@ -51,11 +51,11 @@ test "it finds a ready shape if there's any, and moves no more poles than it has
 ) {
   lists = starts.map(start => "{start} {start % 5 + 1} {(start + 2) % 5 + 1}")
   seating = "seating s {x} {y} {x + 2} {y + 2}"
-  event = wedding_of(square(lists[0], lists[1], lists[2], lists[3]) + seating)
+  wedding = wedding_of(square(lists[0], lists[1], lists[2], lists[3]) + seating)
   choices = List.filled_by(81, n => [27, 9, 3, 1].map(unit => Size(n / unit % 3)))
-  ready = choices.filter(choice => event.trial(choice).is_ready())
+  ready = choices.filter(choice => wedding.trial(choice).is_ready())
 
-  found = adjust(event, 81).trial
+  found = adjust(wedding, 81).trial
   expect found.is_ready() == not ready.is_empty()
   expect ready.all(choice => choice.count(at => at > 0) >= found.choice.count(at => at > 0))
 }
@@ -68,9 +68,9 @@ fn all_choices(counts: [Size]) -> List<List<Size>> {
 
 fn poles_moved(choice: [Size]) -> Int { choice.count(index => index != 0) }
 
-fn spare_headroom(event: Wedding, trial: Trial) -> Int {
+fn spare_headroom(wedding: Wedding, trial: Trial) -> Int {
   spares = trial.shapes.flat_map(
-    shape => event.nets[0].zones.flat_map(
+    shape => wedding.canopies[0].zones.flat_map(
       zone => zone.nodes.map(node => shape.heights[node] - zone.needed)
     )
   )
@@ -87,24 +87,24 @@ test "with from one to four heights for each pole, it finds the best ready shape
   (x, y) = (rng.between(-2, 1), rng.between(-2, 1))
   anchors = [0, 1, 2, 5, 6, 8]
   text = grid(3, (i, j) => anchors.find(j * 3 + i).map(at => lists[at]) else "")
-  event = wedding_of(text + "seating s {x} {y} {x + 3} {y + 3}")
-  choices = all_choices(event.given.anchors.map(anchor => anchor.heights.size))
-  ready = choices.map(choice => event.trial(choice)).filter(trial => trial.is_ready())
+  wedding = wedding_of(text + "seating s {x} {y} {x + 3} {y + 3}")
+  choices = all_choices(wedding.given.anchors.map(anchor => anchor.heights.size))
+  ready = choices.map(choice => wedding.trial(choice)).filter(trial => trial.is_ready())
 
-  outcome = adjust(event, choices.size)
+  outcome = adjust(wedding, choices.size)
   expect outcome.trial.is_ready() == not ready.is_empty()
-  if event.first_trial().is_ready() { return }
+  if wedding.first_trial().is_ready() { return }
   expect outcome.tried_all and outcome.tried == choices.size
-  best = (poles_moved(outcome.trial.choice), -spare_headroom(event, outcome.trial))
-  expect ready.all(trial => (poles_moved(trial.choice), -spare_headroom(event, trial)) >= best)
-  if choices.size > 1 { expect not adjust(event, choices.size - 1).tried_all }
+  best = (poles_moved(outcome.trial.choice), -spare_headroom(wedding, outcome.trial))
+  expect ready.all(trial => (poles_moved(trial.choice), -spare_headroom(wedding, trial)) >= best)
+  if choices.size > 1 { expect not adjust(wedding, choices.size - 1).tried_all }
 }
 
 test "the one choice that works is found, wherever it comes" {
   // Only a pole's one tall height has the clearance, and the tall ones make a slope.
   (a, b, c) = (each(0..2), each(0..4), each(0..3))
-  event = wedding_of(square(list(2, a, "3"), list(4, b, "3"), "4", list(3, c, "4")))
-  outcome = adjust(event, 24)
+  wedding = wedding_of(square(list(2, a, "3"), list(4, b, "3"), "4", list(3, c, "4")))
+  outcome = adjust(wedding, 24)
   expect outcome.trial.is_ready() and outcome.trial.choice == [a, b, 0, c]
 }
 

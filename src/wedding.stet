@@ -6,11 +6,11 @@ import ./design { Condition, Design, Mistake }
 pub type Wedding {
   pub readonly given: Design,
   pub readonly conditions: List<Condition>,  // The usual one comes first.
-  pub readonly nets: List<Canopy>,           // one for each condition
+  pub readonly canopies: List<Canopy>,       // one for each condition
 }
   claim lists_conditions(@given, @conditions)
-  claim @nets.size == @conditions.size
-    and every at, net in @nets { is_under(@given, @conditions[at], net.given) }
+  claim @canopies.size == @conditions.size
+    and every at, canopy in @canopies { is_under(@given, @conditions[at], canopy.given) }
 
 spec fn lists_conditions(given: Design, conditions: [Condition]) -> Bool {
   conditions.size == given.conditions.size + 1
@@ -31,13 +31,13 @@ pub fn Wedding.new(take given: Design) -> Wedding {
   claim if succeeds { identical(result.given, old given) }
 
   conditions = [Condition { name: design.usual, settings: given.settings }] + given.conditions
-  nets = conditions.map(condition => Canopy(Design {
+  canopies = conditions.map(condition => Canopy(Design {
     ..given,
     settings: condition.settings,
     conditions: [],
   }))
 
-  Wedding { given, conditions, nets }
+  Wedding { given, conditions, canopies }
 }
 
 pub fn Wedding.find_condition(self, name: Str) -> Size {
@@ -51,32 +51,32 @@ pub data Trial { choice: List<Size>, shapes: List<Shape> }
 pub fn Trial.is_ready(self) -> Bool { @shapes.all(shape => shape.is_ready()) }
 
 // Every condition has a sound shape, and they all stand at the same heights.
-pub spec fn is_sound(wedding: Wedding, trial: Trial) -> Bool {
-  trial.shapes.size == wedding.nets.size and every at, shape in trial.shapes {
-    canopy.is_sound(wedding.nets[at], shape)
-      and canopy.stands_at(wedding.given.anchors, trial.choice, shape.heights)
+pub spec fn Trial.is_sound(self, wedding: Wedding) -> Bool {
+  @shapes.size == wedding.canopies.size and every at, shape in @shapes {
+    shape.is_sound(wedding.canopies[at])
+      and canopy.stands_at(wedding.given.anchors, @choice, shape.heights)
   }
 }
 
 // Whether no rule is broken in any condition.
-pub spec fn is_fit(wedding: Wedding, trial: Trial) -> Bool {
-  trial.shapes.size == wedding.nets.size and every at, shape in trial.shapes {
-    canopy.is_fit(wedding.nets[at], shape.heights, shape.ends)
+pub spec fn Trial.is_fit(self, wedding: Wedding) -> Bool {
+  @shapes.size == wedding.canopies.size and every at, shape in @shapes {
+    canopy.is_fit(wedding.canopies[at], shape.heights, shape.ends)
   }
 }
 
 // Taking one condition at a time keeps the search for `Wedding.trial`'s proof short.
-proof fn shape_is_sound(net: Canopy, choice: [Size], shape: Shape) {
-  require net.shape(choice) returns made and identical(made, shape)
-  claim canopy.is_sound(net, shape)
+proof fn shape_is_sound(canopy: Canopy, choice: [Size], shape: Shape) {
+  require canopy.shape(choice) returns made and identical(made, shape)
+  claim shape.is_sound(canopy)
 }
 
 pub fn Wedding.trial(self, take choice: List<Size>) -> Trial {
-  claim if succeeds { is_sound(self, result) and result.choice == old choice }
+  claim if succeeds { result.is_sound(self) and result.choice == old choice }
 
-  shapes = @nets.map(net => net.shape(choice))
-  prove every at in 0..shapes.size { canopy.is_sound(@nets[at], shapes[at]) } by {
-    shape_is_sound(@nets[at], choice, shapes[at])
+  shapes = @canopies.map(canopy => canopy.shape(choice))
+  prove every at in 0..shapes.size { shapes[at].is_sound(@canopies[at]) } by {
+    shape_is_sound(@canopies[at], choice, shapes[at])
   }
 
   Trial { choice, shapes }
