@@ -2,6 +2,7 @@
 import ./balance { Balance }
 import ./design { Anchor, Design, Height, Mistake, metres }
 import ./drainage
+import ./forces { Rigging }
 import ./gear
 import ./geometry { Link }
 import ./guests { Exposure, Zone }
@@ -23,6 +24,7 @@ pub type Canopy {
   pans: List<Pan>,
   seams: List<Seam>,
   pub readonly loads: List<F64>,  // the upward force of the cloth on each node, in newtons
+  pub readonly rigging: Rigging,
 }
   claim plan.follows_cords(@given.cords, @plan.neighbours)
   claim plan.has_drains(@given, @plan)
@@ -47,6 +49,7 @@ pub fn Canopy.new(take given: Design) -> Canopy {
     pans: level_panels.find_pans(laid_out, given.settings.fall),
     seams: level_cords.find_seams(given, laid_out),
     loads: laid_out.areas.map(area => -area * given.settings.weight),
+    rigging: Rigging(given, equations),
     given,
     plan: laid_out,
     junctions,
@@ -54,11 +57,17 @@ pub fn Canopy.new(take given: Design) -> Canopy {
   }
 }
 
+// How high each node is, for one choice of pole heights.
+pub data Elevation {
+  heights: List<Height>,  // These are what's judged and printed.
+  unrounded: List<F64>,   // The same in metres, as they were solved. Only tensions need these.
+}
+
 // Only `Canopy.shape` makes one, so its verdict always belongs to its heights.
 pub type Shape {
-  pub readonly choice: List<Size>,     // for each anchor, which of its heights it has
-  pub readonly heights: List<Height>,  // of each node
-  pub readonly ends: List<Size>,       // for each node, the node at which its water stops
+  pub readonly choice: List<Size>,  // for each anchor, which of its heights it has
+  pub readonly elevation: Elevation,
+  pub readonly ends: List<Size>,  // for each node, the node at which its water stops
   pub readonly level_panels: List<Size>,
   pub readonly level_cords: List<Link>,  // those that water stands along
   pub readonly has_hollow: Bool,
@@ -66,6 +75,8 @@ pub type Shape {
   pub readonly wets_guests: Bool,
   pub readonly limits_exceeded: Size,
 }
+
+pub fn Shape.heights(self) -> [Height] { @elevation.heights }
 
 pub fn Shape.would_pool(self) -> Bool {
   @has_hollow or not @level_panels.is_empty() or not @level_cords.is_empty()
@@ -108,36 +119,36 @@ pub spec fn has_no_dip(canopy: Canopy, heights: [Height]) -> Bool {
 }
 
 // Whether a shape breaks none of the rules on pools, headroom, runoff and limits.
-pub spec fn is_fit(canopy: Canopy, heights: [Height], ends: [Size]) -> Bool {
+pub spec fn is_fit(canopy: Canopy, elevation: Elevation, ends: [Size]) -> Bool {
+  heights = elevation.heights
+  fall = canopy.given.settings.fall
   has_no_dip(canopy, heights)
-    and level_panels.has_no_level_panel(canopy.plan, canopy.given.settings.fall, heights)
-    and level_cords.has_no_level_cord(
-      canopy.plan, canopy.seams, heights, canopy.given.settings.fall,
-    )
+    and level_panels.has_no_level_panel(canopy.plan, fall, heights)
+    and level_cords.has_no_level_cord(canopy.plan, canopy.seams, heights, fall)
     and guests.has_headroom(canopy.given, canopy.plan, heights)
     and guests.keeps_guests_dry(canopy.given, canopy.plan, canopy.junctions, heights, ends)
-    and gear.keeps_limits(canopy, heights)
+    and gear.keeps_limits(canopy, elevation)
 }
 
 // The shape is said to have each fault just if it breaks that rule.
 spec fn has_true_faults(canopy: Canopy, shape: Shape) -> Bool {
-  shape.has_hollow != has_no_dip(canopy, shape.heights)
-    and shape.level_panels.is_empty()
-      == level_panels.has_no_level_panel(canopy.plan, canopy.given.settings.fall, shape.heights)
-    and shape.level_cords.is_empty() == level_cords.has_no_level_cord(
-      canopy.plan, canopy.seams, shape.heights, canopy.given.settings.fall,
-    )
-    and shape.is_too_low != guests.has_headroom(canopy.given, canopy.plan, shape.heights)
-    and shape.wets_guests != guests.keeps_guests_dry(
-      canopy.given, canopy.plan, canopy.junctions, shape.heights, shape.ends,
-    )
-    and (shape.limits_exceeded == 0) == gear.keeps_limits(canopy, shape.heights)
+  heights = shape.heights()
+  fall = canopy.given.settings.fall
+  shape.has_hollow != has_no_dip(canopy, heights)
+    and shape.level_panels.is_empty() == level_panels.has_no_level_panel(canopy.plan, fall, heights)
+    and shape.level_cords.is_empty()
+      == level_cords.has_no_level_cord(canopy.plan, canopy.seams, heights, fall)
+    and shape.is_too_low != guests.has_headroom(canopy.given, canopy.plan, heights)
+    and shape.wets_guests
+      != guests.keeps_guests_dry(canopy.given, canopy.plan, canopy.junctions, heights, shape.ends)
+    and (shape.limits_exceeded == 0) == gear.keeps_limits(canopy, shape.elevation)
 }
 
 // What holds of every shape that's reported.
 pub spec fn Shape.is_sound(self, canopy: Canopy) -> Bool {
-  uses_available_heights(canopy.given.anchors, @heights)
-    and drainage.is_traced(canopy.plan, canopy.junctions, @heights, @ends)
+  uses_available_heights(canopy.given.anchors, @heights())
+    and is_solved(canopy, @elevation)
+    and drainage.is_traced(canopy.plan, canopy.junctions, @heights(), @ends)
     and has_true_faults(canopy, self)
     and if @is_ready() {
       (every end in @ends { can_drip(canopy.plan, end) })
@@ -166,25 +177,29 @@ fn to_height(in_metres: F64) -> Height {
   fail Mistake { message: "the cords are far too slack to carry the cloth" }
 }
 
-// Each node's height in metres, before it's rounded. This only reads the anchors' `heights`.
-pub fn Canopy.unrounded(self, heights: [Height]) -> List<F64> {
+// Each node's height in metres. This only reads the anchors' `heights`.
+fn Canopy.solve_heights(self, heights: [Height]) -> List<F64> {
   @balance.solve(heights[..@given.anchors.size].map(height => metres(height)), @loads)
 }
 
-// The nodes' heights, and the same before they were rounded.
-fn Canopy.heights_for(self, choice: [Size]) -> (List<Height>, List<F64>) {
-  claim if succeeds { uses_available_heights(@given.anchors, result.0) }
-  claim if succeeds { stands_at(@given.anchors, choice, result.0) }
-  claim if succeeds { identical(result.1, @unrounded(result.0)) }
+// The unrounded heights are those of the balanced net, with the anchors where they are.
+spec fn is_solved(canopy: Canopy, elevation: Elevation) -> Bool {
+  identical(elevation.unrounded, canopy.solve_heights(elevation.heights))
+}
+
+fn Canopy.elevation_for(self, choice: [Size]) -> Elevation {
+  claim if succeeds { uses_available_heights(@given.anchors, result.heights) }
+  claim if succeeds { stands_at(@given.anchors, choice, result.heights) }
+  claim if succeeds { is_solved(self, result) }
 
   fixed = List.filled_by(@given.anchors.size, at => @given.anchors[at].heights[choice[at]])
-  solved = @unrounded(fixed)
-  (fixed + solved[fixed.size..].map(height => to_height(height)), solved)
+  unrounded = @solve_heights(fixed)
+  Elevation { heights: fixed + unrounded[fixed.size..].map(height => to_height(height)), unrounded }
 }
 
 pub fn Canopy.shape(self, take choice: List<Size>) -> Shape {
   claim if succeeds { result.is_sound(self) and result.choice == old choice }
-  claim if succeeds { stands_at(@given.anchors, result.choice, result.heights) }
+  claim if succeeds { stands_at(@given.anchors, result.choice, result.heights()) }
 
   // No water runs on from a drain, and none falls through one onto the guests of a ready canopy.
   claim if succeeds {
@@ -198,7 +213,8 @@ pub fn Canopy.shape(self, take choice: List<Size>) -> Shape {
     }
   }
 
-  (heights, unrounded) = @heights_for(choice)
+  elevation = @elevation_for(choice)
+  heights = elevation.heights
   ends = drainage.trace(@plan, @junctions, heights)
   proof dips_are_hollows(self, heights, ends)
   proof guests.zones_decide_headroom(@given, @plan, @zones, heights)
@@ -210,9 +226,9 @@ pub fn Canopy.shape(self, take choice: List<Size>) -> Shape {
     has_hollow: ends.any(end => not @junctions[end].can_drip()),
     is_too_low: @zones.any(zone => zone.nodes.any(node => heights[node] < zone.needed)),
     wets_guests: @exposures.any(exposure => exposure.is_wet(@plan, heights, ends)),
-    limits_exceeded: gear.count_exceeded(self, heights, unrounded),
+    limits_exceeded: gear.count_exceeded(self, elevation),
     choice,
-    heights,
+    elevation,
     ends,
   }
 }

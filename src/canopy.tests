@@ -5,7 +5,7 @@ import ./samples { grid, is_edge, square }
 test "the cloth's weight makes a level canopy sag and pool" {
   // The knot carries 16/3 square metres at 10 N, on four cords of 500 N/m.
   shape = shape_of(square("3", "3", "3", "3"))
-  expect shape.heights[4] == 3_000_000 - 26_667
+  expect shape.heights()[4] == 3_000_000 - 26_667
   expect faults(shape) == (true, false, false) and not shape.is_ready()
 }
 
@@ -25,7 +25,7 @@ test "a pole in the middle makes a peak or a hollow" {
 test "a weightless net between the edges of a saddle is that saddle" {
   net = grid(7, (x, y) => if is_edge(7, x, y) { "{3 + x * y}" } else { "" })
   canopy = canopy_of(net + "weight 0")
-  for node, height in canopy.first_shape().heights {
+  for node, height in canopy.first_shape().heights() {
     at = canopy.plan.points[node]
     expect metres(height).is_near(3.0 + at.x * at.y, 1e-9)
   }

@@ -171,7 +171,7 @@ test "a tension of whole newtons is given as just that, and passes an equal limi
     canopy = canopy_of("{text}limit cord {allowed} {guy}")
     shape = canopy.first_shape()
     expect shape.limits_exceeded == over
-    measured = forces.measure(canopy, shape.heights)
+    measured = forces.measure(canopy, shape.elevation)
     for at in 3..3 + parts { expect measured.figure(:cord, at) == F64(newtons) }
   }
 }

@@ -5,7 +5,7 @@ import ./samples { grid, is_corner, square }
 
 fn forces_of(text: Str) -> Forces {
   canopy = canopy_of(text)
-  measure(canopy, canopy.first_shape().heights)
+  measure(canopy, canopy.first_shape().elevation)
 }
 
 test "the forces in a sloping square, worked by hand" {
@@ -19,7 +19,7 @@ test "the forces in a sloping square, worked by hand" {
 test "between them, the anchors carry just the cloth's weight" (heights: [u8; 25], weight: u8) {
   text = grid(5, (x, y) => if is_corner(5, x, y) { "{heights[y * 5 + x]}" } else { "" })
   canopy = canopy_of(text + "weight {weight}")
-  found = measure(canopy, canopy.first_shape().heights)
+  found = measure(canopy, canopy.first_shape().elevation)
   expect found.cords.size == 40 and found.cords.all(cord => cord.tension > 0.0)
   expect found.pulls.sum(pull => pull.x).abs() < 0.01
     and found.pulls.sum(pull => pull.y).abs() < 0.01
@@ -30,7 +30,8 @@ test "a shape whose knot is a tenth of a millimetre out of balance is never meas
   canopy = canopy_of(square("3", "3", "4", "4"))
   other = canopy_of(square("3", "3", "4", "4") + "weight 10.04")
   sim.allow_panics(1)
-  (own, wrong) = (canopy.first_shape().heights, other.first_shape().heights)
+  own = canopy.first_shape().elevation
+  wrong = Elevation { ..own, heights: other.first_shape().heights() }
   expect tasks.isolated(() => measure(canopy, own)) succeeds
   expect tasks.isolated(() => measure(canopy, wrong)) fails _
 }

@@ -1,6 +1,6 @@
 // Whether the anchors and cords stay within the limits that the tent maker has for them.
-import ./canopy { Canopy }
-import ./design { Height, Limit }
+import ./canopy { Canopy, Elevation }
+import ./design { Limit }
 import ./forces { Forces }
 
 // Pulls count to the nearest newton, and tensions are rounded up, to 1 N at least.
@@ -26,10 +26,8 @@ pub proof fn rounding_hides_little(limit: Limit, measured: Forces) {
   }
 }
 
-pub spec fn keeps_limits(canopy: Canopy, heights: [Height]) -> Bool {
-  every limit in canopy.given.limits {
-    is_within(limit, forces.add_up(canopy, heights, canopy.unrounded(heights)))
-  }
+pub spec fn keeps_limits(canopy: Canopy, elevation: Elevation) -> Bool {
+  every limit in canopy.given.limits { is_within(limit, forces.measure(canopy, elevation)) }
 }
 
 pub fn is_exceeded(limit: Limit, measured: Forces) -> Bool {
@@ -38,12 +36,11 @@ pub fn is_exceeded(limit: Limit, measured: Forces) -> Bool {
   not (measured.figure(limit.kind, limit.at) <= F64(limit.allowed))
 }
 
-pub fn count_exceeded(canopy: Canopy, heights: [Height], unrounded: [F64]) -> Size {
-  proved require identical(unrounded, canopy.unrounded(heights))
-  claim (result == 0) == keeps_limits(canopy, heights)
+pub fn count_exceeded(canopy: Canopy, elevation: Elevation) -> Size {
+  claim (result == 0) == keeps_limits(canopy, elevation)
 
   // The search only pays for the forces if it needs them.
   if canopy.given.limits.is_empty() { return 0 }
-  measured = forces.add_up(canopy, heights, unrounded)
+  measured = forces.measure(canopy, elevation)
   canopy.given.limits.count(limit => is_exceeded(limit, measured))
 }

@@ -100,7 +100,7 @@ test "the slightest tension is a newton, and so is over a limit of 0" {
     limit cord 0 a b
     """)
   shape = canopy.first_shape()
-  expect forces.measure(canopy, shape.heights).figure(:cord, 0) == 1.0
+  expect forces.measure(canopy, shape.elevation).figure(:cord, 0) == 1.0
     and shape.limits_exceeded == 1
 }
 

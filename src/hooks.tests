@@ -58,7 +58,7 @@ test "whatever hooks an irregular net has, all of its cloth is shared out" {
 
 // Where each knot hangs: x and y in metres, and its height in micrometres.
 fn knots_of(canopy: Canopy) -> List<(F64, F64, Height)> {
-  heights = canopy.first_shape().heights
+  heights = canopy.first_shape().heights()
   places = List.filled_by(
     heights.size,
     at => (canopy.plan.points[at].x, canopy.plan.points[at].y, heights[at]),

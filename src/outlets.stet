@@ -85,7 +85,7 @@ fn find_bottoms(pool_of: [Size], heights: [Height]) -> List<Size> {
 // Each node has one outlet, where water stops. If its water gets to the rim or a drain, that's the
 // very node that it gets to. Otherwise the outlet is neither, and no higher than where it stops.
 pub spec fn is_assigned(canopy: Canopy, shape: Shape, outlet_of: [Size]) -> Bool {
-  outlet_of.size == shape.ends.size == shape.heights.size and every node, outlet in outlet_of {
+  outlet_of.size == shape.ends.size == shape.heights().size and every node, outlet in outlet_of {
     outlet < outlet_of.size
       and shape.ends[node] < outlet_of.size
       and outlet_of[outlet] == outlet
@@ -95,7 +95,7 @@ pub spec fn is_assigned(canopy: Canopy, shape: Shape, outlet_of: [Size]) -> Bool
         outlet == shape.ends[node]
       } else {
         not can_drip(canopy.plan, outlet)
-          and shape.heights[outlet] <= shape.heights[shape.ends[node]]
+          and shape.heights()[outlet] <= shape.heights()[shape.ends[node]]
       }
   }
 }
@@ -106,7 +106,7 @@ spec fn is_in_hollow(canopy: Canopy, shape: Shape, node: Size) -> Bool {
 
 // Returns each node's outlet.
 pub fn assign(canopy: Canopy, shape: Shape) -> List<Size> {
-  proved require drainage.is_traced(canopy.plan, canopy.junctions, shape.heights, shape.ends)
+  proved require drainage.is_traced(canopy.plan, canopy.junctions, shape.heights(), shape.ends)
   claim is_assigned(canopy, shape, result)
 
   // Neighbouring nodes where water stands are one hollow.
@@ -128,7 +128,7 @@ pub fn assign(canopy: Canopy, shape: Shape) -> List<Size> {
     shape.ends.size,
     node => shape.ends[node] == node and not canopy.junctions[node].can_drip(),
   )
-  bottoms = find_bottoms(find_pools(canopy.given.cords, holds_water), shape.heights)
+  bottoms = find_bottoms(find_pools(canopy.given.cords, holds_water), shape.heights())
   shape.ends.map(end => bottoms[end])
 }
 
@@ -153,7 +153,7 @@ fn flood_levels(canopy: Canopy, heights: [Height]) -> List<Height> {
 fn find_splashed(canopy: Canopy, shape: Shape) -> List<List<Size>> {
   var splashed = List.filled(shape.ends.size, List<Size>())
   for exposure in canopy.exposures {
-    if exposure.is_wet(canopy.plan, shape.heights, shape.ends) {
+    if exposure.is_wet(canopy.plan, shape.heights(), shape.ends) {
       splashed[exposure.node].push_unique(exposure.seating)
     }
   }
@@ -185,7 +185,7 @@ pub fn describe(canopy: Canopy, shape: Shape, outlet_of: [Size]) -> List<Outlet>
     if outlet.kind is :hollow(_) { not canopy.given.drains.has(outlet.node) }
   }
 
-  levels = flood_levels(canopy, shape.heights)
+  levels = flood_levels(canopy, shape.heights())
   splashed = find_splashed(canopy, shape)
   var outlets = Map<Size, Outlet>()
   for source, node in outlet_of {
@@ -198,7 +198,7 @@ pub fn describe(canopy: Canopy, shape: Shape, outlet_of: [Size]) -> List<Outlet>
 
     edit outlet = outlets.get_or_insert_by(node, () => {
       kind: Kind = if not canopy.junctions[node].can_drip() {
-        :hollow(levels[node] - shape.heights[node])
+        :hollow(levels[node] - shape.heights()[node])
       } else if canopy.junctions[node].is_in_cloth {
         :drip(splashed[node])
       } else {

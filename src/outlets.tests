@@ -116,10 +116,10 @@ test "hollows are merged only where they touch, and fill until they reach the ri
     )
     for node, end in shape.ends { expect (outlet_of[node] == outlet.node) == pool.has(end) }
 
-    brim = shape.heights[outlet.node] + depth
+    brim = shape.heights()[outlet.node] + depth
     for level in [brim - 1, brim] {
-      flooded = spread(outlet.node, node => shape.heights[node] <= level)
-      if level < shape.heights[outlet.node] { continue }
+      flooded = spread(outlet.node, node => shape.heights()[node] <= level)
+      if level < shape.heights()[outlet.node] { continue }
       expect flooded.any(node => not inside.has(node) or drains.has(node)) == (level == brim)
     }
   }

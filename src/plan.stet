@@ -19,7 +19,6 @@ pub fn Loop.outline(self, points: [Point]) -> Polygon {
 
 pub data Plan {
   points: List<Point>,
-  offsets: List<Point>,  // The same places from the first anchor, which no far origin can blur.
   neighbours: List<List<Size>>,
   panels: List<Loop>,  // Cloth covers every mesh.
   rim: Loop,           // This runs clockwise, and out and back along any guy cord.
@@ -38,7 +37,7 @@ pub spec fn can_drip(plan: Plan, node: Size) -> Bool {
 }
 
 // Each node's place from `origin`. Anchors stand on whole millimetres.
-fn place_nodes(given: Design, balance: Balance, origin: Point) -> List<Point> {
+pub fn place_nodes(given: Design, balance: Balance, origin: Point) -> List<Point> {
   no_load = List.filled(given.names.size, 0.0)
   xs = balance.solve(given.anchors.map(anchor => (anchor.at.x - origin.x).round_to(3)), no_load)
   ys = balance.solve(given.anchors.map(anchor => (anchor.at.y - origin.y).round_to(3)), no_load)
@@ -208,8 +207,7 @@ pub fn Plan.new(given: Design, balance: Balance) -> Plan {
   check_drains(given, rim)
 
   areas = share_areas(given, points, panels)
-  offsets = place_nodes(given, balance, given.anchors[0].at)
-  plan = Plan { points, offsets, neighbours, panels, rim, areas, drains: given.drains }
+  plan = Plan { points, neighbours, panels, rim, areas, drains: given.drains }
   if not plan.has_true_rim(given.cords.size) { panic("the panels don't fill the rim") }
   plan
 }

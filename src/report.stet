@@ -64,7 +64,7 @@ fn how_it_was_found(wedding: Wedding, outcome: Outcome) -> Text {
 
 fn place(canopy: Canopy, shape: Shape, node: Size) -> List<Text> {
   at = canopy.plan.points[node]
-  [canopy.given.names[node], fixed(at.x, 3), fixed(at.y, 3), height_text(shape.heights[node])]
+  [canopy.given.names[node], fixed(at.x, 3), fixed(at.y, 3), height_text(shape.heights()[node])]
 }
 
 fn anchors(canopy: Canopy, shape: Shape, measured: Forces) -> Text {
@@ -75,7 +75,7 @@ fn anchors(canopy: Canopy, shape: Shape, measured: Forces) -> Text {
     start: List<Text> = [
       canopy.given.names[node],
       anchor.kind.name,
-      height_text(shape.heights[node]),
+      height_text(shape.heights()[node]),
       was,
     ]
     figures = [measured.figure(:pull, node), pull.x, pull.y, measured.figure(:lift, node)]
@@ -88,10 +88,10 @@ fn anchors(canopy: Canopy, shape: Shape, measured: Forces) -> Text {
 
 fn headroom_row(canopy: Canopy, shape: Shape, zone: Zone, cover: Str) -> List<Text> {
   needed = height_text(zone.needed)
-  node =
-    zone.nodes.min_by(node => shape.heights[node]) else return [zone.name, "-", needed, "-", cover]
-  note: Text = if shape.heights[node] < zone.needed { "TOO LOW" } else { cover }
-  [zone.name, height_text(shape.heights[node]), needed, canopy.given.names[node], note]
+  node = zone.nodes.min_by(node => shape.heights()[node])
+    else return [zone.name, "-", needed, "-", cover]
+  note: Text = if shape.heights()[node] < zone.needed { "TOO LOW" } else { cover }
+  [zone.name, height_text(shape.heights()[node]), needed, canopy.given.names[node], note]
 }
 
 fn headroom(canopy: Canopy, shape: Shape) -> Text {
@@ -165,7 +165,8 @@ fn nodes(canopy: Canopy, shape: Shape, outlet_of: [Size]) -> Text {
 
 // This is negative if headroom is lacking.
 fn least_spare(canopy: Canopy, shape: Shape) -> Int {
-  spares = canopy.zones.flat_map(zone => zone.nodes.map(node => shape.heights[node] - zone.needed))
+  spares =
+    canopy.zones.flat_map(zone => zone.nodes.map(node => shape.heights()[node] - zone.needed))
   spares.min() else panic("there's some cloth")
 }
 
@@ -227,7 +228,7 @@ pub fn write(wedding: Wedding, outcome: Outcome, picked: Size? = none) -> Text {
 
   // This checks the balance of every condition, and not only of the one that's shown.
   measured =
-    List.filled_by(shapes.size, at => forces.measure(wedding.canopies[at], shapes[at].heights))
+    List.filled_by(shapes.size, at => forces.measure(wedding.canopies[at], shapes[at].elevation))
   shown = picked else shapes.find_where(shape => not shape.is_ready()) else 0
   verdict(outcome.trial)
     + how_it_was_found(wedding, outcome)

@@ -32,14 +32,16 @@ fn Rank.add_faults(edit self, canopy: Canopy, shape: Shape) {
 
   var is_bad_end = canopy.junctions.map(junction => not junction.can_drip())
   for exposure in canopy.exposures {
-    if exposure.is_wet(canopy.plan, shape.heights, shape.ends) { is_bad_end[exposure.node] = true }
+    if exposure.is_wet(canopy.plan, shape.heights(), shape.ends) {
+      is_bad_end[exposure.node] = true
+    }
   }
 
   @faults += shape.ends.count(end => is_bad_end[end])
   @faults += shape.level_panels.size + shape.level_cords.size + shape.limits_exceeded
   for zone in canopy.zones {
     for node in zone.nodes {
-      lacking = zone.needed - shape.heights[node]
+      lacking = zone.needed - shape.heights()[node]
       @worst_lack = max(@worst_lack, lacking)
       if lacking <= 0 { continue }
       @faults += 1

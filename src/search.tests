@@ -71,7 +71,7 @@ fn poles_moved(choice: [Size]) -> Int { choice.count(index => index != 0) }
 fn spare_headroom(wedding: Wedding, trial: Trial) -> Int {
   spares = trial.shapes.flat_map(
     shape => wedding.canopies[0].zones.flat_map(
-      zone => zone.nodes.map(node => shape.heights[node] - zone.needed)
+      zone => zone.nodes.map(node => shape.heights()[node] - zone.needed)
     )
   )
   spares.min() else panic("there's some cloth")

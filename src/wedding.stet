@@ -54,14 +54,14 @@ pub fn Trial.is_ready(self) -> Bool { @shapes.all(shape => shape.is_ready()) }
 pub spec fn Trial.is_sound(self, wedding: Wedding) -> Bool {
   @shapes.size == wedding.canopies.size and every at, shape in @shapes {
     shape.is_sound(wedding.canopies[at])
-      and canopy.stands_at(wedding.given.anchors, @choice, shape.heights)
+      and canopy.stands_at(wedding.given.anchors, @choice, shape.heights())
   }
 }
 
 // Whether no rule is broken in any condition.
 pub spec fn Trial.is_fit(self, wedding: Wedding) -> Bool {
   @shapes.size == wedding.canopies.size and every at, shape in @shapes {
-    canopy.is_fit(wedding.canopies[at], shape.heights, shape.ends)
+    canopy.is_fit(wedding.canopies[at], shape.elevation, shape.ends)
   }
 }
 
