@@ -235,3 +235,13 @@ pub fn Canopy.shape(self, take choice: List<Size>) -> Shape {
 
 // The shape with every pole at its first height.
 pub fn Canopy.first_shape(self) -> Shape { @shape(List.filled(@given.anchors.size, 0)) }
+
+// Visits each node whose runoff lands on the guests, with the seating area that it wets. The same
+// pair may come more than once.
+pub fn Canopy.for_each_wetting(self, shape: Shape, visit: fn(Size, Size)) {
+  for exposure in @exposures {
+    if exposure.is_wet(@plan, shape.heights(), shape.ends) {
+      visit(exposure.node, exposure.seating)
+    }
+  }
+}

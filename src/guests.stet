@@ -121,6 +121,29 @@ pub proof fn zones_decide_headroom(given: Design, plan: Plan, zones: [Zone], hei
   claim clears(zones, heights) == has_headroom(given, plan, heights)
 }
 
+// How a shape stands to the heights that its zones need, in micrometres. A node counts once for
+// each zone that it's in.
+pub data Headroom {
+  least_spare: Int,  // This is negative if headroom is lacking.
+  nodes_too_low: Int,
+  shortfall: i128,  // all that those nodes lack, added up
+}
+
+pub fn measure_headroom(zones: [Zone], heights: [Height]) -> Headroom {
+  var least_spare = Int.max_value(), nodes_too_low = 0, shortfall: i128 = 0
+  for zone in zones {
+    for node in zone.nodes {
+      spare = heights[node] - zone.needed
+      least_spare = min(least_spare, spare)
+      if spare >= 0 { continue }
+      nodes_too_low += 1
+      shortfall -= spare
+    }
+  }
+
+  Headroom { least_spare, nodes_too_low, shortfall }
+}
+
 pub table Cover | words: Str {
   whole         | "covered"
   edge          | "reaches the cloth's edge"

@@ -152,12 +152,7 @@ fn flood_levels(canopy: Canopy, heights: [Height]) -> List<Height> {
 // The seating areas that each node's runoff lands on.
 fn find_splashed(canopy: Canopy, shape: Shape) -> List<List<Size>> {
   var splashed = List.filled(shape.ends.size, List<Size>())
-  for exposure in canopy.exposures {
-    if exposure.is_wet(canopy.plan, shape.heights(), shape.ends) {
-      splashed[exposure.node].push_unique(exposure.seating)
-    }
-  }
-
+  canopy.for_each_wetting(shape, (node, seating) => { splashed[node].push_unique(seating) })
   splashed
 }
 

@@ -47,7 +47,7 @@ fn how_it_was_found(wedding: Wedding, outcome: Outcome) -> Text {
   proved require search.is_honest(wedding, outcome)
   claim if succeeds and result.starts_with("None") { search.none_work(wedding) }
 
-  moved = outcome.trial.choice.count(index => index != 0).with_noun("pole", "poles")
+  moved = outcome.trial.poles_moved().with_noun("pole", "poles")
   count = outcome.tried.with_commas()
   if outcome.trial.is_ready() {
     if outcome.tried == 1 { return "The poles work at their first heights.\n" }
@@ -163,18 +163,12 @@ fn nodes(canopy: Canopy, shape: Shape, outlet_of: [Size]) -> Text {
   section("Nodes (m)", ["node", ">x", ">y", ">height", "drains to"], rows)
 }
 
-// This is negative if headroom is lacking.
-fn least_spare(canopy: Canopy, shape: Shape) -> Int {
-  spares =
-    canopy.zones.flat_map(zone => zone.nodes.map(node => shape.heights()[node] - zone.needed))
-  spares.min() else panic("there's some cloth")
-}
-
 fn conditions(wedding: Wedding, shapes: [Shape], shown: Size) -> Text {
   if wedding.given.conditions.is_empty() { return "" }
   rows: List<List<Text>> = List.filled_by(shapes.size, at => {
     found: Text = if shapes[at].is_ready() { "ready" } else { faults(shapes[at..at + 1]) }
-    [wedding.conditions[at].name, height_text(least_spare(wedding.canopies[at], shapes[at])), found]
+    spare = guests.measure_headroom(wedding.canopies[at].zones, shapes[at].heights()).least_spare
+    [wedding.conditions[at].name, height_text(spare), found]
   })
 
   "The tables are for {wedding.conditions[shown].name}.\n"

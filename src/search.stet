@@ -2,6 +2,7 @@
 import random
 import ./canopy { Canopy, Shape }
 import ./design { Anchor }
+import ./guests
 import ./wedding { Trial, Wedding }
 
 pub type Tries = Int where it >= 1
@@ -22,7 +23,7 @@ data Rank {
   faults: Int,
   shortfall: i128,  // This leads the search upward while the same nodes are still too low.
   poles_moved: Int,
-  worst_lack: Int,  // This is negative when there's headroom to spare.
+  minus_spare: Int,  // the least headroom to spare, negated so that more is better
 }
 
 Rank is Ordered
@@ -31,23 +32,14 @@ fn Rank.add_faults(edit self, canopy: Canopy, shape: Shape) {
   claim @is_unready == old @is_unready
 
   var is_bad_end = canopy.junctions.map(junction => not junction.can_drip())
-  for exposure in canopy.exposures {
-    if exposure.is_wet(canopy.plan, shape.heights(), shape.ends) {
-      is_bad_end[exposure.node] = true
-    }
-  }
-
+  canopy.for_each_wetting(shape, (node, _) => { is_bad_end[node] = true })
   @faults += shape.ends.count(end => is_bad_end[end])
   @faults += shape.level_panels.size + shape.level_cords.size + shape.limits_exceeded
-  for zone in canopy.zones {
-    for node in zone.nodes {
-      lacking = zone.needed - shape.heights()[node]
-      @worst_lack = max(@worst_lack, lacking)
-      if lacking <= 0 { continue }
-      @faults += 1
-      @shortfall += lacking
-    }
-  }
+
+  headroom = guests.measure_headroom(canopy.zones, shape.heights())
+  @faults += headroom.nodes_too_low
+  @shortfall += headroom.shortfall
+  @minus_spare = max(@minus_spare, -headroom.least_spare)
 }
 
 fn rank(wedding: Wedding, trial: Trial) -> Rank {
@@ -57,8 +49,8 @@ fn rank(wedding: Wedding, trial: Trial) -> Rank {
     is_unready: not trial.is_ready(),
     faults: 0,
     shortfall: 0,
-    poles_moved: trial.choice.count(index => index != 0),
-    worst_lack: Int.min_value(),
+    poles_moved: trial.poles_moved(),
+    minus_spare: Int.min_value(),
   }
 
   for at, shape in trial.shapes { total.add_faults(wedding.canopies[at], shape) }

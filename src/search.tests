@@ -66,6 +66,7 @@ fn all_choices(counts: [Size]) -> List<List<Size>> {
   all_choices(counts[1..]).flat_map(rest => List.filled_by(count, index => [Size(index)] + rest))
 }
 
+// These two are worked out apart from the search, so that they can check it.
 fn poles_moved(choice: [Size]) -> Int { choice.count(index => index != 0) }
 
 fn spare_headroom(wedding: Wedding, trial: Trial) -> Int {

@@ -50,6 +50,9 @@ pub data Trial { choice: List<Size>, shapes: List<Shape> }
 
 pub fn Trial.is_ready(self) -> Bool { @shapes.all(shape => shape.is_ready()) }
 
+// How many poles aren't at their first heights.
+pub fn Trial.poles_moved(self) -> Int { @choice.count(index => index != 0) }
+
 // Every condition has a sound shape, and they all stand at the same heights.
 pub spec fn Trial.is_sound(self, wedding: Wedding) -> Bool {
   @shapes.size == wedding.canopies.size and every at, shape in @shapes {
