@@ -157,8 +157,19 @@ fn count_hooks(given: Design, panel: Loop, outline: Polygon) -> Size {
     )
 }
 
+// A corner's share of its panel. It stays a fraction of whole numbers until it's used, so that
+// equal shares come out exactly equal, whatever hooks a panel has.
+data Fraction { numerator: Int, denominator: Int }
+
+fn Fraction.shared_among(self, count: Int) -> Fraction {
+  Fraction { ..self, denominator: @denominator * count }
+}
+
+fn Fraction.of(self, area: F64) -> F64 { area / (F64(@denominator) / F64(@numerator)) }
+
 // Each node's share of the ground under the cloth. Hooks only divide an edge that's held already,
-// so a knot takes what it would without them, and the panel's anchors share the rest.
+// so each knot's share is 1 over the number of corners that aren't hooks. The panel's anchors,
+// hooks included, share the rest equally.
 fn share_areas(given: Design, points: [Point], panels: [Loop]) -> List<F64> {
   var areas = List.filled(points.size, 0.0)
   for panel in panels {
@@ -166,18 +177,19 @@ fn share_areas(given: Design, points: [Point], panels: [Loop]) -> List<F64> {
     area = outline.signed_area()
     anchors = panel.nodes.count(node => given.is_anchor(node))
     knots = panel.nodes.size - anchors
-    corners = panel.nodes.size - count_hooks(given, panel, outline)
-    for node in panel.nodes {
-      // The node takes one part in this many. A panel with no knots may have nothing but hooks.
-      parts = if not given.is_anchor(node) {
-        F64(corners)
-      } else if knots == 0 {
-        F64(anchors)
-      } else {
-        F64(anchors * corners) / F64(corners - knots)
-      }
+    not_hooks = panel.nodes.size - count_hooks(given, panel, outline)
+    knot_share = Fraction { numerator: 1, denominator: not_hooks }
 
-      areas[node] += area / parts
+    // A panel with no knots may have nothing but hooks.
+    rest = if knots == 0 {
+      Fraction { numerator: 1, denominator: 1 }
+    } else {
+      Fraction { numerator: not_hooks - knots, denominator: not_hooks }
+    }
+
+    for node in panel.nodes {
+      share = if given.is_anchor(node) { rest.shared_among(anchors) } else { knot_share }
+      areas[node] += share.of(area)
     }
   }
 
