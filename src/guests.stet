@@ -177,9 +177,20 @@ pub fn Exposure.is_wet(self, plan: Plan, heights: [Height], ends: [Size]) -> Boo
   if @eave is some(eave) { eave.spills(plan, heights) } else { ends[@node] == @node }
 }
 
-// Whether water that falls from between two nodes, which may be the same, gets to the seats.
-fn splashes(plan: Plan, line: Link, area: Seating, splash: F64) -> Bool {
-  area.outline.gap_to(line.segment(plan.points)) < max(splash - rounding, touching)
+// Whether water that lands all along the line gets to the seats.
+fn splashes(line: Segment, area: Seating, splash: F64) -> Bool {
+  area.outline.gap_to(line) < max(splash - rounding, touching)
+}
+
+// Whether water that drips from the node would get to the seats. It lands on one point, which is
+// measured as a line of no length, so that drips and spills have the same rule.
+fn drip_reaches(plan: Plan, node: Size, area: Seating, splash: F64) -> Bool {
+  splashes(Segment { from: plan.points[node], to: plan.points[node] }, area, splash)
+}
+
+// Whether water that spills over the eave would get to the seats.
+fn spill_reaches(plan: Plan, eave: Eave, area: Seating, splash: F64) -> Bool {
+  splashes(eave.cord.segment(plan.points), area, splash)
 }
 
 // Whether this is a drain, a corner on the rim or an eave beside one, within splashing distance.
@@ -190,14 +201,9 @@ spec fn is_exposed(given: Design, plan: Plan, junctions: [Junction], at: Exposur
     and at.seating < given.seating.size
     and if at.eave is some(eave) {
       (any other in junctions[at.node].eaves { identical(other, eave) })
-        and splashes(plan, eave.cord, given.seating[at.seating], given.settings.splash)
+        and spill_reaches(plan, eave, given.seating[at.seating], given.settings.splash)
     } else {
-      splashes(
-        plan,
-        Link { from: at.node, to: at.node },
-        given.seating[at.seating],
-        given.settings.splash,
-      )
+      drip_reaches(plan, at.node, given.seating[at.seating], given.settings.splash)
     }
 }
 
@@ -232,7 +238,7 @@ pub fn find_exposures(given: Design, plan: Plan, junctions: [Junction]) -> List<
             and (at.node < node or (at.node == node and at.seating < seating)))
       }
 
-      if splashes(plan, Link { from: node, to: node }, area, splash) {
+      if drip_reaches(plan, node, area, splash) {
         exposures.push(Exposure { seating, node, eave: none })
       }
 
@@ -244,11 +250,11 @@ pub fn find_exposures(given: Design, plan: Plan, junctions: [Junction]) -> List<
               or (at.node == node
                 and at.seating == seating
                 and at.eave is some(listed)
-                and splashes(plan, listed.cord, area, splash)
+                and spill_reaches(plan, listed, area, splash)
                 and any other in junction.eaves[..done] { identical(other, listed) }))
         }
 
-        if splashes(plan, eave.cord, area, splash) {
+        if spill_reaches(plan, eave, area, splash) {
           exposures.push(Exposure { seating, node, eave })
         }
       }
@@ -274,15 +280,10 @@ spec fn wets(
     and is_in_cloth(plan, node)
     and seating < given.seating.size
     and ((ends[node] == node
-        and splashes(
-          plan,
-          Link { from: node, to: node },
-          given.seating[seating],
-          given.settings.splash,
-        ))
+        and drip_reaches(plan, node, given.seating[seating], given.settings.splash))
       or any eave in junctions[node].eaves {
         eave.spills(plan, heights)
-          and splashes(plan, eave.cord, given.seating[seating], given.settings.splash)
+          and spill_reaches(plan, eave, given.seating[seating], given.settings.splash)
       })
 }
 
@@ -340,9 +341,7 @@ pub proof fn exposures_decide_wetness(
 
 // Whether water that falls from the node misses all of the seats.
 pub spec fn drips_clear(given: Design, plan: Plan, node: Size) -> Bool {
-  every area in given.seating {
-    not splashes(plan, Link { from: node, to: node }, area, given.settings.splash)
-  }
+  every area in given.seating { not drip_reaches(plan, node, area, given.settings.splash) }
 }
 
 // The water from each corner of each panel stops clear of the seats, wherever that is. This makes
