@@ -31,7 +31,7 @@
 - If several drains are on the rim, the message names the first that was written.
 
 ### Weight and tension
-- The cloth's weight makes its knots sag. The weight of pooled water isn't added.
+- The weight of pooled water isn't added to the cloth's.
 - A node that a panel's outline passes twice, as along a cord that ends inside it, counts as two of
   its corners, and takes two shares of its weight.
 - A tension is that of the balanced net, before its knots' heights are rounded.
@@ -61,22 +61,20 @@
   of each rim cord that the cloth slopes toward.
 
 ### Pools
-- A node inside the rim with no way down and no drain is a hollow, even if it's on a pole or tied
-  down. A hollow of several nodes is named for the lowest, and a drain between two hollows doesn't
-  join them. Its depth is 0 if the way out never rises, but falls too gently to drain.
+- A node can be a hollow even if it's on a pole or tied down. A hollow of several nodes is named for
+  the lowest, and a drain between two hollows doesn't join them. A hollow's depth is 0 if the way out
+  never rises, but falls too gently to drain.
 - A panel is also too level if the cloth slopes by less than `fall` beside any one of its cords. With
   four corners, it has to be beside over 60% of their length. That slope is a mean over the corners,
   in which the near ones count most.
 - A cord between panels is too level if it doesn't fall by `fall`, and along some of it the cloth
   falls away on neither side. That's so even if both of its ends drain.
-- Level panels and level cords are listed apart from the hollows, since no node drains to them.
 
 ### Headroom
 - Headroom over seating is the lowest corner of any panel, or the lower end of any cord, that
   reaches over it. On a coarse net that can be less than the true headroom, and is never more than
   that of cloth that doesn't sag.
 - A guy may come down below `clearance`.
-- Seating that the canopy doesn't cover isn't a fault, but the report says that it's uncovered.
 
 ### The search and the report
 - The nearest miss is the choice of heights with the fewest faults, added up over all conditions. In
@@ -87,5 +85,5 @@
   number of conditions.
 - The same design and `--tries` always give the same report.
 - Heights, and headroom to spare, print rounded down to a millimetre, and pulls to the nearest newton.
-- No tension prints as 0, so every cord is over a limit of 0.
+- Every cord is over a limit of 0, however slight its tension.
 - A limit on a cord names its nodes in the order of the `limit` line.

@@ -1,23 +1,117 @@
 # canopy
 
-Finds the shape of a cloth canopy on a net of tensioned cords, by the force density method. It
-traces the rain across the cloth, and chooses pole heights that leave no pools, enough headroom and
-no runoff on the guests, in each condition that you list and within what your gear can take. It
-prints the anchors' heights and pulls, the headroom, the hollows and drip points, the cords' lengths
-and tensions, and where each node drains.
+`canopy` is a command that helps a tent maker stretch cloth over a courtyard, so that rain runs off it
+away from the guests. You describe a net of cords, the walls and poles that hold it, and the seating
+below. The program finds the shape that the net takes, by the force density method, and traces the
+rain across the cloth. Then it chooses pole heights that leave no pools, enough headroom and no
+runoff on the guests. You can also list conditions to get through, such as a downpour, and limits on
+what your gear can take.
+
+## The words that it uses
+- A *node* is a place where cords meet. It's an *anchor* if a wall or a pole holds it, and otherwise
+  it's a *knot*, which hangs wherever its cords and the cloth's weight put it.
+- A *panel* is the cloth in one mesh of the net. Its *corners* are the nodes round it.
+- A *guy* is a cord with no cloth on either side, such as one that runs out to a peg.
+- The *rim* is the outside edge of the net. It includes both ends of any guy.
+- A *drain* is an eyelet at a node, where water falls through the cloth.
+- A *drip point* is a node where water leaves the canopy, on the rim or at a drain. An edge *spills*
+  if the cloth slopes toward it, so that water falls all along it. Water that falls from the cloth
+  in either way is *runoff*.
+- A *hollow* is a place inside the rim where water has no way down and no drain, so it would pool.
+  Water also pools on a *level panel* or along a *level cord*, which slope too gently to drain.
+- *In plan* means as seen from above.
+
+## Running it
+You write the design in a text file. This one is examples/awning.canopy:
+
+    # A 4 m square of cloth, between a wall on the north and two poles on the south.
+    wall nw 0 4 3
+    wall ne 4 4 3
+    pole sw 0 0 3 2.5    # x, y, and then the heights that this pole can have
+    pole se 4 0 3 2.5
+    knots middle
+
+    cord 1 nw ne se sw nw
+    cord 1 nw middle se
+    cord 1 ne middle sw
+
+    seating guests 1 1 3 3
+
+Each `wall` and `pole` has a place in metres, and a pole lists its heights with the preferred one
+first. Each `cord` line gives a tautness, and then the nodes that the cord runs through. The guests
+sit in the rectangle from (1, 1) to (3, 3). Build the program, and run it on that file:
 
     stet build
-    tmp/main examples/courtyard.canopy             # adjusts the poles
-    tmp/main examples/courtyard.canopy --tries 1   # leaves them at their first heights
+    tmp/main examples/awning.canopy
 
-The first of those reports begins:
+It prints this report:
 
     READY: no hollows, enough headroom, and no runoff on the guests.
     At the poles' first heights, water would pool.
-    The best of all 3,072 choices of heights changes 2 poles.
+    The best of all 4 choices of heights changes 1 pole.
 
-It exits with 0 if the canopy is ready, 1 if it isn't, and 2 if the design can't be used. Give `-`
-as the file to read standard input.
+    Anchors (m, N)
+    anchor  kind  height    was  pull   east  north    up
+    nw      wall   3.000         4257   3000  -3000  -353
+    ne      wall   3.000         4244  -3000  -3000  -103
+    sw      pole   2.500  3.000  4292   3000   3000   647
+    se      pole   3.000         4257  -3000   3000  -353
+
+    Headroom (m)
+    under          lowest  needed  at
+    guests          2.500   2.400  sw  covered
+    all the cloth   2.500   2.000  sw
+
+    Drip points (m, m²)
+    at      x      y  height  nodes   area  lands
+    sw  0.000  0.000   2.500      3  10.67  clear of the guests
+    nw  0.000  4.000   3.000      1   2.67  clear of the guests
+    se  4.000  0.000   3.000      1   2.67  clear of the guests
+
+    Cords (m, N)
+    from    to      length  tension
+    nw      ne       4.000     2000
+    ne      se       4.000     2000
+    se      sw       4.031     2016
+    sw      nw       4.031     2016
+    nw      middle   2.832     1417
+    middle  se       2.832     1417
+    ne      middle   2.832     1417
+    middle  sw       2.850     1425
+    total           27.410
+
+    Nodes (m)
+    node        x      y  height  drains to
+    nw      0.000  4.000   3.000  drip point nw
+    ne      4.000  4.000   3.000  drip point sw
+    sw      0.000  0.000   2.500  drip point sw
+    se      4.000  0.000   3.000  drip point se
+    middle  2.000  2.000   2.848  drip point sw
+
+The program exits with 0 if the canopy is ready, 1 if it isn't, and 2 if the design can't be used.
+Give `-` as the file to read standard input. Add `--tries 1` to leave the poles at their first
+heights, which here shows a hollow at `middle`. There's a larger design in examples/courtyard.canopy.
+
+## Reading the report
+The first line is the verdict. It says READY, or else NOT READY and the faults. The next lines say
+how the heights were chosen. Here the level awning would pool, and lowering one pole mends that. If
+no heights that were tried are ready, the tables show the nearest miss.
+
+- **Anchors** gives the height to set each pole at, and `was` gives its first height if that changed.
+  So set `sw` at 2.5 m. `pull` is the whole force on the anchor in newtons, and `east`, `north` and
+  `up` are its parts.
+- **Headroom** gives the lowest height over each seating area and under all of the cloth, the height
+  that's needed, and the lowest node. A row says `TOO LOW` if it fails. Otherwise a seating area's
+  row says whether the cloth covers it, and it isn't a fault if it doesn't.
+- **Drip points** gives each place where water leaves, how many nodes drain to it, and their share of
+  the ground under the cloth. `lands` says `ON` and names the seating if its runoff wets the guests.
+  Here most of the rain comes off at `sw`.
+- **Cords** gives each cord's length and tension.
+- **Nodes** gives each node's place, and the drip point or hollow that it drains to.
+
+If water would pool, the report also lists the **Hollows** with their depths, the **Panels too level
+to drain** and the **Cords too level to drain**, where there are any. Before you rely on a verdict,
+read [its limits](#limits-of-the-verdict) and [what's proved](#whats-proved-and-what-isnt).
 
 ## A design
 Lines can come in any order, and `#` starts a comment. Lengths are in metres, with x to the east, y
@@ -50,10 +144,10 @@ Cloth covers every mesh of the net. The net has to be in one piece, and seen fro
 may only meet at nodes. Cord lengths are as stretched, with nothing added for knots. Pulls are for
 still air, so they aren't enough to size an anchor for wind.
 
-The cloth in one mesh is a panel, and its width is the greatest distance in plan between two of its
-corners, to the nearest millimetre. A design can't be used if a panel is wider than `span`: add
-knots, or raise `span`. **Cloth within `span` is taken not to sag between its cords, and raising it
-is at the tent maker's risk.** A guy cord, which has no cloth on either side, may have any length.
+A panel's *width* is the greatest distance in plan between two of its corners, to the nearest
+millimetre. A design can't be used if a panel is wider than `span`: add knots, or raise `span`.
+**Cloth within `span` is taken not to sag between its cords, and raising it is at the tent maker's
+risk.** A guy may have any length.
 
 A panel's *breadth* is the least gap between two parallel lines that hold it between them in plan.
 However its sides slope, a panel is too level if its highest corner is above its lowest by less than
@@ -66,9 +160,9 @@ panel's anchors, hooks included, share the rest equally. The pulls and the `area
 those shares.
 
 ## Drains
-A low spot can empty through an eyelet. `drain NODE...` puts one at each knot, pole or wall anchor
-that it names, in every condition. A node can only have one, and it can't be on the rim, which
-includes both ends of a guy cord. Drains change neither the shape nor the forces.
+A low spot can empty through a drain. `drain NODE...` puts one at each knot, pole or wall anchor that
+it names, in every condition. A node can only have one, and it can't be on the rim. Drains change
+neither the shape nor the forces.
 
 All of the water that gets to a drain ends there, even if a cord falls away from it, but a drain
 doesn't draw water from other ways down. It's always a drip point, so it has to be `splash` from the
@@ -90,7 +184,7 @@ ready.
 
 A limit is a whole number of newtons from 0 to 100000. It's compared with the figure that the Anchors
 or Cords table would print, and equal passes. Tensions are rounded up, but an excess of less than a
-millionth of a newton is ignored, and none prints as 0. An anchor or a cord can have one limit of
+millionth of a newton is ignored. No tension prints as 0. An anchor or a cord can have one limit of
 each kind. **Limits don't allow for wind.**
 
 The verdict names the faults of all conditions. If you list any, a Conditions table gives each one's
@@ -124,6 +218,12 @@ The cloth is judged by its cords and corners, and is taken not to sag within `sp
 - No heights can mend a drain that's within `splash` of seating.
 
 ## What's proved, and what isn't
+A rule that's *proved* has been shown by the compiler to hold for every design. One that's *tested*
+has only been tried on examples and on generated designs. In short, it's proved that the verdict
+follows the rules below, given the shape, slopes, distances and forces that the program works out.
+Working those out, reading the design and printing the tables aren't proved. They're tested, and a
+few of the results are checked on every run.
+
 The proofs start from the design as it was read, and from the shape as it was worked out: where its
 nodes are, and its panels and rim. They say nothing about a run that panics or exits with 2. In
 them, a drop counts as falling by `fall` though it may be up to two micrometres short, since
@@ -134,7 +234,7 @@ cloth. That the judgement is right is only tested. So **it isn't proved that no 
 canopy's cloth,** or that a canopy that isn't ready has a real fault. The limits above give cases of
 both.
 
-**Proved,** for the shape in each condition, at the heights that are reported:
+**These are proved,** for the shape in each condition, at the heights that are reported:
 - No panel is wider than `span`, and a design is only refused for its widths if one is.
 - Every pole stands at one of its available heights, which is the same in every condition.
 - Every condition, including `usual`, has the same net, drains, seating and limits. The heights are
@@ -166,38 +266,45 @@ both.
 - The report begins with READY, and the exit code is 0, if the heights are ready and not otherwise,
   whichever condition the tables show.
 
-**Checked on every run,** in each condition, before anything is printed:
+**These are checked on every run,** in each condition, before anything is printed:
 - Every cord's tension is above zero, and the forces on every knot balance.
 - No panel is missing, and the rim is just the nodes that panels don't surround.
 - No water can leave the cloth along a guy for a node that isn't on the cloth.
 
-**Only tested:**
-- The geometry that the proofs share with the code: a panel's sides, lengths and distances, whether
-  a panel or a cord reaches over the seating, and how the cloth slopes beside a cord, which decides
-  spills, level panels, level cords and where water crosses a panel. These, the rim and the panels
-  are compared with a plain model, on hundreds of irregular nets of flat panels. Twisted panels are
-  compared with a fine sheet of taut cloth, and so are narrow ones with a corner in line with a side
-  or behind it. No spill or level cord may be missed, though some that the sheet doesn't have are
-  reported.
-- That a width is rounded to the nearest millimetre, and which corners and how many panels a
-  refusal names.
-- A panel's breadth, which is compared with the narrowest strip along any two of its corners.
-- That cloth that slopes by exactly `fall` drains, and a roof that's a millimetre short doesn't.
-  Flat roofs are drawn at several slants, near the origin and far from it.
-- That only real edges and cords between panels are judged, and that every place where water can
-  cross a panel is found.
-- How the cloth's weight is shared among the knots, which the check of their balance takes as given,
-  and that anchors along a straight cord move no knot.
-- The tensions and pulls that limits are compared with, and that the tables print the same figures.
-  That includes a tension exactly at its limit passing, wherever the origin is.
-- That water takes the steepest cord, whether or not another leads to a drain, and doesn't follow a
-  guy from one piece of cloth to another.
-- That drains change neither the shape nor the forces.
-- That hollows which don't touch stay apart, how deep they are, and which seating a drip point names.
-- That the search tries every choice when `--tries` allows, and then finds the best ready heights or
-  the nearest miss.
-- Reading the design, which includes each condition's settings, what each limit is on and where the
-  drains are; the messages and exit code for one that can't be used; and writing the report's tables
-  and the faults that it names. Generated reports are read back, and their figures checked against
-  the rules. Those with conditions and limits are compared with plain reports, one for each condition
-  and choice.
+**These are only tested:**
+- The proofs share some geometry with the code, and so can't show that it's right. It gives a panel's
+  sides, lengths and distances, whether a panel or a cord reaches over the seating, and how the cloth
+  slopes beside a cord, which decides spills, level panels, level cords and where water crosses a
+  panel. These, the rim and the panels are compared with a plain model, on hundreds of irregular nets
+  of flat panels. Twisted panels are compared with a fine sheet of taut cloth, and so are narrow ones
+  with a corner in line with a side or behind it. No spill or level cord may be missed, though some
+  that the sheet doesn't have are reported.
+- A width is rounded to the nearest millimetre, and a refusal names the right corners and the right
+  number of panels.
+- A panel's breadth is that of the narrowest strip along any two of its corners.
+- Cloth that slopes by exactly `fall` drains, within the limits above, and a roof that's a millimetre
+  short doesn't. Flat roofs are drawn at several slants, near the origin and far from it.
+- Only real edges and cords between panels are judged, and every place where water can cross a panel
+  is found.
+- The cloth's weight is shared among the knots as described, which the check of their balance takes
+  as given. Anchors along a straight cord move no knot.
+- The tensions and pulls that limits are compared with are right, and the tables print the same
+  figures. A tension exactly at its limit passes, wherever the origin is.
+- Water takes the steepest cord, whether or not another leads to a drain, and doesn't follow a guy
+  from one piece of cloth to another.
+- Drains change neither the shape nor the forces.
+- Hollows that don't touch stay apart and have the right depths, and a drip point names the right
+  seating.
+- The search tries every choice when `--tries` allows, and then finds the best ready heights or the
+  nearest miss.
+- The design is read as it's written, including each condition's settings, what each limit is on and
+  where the drains are. One that can't be used gets the right message and exit code.
+- The report's tables, and the faults that it names, are right. Generated reports are read back, and
+  their figures checked against the rules. Those with conditions and limits are compared with plain
+  reports, one for each condition and choice.
+
+## Working on the program
+`stet prove` proves the claims, and `stet test --scripts` runs the tests. Each module in src/ begins
+by saying what it's for, and is named for its rule if it has one, as level_panels.stet is. The tests
+of a subject are in the .tests file of that name, and the whole reports that they expect are in
+src/expected/. NOTES.md has the rules that must always hold, and the finer ones that aren't here.

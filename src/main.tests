@@ -5,6 +5,8 @@ import ./command { expect_unready, not_ready, ready, refused, run_canopy }
 import ./helpers { wedding_of }
 import ./samples { square, valley }
 
+const readme: Str = embed "../README.md"
+const awning: Str = embed "../examples/awning.canopy"
 const courtyard: [u8] = embed "../examples/courtyard.canopy"
 
 const small = """
@@ -87,6 +89,14 @@ test "a design that can't be used exits with 2" with scenarios {
   expect run_canopy("x", small) == refused("\"x\": no such file or folder")
   expect run_canopy("", small).exit_code == 2
   expect run_canopy("design --tries 0", small).exit_code == 2
+}
+
+test "README.md shows the whole awning, and the whole report that it gets" with scenarios {
+  run = run_canopy("design", awning)
+  unindented = readme.replace("\n    ", "\n")
+  expect run.exit_code == 0 and run.stderr.is_empty()
+  expect unindented.contains(":\n\n{awning}\n")
+  expect unindented.contains("It prints this report:\n\n{run.stdout}\nThe program exits")
 }
 
 test "the courtyard is ready once its mast and south pole are raised" {
