@@ -2,7 +2,7 @@
 // which passes through the cord and one other corner of the panel.
 import ./design { Height }
 import ./geometry { Link, touching }
-import ./plan { Loop, Plan }
+import ./plan { Plan }
 import ./slopes { Corner }
 
 // The cloth to the left of a cord. A triangle or a convex panel of four corners is ruled: its slope

@@ -1,7 +1,7 @@
 // Writes the report for the tent maker.
 import unicode
 import ./canopy { Canopy, Shape }
-import ./design { Height, metres }
+import ./design { metres }
 import ./forces { Forces }
 import ./gear
 import ./guests { Zone }
